@@ -1,0 +1,63 @@
+// Areas, and groups of them in which nobody is counted twice.
+import json { Json }
+import unicode
+
+// The key is the name's parts from the widest inward, as in "/ohio/lake county/tract 7/". So two
+// spellings of an area have one key, and its key begins the key of every area inside it.
+pub data Area { name: Text, key: Text }
+pub Area is Json
+
+const names_for_everything: List<Text> = [
+  "total", "totals", "grand total", "all", "citywide", "countywide", "statewide",
+]
+
+pub fn Area.new(name: Str) -> Area { Area { name: unicode.trim(name), key: key_for(name) } }
+
+fn key_for(name: Str) -> Text {
+  plain = unicode.name_key(name).replace("\u{a0}", " ").replace(";", ",").replace(":", "")
+  if names_for_everything.has(plain) { return "" }
+  if plain == "united states" { return "/" }
+
+  parts = plain.split(',').list().map(part => part.words().list().join(" "))
+  "/{parts.reversed().join("/")}/"
+}
+
+// "Tract 7" for "Tract 7; Lake County; Ohio".
+pub fn Area.short_name(self) -> Str { @name.cut(';').0.cut(',').0.trim() }
+
+// An area covers itself too.
+pub fn Area.covers(self, other: Area) -> Bool { other.key.starts_with(@key) }
+
+pub fn Area.overlaps(self, other: Area) -> Bool { @covers(other) or other.covers(self) }
+
+// The areas that a combined row adds up. None is there twice, and none lies inside another.
+pub type Members { pub readonly areas: List<Area> }
+  // allow(slow-guard): It's tested once, as a saved sheet loads, and a neighborhood is small.
+  claim every later in 0..@areas.size {
+    every earlier in 0..later { not @areas[earlier].overlaps(@areas[later]) }
+  }
+
+pub Members is Json
+
+// Covers all that was picked and nothing else. Of a county and its tract, only the county stays.
+pub fn Members.covering(picked: [Area]) -> Members {
+  claim every area in picked {
+    any member in result.areas { member.covers(area) }
+  }
+
+  claim every member in result.areas { picked.has(member) }
+
+  // A wider area has a shorter key, so it comes before any that it covers.
+  var areas = List<Area>()
+  for area in picked.sorted_by(area => area.key.size) {
+    if not areas.any(kept => kept.covers(area)) { areas.push(area) }
+  }
+
+  Members { areas }
+}
+
+// The harm that the type rules out: one household's block being added in by two members.
+pub proof fn nobody_is_counted_twice(members: Members, block: Area, first: Size, second: Size) {
+  require first < second < members.areas.size
+  claim not (members.areas[first].covers(block) and members.areas[second].covers(block))
+}

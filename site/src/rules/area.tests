@@ -1,0 +1,28 @@
+fn kept(names: [Str]) -> List<Text> {
+  Members.covering(names.map(name => Area(name))).areas.map(area => area.name)
+}
+
+test "an area that's picked twice is kept once, however it's spelled" {
+  expect kept(["Tract 7; Lake County", "Tract 8; Lake County", " tract  7, LAKE County"])
+    == ["Tract 7; Lake County", "Tract 8; Lake County"]
+}
+
+test "an area inside another is left out, in either order" {
+  (tract, county) = ("Tract 7; Lake County; Ohio", "Lake County, Ohio")
+  expect kept([tract, county]) == [county] and kept([county, tract]) == [county]
+  expect kept([tract, "Ohio", "United States"]) == ["United States"]
+  expect kept(["Eastside", "Total:", "Westside"]) == ["Total:"]
+}
+
+test "names that only look alike are different areas" {
+  expect kept(["Tract 1", "Tract 10", "Virginia", "West Virginia"]).size == 4
+  expect kept(["Lake County, Ohio", "Lake County, Indiana"]).size == 2
+}
+
+test "saved members that repeat an area don't load" {
+  area = json.encode(Area("Tract 7"))
+  expect json.try_decode<Members>("\{\"areas\":[{area}]}") is not none
+  expect json.try_decode<Members>("\{\"areas\":[{area},{area}]}") is none
+}
+
+expect Area("Tract 7; Lake County; Ohio").short_name() == "Tract 7"
