@@ -1,0 +1,107 @@
+// Columns, and how a cell's figure is worked out from what was pasted.
+import json { Json }
+import ./area { Area, Members }
+import ./figure { Figure }
+
+pub table Unit | label: Str {
+  count        | "Count"
+  dollars      | "Dollars, such as a median"
+  percent      | "Percentage"
+  number       | "Other median or average"
+  points       | "Percentage points"
+}
+
+pub Unit is Json
+
+pub const pasted_units: List<Unit> = [:count, :dollars, :percent, :number]
+
+pub table Step   | label: Str       | first_input: Str | second_input: Str {
+  share          | "Share"          | "Part"           | "Whole"
+  change         | "Change"         | "Earlier"        | "Later"
+  percent_change | "Percent change" | "Earlier"        | "Later"
+}
+
+pub Step is Json
+
+// `first` and `second` are the ids of other columns.
+pub data Formula { step: Step, first: Size, second: Size }
+pub Formula is Json
+
+// Pasted figures are found by their area's key.
+pub type Source = pasted(Map<Text, Figure>) | worked_out(Formula)
+pub Source is Json
+
+// A formula reads only older columns, so none can go round in a circle.
+pub data Column { key id: Size, title: Text, period: Text, unit: Unit, source: Source }
+  where if source is :worked_out(formula) {
+    formula.first < id and formula.second < id
+  } else {
+    true
+  }
+
+pub Column is Json
+
+pub fn Column.heading(self) -> Text {
+  if @period.is_empty() { @title } else { "{@title}, {@period}" }
+}
+
+pub fn Column.formula(self) -> Formula? {
+  if @source is :worked_out(formula) { formula } else { none }
+}
+
+pub fn Column.is_change(self) -> Bool { @formula() is some(formula) and formula.step != :share }
+
+pub fn find(columns: [Column], id: Size) -> read Column? {
+  columns.first_where(column => column.id == id)
+}
+
+// A combined row adds up its counts before any formula is applied. So its share is its total part
+// over its total whole, and not an average of its areas' shares.
+pub fn figure_for(columns: [Column], id: Size, members: Members) -> Figure {
+  claim if result.has_value() { rests_on(columns, id, members).all(it => it.has_value()) }
+  claim if result.has_margin() { rests_on(columns, id, members).all(it => it.has_margin()) }
+
+  column = find(columns, id) else return :missing(:not_pasted)
+  match column.source {
+    :pasted(figures) => combined(members.areas.map(area => pasted_for(figures, area)), column.unit)
+    :worked_out(formula) => {
+      first = figure_for(columns, formula.first, members)
+      second = figure_for(columns, formula.second, members)
+      match formula.step {
+        :share => figure.share(first, second)
+        :change => figure.change(first, second)
+        :percent_change => figure.percent_change(first, second)
+      }
+    }
+  }
+}
+
+pub fn pasted_for(figures: Map<Text, Figure>, area: Area) -> Figure {
+  claim if figures.has(area.key) {
+    identical(some(result), figures.get(area.key))
+  } else {
+    not result.has_value()
+  }
+
+  figures.get(area.key) else :missing(:not_pasted)
+}
+
+// Two medians don't add up to a median, and nor do two percentages.
+fn combined(parts: [Figure], unit: Unit) -> Figure {
+  claim if parts.size > 1 and unit != :count { not result.has_value() }
+
+  if parts is [only] { return only }
+  if unit == :count { figure.total(parts) } else { :missing(:not_addable) }
+}
+
+// Every pasted figure under a cell, through however many formulas.
+spec fn rests_on(columns: [Column], id: Size, members: Members) -> [Figure] {
+  decreases id
+
+  column = find(columns, id) else return [:missing(:not_pasted)]
+  match column.source {
+    :pasted(figures) => members.areas.map(area => pasted_for(figures, area))
+    :worked_out(formula) =>
+      rests_on(columns, formula.first, members) + rests_on(columns, formula.second, members)
+  }
+}
