@@ -1,0 +1,73 @@
+// The sheet, which is all that's saved, and the changes that a reporter can make to it. It holds
+// only what she pasted and how she combined it. Every other figure is worked out when it's needed.
+import json { Json }
+import unicode
+import ./area { Area, Members }
+import ./column { Column, Formula }
+import ./formula
+import ./refusal { Refusal }
+import ./significance { Level }
+
+pub data Neighborhood { id: Size, name: Text, members: Members }
+pub Neighborhood is Json
+
+pub data Sheet {
+  areas: List<Area> = [],
+  neighborhoods: List<Neighborhood> = [],
+  columns: List<Column> = [],
+  level: Level = :ninety,
+  next_id: Size = 0,
+}
+
+pub Sheet is Json
+
+pub fn Sheet.column(self, id: Size) -> read Column? { column.find(@columns, id) }
+
+pub fn Sheet.new_id(edit self) -> Size {
+  @next_id += 1
+  @next_id - 1
+}
+
+// Makes a neighborhood of the picked areas, in place of the one with the id `replacing` if any.
+pub fn Sheet.combine(edit self, name: Str, picked: [Area], replacing: Size? = none) {
+  members = Members.covering(picked)
+  if members.areas.size < 2 {
+    fail Refusal("A neighborhood needs two or more separate areas.")
+  }
+
+  if name.is_blank() { fail Refusal("Give the neighborhood a name.") }
+  if @has_row_named(name, replacing) { fail Refusal("Another row has that name.") }
+
+  neighborhood = Neighborhood { id: replacing else @new_id(), name: name.trim(), members }
+  match @neighborhoods.find_where(other => other.id == replacing) {
+    some(at) => @neighborhoods[at] = neighborhood
+    none => @neighborhoods.push(neighborhood)
+  }
+}
+
+fn Sheet.has_row_named(self, name: Str, ignored: Size?) -> Bool {
+  @areas.any(area => is_same_name(area.name, name) or is_same_name(area.short_name(), name))
+    or @neighborhoods.any(other => other.id != ignored and is_same_name(other.name, name))
+}
+
+// The column that a formula would add. A blank title is given a likely one.
+pub fn Sheet.plan_column(self, title: Str, wanted: Formula) -> Column {
+  first = @column(wanted.first) else fail Refusal("Choose two columns.")
+  second = @column(wanted.second) else fail Refusal("Choose two columns.")
+  planned = formula.new_column(@next_id, title, wanted.step, first, second)
+  if @find_heading(planned.heading()) is not none { fail Refusal("Another column has that name.") }
+
+  planned
+}
+
+pub fn Sheet.add_column(edit self, title: Str, wanted: Formula) {
+  planned = @plan_column(title, wanted)
+  @columns.push(planned)
+  @next_id += 1
+}
+
+pub fn Sheet.find_heading(self, heading: Str) -> Size? {
+  @columns.find_where(other => is_same_name(other.heading(), heading))
+}
+
+pub fn is_same_name(a: Str, b: Str) -> Bool { unicode.name_key(a) == unicode.name_key(b) }

@@ -1,0 +1,65 @@
+import ./column { Step, Unit }
+import ./place { places_in }
+
+fn small_sheet() -> Sheet {
+  var sheet = Sheet { areas: ["A, Lake", "B, Lake", "B, Pine", "Lake"].map(name => Area(name)) }
+  headings: [(Str, Str, Unit)] = [
+    ("Renters", "2018", :count), ("Renters", "2023", :count), ("Homes", "2023", :count),
+    ("Rent", "2023", :dollars),
+  ]
+  for (title, period, unit) in headings {
+    id = sheet.new_id()
+    sheet.columns.push(Column { id, title, period, unit, source: :pasted(Map()) })
+  }
+
+  sheet
+}
+
+test "rows get the shortest name that's theirs alone, and a tier" {
+  var sheet = small_sheet()
+  sheet.combine(" North ", [Area("A, Lake"), Area("B, Pine")])
+  places = places_in(sheet)
+  expect places.map(it => it.name) == ["North", "A", "B, Lake", "B, Pine", "Lake"]
+  expect places.map(it => it.tier) == [:neighborhood, :area, :area, :area, :wider(2)]
+  expect places.map(it => it.overlaps(places[0])) == [true, true, false, true, true]
+}
+
+test "a neighborhood needs two separate areas and a name of its own" {
+  var sheet = small_sheet()
+  pair = [Area("A, Lake"), Area("B, Lake")]
+  expect sheet.combine("North", [Area("A, Lake"), Area("Lake")]) fails Refusal {
+    reason: "A neighborhood needs two or more separate areas.",
+  }
+
+  expect sheet.combine(" ", pair) fails Refusal { reason: "Give the neighborhood a name." }
+  sheet.combine("North", pair)
+  expect sheet.combine(each("north", "a"), pair) fails Refusal {
+    reason: "Another row has that name.",
+  }
+
+  sheet.combine("NORTH", pair, replacing: 4)
+  expect sheet.neighborhoods.map(it => it.name) == ["NORTH"]
+}
+
+test "a formula's column gets a title, a period and a unit" {
+  var sheet = small_sheet()
+  sheet.add_column("", Formula { step: :share, first: 1, second: 2 })
+  sheet.add_column("", Formula { step: :change, first: 0, second: 1 })
+  expect sheet.columns[4..].map(it => it.heading())
+    == ["Share of renters, 2023", "Change in renters, 2018 to 2023"]
+  expect sheet.columns[4..].map(it => it.unit) == [:percent, :count]
+}
+
+fn objection_to(step: Step, first: Size, second: Size, title: Str = "") -> Text {
+  _ = small_sheet().plan_column(title, Formula { step, first, second }) catch e { return e.reason }
+  ""
+}
+
+test "a formula that makes no sense is refused" {
+  expect objection_to(:share, 1, 1) == "Choose two different columns."
+  expect objection_to(:share, 3, 2) == "A share needs two counts."
+  expect objection_to(:share, 0, 2) == "The part and the whole have to be from the same period."
+  expect objection_to(:change, 0, 3) == "Those columns are in different units."
+  expect objection_to(:change, 1, 0) == "The earlier column has the later period. Swap them."
+  expect objection_to(:share, 1, 2, title: "rent") == "Another column has that name."
+}
