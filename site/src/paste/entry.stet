@@ -1,0 +1,75 @@
+// Reads one estimate and its margin, as the Census Bureau and spreadsheets write them.
+import ../rules/figure { Figure, Gap }
+
+// The Bureau's API sends these in place of a number that it doesn't have.
+const withheld_codes: List<F64> = [
+  -222222222.0, -333333333.0, -555555555.0, -666666666.0, -888888888.0, -999999999.0,
+]
+
+// These mark a count that's fixed to an official total. Its margin isn't missing: it has no
+// sampling error, and the Bureau says to use zero.
+const controlled_mark = "*****"
+const controlled_code = -555555555.0
+
+// This keeps every sum and quotient finite, and is more than a spreadsheet ever writes.
+const most_digits = 24
+
+// The margin may be in the estimate's own text instead, as in "1,204 ±87".
+pub fn read_figure(estimate: Str, margin: Str) -> Figure {
+  plain = estimate.replace("+/-", "±").replace("\u{a0}", " ")
+  (before, after) = plain.cut_text("±")
+  value_text = if after is none { before.trim() } else { without_suffix(before.trim(), "(") }
+  value = read_number(value_text) else return :missing(gap_for(value_text))
+  if withheld_codes.has(value) { return :missing(:withheld) }
+
+  Figure(value, read_margin(without_suffix((after else margin).trim(), ")")))
+}
+
+fn read_margin(text: Str) -> F64? {
+  plain = text.replace("+/-", "").replace("±", "").replace("\u{a0}", " ")
+  if plain.trim() == controlled_mark { return 0.0 }
+
+  number = try read_number(plain.trim())
+  if number == controlled_code { return 0.0 }
+  if number >= 0.0 { number } else { none }
+}
+
+fn gap_for(text: Str) -> Gap {
+  if text.lower_ascii() is "" | "-" | "–" | "—" | "." | "n" | "na" | "n/a" | "#n/a" | "null" | "(x)"
+      | "(d)" | "(s)" | "*" | "**" | "***" | "withheld" | "suppressed" {
+    return :withheld
+  }
+
+  // A median beyond the survey's scale is written as "250,000+" or "2,500-".
+  bound = text.strip_suffix("+") else text.strip_suffix("-") else return :unreadable
+  if read_number(bound) is none { :unreadable } else { :off_scale }
+}
+
+pub fn read_number(text: Str) -> F64? {
+  plain = without_suffix(text.trim(), "%").replace("−", "-")
+  unsigned = plain.strip_prefix("-") else plain.strip_prefix("+") else plain[..]
+  digits = unsigned.strip_prefix("$") else unsigned
+  (whole, fraction) = digits.cut('.')
+  if digits.size > most_digits or not is_grouped(whole) or not is_digits(fraction else "") {
+    return none
+  }
+
+  if not digits.bytes.any(it => it.is_digit()) { return none }
+
+  size = try "0{whole.replace(",", "")}.{fraction else ""}0".to_float()
+  if plain.starts_with("-") { 0.0 - size } else { size }
+}
+
+// Commas have to mark thousands, so that a decimal comma, as in "12,5", isn't read as 125.
+fn is_grouped(whole: Str) -> Bool {
+  (first, rest) = whole.cut(',')
+  groups = rest else return is_digits(first)
+  is_digits(first)
+    and 1 <= first.size <= 3
+    and first != "0"
+    and groups.split(',').list().all(group => group.size == 3 and is_digits(group))
+}
+
+fn is_digits(text: Str) -> Bool { text.bytes.all(it => it.is_digit()) }
+
+fn without_suffix(text: Str, suffix: Str) -> Str { (text.strip_suffix(suffix) else text).trim() }

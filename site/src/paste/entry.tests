@@ -1,0 +1,40 @@
+test "numbers are read as people write them" {
+  expect read_figure(" 1,204 ", each("87", "±87", "+/-87", "± 87")) == Figure(1204.0, 87.0)
+  expect read_figure(each("1,204 ±87", "1204+/-87", "1,204 (±87)"), "") == Figure(1204.0, 87.0)
+  expect read_figure("$52,100", "±$4,000") == Figure(52_100.0, 4000.0)
+  expect read_figure("−.5%", "±1.25%") == Figure(-0.5, 1.25)
+  expect read_figure("0", "13") == Figure(0.0, 13.0)
+}
+
+test "no mark for a withheld estimate is read as a number" {
+  mark = each("", " ", "-", "N", "(X)", "**", "null", "-666666666", "-999,999,999", "-888888888.0")
+  expect read_figure(mark, "12") == :missing(:withheld)
+}
+
+test "no mark for a missing margin is read as a number" {
+  mark = each("", "±", "-", "N", "(X)", "**", "***", "-222222222", "-333333333", "-4", "wide")
+  expect read_figure("50", mark) == :no_margin(50.0)
+}
+
+test "a controlled count has a margin of zero" {
+  expect read_figure("50", each("*****", "±*****", "-555555555")) == Figure(50.0, 0.0)
+}
+
+test "a median that's off the scale has no value" {
+  expect read_figure(each("250,000+", "2,500-"), "***") == :missing(:off_scale)
+}
+
+test "what could be misread isn't guessed at" {
+  text =
+    each("12,5", "0,125", "1.204,5", "1e5", "NaN", "12 people", "$", "%", "1.2.3", "9".repeat(400))
+  expect read_figure(text, "1") == :missing(:unreadable)
+}
+
+test "a value comes only from digits" (estimate: Text, margin: Text) {
+  if read_figure(estimate, margin).has_value() { expect estimate.bytes.any(it => it.is_digit()) }
+}
+
+test "whole numbers read back" (value: u32, margin: u32) {
+  text = "{Int(value).with_commas()} ±{margin}"
+  expect read_figure(text, "") == Figure(F64(value), F64(margin))
+}

@@ -1,0 +1,97 @@
+// What a column's heading says about it. These are guesses, which the reporter sees and can change.
+import ../rules/column { Unit }
+import ../rules/period
+import ./entry
+
+const margin_words: List<Text> = ["moe", "margin", "margins"]
+const filler_words: List<Text> = ["of", "error", "estimate", "est"]
+
+const code_headings: List<Text> = [
+  "id", "geoid", "geo id", "ucgid", "fips", "geography", "state", "county", "tract", "block group",
+  "place", "zip", "zcta", "year",
+]
+
+fn words_of(heading: Str) -> List<Text> {
+  var spaced =
+    heading.lower_ascii().replace("±", " moe ").replace("+/-", " moe ").replace("%", " percent ")
+  for mark in ["!", "_", ",", ":", ".", "(", ")"] { spaced = spaced.replace(mark, " ") }
+  spaced.words().list().map(word => Text(word))
+}
+
+fn mentions(heading: Str, words: [Text]) -> Bool { words_of(heading).any(word => words.has(word)) }
+
+pub fn is_for_names(heading: Str) -> Bool {
+  words_of(heading).join(" ") is "name" | "geographic area name"
+}
+
+// Codes and annotations may look like numbers, but aren't estimates.
+pub fn is_for_codes(heading: Str) -> Bool {
+  code_headings.has(words_of(heading).join(" ")) or mentions(heading, ["annotation"])
+}
+
+// The Bureau's variables come in pairs, such as B17001_002E and B17001_002M.
+pub fn is_for_margins(heading: Str, all: [Text]) -> Bool {
+  mentions(heading, margin_words) or (variable_for(heading) is some(variable) and all.has(variable))
+}
+
+pub fn variable_for(margin_heading: Str) -> Text? { "{try margin_heading.strip_suffix("M")}E" }
+
+// What an estimate's heading has in common with its margin's.
+pub fn stem(heading: Str) -> Text {
+  words_of(heading)
+    .filter(word => not margin_words.has(word) and not filler_words.has(word))
+    .join(" ")
+}
+
+// Gives ("Renters", "2019–2023") for "Renters (2019-2023)" and the like.
+pub fn title_and_period(heading: Str) -> (Text, Text) {
+  label = plain_label(heading).replace("_", " ")
+  var words = label.words().list()
+  if words.size > 1 { words.retain(word => word.lower_ascii() != "estimate") }
+
+  var when = ""
+  if words.last() is some(last) and as_period(last) is some(found) {
+    when = found
+    words.truncate(words.size - 1)
+  } else if words.first() is some(first) and as_period(first) is some(found) {
+    when = found
+    _ = words.remove(0)
+  }
+
+  title = words.join(" ")
+  (if title.is_empty() { "Estimate" } else { title.strip_suffix(",") else title }, when)
+}
+
+fn as_period(word: Str) -> Text? {
+  bare = word.replace("(", "").replace(")", "").replace("-", "–")
+  if period.years(bare) is none { none } else { bare }
+}
+
+// The Bureau's headings are paths, such as "Estimate!!Total:!!Renter occupied".
+fn plain_label(heading: Str) -> Text {
+  levels = heading.split_text("!!")
+    .list()
+    .map(level => level.replace(":", ""))
+    .filter(level => level != "Estimate")
+  telling = levels.filter(level => level != "Total")
+  (if telling.is_empty() { levels } else { telling }).join(": ")
+}
+
+// Only a count is ever added up, so any sign that a column isn't one is enough.
+pub fn guess_unit(heading: Str, cells: [Text]) -> Unit {
+  is_average = mentions(heading, ["median", "mean", "average", "avg", "capita", "index"])
+  is_money = mentions(heading, ["income", "earnings", "rent", "value", "dollars", "cost", "costs"])
+  if cells.any(cell => cell.contains("$")) { return :dollars }
+  if cells.any(cell => cell.contains("%")) { return :percent }
+  if mentions(heading, ["percent", "percentage", "pct", "rate", "share"]) { return :percent }
+  if is_average {
+    return if is_money { :dollars } else { :number }
+  }
+
+  if is_money and words_of(title_and_period(heading).0).size <= 2 { return :dollars }
+  if cells.any(has_fraction) { :number } else { :count }
+}
+
+fn has_fraction(cell: Text) -> Bool {
+  entry.read_figure(cell, "").value() is some(value) and value != value.round()
+}
