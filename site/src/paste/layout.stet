@@ -1,0 +1,96 @@
+// Brings the layouts that census tables come in to one: a row of headings, then a row to a place.
+import csv
+import unicode
+import ../rules/period
+import ../rules/refusal { Refusal }
+import ./entry
+
+pub data Layout { headings: List<Text>, rows: List<List<Text>> }
+
+// A row may leave off its last cells, which are then blank.
+pub fn Layout.cells(self, column: Size) -> List<Text> { @rows.map(row => row.get(column) else "") }
+
+pub fn read_layout(text: Str) -> Layout {
+  var rows = split_cells(text)
+  if rows is [top, ..] and has_places_across(top) { rows = turned(rows) }
+
+  // A download from data.census.gov has a row of codes above its row of labels.
+  if rows is [codes, labels, ..] and codes.has("NAME") and labels.has("Geographic Area Name") {
+    _ = rows.remove(0)
+  }
+
+  if rows.size < 2 or rows[0].size < 2 {
+    fail Refusal(
+      "Paste a row of headings, and then a row for each place with its name and its figures."
+    )
+  }
+
+  headings = rows.remove(0)
+  if headings[1..].any(is_figure) {
+    fail Refusal("The first row has figures in it. Put a row of headings above it.")
+  }
+
+  if rows.first_where(row => runs_past(row, headings.size)) is some(row) {
+    fail Refusal(
+      "The row for {row[0]} has more cells than there are headings. A comma in a name or a number needs quotes round it."
+    )
+  }
+
+  Layout { headings, rows }
+}
+
+fn split_cells(text: Str) -> List<List<Text>> {
+  // What's copied from a spreadsheet has tabs, however many commas are in its names and numbers.
+  separator: csv.Separator = if text.has('\t') { '\t' } else { csv.guess_separator(text) }
+  repaired = csv.repair(text, separator, csv.Leniency { quotes: :allow_bare })
+  rows = csv.rows(repaired, separator) catch e {
+    fail Refusal("Line {e.line} couldn’t be read. Check its quotation marks.")
+  }
+
+  rows.map(row => row.map(cell => Text(unicode.trim(cell)))).filter(row => runs_past(row, 0))
+}
+
+fn runs_past(row: [Text], width: Size) -> Bool {
+  row.size > width and row[width..].any(cell => not cell.is_empty())
+}
+
+fn is_figure(cell: Text) -> Bool {
+  entry.read_figure(cell, "").has_value() and period.year(cell) is none
+}
+
+// The table on data.census.gov's own screen has headings such as "Tract 7; Ohio!!Estimate".
+fn has_places_across(headings: [Text]) -> Bool {
+  headings is [corner, first, ..] and corner.starts_with("Label") and first.contains("!!")
+}
+
+// Gives each place a row, with a column for each pair of a label and a kind such as "Estimate".
+fn turned(rows: [List<Text>]) -> List<List<Text>> {
+  var places = Set<Text>(), kinds = Set<Text>(), positions = Map<(Text, Text), Size>()
+  for position, heading in rows[0] {
+    (place, some(kind)) = heading.cut_text("!!") else continue
+    places.add(place)
+    kinds.add(kind)
+    positions[(place, kind)] = position
+  }
+
+  var headings: List<Text> = ["Name"]
+  for row in rows[1..] {
+    for kind in kinds { headings.push("{kind}!!{row[0]}") }
+  }
+
+  var turned_rows: List<List<Text>> = [headings]
+  for place in places {
+    var cells: List<Text> = [place]
+    for row in rows[1..] {
+      for kind in kinds {
+        cells.push(cell_at(row, positions.get((place, kind))) else "")
+      }
+    }
+
+    turned_rows.push(cells)
+  }
+
+  turned_rows
+}
+
+fn cell_at(row: [Text], position: Size?) -> Text? { row.get(try position) }

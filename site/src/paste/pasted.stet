@@ -1,0 +1,189 @@
+// A pasted table, with each column of estimates matched to its margins, and how it joins a sheet.
+import ../rules/area { Area }
+import ../rules/column { Column, Unit }
+import ../rules/figure { Figure }
+import ../rules/refusal { Refusal }
+import ../rules/sheet { Sheet, is_same_name }
+import ./entry
+import ./heading
+import ./layout { Layout, read_layout }
+
+// One column of estimates. It has a figure for each of the table's areas, in order.
+pub data Measure {
+  title: Text,
+  period: Text,
+  unit: Unit,
+  margins_from: Text?,
+  figures: List<Figure>,
+}
+
+// `unused` has the headings of the columns that were neither estimates nor their margins.
+pub data Pasted { areas: List<Area>, measures: List<Measure>, unused: List<Text> }
+
+pub fn Pasted.read(text: Str) -> Pasted {
+  var table = read_layout(text)
+  names_at = names_column(table)
+  table.rows = one_row_each(table, names_at)
+  roles = List.filled_by(table.headings.size, at => if at == names_at {
+    Role.names
+  } else {
+    role_of(table, at)
+  })
+
+  margins = match_margins(table.headings, roles)
+
+  var measures = List<Measure>(), unused = List<Text>()
+  for at, role in roles {
+    if role == :estimates {
+      measures.push(read_measure(table, at, margins.get(at)))
+    } else if role != :names
+        and not margins.any((_, used) => used == at)
+        and table.headings[at] != "" {
+      unused.push(table.headings[at])
+    }
+  }
+
+  if measures.is_empty() { fail Refusal("None of those columns has estimates in it.") }
+  Pasted { areas: table.cells(names_at).map(name => Area(name)), measures, unused }
+}
+
+type Role = names | estimates | margins | other
+
+fn names_column(table: Layout) -> Size {
+  if table.headings.find_where(it => heading.is_for_names(it)) is some(at) { return at }
+  if is_words(table.cells(1))
+      and heading.is_for_codes(table.headings[0])
+      and not heading.is_for_codes(table.headings[1]) {
+    1
+  } else {
+    0
+  }
+}
+
+fn role_of(table: Layout, at: Size) -> Role {
+  (title, cells) = (table.headings[at], table.cells(at))
+  if heading.is_for_codes(title) { return :other }
+  if heading.is_for_margins(title, table.headings) { return :margins }
+  if cells.any(cell => cell.starts_with("±") or cell.starts_with("+/-")) { return :margins }
+  if is_words(cells) or cells.all(cell => cell.is_empty()) { :other } else { :estimates }
+}
+
+fn is_words(cells: [Text]) -> Bool {
+  not cells.any(cell => entry.read_figure(cell, "").has_value())
+    and cells.any(cell => entry.read_figure(cell, "") == :missing(:unreadable))
+}
+
+// A row that was pasted twice is read once. Two different rows can't be the same area.
+fn one_row_each(table: Layout, names_at: Size) -> List<List<Text>> {
+  var rows = Map<Text, List<Text>>()
+  for row in table.rows {
+    name = row.get(names_at) else ""
+    if name.is_empty() { fail Refusal("One row has figures but no name.") }
+    if rows.get_or_insert(Area(name).key, row) != row {
+      fail Refusal(
+        "There are two different rows for {name}. Give each place one row, with a name of its own."
+      )
+    }
+  }
+
+  rows.values()
+}
+
+// Gives the position of the margins for each column of estimates that has some. A match by heading
+// comes before one by position.
+fn match_margins(headings: [Text], roles: [Role]) -> Map<Size, Size> {
+  positions = List.filled_by(roles.size, at => Size(at))
+  stems = headings.map(it => heading.stem(it))
+  var margins = Map<Size, Size>()
+  for at in positions.filter(it => roles[it] == :margins) {
+    variable = heading.variable_for(headings[at])
+    namesakes = positions.filter(
+      it => roles[it] == :estimates and (stems[it] == stems[at] or headings[it] == variable)
+    )
+    if namesakes is [only] {
+      margins[only] = at
+    } else if at > 0
+        and roles[at - 1] == :estimates
+        and roles.get(at + 1) != :margins
+        and not margins.has(at - 1) {
+      margins[at - 1] = at
+    }
+  }
+
+  margins
+}
+
+fn read_measure(table: Layout, at: Size, margins_at: Size?) -> Measure {
+  estimates = table.cells(at)
+  margins = margins_at.map(it => table.cells(it)) else []
+  (title, period) = heading.title_and_period(table.headings[at])
+  Measure {
+    title,
+    period,
+    unit: heading.guess_unit(table.headings[at], estimates),
+    margins_from: margins_at.map(it => table.headings[it]),
+    figures: List.filled_by(
+      estimates.size,
+      row => entry.read_figure(estimates[row], margins.get(row) else ""),
+    ),
+  }
+}
+
+fn Measure.empty_column(self, id: Size) -> Column {
+  Column {
+    id,
+    title: @title.trim(),
+    period: @period.trim().replace("-", "–"),
+    unit: @unit,
+    source: :pasted(Map()),
+  }
+}
+
+fn Measure.heading(self) -> Text { @empty_column(0).heading() }
+
+// An area or a column that the sheet has already is filled in, and isn't added a second time.
+pub fn Pasted.added_to(self, take sheet: Sheet) -> Sheet {
+  if @measures.is_empty() { fail Refusal("Tick at least one column.") }
+
+  known = Set.of(sheet.areas.map(area => area.key))
+  sheet.areas.append(@areas.filter(area => not known.has(area.key)))
+  for measure in @measures {
+    if measure.title.is_blank() { fail Refusal("Give each column a name.") }
+    if @measures.count(other => is_same_name(other.heading(), measure.heading())) > 1 {
+      fail Refusal(
+        "Two columns are called “{measure.heading()}”. Change the name or the period of one."
+      )
+    }
+
+    @fill(edit sheet, measure)
+  }
+
+  sheet
+}
+
+fn Pasted.fill(self, edit sheet: Sheet, measure: Measure) {
+  at = sheet.find_heading(measure.heading()) else sheet.columns.size
+  if at == sheet.columns.size {
+    id = sheet.new_id()
+    sheet.columns.push(measure.empty_column(id))
+  }
+
+  edit target = sheet.columns[at]
+  if target.unit == measure.unit and edit target.source is :pasted(figures) {
+    for row, area in @areas { figures[area.key] = measure.figures[row] }
+  } else {
+    fail Refusal("The sheet has a different kind of column called “{measure.heading()}”.")
+  }
+}
+
+// How many of the sheet's figures a measure would change.
+pub fn Pasted.count_replaced(self, measure: Measure, sheet: Sheet) -> Int {
+  at = sheet.find_heading(measure.heading()) else return 0
+  :pasted(figures) = sheet.columns[at].source else return 0
+  var count = 0
+  for row, area in @areas {
+    if figures.get(area.key) is some(held) and held != measure.figures[row] { count += 1 }
+  }
+
+  count
+}

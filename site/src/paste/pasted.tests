@@ -1,0 +1,90 @@
+import ../rules/place { places_in }
+
+fn figures_of(text: Str) -> List<List<Figure>> { Pasted.read(text).measures.map(it => it.figures) }
+
+fn refusal_of(text: Str) -> Text {
+  _ = Pasted.read(text).added_to(Sheet {}) catch e { return e.reason }
+  ""
+}
+
+test "cells copied from a spreadsheet" {
+  pasted =
+    Pasted.read("Area\tRenters 2023\tMOE\tNote\r\nA, Ohio\t1,200\t±90\tok\r\n\r\nB, Ohio\t300\r\n")
+  expect pasted.areas.map(it => it.name) == ["A, Ohio", "B, Ohio"] and pasted.unused == ["Note"]
+  expect pasted.measures == [
+    Measure {
+      title: "Renters",
+      period: "2023",
+      unit: :count,
+      margins_from: "MOE",
+      figures: [Figure(1200.0, 90.0), Figure(300.0, none)],
+    },
+  ]
+}
+
+test "a download from data.census.gov" {
+  pasted = Pasted.read("""
+    \u{feff}"GEO_ID","NAME","B25003_001E","B25003_001M","B25003_003E","B25003_003M",
+    "Geography","Geographic Area Name","Estimate!!Total:","Margin of Error!!Total:","Estimate!!Total:!!Renter occupied","Margin of Error!!Total:!!Renter occupied",
+    "1400000US39085200100","Census Tract 2001; Lake County; Ohio","1500","120","400","85",
+    """)
+  expect pasted.areas.map(it => it.name) == ["Census Tract 2001; Lake County; Ohio"]
+  expect pasted.measures.map(it => it.title) == ["Total", "Renter occupied"]
+  expect pasted.measures.map(it => it.figures[0]) == [Figure(1500.0, 120.0), Figure(400.0, 85.0)]
+}
+
+test "a table with its places across the top" {
+  pasted = Pasted.read("""
+    "Label (Grouping)","Ohio!!Estimate","Ohio!!Margin of Error","Iowa!!Estimate","Iowa!!Margin of Error"
+    "Total:","1,500","±120","900","*****"
+    "\u{a0}\u{a0}Renter occupied","400","±85","-","**"
+    """)
+  expect pasted.areas.map(it => it.name) == ["Ohio", "Iowa"]
+  expect pasted.measures.map(it => it.title) == ["Total", "Renter occupied"]
+  expect pasted.measures[0].figures == [Figure(1500.0, 120.0), Figure(900.0, 0.0)]
+  expect pasted.measures[1].figures == [Figure(400.0, 85.0), :missing(:withheld)]
+}
+
+test "margins are matched by heading, wherever they stand" {
+  headings = each("GEOID,Town,Poor,All,All MOE,Poor MOE", "GEOID,NAME,povE,allE,allM,povM")
+  expect figures_of("{headings}\n39,A,1,2,3,4") == [[Figure(1.0, 4.0)], [Figure(2.0, 3.0)]]
+}
+
+test "margins that could be either column's go to neither" {
+  pasted = Pasted.read("Area,Poor,All,MOE 1,MOE 2\nA,1,2,3,4")
+  expect pasted.measures.map(it => it.figures[0]) == [Figure(1.0, none), Figure(2.0, none)]
+  expect pasted.unused == ["MOE 1", "MOE 2"]
+}
+
+test "a row that's pasted twice is read once" {
+  expect figures_of("Area,Poor\nA,5 ±1\nA,5 ±1") == [[Figure(5.0, 1.0)]]
+}
+
+test "a table that would be misread is refused" {
+  expect refusal_of("hello").starts_with("Paste a row of headings")
+  expect refusal_of("A,5,1\nB,6,2").starts_with("The first row has figures")
+  expect refusal_of("Area,Poor,MOE\nA,1,200,90").starts_with("The row for A has more cells")
+  expect refusal_of("Area,Poor\nA,5\na,6").starts_with("There are two different rows for a.")
+  expect refusal_of("Area,Poor\n,5") == "One row has figures but no name."
+  expect refusal_of("Area,Mayor\nA,Lee") == "None of those columns has estimates in it."
+  expect refusal_of("Area,Poor,poor\nA,1,2").starts_with("Two columns are called “Poor”")
+}
+
+test "a second paste is matched by name, and leaves gaps where it has no row" {
+  first = Pasted.read("Area,Poor 2018\nA,1 ±1\nB,2 ±1").added_to(Sheet {})
+  second = Pasted.read("Area,Poor 2023,Poor 2018\nC,5 ±1,3 ±1\nb,6 ±1,4 ±1")
+  expect second.measures.map(it => second.count_replaced(it, first)) == [0, 1]
+
+  sheet = second.added_to(first)
+  expect places_in(sheet).map(it => it.figure(sheet, 0).value()) == [1.0, 4.0, 3.0]
+  expect places_in(sheet).map(it => it.figure(sheet, 1).value()) == [none, 6.0, 5.0]
+}
+
+const scraps: List<Text> = [
+  ",", ",", "\n", "\n", "\t", "\"", "Label", "A!!Estimate", "NAME", "MOE", "é", "12", "±", "2020",
+  " ",
+]
+
+test "no text makes the reader panic" (picks: List<u8>) {
+  _ = refusal_of(picks.map(pick => scraps[pick % scraps.size]).join(""))
+}
