@@ -1,0 +1,109 @@
+// One cell of the sheet, and how far its figure can be trusted.
+import json { Json }
+import ./amounts { Style }
+import ./area { Members }
+import ./column { Column, Formula }
+import ./figure { Figure }
+import ./place { Place, PlaceId }
+import ./sheet { Sheet }
+import ./significance { Verdict, judge, published_z }
+
+pub data CellId { place: PlaceId, column: Size }
+pub CellId is Json
+
+// From best to worst.
+pub table Trust | label: Str {
+  steady        | "Steady"
+  rough         | "Rough"
+  shaky         | "Shaky"
+  unknown       | "No margin"
+}
+
+// The limits on the standard error, as a percentage of the estimate.
+pub const rough_above = 15
+pub const shaky_above = 30
+
+pub fn trust_in(figure: Figure) -> Trust {
+  claim (result == :unknown) == not figure.has_margin()
+
+  :known(estimate) = figure else return :unknown
+  error = 100.0 * estimate.margin / published_z
+  if error > F64(shaky_above) * estimate.value.abs() { return :shaky }
+  if error > F64(rough_above) * estimate.value.abs() { :rough } else { :steady }
+}
+
+// Only a change has a `trend`, which says how its later figure stands against its earlier one.
+pub data Reading { figure: Figure, style: Style, trust: Trust, trend: Verdict? }
+
+// A change near zero can be very precise, so its error isn't weighed against its own size. It gets
+// the trust of its weaker end, and the verdict that picking its two ends would.
+pub fn Reading.new(sheet: Sheet, place: Place, column: Column) -> Reading {
+  figure = place.figure(sheet, column.id)
+  style = Style.usual(column.unit, is_signed: column.is_change())
+  if column.is_change() and figure.has_value() and column.formula() is some(formula) {
+    (earlier, later) = (place.figure(sheet, formula.first), place.figure(sheet, formula.second))
+    trust = weaker(trust_in(earlier), trust_in(later))
+    return Reading { figure, style, trust, trend: judge(later, earlier, sheet.level) }
+  }
+
+  Reading { figure, style, trust: trust_in(figure), trend: none }
+}
+
+fn weaker(a: Trust, b: Trust) -> Trust {
+  if Int(a) > Int(b) { a } else { b }
+}
+
+pub fn Reading.is_dimmed(self) -> Bool { @trust is :shaky | :unknown or @trend == :too_close }
+
+pub fn Reading.value_text(self) -> Text {
+  match @figure {
+    :known(estimate) => @style.value(estimate.value)
+    :no_margin(value) => @style.value(value)
+    :missing(gap) => amounts.gap_label(gap)
+  }
+}
+
+pub fn Reading.margin_text(self) -> Text {
+  match @figure {
+    :known(estimate) => "±{@style.distance(estimate.margin)}"
+    :no_margin(_) => "no margin"
+    :missing(_) => ""
+  }
+}
+
+pub data Cell { place: Place, column: Column, reading: Reading }
+
+pub fn Cell.find(sheet: Sheet, places: [Place], id: CellId) -> Cell? {
+  place = try places.first_where(it => it.id == id.place)
+  column = try sheet.column(id.column)
+  Cell { place, column, reading: Reading(sheet, place, column) }
+}
+
+pub fn Cell.id(self) -> CellId { CellId { place: @place.id, column: @column.id } }
+
+// The later and the earlier cell of a change.
+pub fn Cell.ends(self) -> (CellId, CellId)? {
+  if not @column.is_change() { return none }
+
+  formula = try @column.formula()
+  (
+    CellId { place: @place.id, column: formula.second },
+    CellId { place: @place.id, column: formula.first },
+  )
+}
+
+// The areas that leave a combined cell without its figure or its margin.
+pub fn Cell.areas_lacking(self, sheet: Sheet) -> List<Text> {
+  if @place.tier != :neighborhood { return [] }
+
+  lacking = @place.members.areas.filter(area => {
+    own = column.figure_for(sheet.columns, @column.id, Members.covering([area]))
+    match @reading.figure {
+      :known(_) => false
+      :no_margin(_) => own is :no_margin(_)
+      :missing(_) => own == @reading.figure
+    }
+  })
+
+  lacking.map(area => Text(area.short_name()))
+}
