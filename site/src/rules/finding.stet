@@ -1,0 +1,106 @@
+// What the significance test can't see, and a reporter should know before she prints.
+import ./amounts
+import ./cell { Cell }
+import ./comparison { Comparison, are_alike }
+import ./period
+import ./sheet { Sheet, is_same_name }
+
+pub table Ruling | label: Str {
+  solid          | "Solid enough to print"
+  with_care      | "Passes, but check first"
+  too_close      | "Too close to call"
+  untestable     | "Can’t be tested"
+}
+
+pub data Finding { comparison: Comparison, ruling: Ruling, cautions: List<Text> }
+
+pub fn Finding.new(sheet: Sheet, first: Cell, second: Cell) -> Finding {
+  claim result.comparison.level == sheet.level
+  claim (result.ruling == :solid)
+    == (result.comparison.verdict.is_clear() and result.cautions.is_empty())
+
+  comparison = Comparison(first, second, sheet.level)
+  cautions = cautions_for(sheet, first, second)
+  ruling: Ruling = match comparison.verdict {
+    :higher | :lower => if cautions.is_empty() { :solid } else { :with_care }
+    :too_close => :too_close
+    :untestable => :untestable
+  }
+
+  Finding { comparison, ruling, cautions }
+}
+
+// The cautions go wherever the sentence is copied to.
+pub fn Finding.text(self) -> Text {
+  sentence = @comparison.sentence().text()
+  if @cautions.is_empty() { sentence } else { "{sentence} [Check first: {@cautions.join(" ")}]" }
+}
+
+fn cautions_for(sheet: Sheet, first: Cell, second: Cell) -> List<Text> {
+  if not are_alike(first, second) {
+    return ["These are different kinds of figure, so the gap between them means nothing."]
+  }
+
+  var cautions = [about_figure(first), about_figure(second)].filter_map(it => it)
+  if first.place.id != second.place.id and first.place.overlaps(second.place) {
+    cautions.push(
+      "{first.place.name} and {second.place.name} overlap, but the test treats them as independent."
+    )
+  }
+
+  if not is_same_name(first.column.title, second.column.title) {
+    cautions.push(
+      "These are different measures. Make sure that they can be compared, and that neither includes the other."
+    )
+  }
+
+  cautions += about_periods(sheet, first.column.id, second.column.id)
+  for (later, earlier) in [first.ends(), second.ends()].filter_map(it => it) {
+    cautions += about_periods(sheet, earlier.column, later.column)
+  }
+
+  distinct(cautions)
+}
+
+fn about_figure(cell: Cell) -> Text? {
+  label = "{cell.place.name} ({cell.column.heading()})"
+  match cell.reading.figure {
+    :missing(gap) => "{label} has no figure. {amounts.gap_reason(gap)}"
+    :no_margin(_) => "{label} has no margin of error, so there’s no telling how far off it is."
+    :known(estimate) if estimate.margin == 0.0 =>
+      "{label} has a margin of zero, so it’s tested as exact."
+    :known(_) if cell.reading.trust == :shaky =>
+      "{label} is shaky, so don’t lean on its exact number."
+    :known(estimate) if cell.column.is_change() and estimate.value < 0.0 =>
+      "Changes are compared with their signs, so −2 counts as more than −10."
+    :known(_) => none
+  }
+}
+
+fn about_periods(sheet: Sheet, first_id: Size, second_id: Size) -> List<Text> {
+  first = sheet.column(first_id) else return []
+  second = sheet.column(second_id) else return []
+  var cautions = List<Text>()
+  if period.overlap(first.period, second.period) {
+    cautions.push(
+      "The survey periods overlap, and the Census Bureau advises against comparing those."
+    )
+  }
+
+  if first.unit == :dollars and first.period != second.period {
+    cautions.push(
+      "Dollars from different years have to be adjusted for inflation, which this sheet doesn’t do."
+    )
+  }
+
+  cautions
+}
+
+fn distinct(texts: [Text]) -> List<Text> {
+  var kept = List<Text>()
+  for text in texts {
+    if not kept.has(text) { kept.push(text) }
+  }
+
+  kept
+}

@@ -1,0 +1,60 @@
+import ../paste/pasted { Pasted }
+import ./fixtures { cell_at, small_sheet }
+
+fn compare(first: (Str, Str), second: (Str, Str), sheet: Sheet) -> Finding {
+  Finding(sheet, cell_at(sheet, first.0, first.1), cell_at(sheet, second.0, second.1))
+}
+
+test "two places, at two levels" {
+  var sheet = small_sheet()
+  ash = ("Ash", "Poor people, 2023")
+  cedar = ("Cedar", "Poor people, 2023")
+  expect compare(ash, cedar, sheet).ruling == :solid
+  expect compare(ash, cedar, sheet).text()
+    == "In 2023, the number of poor people in Ash (about 300, ±30) was higher than that in Cedar (about 245, ±40), according to census survey estimates."
+
+  sheet.level = :ninety_five
+  expect compare(ash, cedar, sheet).ruling == :too_close
+  expect compare(ash, cedar, sheet).text()
+    == "In 2023, the number of poor people in Ash (about 300, ±30) was not clearly different from that in Cedar (about 245, ±40), given the survey’s margins of error."
+}
+
+test "one place at two times, with a caution that's copied too" {
+  finding = compare(("Ash", "Median rent, 2018"), ("Ash", "Median rent, 2023"), small_sheet())
+  expect finding.ruling == :with_care
+  expect finding.text().starts_with(
+    "In Ash, the median rent in 2018 (about $800, ±$30) was lower than that in 2023 (about $900, ±$40), according to census survey estimates. [Check first: Dollars from different years"
+  )
+}
+
+test "a withheld estimate, a missing margin and a different unit can't be tested" {
+  (first, second, reason) = each(
+    (("Ash", "Poverty rate"), ("South", "Poverty rate"), "was withheld"),
+    (("Ash", "Residents"), ("Dogwood", "Residents"), "has no margin"),
+    (("Ash", "Residents"), ("Ash", "Median rent"), "different kinds"),
+    (("Ash", "Poverty rate"), ("Birch", "Growth"), "different kinds"),
+  )
+  finding = compare(first, second, small_sheet())
+  expect finding.ruling == :untestable and finding.text().contains(reason)
+  expect not finding.text().contains("higher") and not finding.text().contains("lower")
+}
+
+test "a comparison that passes isn't called solid while there's a doubt" {
+  (first, second, doubt) = each(
+    (("North", "Residents"), ("Ash", "Residents"), "North and Ash overlap"),
+    (("Birch", "Poor people, 2018"), ("Cedar", "Poor people, 2018"), "is shaky"),
+    (("Ash", "Residents"), ("Ash", "Poor people, 2023"), "different measures"),
+    (("Ash", "Growth"), ("Cedar", "Growth"), "with their signs"),
+  )
+  finding = compare(first, second, small_sheet())
+  expect finding.ruling == :with_care and finding.cautions is [only] and only.contains(doubt)
+}
+
+test "overlapping periods and exact counts are pointed out" {
+  sheet =
+    Pasted.read("Area,Homes 2017-2021,Homes 2019-2023\nAsh,100 ±5,200 ±*****").added_to(Sheet {})
+  cautions = compare(("Ash", "Homes, 2017"), ("Ash", "Homes, 2019"), sheet).cautions
+  expect cautions is [exact, periods]
+    and exact.contains("tested as exact")
+    and periods.contains("periods overlap")
+}
