@@ -17,6 +17,7 @@ pub data Sheet {
   columns: List<Column> = [],
   level: Level = :ninety,
   next_id: Size = 0,
+  is_sample: Bool = false,
 }
 
 pub Sheet is Json

@@ -1,0 +1,54 @@
+// What the grid shows: its rows and columns, their order, and which rows are ticked.
+import fields
+import extra/data_table
+import ./desk
+import ./rules/column { Column }
+import ./rules/place { Place }
+
+pub table Group | label: Str {
+  neighborhoods | "Neighborhoods"
+  areas         | "Areas"
+  wider         | "Wider areas and totals"
+}
+
+pub data Row { id: Text, name: Text, group: Group, position: Size }
+pub Row is fields.Fields
+
+// The reporter's own columns come first, since the story is usually in them.
+pub live columns = desk.sheet.columns.sorted_by(column => column.formula() is none)
+
+live rows = List.filled_by(desk.places.size, position => row_for(desk.places[position], position))
+
+live headers = [
+  data_table.column("name", "Place", sortable: false, width: 150),
+  data_table.column("group", "Kind", options: group_labels(), hidden: true, searchable: false),
+] + @columns.map(header_for)
+
+pub live table = data_table.table(@rows, row => row.id, @headers, is_paged: false, selectable: true)
+
+fn row_for(place: Place, position: Size) -> Row {
+  group: Group = match place.tier {
+    :neighborhood => :neighborhoods
+    :area => :areas
+    :wider(_) => :wider
+  }
+
+  Row { id: place.id.text(), name: place.name, group, position }
+}
+
+fn group_labels() -> List<data_table.FilterOption> {
+  Group.all.map(group => data_table.FilterOption { value: group.name, label: group.label })
+}
+
+fn header_for(column: Column) -> data_table.Column {
+  data_table.column(
+    "{column.id}",
+    column.heading(),
+    width: 124,
+    cell_class: "figure-cell",
+    has_data: false,
+  )
+}
+
+// Where the column that the table calls `field` is in `columns`.
+pub fn column_position(field: Str) -> Size? { @columns.find_where(it => it.id == field.to_int()) }

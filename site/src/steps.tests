@@ -1,0 +1,15 @@
+// Steps that the page's tests share.
+import test_tabs { BrowserTab, css }
+
+// The cell in a place's row, counting its figures from 1.
+pub fn cell(place: Str, number: Int) -> Text {
+  css("tr[data-place='{place}'] > :nth-child({number + 2}) .figure")
+}
+
+pub fn row(tab: BrowserTab, place: Str) -> List<Text> {
+  tab.texts(css("tr[data-place='{place}'] .figure"))
+}
+
+pub fn is_dimmed(tab: BrowserTab, place: Str, number: Int) -> Bool {
+  (tab.attribute(cell(place, number), "class") else "").contains("dimmed")
+}

@@ -1,0 +1,87 @@
+// The grid of places and figures.
+import extra/data_table
+import ../desk
+import ../grid_state
+import ../rules/cell { Reading }
+import ../rules/column { Column }
+import ../rules/place { Place }
+
+pub view SheetGrid() {
+  <data_table.Table
+    table={grid_state.table}
+    label="Estimates"
+    cards={false}
+    header={Header}
+    body={Body}
+    class="pin-first sheet-grid"
+  />
+}
+
+// GroupedTable has no slot for a header, so this puts its parts together in a plain Table.
+view Body() {
+  live grouping = data_table.grouping(grid_state.table, "group")
+
+  for index, line in @grouping.lines key @grouping.key_of(line) row_height 48 {
+    match line {
+      :heading(at) => {
+        group = @grouping.groups.get(at) else continue
+        <data_table.GroupRow
+          table={grid_state.table}
+          index={index}
+          group={group}
+          on.fold={@grouping.set_folded(group, value)}
+        />
+      }
+      :row(position) => {
+        row = grid_state.table.row_at(position) else continue
+        <data_table.TableRow
+          table={grid_state.table}
+          index={index}
+          row={row}
+          cell={GridCell}
+          data-place={row.record.name}
+        />
+      }
+    }
+  }
+}
+
+view GridCell(row: grid_state.Row, field: Text) {
+  place = desk.places.get(row.position) else return
+
+  if grid_state.column_position(field) is some(at) {
+    <FigureCell place={place} column={grid_state.columns[at]}/>
+  } else {
+    <span class="place" title={place.name}>{place.name}</span>
+    if place.tier == :neighborhood {
+      " " <small class="muted">{place.members.areas.size.with_noun("area")}</small>
+    }
+  }
+}
+
+view Header(index: Size, header: data_table.Column) {
+  if grid_state.column_position(header.field) is some(at) {
+    <ColumnHeader column={grid_state.columns[at]}/>
+  } else {
+    <data_table.Header table={grid_state.table} index={index} column={header}/>
+  }
+}
+
+view ColumnHeader(column: Column) {
+  <th scope="col" class="column-header">{column.title} " " <small>{column.period}</small></th>
+}
+
+view FigureCell(place: Place, column: Column) {
+  live reading = Reading(desk.sheet, place, column)
+
+  <button
+    class="plain figure"
+    class.dimmed={@reading.is_dimmed()}
+    class.rough={@reading.trust == :rough}
+    class.absent={not @reading.figure.has_value()}
+  >
+    <span class="value">{@reading.value_text()}</span>
+    " "
+    <small>{@reading.margin_text()}</small>
+  </button>
+}
