@@ -76,6 +76,24 @@ main { display: grid; grid-template-columns: minmax(0, 1fr); gap: 1.5rem; }
   td.figure-cell { padding: 0; }
 }
 
+.first { --pencil: var(--first); }
+.second { --pencil: var(--second); }
+
+.story {
+  display: flex;
+  flex-direction: column;
+  min-height: 0;
+  border: 1px solid var(--border);
+  background: var(--paper);
+}
+
+.story-panel { display: grid; grid-template-columns: minmax(0, 1fr); gap: 1rem; padding: 1.1rem; overflow-y: auto; }
+
+.prompt {
+  h2 { margin-bottom: 0.4rem; font-size: 1.3rem; }
+  p { color: var(--muted-foreground); }
+}
+
 @media screen {
   .sheet-grid { max-height: 62dvh; }
 }

@@ -1,6 +1,9 @@
 import extra/data_table
+import widgets/toasts
 import ./desk
 import ./grid_state
+import ./rules/significance { Level }
+import ./views/compare { ComparePanel }
 import ./views/sheet_grid { SheetGrid }
 
 view Page() {
@@ -10,6 +13,7 @@ view Page() {
         <h1>"Survey Margin Story Sheet"</h1>
         <p>"Which census comparisons are solid enough to print?"</p>
       </hgroup>
+      <LevelChooser/>
     </header>
     <main>
       <section class="worksheet" aria-label="Sheet">
@@ -22,7 +26,22 @@ view Page() {
         <SheetGrid/>
         <Legend/>
       </section>
+      <aside class="story" aria-label="Story"><div class="story-panel"><ComparePanel/></div></aside>
     </main>
+    <toasts.ToastList/>
+  </div>
+}
+
+view LevelChooser() {
+  <div class="row">
+    <span id="level-label" class="muted">"Test differences at"</span>
+    <div class="segmented" role="group" aria-labelledby="level-label">
+      for level in Level.all {
+        <button aria-pressed={desk.sheet.level == level} on.click={desk.set_level(level)}>
+          "{level.percent}%"
+        </button>
+      }
+    </div>
   </div>
 }
 

@@ -44,7 +44,7 @@ fn header_for(column: Column) -> data_table.Column {
   data_table.column(
     "{column.id}",
     column.heading(),
-    width: 124,
+    width: 112,
     cell_class: "figure-cell",
     has_data: false,
   )

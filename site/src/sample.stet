@@ -1,6 +1,7 @@
 // The sheet that a first visit opens on. The town and its figures are made up.
 import ./paste/pasted { Pasted }
 import ./rules/area { Area }
+import ./rules/cell { CellId }
 import ./rules/column { Formula }
 import ./rules/sheet { Sheet }
 
@@ -23,3 +24,9 @@ fn build() -> Sheet {
 }
 
 fn tracts(numbers: [Int]) -> List<Area> { numbers.map(number => Area("Tract {number}")) }
+
+// The sample opens with two neighborhoods' latest poverty rates picked, to show what the page does.
+pub fn opening_picks(sheet: Sheet) -> List<CellId> {
+  if not sheet.is_sample or sheet.neighborhoods.size < 2 { return [] }
+  sheet.neighborhoods[..2].map(it => CellId { place: :neighborhood(it.id), column: 6 })
+}

@@ -13,3 +13,7 @@ pub fn row(tab: BrowserTab, place: Str) -> List<Text> {
 pub fn is_dimmed(tab: BrowserTab, place: Str, number: Int) -> Bool {
   (tab.attribute(cell(place, number), "class") else "").contains("dimmed")
 }
+
+pub fn stamp(tab: BrowserTab) -> Text { tab.texts(css(".stamp")).join("|") }
+
+pub fn sentence(tab: BrowserTab) -> Text { tab.texts(css(".sentence")).join("|") }

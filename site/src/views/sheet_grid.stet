@@ -4,7 +4,7 @@ import ../desk
 import ../grid_state
 import ../rules/cell { Reading }
 import ../rules/column { Column }
-import ../rules/place { Place }
+import ./figure_cell { FigureCell }
 
 pub view SheetGrid() {
   <data_table.Table
@@ -69,19 +69,4 @@ view Header(index: Size, header: data_table.Column) {
 
 view ColumnHeader(column: Column) {
   <th scope="col" class="column-header">{column.title} " " <small>{column.period}</small></th>
-}
-
-view FigureCell(place: Place, column: Column) {
-  live reading = Reading(desk.sheet, place, column)
-
-  <button
-    class="plain figure"
-    class.dimmed={@reading.is_dimmed()}
-    class.rough={@reading.trust == :rough}
-    class.absent={not @reading.figure.has_value()}
-  >
-    <span class="value">{@reading.value_text()}</span>
-    " "
-    <small>{@reading.margin_text()}</small>
-  </button>
 }

@@ -1,0 +1,64 @@
+import test_tabs { css, open_tab, role }
+import ./steps { cell, sentence, stamp }
+
+with test_tabs
+
+test "the page opens on a sentence, which can be swapped round and copied" {
+  tab = open_tab("/")
+  expect stamp(tab) == "Solid enough to print"
+  expect sentence(tab)
+    == "In 2019–2023, the poverty rate in Millrace (about 31.1%, ±4.0 points) was higher than that in Old Harbor (about 15.1%, ±3.2 points), according to census survey estimates."
+  tab.click("Swap")
+  expect sentence(tab)
+    .contains("Old Harbor (about 15.1%, ±3.2 points) was lower than that in Millrace")
+  tab.click("Copy")
+  expect tab.copied() == sentence(tab)
+}
+
+test "a stricter test takes back a rise, and is remembered" {
+  tab = open_tab("/")
+  tab.click(cell("Millrace", 3))
+  expect sentence(tab).starts_with(
+    "In Millrace, the poverty rate in 2019–2023 (about 31.1%, ±4.0 points) was higher than that in 2014–2018"
+  )
+  tab.click(role(:button, "99%"))
+  expect stamp(tab) == "Too close to call" and not sentence(tab).contains("higher")
+  expect tab.texts(css(".meter b")) == ["7.6 points", "8.6 points"]
+  tab.reload()
+  expect tab.attribute(role(:button, "99%"), "aria-pressed") == "true"
+}
+
+test "one pick marks the rest of its column, and picking it again drops it" {
+  tab = open_tab("/")
+  tab.click(cell("Tract 401", 8))
+  expect tab.texts(css(".standing")).join("") == "▼▼▼≈≈≈▲▲≈≈"
+  tab.click(cell("Tract 401", 8))
+  expect tab.count(css(".standing")) == 0 and tab.is_visible("Pick two figures")
+}
+
+test "a withheld figure or a missing margin gives nothing to print" {
+  tab = open_tab("/")
+  for place in ["Tract 501", "Tract 403"] {
+    tab.click(cell("Millrace", 2))
+    tab.click(cell(place, 2))
+    expect stamp(tab) == "Can’t be tested"
+      and tab.is_disabled("Copy")
+      and tab.count(css(".meter")) == 0
+  }
+}
+
+test "the drawings are to scale" {
+  tab = open_tab("/")
+  tab.click(cell("Tract 101", 5))
+  tab.click(cell("Tract 102", 5))
+
+  // 4,120 ±388 and 3,655 ±341 span 3,314 to 4,508.
+  expect tab.texts(css(".intervals text")) == ["3,314", "4,508"]
+  expect tab.attribute(css(".first .band"), "x1") == "35%"
+    and tab.attribute(css(".first circle"), "cx") == "67.5%"
+  expect tab.attribute(css(".second .band"), "x2") == "57.1%"
+
+  // The gap is 465, the hurdle is 516.6, and the scale ends at 1.06 × 808.9.
+  expect tab.attribute(css(".gap"), "width") == "54.2%"
+    and tab.attribute(css(".chosen line"), "x1") == "60.2%"
+}

@@ -1,0 +1,68 @@
+// What can be said about the picked cells.
+import icons { Icon }
+import widgets/toasts
+import ../picks
+import ../rules/finding { Finding }
+import ./plots { Evidence }
+
+pub view ComparePanel() {
+  if picks.finding is some(finding) {
+    comparison = finding.comparison
+    <FindingText finding={finding}/>
+    <div class="row tools">
+      <button
+        class="small"
+        disabled={finding.ruling == :untestable}
+        on.click={copy_text(finding.text())}
+      >
+        <Icon name={icons.clipboard}/>"Copy"
+      </button>
+      <button
+        class="small ghost"
+        on.click={picks.pick_pair(comparison.second.id(), comparison.first.id())}
+      >
+        <Icon name={icons.arrow_left_right}/>"Swap"
+      </button>
+      <button class="small ghost" on.click={picks.clear()}><Icon name={icons.x}/>"Clear"</button>
+    </div>
+    <Evidence comparison={comparison}/>
+  } else if picks.cells.is_empty() {
+    <div class="prompt">
+      <h2>"Pick two figures"</h2>
+      <p>
+        "Click two places in one column, or one place in two periods. You’ll get a sentence that says no more than the margins allow."
+      </p>
+    </div>
+  } else {
+    <div class="prompt">
+      <h2>"Now pick a second figure"</h2>
+      <p>
+        "In this column, ▲ is clearly above your pick, ▼ is clearly below it, and ≈ is too close to call."
+      </p>
+    </div>
+  }
+}
+
+pub view FindingText(finding: Finding) {
+  sentence = finding.comparison.sentence()
+
+  <div class="finding {finding.ruling.name}" role="status">
+    <p class="stamp">{finding.ruling.label}</p>
+    <p class="sentence">"{sentence.before} " <mark>{sentence.link}</mark> " {sentence.after}"</p>
+    if not finding.cautions.is_empty() {
+      <ul class="cautions">
+        for caution in finding.cautions { <li>{caution}</li> }
+      </ul>
+    }
+  </div>
+}
+
+pub action copy_text(text: Text) {
+  restart if running
+
+  if await Clipboard.write(text) {
+    toasts.show("Copied.", kind: :success)
+  } else {
+    toasts.show("This browser wouldn’t copy it. Select the text instead.", kind: :error)
+  }
+}
