@@ -17,6 +17,7 @@
 }
 
 body { background: var(--newsprint); }
+p { margin: 0; }
 
 .desk {
   display: flex;
@@ -42,6 +43,7 @@ main { display: grid; grid-template-columns: minmax(0, 1fr); gap: 1.5rem; }
 
 .worksheet { display: flex; flex-direction: column; gap: 0.6rem; min-height: 0; }
 .tools { --gap: 0.4rem; }
+.tools input { flex: 1 1 7rem; width: 7rem; max-width: 13rem; }
 .sample-note { font-size: 0.85rem; color: var(--muted-foreground); }
 .sample-note b { color: var(--bad); }
 
@@ -93,6 +95,21 @@ main { display: grid; grid-template-columns: minmax(0, 1fr); gap: 1.5rem; }
   h2 { margin-bottom: 0.4rem; font-size: 1.3rem; }
   p { color: var(--muted-foreground); }
 }
+
+dialog { background: var(--paper); }
+dialog h2 { font: 700 1.4rem var(--font-heading); }
+
+.form-dialog {
+  width: min(32rem, 100vw - 1.5rem);
+  max-width: none;
+  padding-bottom: 0;
+
+  &.wide { width: min(52rem, 100vw - 1.5rem); }
+  form { grid-template-columns: minmax(0, 1fr); max-width: none; }
+  footer { position: sticky; bottom: 0; flex-wrap: wrap; padding-block: 0.75rem 1.25rem; background: var(--paper); }
+}
+
+.problem { flex-basis: 100%; color: var(--bad); font-weight: 600; }
 
 @media screen {
   .sheet-grid { max-height: 62dvh; }

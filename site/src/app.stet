@@ -1,13 +1,16 @@
-import extra/data_table
 import widgets/toasts
+import widgets/tooltips
 import ./desk
-import ./grid_state
+import ./dialogs
 import ./rules/significance { Level }
+import ./views/combine_dialog { CombineDialog }
 import ./views/compare { ComparePanel }
+import ./views/paste_dialog { PasteDialog }
 import ./views/sheet_grid { SheetGrid }
+import ./views/toolbar { Toolbar }
 
 view Page() {
-  <div class="desk">
+  <div class="desk" on.paste={take_paste(event)}>
     <header class="masthead">
       <hgroup>
         <h1>"Survey Margin Story Sheet"</h1>
@@ -17,19 +20,47 @@ view Page() {
     </header>
     <main>
       <section class="worksheet" aria-label="Sheet">
-        <div class="row tools">
-          <data_table.Search table={grid_state.table} label="Find a place"/>
-        </div>
+        <Toolbar/>
+        if desk.is_unreadable {
+          <p class="alert warning">"The sheet that was saved here couldn’t be read."</p>
+        }
         if desk.sheet.is_sample {
-          <p class="sample-note"><b>"Sample."</b> " This town and its figures are made up."</p>
+          <p class="sample-note">
+            <b>"Sample."</b>
+            " This town and its figures are made up. Click any two figures, or paste your own table."
+          </p>
         }
         <SheetGrid/>
         <Legend/>
       </section>
       <aside class="story" aria-label="Story"><div class="story-panel"><ComparePanel/></div></aside>
     </main>
+    <OpenDialog/>
     <toasts.ToastList/>
+    <tooltips.Tooltips/>
   </div>
+}
+
+// A table can be pasted anywhere on the page.
+fn take_paste(event: TextEvent) {
+  if event.in_text_field or dialogs.current is not none { return }
+
+  event.prevent_default()
+  dialogs.open(:paste(event.text))
+}
+
+view OpenDialog() {
+  dialog = dialogs.current else return
+
+  match dialog {
+    :paste(text) => <PasteDialog initial={text}/>
+    :combine(areas) => <CombineDialog picked={areas}/>
+    :change_neighborhood(it) => <CombineDialog
+      picked={it.members.areas}
+      replacing={it.id}
+      old_name={it.name}
+    />
+  }
 }
 
 view LevelChooser() {

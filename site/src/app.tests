@@ -40,6 +40,5 @@ test "shaky figures, missing margins and unclear changes are dimmed" {
 test "the search finds places by name" {
   tab = open_tab("/")
   tab.type("Find a place", "tract 30")
-  wait(1s)
   expect tab.texts(css(".place")) == ["Tract 301", "Tract 302"]
 }

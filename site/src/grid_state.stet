@@ -1,5 +1,6 @@
 // What the grid shows: its rows and columns, their order, and which rows are ticked.
 import fields
+import text_search
 import extra/data_table
 import ./desk
 import ./rules/column { Column }
@@ -17,11 +18,18 @@ pub Row is fields.Fields
 // The reporter's own columns come first, since the story is usually in them.
 pub live columns = desk.sheet.columns.sorted_by(column => column.formula() is none)
 
-live rows = List.filled_by(desk.places.size, position => row_for(desk.places[position], position))
+pub var search = ""
+var ticked_before_search = Set<Text>()
+
+live all_rows = List.filled_by(desk.places.size, at => row_for(desk.places[at], at))
+
+live rows = @all_rows.filter(
+  row => text_search.contains(row.name, @search) or @ticked_before_search.has(row.id)
+)
 
 live headers = [
   data_table.column("name", "Place", sortable: false, width: 150),
-  data_table.column("group", "Kind", options: group_labels(), hidden: true, searchable: false),
+  data_table.column("group", "Kind", options: group_labels(), hidden: true),
 ] + @columns.map(header_for)
 
 pub live table = data_table.table(@rows, row => row.id, @headers, is_paged: false, selectable: true)
@@ -52,3 +60,20 @@ fn header_for(column: Column) -> data_table.Column {
 
 // Where the column that the table calls `field` is in `columns`.
 pub fn column_position(field: Str) -> Size? { @columns.find_where(it => it.id == field.to_int()) }
+
+// The table's own search unticks the rows that it hides. This one leaves ticked rows showing, so
+// that a neighborhood can be gathered over several searches.
+pub fn find(text: Str) {
+  @ticked_before_search = @table.selected
+  @search = text
+}
+
+// Drops the ticks and the search, so that rows that have just been added aren't hidden.
+pub fn show_all() {
+  @table.clear_selection()
+  find("")
+}
+
+pub fn ticked_places() -> List<Place> {
+  desk.places.filter(place => @table.selected.has(place.id.text()))
+}

@@ -17,3 +17,21 @@ pub fn is_dimmed(tab: BrowserTab, place: Str, number: Int) -> Bool {
 pub fn stamp(tab: BrowserTab) -> Text { tab.texts(css(".stamp")).join("|") }
 
 pub fn sentence(tab: BrowserTab) -> Text { tab.texts(css(".sentence")).join("|") }
+
+pub fn paste_table(tab: BrowserTab, text: Str) {
+  tab.click("Paste data")
+  tab.paste("Table", text)
+  tab.click("Add to sheet")
+}
+
+pub fn problem(tab: BrowserTab) -> Text { tab.texts(css(".problem")).join("|") }
+
+pub fn start_combining(tab: BrowserTab, places: [Str]) {
+  for place in places { tab.click("Select {place}") }
+  tab.click("Combine {places.size.with_noun("row")}")
+}
+
+pub fn save_neighborhood(tab: BrowserTab, name: Str) {
+  tab.type("Name", name)
+  tab.click("Save neighborhood")
+}

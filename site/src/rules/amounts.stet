@@ -52,6 +52,13 @@ fn digits(size: F64, places: Int) -> Text {
   if fraction is some(decimals) { "{grouped}.{decimals}" } else { grouped }
 }
 
+const most_listed = 5
+
+pub fn listed(names: [Text]) -> Text {
+  if names.size <= most_listed { return names.join(", ") }
+  "{names[..most_listed].join(", ")} and {names.size - most_listed} more"
+}
+
 pub table gap_label(gap: Gap) -> Str {
   :withheld    => "withheld"
   :off_scale   => "off scale"
@@ -81,3 +88,4 @@ expect [2.0, 0.02, 0.0].map(it => Style.usual(:percent).distance(it))
   == ["2.0 points", "0.02 points", "0.0 points"]
 
 expect Style.usual(:percent).telling_apart(12.31, 12.34).value(12.31) == "12.31%"
+expect listed(["a", "b", "c", "d", "e", "f", "g"]) == "a, b, c, d, e and 2 more"

@@ -1,9 +1,13 @@
 // The grid of places and figures.
 import extra/data_table
 import ../desk
+import ../dialogs
 import ../grid_state
+import ../rules/amounts
 import ../rules/cell { Reading }
 import ../rules/column { Column }
+import ../rules/place { Place }
+import ../rules/sheet { Neighborhood }
 import ./figure_cell { FigureCell }
 
 pub view SheetGrid() {
@@ -52,11 +56,29 @@ view GridCell(row: grid_state.Row, field: Text) {
   if grid_state.column_position(field) is some(at) {
     <FigureCell place={place} column={grid_state.columns[at]}/>
   } else {
-    <span class="place" title={place.name}>{place.name}</span>
-    if place.tier == :neighborhood {
-      " " <small class="muted">{place.members.areas.size.with_noun("area")}</small>
-    }
+    <PlaceName place={place}/>
   }
+}
+
+view PlaceName(place: Place) {
+  <span class="place" data-tip={amounts.listed(place.members.areas.map(area => area.name))}>
+    {place.name}
+  </span>
+
+  :neighborhood(id) = place.id else return
+  count = place.members.areas.size.with_noun("area")
+
+  <button
+    class="link members"
+    aria-label="Change the {count} of {place.name}"
+    on.click={dialogs.open(:change_neighborhood(Neighborhood {
+      id,
+      name: place.name,
+      members: place.members,
+    }))}
+  >
+    {count}
+  </button>
 }
 
 view Header(index: Size, header: data_table.Column) {

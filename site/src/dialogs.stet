@@ -1,0 +1,11 @@
+// Which dialog is open, if any.
+import ./rules/area { Area }
+import ./rules/sheet { Neighborhood }
+
+pub type Dialog = paste(Text) | combine(List<Area>) | change_neighborhood(Neighborhood)
+
+pub var current: Dialog? = none
+
+pub fn open(dialog: Dialog) { @current = dialog }
+
+pub fn close() { @current = none }

@@ -1,0 +1,74 @@
+// Makes a neighborhood, or changes one.
+import text_search
+import widgets/combobox
+import ../desk
+import ../dialogs
+import ../grid_state
+import ../rules/amounts
+import ../rules/area { Area, Members }
+import ./form_dialog { FormDialog }
+
+const most_suggestions = 50
+
+// `picked` may have an area several times, as when a neighborhood and one of its areas are ticked.
+pub view CombineDialog(picked: List<Area>, replacing: Size? = none, old_name: Str = "") {
+  var name: Text = old_name
+  var keys = Set.of(picked.map(area => area.key))
+  var search = ""
+  var problem = ""
+
+  live areas = desk.sheet.areas.filter(area => @keys.has(area.key))
+  live members = Members.covering(@areas)
+  live repeated = @areas.filter(area => picked.count(other => other.key == area.key) > 1)
+  live nested = @areas.filter(area => not @members.areas.has(area))
+  live found = desk.sheet.areas.filter(
+    area => not @keys.has(area.key) and text_search.contains(area.name, @search)
+  )
+
+  fn save() {
+    var changed = copy desk.sheet
+    changed.combine(@name, @areas, replacing) catch e {
+      @problem = e.reason
+      return
+    }
+
+    desk.keep(changed)
+    grid_state.show_all()
+    dialogs.close()
+  }
+
+  <FormDialog
+    title={if replacing is none { "Combine into a neighborhood" } else { "Change a neighborhood" }}
+    accept="Save neighborhood"
+    problem={edit @problem}
+    on.submit={save()}
+  >
+    <label>"Name" <input autofocus autocomplete="off" value={edit @name}/></label>
+    <div>
+      <label for="members">"Areas in it"</label>
+      <combobox.MultiSelect
+        id="members"
+        chosen={@areas.map(option_for)}
+        options={@found[..min(@found.size, most_suggestions)].map(option_for)}
+        no_options="No other area has that name."
+        on.search={@search = value}
+        on.change={@keys = Set.of(value.map(option => option.value))}
+      />
+    </div>
+    if not @repeated.is_empty() {
+      <p class="alert">"In more than one ticked row, and counted once: {names(@repeated)}."</p>
+    }
+    if not @nested.is_empty() {
+      <p class="alert">"Inside another of these areas, and so left out: {names(@nested)}."</p>
+    }
+    <small class="muted">
+      "The page knows areas by their names. It can see that a tract is in its county, but not that a city or a ZIP code overlaps it, so combine areas of one kind."
+    </small>
+  </FormDialog>
+}
+
+fn option_for(area: Area) -> combobox.Option {
+  combobox.Option { value: area.key, label: area.name }
+}
+
+fn names(areas: [Area]) -> Text { amounts.listed(areas.map(area => Text(area.short_name()))) }

@@ -1,0 +1,59 @@
+import test_tabs { css, open_tab, role, wait }
+import ../steps { paste_table, problem, row, save_neighborhood, sentence, stamp, start_combining }
+
+with test_tabs
+
+test "a tract that's ticked along with its neighborhood is counted once" {
+  tab = open_tab("/")
+  start_combining(tab, ["Millrace", "Tract 101", "Tract 201"])
+  expect tab.texts(css(".alert")) == ["In more than one ticked row, and counted once: Tract 101."]
+  save_neighborhood(tab, "Riverside")
+
+  // 4,120 + 3,655 + 4,870 + 3,310, and √(388² + 341² + 420² + 305²).
+  expect row(tab, "Riverside")[4] == "15,955 ±732"
+  expect tab.is_visible("Combine rows")
+}
+
+test "a tract that's ticked along with its county is left out" {
+  tab = open_tab("/")
+  paste_table(tab, "Area\tHomes\nTract 1; Lake\t100 ±5\nLake\t900 ±30\nPine\t500 ±40")
+  start_combining(tab, ["Tract 1", "Lake", "Pine"])
+  expect tab.texts(css(".alert")) == ["Inside another of these areas, and so left out: Tract 1."]
+  save_neighborhood(tab, "Region")
+  expect row(tab, "Region") == ["1,400 ±50"]
+}
+
+test "one area, or no name, isn't a neighborhood" {
+  tab = open_tab("/")
+  start_combining(tab, ["Tract 101"])
+  save_neighborhood(tab, "Alone")
+  expect problem(tab) == "A neighborhood needs two or more separate areas."
+  tab.click("Cancel")
+  tab.click("Select Tract 102")
+  tab.click("Combine 2 rows")
+  tab.click("Save neighborhood")
+  expect problem(tab) == "Give the neighborhood a name."
+}
+
+test "adding a withheld tract to a neighborhood takes back its sentence" {
+  tab = open_tab("/")
+  expect sentence(tab).contains("higher")
+  tab.click("Change the 3 areas of Millrace")
+  tab.type("Areas in it", "501")
+  tab.click(role(:option, "Tract 501"))
+  tab.click("Save neighborhood")
+  expect row(tab, "Millrace")[1..4] == ["withheld", "withheld", "3,004 ±503"]
+  expect stamp(tab) == "Can’t be tested" and not sentence(tab).contains("higher")
+}
+
+test "rows can be ticked across several searches" {
+  tab = open_tab("/")
+  for name in ["Tract 403", "Tract 101"] {
+    tab.type("Find a place", name)
+    tab.click("Select {name}")
+  }
+
+  tab.click("Combine 2 rows")
+  save_neighborhood(tab, "Ends")
+  expect row(tab, "Ends")[5] == "1,910 no margin"
+}

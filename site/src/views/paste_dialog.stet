@@ -1,0 +1,224 @@
+// Takes a pasted table, and shows how it was read before anything reaches the sheet.
+import uploads
+import ../desk
+import ../dialogs
+import ../grid_state
+import ../paste/pasted { Measure, Pasted }
+import ../picks
+import ../rules/amounts
+import ../rules/column { Unit, pasted_units }
+import ../rules/sheet { Sheet }
+import ./form_dialog { FormDialog }
+
+// A census download can have hundreds of columns, of which a story needs a few.
+const ticked_at_first = 12
+
+const example = "Area, Renters 2023, MOE, Households 2023, MOE\nEastside, 412, 88, 1530, 121\nWestside, 960, 143, 1702, 150"
+
+type Attempt = blank | refused(Text) | read(Pasted)
+
+// What the reporter may change about a pasted column.
+data Choice { is_ticked: Bool, title: Text, period: Text, unit: Unit }
+
+fn attempt(text: Str) -> Attempt {
+  if text.is_blank() { return :blank }
+  :read(Pasted.read(text) catch e { return :refused(e.reason) })
+}
+
+fn first_choices(reading: Attempt) -> List<Choice> {
+  :read(table) = reading else return []
+  List.filled_by(table.measures.size, at => {
+    measure = table.measures[at]
+    Choice {
+      is_ticked: at < ticked_at_first,
+      title: measure.title,
+      period: measure.period,
+      unit: measure.unit,
+    }
+  })
+}
+
+fn Choice.applied_to(self, measure: Measure, usual_period: Str) -> Measure {
+  period = if @period.is_blank() { usual_period } else { @period }
+  Measure { ..measure, title: @title, period, unit: @unit }
+}
+
+pub view PasteDialog(initial: Text) {
+  var text = initial
+  var guesses = first_choices(attempt(initial))
+  var choices = @guesses
+  var usual_period = ""
+  var starts_over = false
+  var problem = ""
+
+  live reading = attempt(@text)
+
+  // Real figures are never mixed with the sample's made-up ones.
+  live is_new_sheet = @starts_over or desk.sheet.is_sample
+  live target = if @is_new_sheet { Sheet { level: desk.sheet.level } } else { desk.sheet }
+
+  // Mending a typo in the table keeps what has been chosen for its columns.
+  fn set_text(typed: Text) {
+    fresh = first_choices(attempt(typed))
+    if not fresh.is_empty() and fresh != @guesses {
+      @guesses = fresh
+      @choices = fresh
+    }
+
+    @text = typed
+  }
+
+  action open_file(file: File) {
+    restart if running
+
+    if await Files.read_text(file) is some(contents) {
+      set_text(contents)
+      @problem = ""
+    } else {
+      @problem = "That file isn’t UTF-8 text. Open it in a spreadsheet, and copy its cells."
+    }
+  }
+
+  fn add() {
+    :read(table) = @reading else {
+      @problem = "There’s no table to add yet."
+      return
+    }
+
+    var measures = List<Measure>()
+    for at, choice in @choices {
+      if choice.is_ticked {
+        measures.push(choice.applied_to(table.measures[at], @usual_period))
+      }
+    }
+
+    changed = Pasted { ..table, measures }.added_to(@target) catch e {
+      @problem = e.reason
+      return
+    }
+
+    if @is_new_sheet { picks.clear() }
+    desk.keep(changed)
+    grid_state.show_all()
+    dialogs.close()
+  }
+
+  <FormDialog
+    title="Paste estimates"
+    accept="Add to sheet"
+    is_wide={true}
+    problem={edit @problem}
+    on.submit={add()}
+  >
+    <uploads.DropZone class="paste-zone" on.files={for file in value { open_file(file) }}>
+      <label>
+        "Table"
+        <textarea
+          autofocus
+          wrap="off"
+          spellcheck="false"
+          placeholder={example}
+          value={@text}
+          on.input={set_text(value)}
+        ></textarea>
+      </label>
+      <div class="row">
+        <uploads.FileButton
+          class="small"
+          accept=".csv,.tsv,.txt"
+          multiple={false}
+          on.files={for file in value { open_file(file) }}
+        >
+          "Open a CSV file"
+        </uploads.FileButton>
+        <small class="muted">
+          "Spreadsheet cells and data.census.gov downloads both work. Margins are read as 90% ones, as the Bureau publishes them."
+        </small>
+      </div>
+    </uploads.DropZone>
+    if @reading is :refused(reason) { <p class="alert warning">{reason}</p> }
+    if @reading is :read(table) {
+      <Summary table={table}/>
+      <ul class="measures">
+        for at, choice in @choices key at {
+          measure = table.measures.get(at) else continue
+          replaced = if choice.is_ticked {
+            table.count_replaced(choice.applied_to(measure, @usual_period), @target)
+          } else {
+            0
+          }
+          <MeasureRow
+            number={at + 1}
+            measure={measure}
+            choice={edit @choices[at]}
+            usual_period={@usual_period}
+            replaced={replaced}
+          />
+        }
+      </ul>
+      if @choices.any(it => it.period.is_blank()) {
+        <label>
+          "Period, for columns that have none"
+          <input placeholder="Such as 2019–2023" value={edit @usual_period}/>
+        </label>
+      }
+      if desk.sheet.is_sample {
+        <p class="muted">"This takes the place of the sample."</p>
+      } else if not desk.sheet.areas.is_empty() {
+        <label>
+          <input type="checkbox" checked={edit @starts_over}/>"Start a new sheet with this table"
+        </label>
+      }
+    }
+  </FormDialog>
+}
+
+view Summary(table: Pasted) {
+  held = Set.of(desk.sheet.areas.map(area => area.key))
+  matched = table.areas.count(area => held.has(area.key))
+
+  <p class="summary">
+    <b>
+      "Found {table.areas.size.with_noun("place")} and {table.measures.size.with_noun("column")}."
+    </b>
+    if not desk.sheet.is_sample and not held.is_empty() {
+      " The sheet already has {matched} of these places."
+    }
+    if table.measures.size > ticked_at_first { " Tick the columns that you need." }
+    if not table.unused.is_empty() { " Not used: {amounts.listed(table.unused)}." }
+  </p>
+}
+
+view MeasureRow(
+  number: Int,
+  measure: Measure,
+  edit choice: Choice,
+  usual_period: Str,
+  replaced: Int,
+) {
+  without_value = measure.figures.count(it => not it.has_value())
+  without_margin = measure.figures.count(it => it is :no_margin(_))
+
+  <li>
+    <input type="checkbox" aria-label="Use column {number}" checked={edit @choice.is_ticked}/>
+    <input aria-label="Name of column {number}" value={edit @choice.title}/>
+    <input
+      aria-label="Period of column {number}"
+      placeholder={if usual_period.is_blank() { "Period" } else { usual_period }}
+      value={edit @choice.period}
+    />
+    <select aria-label="Unit of column {number}" value={edit @choice.unit}>
+      for unit in pasted_units { <option value={unit.name}>{unit.label}</option> }
+    </select>
+    <small class="muted">
+      if measure.margins_from is some(source) { "Margins from “{source}”. " }
+      if without_value > 0 { <b>"{without_value} with no estimate. "</b> }
+      if without_margin > 0 { <b>"{without_margin} with no margin. "</b> }
+      if replaced > 0 {
+        <b>
+          "Replaces {replaced.with_noun("figure")} in the sheet. To keep both, change its name or period."
+        </b>
+      }
+    </small>
+  </li>
+}

@@ -1,0 +1,72 @@
+import test_tabs { css, open_tab }
+import ../steps { paste_table, problem, row }
+
+with test_tabs
+
+const renters = "Area\tRenters\tMOE\nAsh\t1,200\t90\nBirch\t(X)\t(X)\nCedar\t300\t"
+
+test "a table pasted on the page is previewed, and then replaces the sample" {
+  tab = open_tab("/")
+  tab.paste("Paste data", renters)
+  expect tab.texts(css(".summary")) == ["Found 3 places and 1 column."]
+  expect tab.texts(css(".measures small"))
+    == ["Margins from “MOE”. 1 with no estimate. 1 with no margin."]
+  tab.click("Add to sheet")
+  expect tab.is_visible("Pick two figures")
+  tab.reload()
+  expect tab.texts(css(".figure")) == ["1,200 ±90", "withheld", "300 no margin"]
+}
+
+test "a second year with the same headings warns, until it's given a period" {
+  tab = open_tab("/")
+  paste_table(tab, renters)
+  tab.click("Paste data")
+  tab.add_file(
+    "later.csv",
+    "text/csv",
+    "Area,Renters,MOE,Cars\nCedar,350,40,1\nAsh,1300,80,2".bytes,
+  )
+  tab.drop_files(css(".paste-zone"), ["later.csv"])
+  expect tab.has_text(css(".measures"), "Replaces 2 figures")
+  tab.type("Period, for columns that have none", "2023")
+  expect not tab.has_text(css(".measures"), "Replaces")
+  tab.click("Use column 2")
+  tab.click("Add to sheet")
+  expect row(tab, "Ash") == ["1,200 ±90", "1,300 ±80"]
+    and row(tab, "Birch") == ["withheld", "no data"]
+}
+
+test "a new sheet can be started, with a unit put right" {
+  tab = open_tab("/")
+  paste_table(tab, renters)
+  tab.click("Paste data")
+  tab.type("Table", "Area,Pay\nElm,90 ±50")
+  tab.type("Unit of column 1", "dollars")
+  tab.type("Table", "Area,Pay\nElm,900 ±50")
+  tab.click("Start a new sheet with this table")
+  tab.click("Add to sheet")
+  expect tab.texts(css(".figure")) == ["$900 ±$50"]
+}
+
+test "a paste that's refused or canceled changes nothing" {
+  tab = open_tab("/")
+  paste_table(tab, "Ash,5,1\nBirch,6,2")
+  expect tab.has_text(css(".alert"), "The first row has figures")
+  tab.type("Table", renters)
+  tab.click("Use column 1")
+  tab.click("Add to sheet")
+  expect problem(tab) == "Tick at least one column."
+  tab.click("Cancel")
+  expect tab.is_disabled("Undo") and row(tab, "Millrace").size == 8
+}
+
+test "a paste can be undone and redone, until another tab changes the sheet" {
+  tab = open_tab("/")
+  paste_table(tab, renters)
+  tab.click("Undo")
+  expect row(tab, "Millrace").size == 8
+  tab.click("Redo")
+  expect row(tab, "Ash") == ["1,200 ±90"]
+  paste_table(open_tab("/"), "Area,Owners\nAsh,70 ±9")
+  expect row(tab, "Ash") == ["1,200 ±90", "70 ±9"] and tab.is_disabled("Undo")
+}
