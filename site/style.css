@@ -109,6 +109,8 @@ dialog h2 { font: 700 1.4rem var(--font-heading); }
   footer { position: sticky; bottom: 0; flex-wrap: wrap; padding-block: 0.75rem 1.25rem; background: var(--paper); }
 }
 
+.preview { display: grid; gap: 0.2rem; padding: 0.75rem; background: var(--newsprint); }
+
 .problem { flex-basis: 100%; color: var(--bad); font-weight: 600; }
 
 @media screen {

@@ -5,6 +5,7 @@ import ./dialogs
 import ./rules/significance { Level }
 import ./views/combine_dialog { CombineDialog }
 import ./views/compare { ComparePanel }
+import ./views/formula_dialog { FormulaDialog }
 import ./views/paste_dialog { PasteDialog }
 import ./views/sheet_grid { SheetGrid }
 import ./views/toolbar { Toolbar }
@@ -54,6 +55,7 @@ view OpenDialog() {
 
   match dialog {
     :paste(text) => <PasteDialog initial={text}/>
+    :formula => <FormulaDialog/>
     :combine(areas) => <CombineDialog picked={areas}/>
     :change_neighborhood(it) => <CombineDialog
       picked={it.members.areas}

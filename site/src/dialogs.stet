@@ -2,7 +2,7 @@
 import ./rules/area { Area }
 import ./rules/sheet { Neighborhood }
 
-pub type Dialog = paste(Text) | combine(List<Area>) | change_neighborhood(Neighborhood)
+pub type Dialog = paste(Text) | combine(List<Area>) | change_neighborhood(Neighborhood) | formula
 
 pub var current: Dialog? = none
 

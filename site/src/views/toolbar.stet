@@ -16,6 +16,7 @@ pub view Toolbar() {
       <Icon name={icons.combine}/>
       if ticked == 0 { "Combine rows" } else { "Combine {ticked.with_noun("row")}" }
     </button>
+    <button on.click={dialogs.open(:formula)}><Icon name={icons.percent}/>"Add column"</button>
     <button
       class="ghost icon"
       aria-label="Undo"
