@@ -87,12 +87,21 @@ main { display: grid; grid-template-columns: minmax(0, 1fr); gap: 1.5rem; }
   min-height: 0;
   border: 1px solid var(--border);
   background: var(--paper);
+
+  [role="tablist"] { flex: none; margin: 0; padding-inline: 1.1rem; }
 }
 
-.story-panel { display: grid; grid-template-columns: minmax(0, 1fr); gap: 1rem; padding: 1.1rem; overflow-y: auto; }
+.story-panel {
+  display: grid;
+  grid-template-columns: minmax(0, 1fr);
+  gap: 1rem;
+  margin: 0;
+  padding: 1.1rem;
+  overflow-y: auto;
+}
 
 .prompt {
-  h2 { margin-bottom: 0.4rem; font-size: 1.3rem; }
+  h2 { margin-bottom: 0.4rem; font: 700 1.3rem var(--font-heading); }
   p { color: var(--muted-foreground); }
 }
 

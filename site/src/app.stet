@@ -4,10 +4,10 @@ import ./desk
 import ./dialogs
 import ./rules/significance { Level }
 import ./views/combine_dialog { CombineDialog }
-import ./views/compare { ComparePanel }
 import ./views/formula_dialog { FormulaDialog }
 import ./views/paste_dialog { PasteDialog }
 import ./views/sheet_grid { SheetGrid }
+import ./views/story_panel { StoryPanel }
 import ./views/toolbar { Toolbar }
 
 view Page() {
@@ -34,7 +34,7 @@ view Page() {
         <SheetGrid/>
         <Legend/>
       </section>
-      <aside class="story" aria-label="Story"><div class="story-panel"><ComparePanel/></div></aside>
+      <StoryPanel/>
     </main>
     <OpenDialog/>
     <toasts.ToastList/>

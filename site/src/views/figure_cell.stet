@@ -5,6 +5,7 @@ import ../rules/cell { CellId, Reading }
 import ../rules/column { Column }
 import ../rules/place { Place }
 import ../rules/significance { Verdict, judge }
+import ../story
 
 pub view FigureCell(place: Place, column: Column) {
   live id = CellId { place: place.id, column: column.id }
@@ -19,7 +20,10 @@ pub view FigureCell(place: Place, column: Column) {
     class.first={@pick == 0}
     class.second={@pick == 1}
     aria-pressed={@pick is not none}
-    on.click={picks.toggle(@id)}
+    on.click={
+      picks.toggle(@id)
+      story.show_picks()
+    }
   >
     if picks.cells is [only] and only.column.id == column.id and @pick is none {
       <Standing verdict={judge(@reading.figure, only.reading.figure, desk.sheet.level)}/>

@@ -1,0 +1,50 @@
+// The places that are ranked against each other in one column.
+import ./figure { Figure }
+import ./place { Place, Tier }
+import ./ranks { RankRange, rank_range }
+import ./sheet { Sheet }
+import ./significance { Level }
+
+// `positions` are in the sheet's list of places, and run from the highest figure down.
+pub type League {
+  pub readonly tier: Tier,
+  pub readonly positions: List<Size>,
+  figures: List<Figure>,
+  level: Level,
+}
+
+pub fn League.new(sheet: Sheet, places: [Place], column_id: Size, tier: Tier) -> League {
+  var entries = List<(Size, Figure)>()
+  for position, place in places {
+    if place.tier == tier { entries.push((position, place.figure(sheet, column_id))) }
+  }
+
+  entries.sort_with((a, b) => is_listed_before(a.1, b.1))
+  League {
+    tier,
+    positions: entries.map(it => it.0),
+    figures: entries.map(it => it.1),
+    level: sheet.level,
+  }
+}
+
+fn is_listed_before(a: Figure, b: Figure) -> Bool {
+  value = a.value() else return false
+  value > (b.value() else return true)
+}
+
+pub fn leagues(sheet: Sheet, places: [Place], column_id: Size) -> List<League> {
+  var found = List<League>()
+  for place in places {
+    if not found.any(it => it.tier == place.tier) {
+      found.push(League(sheet, places, column_id, place.tier))
+    }
+  }
+
+  found
+}
+
+// Each range takes a pass over the league, so it's only worked out for a row that's showing.
+pub fn League.range_at(self, at: Size) -> RankRange { rank_range(@figures, at, @level) }
+
+pub fn League.count_untestable(self) -> Int { @figures.count(it => not it.has_margin()) }

@@ -1,0 +1,72 @@
+// Each place's range of plausible ranks, as a bar from its best rank to its worst.
+import ../desk
+import ../grid_state
+import ../rules/cell { Reading }
+import ../rules/column { Column }
+import ../rules/league { League, leagues }
+import ../rules/place { Place }
+import ../rules/ranks { RankRange }
+import ../story
+
+pub view RanksPanel() {
+  if story.ranked_column is some(id) and desk.sheet.column(id) is some(column) {
+    <label>
+      "Rank by"
+      <select value={id} on.change={story.show_ranks(value)}>
+        for option in grid_state.columns { <option value="{option.id}">{option.heading()}</option> }
+      </select>
+      <small>
+        "1st is the largest figure. A bar covers every rank that the {desk.sheet.level.percent}% test can’t rule out."
+      </small>
+    </label>
+    for at, league in leagues(desk.sheet, desk.places, id) key at {
+      <LeagueChart league={league} column={column}/>
+    }
+  } else {
+    <p class="muted">"There’s no column to rank yet."</p>
+  }
+}
+
+view LeagueChart(league: League, column: Column) {
+  untestable = league.count_untestable()
+
+  <section class="league">
+    <h2>{league.positions.size.with_noun(league.tier.noun())}</h2>
+    if untestable > 0 {
+      <p class="muted">
+        "{untestable} with no figure or no margin could be anywhere, which widens every range."
+      </p>
+    }
+    <ul>
+      for at, position in league.positions key position row_height 40 {
+        place = desk.places.get(position) else continue
+        <RankRow place={place} column={column} range={league.range_at(at)}/>
+      }
+    </ul>
+  </section>
+}
+
+view RankRow(place: Place, column: Column, range: RankRange) {
+  reading = Reading(desk.sheet, place, column)
+  slot = 100.0 / F64(range.out_of)
+
+  <li class="rank" class.unknown={not reading.figure.has_margin()} data-ranked={place.name}>
+    <span class="name">
+      {place.name} " "
+      <small class.dimmed={reading.is_dimmed()}>
+        <span class="value">{reading.value_text()}</span>
+      </small>
+    </span>
+    <svg width="100%" height="12" aria-hidden="true">
+      <rect class="track" width="100%" y="5" height="2"/>
+      <rect
+        class="bar"
+        x="{(slot * F64(range.best - 1)).round_to(2)}%"
+        width="{(slot * F64(range.worst - range.best + 1)).round_to(2)}%"
+        height="12"
+        rx="6"
+      />
+    </svg>
+    <span class="range">{range.text()}</span>
+  </li>
+}
