@@ -1,4 +1,5 @@
 // The places that are ranked against each other in one column.
+import ./cell { Cell }
 import ./figure { Figure }
 import ./place { Place, Tier }
 import ./ranks { RankRange, rank_range }
@@ -48,3 +49,8 @@ pub fn leagues(sheet: Sheet, places: [Place], column_id: Size) -> List<League> {
 pub fn League.range_at(self, at: Size) -> RankRange { rank_range(@figures, at, @level) }
 
 pub fn League.count_untestable(self) -> Int { @figures.count(it => not it.has_margin()) }
+
+pub fn range_of(cell: Cell, sheet: Sheet, places: [Place]) -> RankRange? {
+  league = League(sheet, places, cell.column.id, cell.place.tier)
+  league.range_at(try league.positions.find_where(it => places[it].id == cell.place.id))
+}

@@ -3,6 +3,7 @@ import icons { Icon }
 import widgets/toasts
 import ../picks
 import ../rules/finding { Finding }
+import ./cell_card { CellCard }
 import ./plots { Evidence }
 
 pub view ComparePanel() {
@@ -40,7 +41,9 @@ pub view ComparePanel() {
         "In this column, ▲ is clearly above your pick, ▼ is clearly below it, and ≈ is too close to call."
       </p>
     </div>
+    <div><button class="small" on.click={picks.clear()}><Icon name={icons.x}/>"Clear"</button></div>
   }
+  for at, cell in picks.cells key at { <CellCard cell={cell} is_first={at == 0}/> }
 }
 
 pub view FindingText(finding: Finding) {

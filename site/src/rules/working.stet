@@ -1,0 +1,69 @@
+// The arithmetic behind a cell, written out so that an editor can check it with a calculator.
+import ./cell { Cell }
+import ./column { Step, pasted_for }
+import ./figure { Estimate, Figure, needs_ratio_formula }
+import ./sheet { Sheet }
+
+pub data Working { estimate: Text, margin: Text }
+
+const most_terms = 12
+
+// It's none for a figure that was simply pasted, or that has no margin to work out.
+pub fn working_for(sheet: Sheet, cell: Cell) -> Working? {
+  if not cell.reading.figure.has_margin() { return none }
+
+  areas = cell.place.members.areas
+  match cell.column.source {
+    :pasted(_) if areas.size == 1 => none
+    :pasted(figures) => for_total(areas.filter_map(area => known(pasted_for(figures, area))))
+    :worked_out(formula) => {
+      first = try known(cell.place.figure(sheet, formula.first))
+      second = try known(cell.place.figure(sheet, formula.second))
+      for_step(formula.step, first, second)
+    }
+  }
+}
+
+fn known(figure: Figure) -> Estimate? {
+  if figure is :known(estimate) { estimate } else { none }
+}
+
+fn for_total(parts: [Estimate]) -> Working {
+  shown = parts[..min(parts.size, most_terms)]
+  rest = if parts.size > most_terms { " + …" } else { "" }
+  Working {
+    estimate: shown.map(it => plain(it.value)).join(" + ") + rest,
+    margin: "√({shown.map(it => "{plain(it.margin)}²").join(" + ")}{rest})",
+  }
+}
+
+fn for_step(step: Step, first: Estimate, second: Estimate) -> Working {
+  (a, b) = (plain(first.value), plain(second.value))
+  match step {
+    :share => Working {
+      estimate: "{a} ÷ {b} × 100",
+      margin: quotient_margin(
+        first,
+        second,
+        if needs_ratio_formula(first, second) { "+" } else { "−" },
+      ),
+    }
+    :change => Working {
+      estimate: "{b} − {a}",
+      margin: "√({plain(second.margin)}² + {plain(first.margin)}²)",
+    }
+    :percent_change => Working {
+      estimate: "({b} − {a}) ÷ {a} × 100",
+      margin: quotient_margin(second, first, "+"),
+    }
+  }
+}
+
+fn quotient_margin(top: Estimate, base: Estimate, sign: Str) -> Text {
+  ratio = (top.value / base.value).to_fixed(4)
+  "√({plain(top.margin)}² {sign} ({ratio} × {plain(base.margin)})²) ÷ {plain(base.value)} × 100"
+}
+
+fn plain(number: F64) -> Text {
+  number.to_fixed(if number == number.round() { 0 } else { 2 })
+}
