@@ -4,6 +4,7 @@ import ./desk
 import ./dialogs
 import ./rules/significance { Level }
 import ./views/combine_dialog { CombineDialog }
+import ./views/edit_dialogs { CorrectDialog, RelabelDialog }
 import ./views/formula_dialog { FormulaDialog }
 import ./views/paste_dialog { PasteDialog }
 import ./views/sheet_grid { SheetGrid }
@@ -56,6 +57,8 @@ view OpenDialog() {
   match dialog {
     :paste(text) => <PasteDialog initial={text}/>
     :formula => <FormulaDialog/>
+    :relabel(column) => <RelabelDialog key={column.id} column={column}/>
+    :correct(area, column, figure) => <CorrectDialog area={area} column={column} figure={figure}/>
     :combine(areas) => <CombineDialog picked={areas}/>
     :change_neighborhood(it) => <CombineDialog
       picked={it.members.areas}

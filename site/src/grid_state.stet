@@ -4,6 +4,7 @@ import text_search
 import extra/data_table
 import ./desk
 import ./rules/column { Column }
+import ./rules/league { leagues }
 import ./rules/place { Place }
 
 pub table Group | label: Str {
@@ -18,10 +19,17 @@ pub Row is fields.Fields
 // The reporter's own columns come first, since the story is usually in them.
 pub live columns = desk.sheet.columns.sorted_by(column => column.formula() is none)
 
+pub var sorted_by: Size? = none
 pub var search = ""
 var ticked_before_search = Set<Text>()
 
-live all_rows = List.filled_by(desk.places.size, at => row_for(desk.places[at], at))
+live order: List<Size> = if @sorted_by is some(id) {
+  leagues(desk.sheet, desk.places, id).flat_map(league => league.positions)
+} else {
+  List.filled_by(desk.places.size, at => Size(at))
+}
+
+live all_rows = @order.map(at => row_for(desk.places[at], at))
 
 live rows = @all_rows.filter(
   row => text_search.contains(row.name, @search) or @ticked_before_search.has(row.id)
@@ -60,6 +68,10 @@ fn header_for(column: Column) -> data_table.Column {
 
 // Where the column that the table calls `field` is in `columns`.
 pub fn column_position(field: Str) -> Size? { @columns.find_where(it => it.id == field.to_int()) }
+
+pub fn toggle_sort(column_id: Size) {
+  @sorted_by = if @sorted_by == column_id { none } else { column_id }
+}
 
 // The table's own search unticks the rows that it hides. This one leaves ticked rows showing, so
 // that a neighborhood can be gathered over several searches.

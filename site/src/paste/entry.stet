@@ -1,5 +1,6 @@
 // Reads one estimate and its margin, as the Census Bureau and spreadsheets write them.
 import ../rules/figure { Figure, Gap }
+import ../rules/refusal { Refusal }
 
 // The Bureau's API sends these in place of a number that it doesn't have.
 const withheld_codes: List<F64> = [
@@ -23,6 +24,17 @@ pub fn read_figure(estimate: Str, margin: Str) -> Figure {
   if withheld_codes.has(value) { return :missing(:withheld) }
 
   Figure(value, read_margin(without_suffix((after else margin).trim(), ")")))
+}
+
+// Someone who is typing can mend a slip, so here one is refused and not left as a gap.
+pub fn read_typed(estimate: Str, margin: Str) -> Figure {
+  figure = read_figure(estimate, margin)
+  if figure == :missing(:unreadable) { fail Refusal("The estimate has to be a number, or blank.") }
+  if not margin.is_blank() and read_margin(margin) is none {
+    fail Refusal("The margin has to be a number that isn’t negative, or blank.")
+  }
+
+  figure
 }
 
 fn read_margin(text: Str) -> F64? {

@@ -2,6 +2,7 @@
 import ../rules/area { Area }
 import ../rules/column { Column, Unit }
 import ../rules/figure { Figure }
+import ../rules/period { tidy }
 import ../rules/refusal { Refusal }
 import ../rules/sheet { Sheet, is_same_name }
 import ./entry
@@ -130,13 +131,7 @@ fn read_measure(table: Layout, at: Size, margins_at: Size?) -> Measure {
 }
 
 fn Measure.empty_column(self, id: Size) -> Column {
-  Column {
-    id,
-    title: @title.trim(),
-    period: @period.trim().replace("-", "–"),
-    unit: @unit,
-    source: :pasted(Map()),
-  }
+  Column { id, title: @title.trim(), period: tidy(@period), unit: @unit, source: :pasted(Map()) }
 }
 
 fn Measure.heading(self) -> Text { @empty_column(0).heading() }

@@ -1,6 +1,8 @@
 // A column's period is free text, such as "2019–2023". This finds the years in it.
 pub data Years { first: Int, last: Int }
 
+pub fn tidy(period: Str) -> Text { period.trim().replace("-", "–") }
+
 pub fn year(word: Str) -> Int? {
   number = try word.to_int()
   if word.size == 4 and 1900 <= number < 2100 { number } else { none }

@@ -1,5 +1,6 @@
 // All that's known about one picked cell.
 import ../desk
+import ../dialogs
 import ../rules/amounts
 import ../rules/cell { Cell }
 import ../rules/league { range_of }
@@ -24,6 +25,13 @@ pub view CellCard(cell: Cell, is_first: Bool) {
       <p>
         <button class="link" on.click={story.show_ranks(cell.column.id)}>
           "Ranks {range.text()} of {range.out_of.with_noun(cell.place.tier.noun())}"
+        </button>
+      </p>
+    }
+    if cell.column.formula() is none and cell.place.members.areas is [area] {
+      <p>
+        <button class="link" on.click={dialogs.open(:correct(area, cell.column, reading.figure))}>
+          "Correct this figure"
         </button>
       </p>
     }

@@ -5,9 +5,9 @@ import ../dialogs
 import ../grid_state
 import ../rules/amounts
 import ../rules/cell { Reading }
-import ../rules/column { Column }
 import ../rules/place { Place }
 import ../rules/sheet { Neighborhood }
+import ./column_header { ColumnHeader }
 import ./figure_cell { FigureCell }
 
 pub view SheetGrid() {
@@ -87,8 +87,4 @@ view Header(index: Size, header: data_table.Column) {
   } else {
     <data_table.Header table={grid_state.table} index={index} column={header}/>
   }
-}
-
-view ColumnHeader(column: Column) {
-  <th scope="col" class="column-header">{column.title} " " <small>{column.period}</small></th>
 }

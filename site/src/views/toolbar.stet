@@ -1,7 +1,9 @@
 import icons { Icon }
+import widgets/toasts
 import ../desk
 import ../dialogs
 import ../grid_state
+import ../rules/edits
 
 pub view Toolbar() {
   ticked = grid_state.table.selected.size
@@ -16,6 +18,16 @@ pub view Toolbar() {
       <Icon name={icons.combine}/>
       if ticked == 0 { "Combine rows" } else { "Combine {ticked.with_noun("row")}" }
     </button>
+    if ticked > 0 {
+      <button
+        class="icon"
+        aria-label="Remove ticked rows"
+        data-tip="Remove ticked rows"
+        on.click={remove_ticked()}
+      >
+        <Icon name={icons.trash}/>
+      </button>
+    }
     <button on.click={dialogs.open(:formula)}><Icon name={icons.percent}/>"Add column"</button>
     <button
       class="ghost icon"
@@ -44,4 +56,9 @@ pub view Toolbar() {
       on.input={grid_state.find(value)}
     />
   </div>
+}
+
+fn remove_ticked() {
+  ids = Set.of(grid_state.ticked_places().map(place => place.id))
+  desk.keep(edits.without_rows(desk.sheet, ids)) catch e { toasts.show(e.reason, kind: :warning) }
 }

@@ -1,0 +1,75 @@
+// Putting a sheet right: corrections, new labels and removals. None of them leaves a neighborhood
+// short of an area, or a formula short of a column.
+import ./column { Column, Unit }
+import ./figure { Figure }
+import ./period { tidy }
+import ./place { PlaceId }
+import ./refusal { Refusal }
+import ./sheet { Sheet }
+
+// A column whose formula reads this one.
+fn dependent_of(sheet: Sheet, id: Size) -> read Column? {
+  sheet.columns.first_where(
+    it => it.formula() is some(formula) and (formula.first == id or formula.second == id)
+  )
+}
+
+pub fn without_column(take sheet: Sheet, id: Size) -> Sheet {
+  if dependent_of(sheet, id) is some(other) {
+    fail Refusal("“{other.heading()}” is worked out from this column. Remove that first.")
+  }
+
+  sheet.columns.retain(it => it.id != id)
+  sheet
+}
+
+pub fn without_rows(take sheet: Sheet, ids: Set<PlaceId>) -> Sheet {
+  sheet.neighborhoods.retain(it => not ids.has(:neighborhood(it.id)))
+  for neighborhood in sheet.neighborhoods {
+    if neighborhood.members.areas.first_where(it => ids.has(:area(it.key))) is some(area) {
+      fail Refusal("{area.name} is part of {neighborhood.name}. Take it out of there first.")
+    }
+  }
+
+  sheet.areas.retain(it => not ids.has(:area(it.key)))
+  if sheet.areas.is_empty() { return Sheet { level: sheet.level } }
+
+  for edit column in sheet.columns {
+    if edit column.source is :pasted(figures) {
+      figures.retain((key, _) => not ids.has(:area(key)))
+    }
+  }
+
+  sheet
+}
+
+// A formula was checked against its inputs' periods and units, so those are then fixed.
+pub fn is_fixed(sheet: Sheet, column: Column) -> Bool {
+  column.formula() is not none or dependent_of(sheet, column.id) is not none
+}
+
+pub fn relabeled(take sheet: Sheet, id: Size, title: Str, period: Str, unit: Unit) -> Sheet {
+  at = position_of(sheet, id)
+  if title.is_blank() { fail Refusal("Give the column a name.") }
+
+  var column = copy sheet.columns[at]
+  column.title = title.trim()
+  if not is_fixed(sheet, column) { (column.period, column.unit) = (tidy(period), unit) }
+  if sheet.find_heading(column.heading()) is some(other) and other != at {
+    fail Refusal("Another column has that name.")
+  }
+
+  sheet.columns[at] = column
+  sheet
+}
+
+pub fn corrected(take sheet: Sheet, id: Size, area_key: Str, figure: Figure) -> Sheet {
+  at = position_of(sheet, id)
+  if edit sheet.columns[at].source is :pasted(figures) { figures[area_key] = figure }
+
+  sheet
+}
+
+fn position_of(sheet: Sheet, id: Size) -> Size {
+  sheet.columns.find_where(it => it.id == id) else fail Refusal("That column has been removed.")
+}
