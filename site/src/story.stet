@@ -6,6 +6,7 @@ import ./picks
 pub table Tab | label: Str {
   compare     | "Compare"
   ranks       | "Ranks"
+  notebook    | "Notebook"
 }
 
 pub var tab = Tab.compare

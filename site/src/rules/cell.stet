@@ -11,6 +11,9 @@ import ./significance { Verdict, judge, published_z }
 pub data CellId { place: PlaceId, column: Size }
 pub CellId is Json
 
+pub data Pair { first: CellId, second: CellId }
+pub Pair is Json
+
 // From best to worst.
 pub table Trust | label: Str {
   steady        | "Steady"

@@ -3,6 +3,7 @@
 import json { Json }
 import unicode
 import ./area { Area, Members }
+import ./cell { Pair }
 import ./column { Column, Formula }
 import ./formula
 import ./refusal { Refusal }
@@ -15,6 +16,7 @@ pub data Sheet {
   areas: List<Area> = [],
   neighborhoods: List<Neighborhood> = [],
   columns: List<Column> = [],
+  kept: List<Pair> = [],
   level: Level = :ninety,
   next_id: Size = 0,
   is_sample: Bool = false,

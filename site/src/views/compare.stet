@@ -1,6 +1,7 @@
 // What can be said about the picked cells.
 import icons { Icon }
 import widgets/toasts
+import ../notebook
 import ../picks
 import ../rules/finding { Finding }
 import ./cell_card { CellCard }
@@ -8,25 +9,9 @@ import ./plots { Evidence }
 
 pub view ComparePanel() {
   if picks.finding is some(finding) {
-    comparison = finding.comparison
     <FindingText finding={finding}/>
-    <div class="row tools">
-      <button
-        class="small"
-        disabled={finding.ruling == :untestable}
-        on.click={copy_text(finding.text())}
-      >
-        <Icon name={icons.clipboard}/>"Copy"
-      </button>
-      <button
-        class="small ghost"
-        on.click={picks.pick_pair(comparison.second.id(), comparison.first.id())}
-      >
-        <Icon name={icons.arrow_left_right}/>"Swap"
-      </button>
-      <button class="small ghost" on.click={picks.clear()}><Icon name={icons.x}/>"Clear"</button>
-    </div>
-    <Evidence comparison={comparison}/>
+    <FindingButtons finding={finding}/>
+    <Evidence comparison={finding.comparison}/>
   } else if picks.cells.is_empty() {
     <div class="prompt">
       <h2>"Pick two figures"</h2>
@@ -44,6 +29,34 @@ pub view ComparePanel() {
     <div><button class="small" on.click={picks.clear()}><Icon name={icons.x}/>"Clear"</button></div>
   }
   for at, cell in picks.cells key at { <CellCard cell={cell} is_first={at == 0}/> }
+}
+
+view FindingButtons(finding: Finding) {
+  comparison = finding.comparison
+
+  <div class="row tools">
+    <button
+      class="small"
+      disabled={finding.ruling == :untestable}
+      on.click={copy_text(finding.text())}
+    >
+      <Icon name={icons.clipboard}/>"Copy"
+    </button>
+    <button class="small" on.click={notebook.toggle(comparison)}>
+      if notebook.has(comparison) {
+        <Icon name={icons.bookmark_check}/>"Kept"
+      } else {
+        <Icon name={icons.bookmark}/>"Keep"
+      }
+    </button>
+    <button
+      class="small ghost"
+      on.click={picks.pick_pair(comparison.second.id(), comparison.first.id())}
+    >
+      <Icon name={icons.arrow_left_right}/>"Swap"
+    </button>
+    <button class="small ghost" on.click={picks.clear()}><Icon name={icons.x}/>"Clear"</button>
+  </div>
 }
 
 pub view FindingText(finding: Finding) {

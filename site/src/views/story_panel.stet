@@ -1,6 +1,8 @@
 import widgets/tabs
+import ../notebook
 import ../story { Tab }
 import ./compare { ComparePanel }
+import ./notebook_panel { NotebookPanel }
 import ./rank_chart { RanksPanel }
 
 pub view StoryPanel() {
@@ -12,12 +14,16 @@ pub view StoryPanel() {
       selected={story.tab}
       on.select={story.show(value)}
     >
-      view label(tab) { {tab.label} }
+      view label(tab) {
+        {tab.label}
+        if tab == :notebook and not notebook.findings.is_empty() { " ({notebook.findings.size})" }
+      }
     </tabs.Tabs>
     <tabs.Panel id="story-tabs" class="story-panel">
       match story.tab {
         :compare => <ComparePanel/>
         :ranks => <RanksPanel/>
+        :notebook => <NotebookPanel/>
       }
     </tabs.Panel>
   </aside>
