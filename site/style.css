@@ -63,7 +63,7 @@ main { display: grid; grid-template-columns: minmax(0, 1fr); gap: 1.5rem; }
   list-style: none;
   font-size: 0.78rem;
 
-  li { margin: 0; }
+  li { margin-block: 0; }
   .absent { padding-inline: 0.5rem; }
 }
 
@@ -103,6 +103,19 @@ main { display: grid; grid-template-columns: minmax(0, 1fr); gap: 1.5rem; }
 .prompt {
   h2 { margin-bottom: 0.4rem; font: 700 1.3rem var(--font-heading); }
   p { color: var(--muted-foreground); }
+}
+
+.blank-sheet {
+  display: grid;
+  flex: 1;
+  gap: 0.75rem;
+  place-content: center;
+  justify-items: center;
+  padding: 3rem 1rem;
+  border: 1px dashed var(--faint);
+  text-align: center;
+
+  p { max-width: 26rem; }
 }
 
 dialog { background: var(--paper); }

@@ -1,3 +1,4 @@
+import widgets/dialog
 import widgets/toasts
 import widgets/tooltips
 import ./desk
@@ -6,10 +7,10 @@ import ./rules/significance { Level }
 import ./views/combine_dialog { CombineDialog }
 import ./views/edit_dialogs { CorrectDialog, RelabelDialog }
 import ./views/formula_dialog { FormulaDialog }
+import ./views/method { MethodDialog }
 import ./views/paste_dialog { PasteDialog }
-import ./views/sheet_grid { SheetGrid }
 import ./views/story_panel { StoryPanel }
-import ./views/toolbar { Toolbar }
+import ./views/worksheet { Worksheet }
 
 view Page() {
   <div class="desk" on.paste={take_paste(event)}>
@@ -21,23 +22,11 @@ view Page() {
       <LevelChooser/>
     </header>
     <main>
-      <section class="worksheet" aria-label="Sheet">
-        <Toolbar/>
-        if desk.is_unreadable {
-          <p class="alert warning">"The sheet that was saved here couldn’t be read."</p>
-        }
-        if desk.sheet.is_sample {
-          <p class="sample-note">
-            <b>"Sample."</b>
-            " This town and its figures are made up. Click any two figures, or paste your own table."
-          </p>
-        }
-        <SheetGrid/>
-        <Legend/>
-      </section>
+      <Worksheet/>
       <StoryPanel/>
     </main>
     <OpenDialog/>
+    <dialog.ConfirmDialog/>
     <toasts.ToastList/>
     <tooltips.Tooltips/>
   </div>
@@ -52,10 +41,11 @@ fn take_paste(event: TextEvent) {
 }
 
 view OpenDialog() {
-  dialog = dialogs.current else return
+  open = dialogs.current else return
 
-  match dialog {
+  match open {
     :paste(text) => <PasteDialog initial={text}/>
+    :method => <MethodDialog/>
     :formula => <FormulaDialog/>
     :relabel(column) => <RelabelDialog key={column.id} column={column}/>
     :correct(area, column, figure) => <CorrectDialog area={area} column={column} figure={figure}/>
@@ -79,13 +69,4 @@ view LevelChooser() {
       }
     </div>
   </div>
-}
-
-view Legend() {
-  <ul class="legend" aria-label="Key">
-    <li>"± is the 90% margin"</li>
-    <li class="rough"><span class="value">"Rough"</span></li>
-    <li class="dimmed"><span class="value">"Shaky, no margin or no clear change"</span></li>
-    <li class="absent">"No figure"</li>
-  </ul>
 }

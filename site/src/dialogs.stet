@@ -9,6 +9,7 @@ pub type Dialog =
   | combine(List<Area>)
   | change_neighborhood(Neighborhood)
   | formula
+  | method
   | relabel(Column)
   | correct(Area, Column, Figure)
 

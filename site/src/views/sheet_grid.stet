@@ -4,7 +4,6 @@ import ../desk
 import ../dialogs
 import ../grid_state
 import ../rules/amounts
-import ../rules/cell { Reading }
 import ../rules/place { Place }
 import ../rules/sheet { Neighborhood }
 import ./column_header { ColumnHeader }

@@ -4,6 +4,7 @@ import ../desk
 import ../dialogs
 import ../grid_state
 import ../rules/edits
+import ./sheet_menu { SheetMenu }
 
 pub view Toolbar() {
   ticked = grid_state.table.selected.size
@@ -55,6 +56,7 @@ pub view Toolbar() {
       value={grid_state.search}
       on.input={grid_state.find(value)}
     />
+    <SheetMenu/>
   </div>
 }
 
