@@ -71,6 +71,7 @@ main { display: grid; grid-template-columns: minmax(0, 1fr); gap: 1.5rem; }
   --background: var(--paper);
   --row-background: var(--paper);
   margin: 0;
+  scroll-padding: 6rem 0 0 min(13rem, 40vw);
   background: var(--paper);
   border: 1px solid var(--border);
 
@@ -135,6 +136,18 @@ dialog h2 { font: 700 1.4rem var(--font-heading); }
 
 .problem { flex-basis: 100%; color: var(--bad); font-weight: 600; }
 
+.verdict-bar { position: sticky; bottom: 0.75rem; z-index: 5; box-shadow: 0 2px 10px #0005; }
+
+/* A phone has room for the names and two figures. The table sets this width on the element. */
+@media (max-width: 30rem) {
+  .sheet-grid thead th:nth-child(2) { width: 6.2rem !important; }
+  .sheet-grid table { min-width: 0 !important; }
+}
+
+@media print {
+  .tools, .verdict-bar { display: none; }
+}
+
 @media screen {
   .sheet-grid { max-height: 62dvh; }
 }
@@ -142,6 +155,7 @@ dialog h2 { font: 700 1.4rem var(--font-heading); }
 /* A wide window holds the whole desk, and its parts scroll. */
 @media screen and (min-width: 62rem) and (min-height: 32rem) {
   .desk { height: 100dvh; }
+  .verdict-bar { display: none; }
   main { flex: 1; min-height: 0; grid-template: minmax(0, 1fr) / minmax(0, 1fr) 25rem; }
   .sheet-grid { max-height: 100%; min-height: 0; }
 }

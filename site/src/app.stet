@@ -1,8 +1,10 @@
 import widgets/dialog
+import widgets/shortcuts
 import widgets/toasts
 import widgets/tooltips
 import ./desk
 import ./dialogs
+import ./picks
 import ./rules/significance { Level }
 import ./views/combine_dialog { CombineDialog }
 import ./views/edit_dialogs { CorrectDialog, RelabelDialog }
@@ -12,8 +14,18 @@ import ./views/paste_dialog { PasteDialog }
 import ./views/story_panel { StoryPanel }
 import ./views/worksheet { Worksheet }
 
+type Shortcut = undo | redo | clear_picks
+
+const commands = [
+  shortcuts.Command { id: Shortcut.undo, label: "Undo", keys: "mod+z" },
+  shortcuts.Command { id: Shortcut.redo, label: "Redo", keys: "mod+shift+z" },
+  shortcuts.Command { id: Shortcut.clear_picks, label: "Clear the picks", keys: "escape" },
+]
+
+var listener = shortcuts.Listener()
+
 view Page() {
-  <div class="desk" on.paste={take_paste(event)}>
+  <div class="desk" on.paste={take_paste(event)} on.keydown={take_key(event)}>
     <header class="masthead">
       <hgroup>
         <h1>"Survey Margin Story Sheet"</h1>
@@ -38,6 +50,15 @@ fn take_paste(event: TextEvent) {
 
   event.prevent_default()
   dialogs.open(:paste(event.text))
+}
+
+fn take_key(event: KeyEvent) {
+  shortcut = @listener.press(event, commands) else return
+  match shortcut {
+    :undo => desk.step_back()
+    :redo => desk.step_forward()
+    :clear_picks => picks.clear()
+  }
 }
 
 view OpenDialog() {

@@ -1,5 +1,5 @@
-import test_tabs { css, open_tab, wait }
-import ./steps { is_dimmed, row }
+import test_tabs { becomes_true, css, open_tab, role, wait }
+import ./steps { cell, is_dimmed, row, sentence }
 
 with test_tabs
 
@@ -41,4 +41,30 @@ test "the search finds places by name" {
   tab = open_tab("/")
   tab.type("Find a place", "tract 30")
   expect tab.texts(css(".place")) == ["Tract 301", "Tract 302"]
+}
+
+test "the keys move among the figures, pick them and undo" {
+  tab = open_tab("/")
+  tab.focus(cell("Fairground", 1))
+  for key in ["right", "enter", "down", "enter"] { tab.press(key) }
+  expect sentence(tab)
+    .contains("Fairground (about 18.2%, ±3.4 points) was lower than that in Tract 101")
+  tab.press("escape")
+  expect sentence(tab) == ""
+  tab.click(role(:button, "99%"))
+  tab.press("ctrl+z")
+  expect tab.attribute(role(:button, "90%"), "aria-pressed") == "true"
+}
+
+test "the page fits a phone, and leads down to the sentence" {
+  tab = open_tab("/")
+  tab.resize(390, 700)
+  expect not tab.overflows_horizontally(css("html"))
+  tab.click("Solid enough to print: read the sentence ↓")
+  expect becomes_true(2s, () => tab.bounding_box(css(".sentence")).y < 400.0)
+}
+
+test "random use never breaks the page" {
+  set_time_limit(180s)
+  open_tab("/").run_random_steps(80)
 }

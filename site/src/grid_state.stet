@@ -41,6 +41,7 @@ live headers = [
 ] + @columns.map(header_for)
 
 pub live table = data_table.table(@rows, row => row.id, @headers, is_paged: false, selectable: true)
+pub live grouping = data_table.grouping(@table, "group")
 
 fn row_for(place: Place, position: Size) -> Row {
   group: Group = match place.tier {

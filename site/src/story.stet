@@ -32,4 +32,5 @@ pub fn show_picks() {
 pub fn show_ranks(column_id: Size) {
   @tab = :ranks
   @chosen_column = column_id
+  Window.scroll_into_view("story")
 }

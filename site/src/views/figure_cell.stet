@@ -7,7 +7,7 @@ import ../rules/place { Place }
 import ../rules/significance { Verdict, judge }
 import ../story
 
-pub view FigureCell(place: Place, column: Column) {
+pub view FigureCell(place: Place, column: Column, ...button) {
   live id = CellId { place: place.id, column: column.id }
   live reading = Reading(desk.sheet, place, column)
   live pick = picks.cells.find_where(it => it.id() == @id)
@@ -24,6 +24,7 @@ pub view FigureCell(place: Place, column: Column) {
       picks.toggle(@id)
       story.show_picks()
     }
+    ...
   >
     if picks.cells is [only] and only.column.id == column.id and @pick is none {
       <Standing verdict={judge(@reading.figure, only.reading.figure, desk.sheet.level)}/>

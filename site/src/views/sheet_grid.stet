@@ -1,5 +1,6 @@
 // The grid of places and figures.
 import extra/data_table
+import extra/data_table/cells
 import ../desk
 import ../dialogs
 import ../grid_state
@@ -22,17 +23,15 @@ pub view SheetGrid() {
 
 // GroupedTable has no slot for a header, so this puts its parts together in a plain Table.
 view Body() {
-  live grouping = data_table.grouping(grid_state.table, "group")
-
-  for index, line in @grouping.lines key @grouping.key_of(line) row_height 48 {
+  for index, line in grid_state.grouping.lines key grid_state.grouping.key_of(line) row_height 48 {
     match line {
       :heading(at) => {
-        group = @grouping.groups.get(at) else continue
+        group = grid_state.grouping.groups.get(at) else continue
         <data_table.GroupRow
           table={grid_state.table}
           index={index}
           group={group}
-          on.fold={@grouping.set_folded(group, value)}
+          on.fold={grid_state.grouping.set_folded(group, value)}
         />
       }
       :row(position) => {
@@ -53,10 +52,29 @@ view GridCell(row: grid_state.Row, field: Text) {
   place = desk.places.get(row.position) else return
 
   if grid_state.column_position(field) is some(at) {
-    <FigureCell place={place} column={grid_state.columns[at]}/>
+    // Tab stops once in each row, and the arrow keys reach the rest.
+    <FigureCell
+      place={place}
+      column={grid_state.columns[at]}
+      id="figure-{row.position}-{at}"
+      tabindex={if at == 0 { 0 } else { -1 }}
+      on.keydown={move_focus(event, row.position, at)}
+    />
   } else {
     <PlaceName place={place}/>
   }
+}
+
+fn move_focus(event: KeyEvent, position: Size, column: Size) {
+  move = cells.move_for(event.key, is_jump: false, is_right_to_left: false) else return
+  shown = grid_state.grouping.lines.filter_map(line => line.position())
+  here = cells.Cell { line: shown.find(position) else return, column }
+  last = cells.Cell { line: shown.size - 1, column: grid_state.columns.size - 1 }
+  if event.alt or event.meta or move is :page_up | :page_down { return }
+
+  next = here.after(move, last, page: 1)
+  event.prevent_default()
+  Window.focus("figure-{shown[next.line]}-{next.column}")
 }
 
 view PlaceName(place: Place) {

@@ -1,7 +1,9 @@
 // The grid, with its tools above it and its key below.
 import ../desk
 import ../dialogs
+import ../picks
 import ../sample { sample_sheet }
+import ../story
 import ./sheet_grid { SheetGrid }
 import ./sheet_menu
 import ./toolbar { Toolbar }
@@ -23,6 +25,18 @@ pub view Worksheet() {
     } else {
       <SheetGrid/>
       <Legend/>
+    }
+    // On a narrow screen the story is below the sheet, where a new sentence would go unseen.
+    if picks.finding is some(finding) {
+      <button
+        class="primary verdict-bar"
+        on.click={
+          story.show_picks()
+          Window.scroll_to("story")
+        }
+      >
+        "{finding.ruling.label}: read the sentence ↓"
+      </button>
     }
   </section>
 }
