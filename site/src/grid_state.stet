@@ -13,7 +13,7 @@ pub table Group | label: Str {
   wider         | "Wider areas and totals"
 }
 
-pub data Row { id: Text, name: Text, group: Group, position: Size }
+pub data Row { id: Text, name: Text, full_name: Text, group: Group, position: Size }
 pub Row is fields.Fields
 
 // The reporter's own columns come first, since the story is usually in them.
@@ -32,7 +32,7 @@ live order: List<Size> = if @sorted_by is some(id) {
 live all_rows = @order.map(at => row_for(desk.places[at], at))
 
 live rows = @all_rows.filter(
-  row => text_search.contains(row.name, @search) or @ticked_before_search.has(row.id)
+  row => text_search.contains(row.full_name, @search) or @ticked_before_search.has(row.id)
 )
 
 live headers = [
@@ -50,7 +50,8 @@ fn row_for(place: Place, position: Size) -> Row {
     :wider(_) => :wider
   }
 
-  Row { id: place.id.text(), name: place.name, group, position }
+  full_name = if place.members.areas is [area] { area.name } else { place.name }
+  Row { id: place.id.text(), name: place.name, full_name, group, position }
 }
 
 fn group_labels() -> List<data_table.FilterOption> {
