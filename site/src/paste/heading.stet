@@ -46,6 +46,10 @@ pub fn stem(heading: Str) -> Text {
 // Gives ("Renters", "2019–2023") for "Renters (2019-2023)" and the like.
 pub fn title_and_period(heading: Str) -> (Text, Text) {
   label = plain_label(heading).replace("_", " ")
+
+  // The years in a label such as "Built 2000 to 2009" aren't the survey's.
+  if heading.contains("!!") or label.cut_last(' ').0.ends_with(" to") { return (label, "") }
+
   var words = label.words().list()
   if words.size > 1 { words.retain(word => word.lower_ascii() != "estimate") }
 

@@ -6,6 +6,7 @@ test "a period is taken from either end of a heading" {
     "Renters_2019-2023_estimate",
   )
   expect title_and_period(heading) == ("Renters", "2019–2023")
+  expect title_and_period("Built 2000 to 2009") == ("Built 2000 to 2009", "")
   expect title_and_period("2018") == ("Estimate", "2018")
   expect title_and_period("Built 1990 or later") == ("Built 1990 or later", "")
 }

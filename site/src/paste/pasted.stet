@@ -98,20 +98,29 @@ fn match_margins(headings: [Text], roles: [Role]) -> Map<Size, Size> {
   var margins = Map<Size, Size>()
   for at in positions.filter(it => roles[it] == :margins) {
     variable = heading.variable_for(headings[at])
+
+    // A bare "MOE", or a heading that other margins have too, doesn't say whose it is.
+    is_telling = stems[at] != ""
+      and positions.count(it => roles[it] == :margins and stems[it] == stems[at]) == 1
     namesakes = positions.filter(
-      it => roles[it] == :estimates and (stems[it] == stems[at] or headings[it] == variable)
+      it => roles[it] == :estimates
+        and ((is_telling and stems[it] == stems[at]) or headings[it] == variable)
     )
     if namesakes is [only] {
       margins[only] = at
-    } else if at > 0
-        and roles[at - 1] == :estimates
-        and roles.get(at + 1) != :margins
-        and not margins.has(at - 1) {
+    } else if follows_its_estimates(headings, roles, at) and not margins.has(at - 1) {
       margins[at - 1] = at
     }
   }
 
   margins
+}
+
+fn follows_its_estimates(headings: [Text], roles: [Role], at: Size) -> Bool {
+  if at == 0 or roles[at - 1] != :estimates or roles.get(at + 1) == :margins { return false }
+
+  (_, period) = heading.title_and_period(headings[at])
+  period.is_empty() or period == heading.title_and_period(headings[at - 1]).1
 }
 
 fn read_measure(table: Layout, at: Size, margins_at: Size?) -> Measure {

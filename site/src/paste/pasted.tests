@@ -88,3 +88,9 @@ const scraps: List<Text> = [
 test "no text makes the reader panic" (picks: List<u8>) {
   _ = refusal_of(picks.map(pick => scraps[pick % scraps.size]).join(""))
 }
+
+test "a margin doesn't stray to another column" {
+  headings = each("Area,Estimate,MOE,Renters,MOE", "Area,2018,MOE 2018,Renters 2018,MOE 2018")
+  expect figures_of("{headings}\nA,1,2,3,4") == [[Figure(1.0, 2.0)], [Figure(3.0, 4.0)]]
+  expect figures_of("Area,Poor 2018,Poor 2023,MOE 2018\nA,1,2,3")[1] == [Figure(2.0, none)]
+}
