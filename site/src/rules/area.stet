@@ -8,7 +8,8 @@ pub data Area { name: Text, key: Text }
 pub Area is Json
 
 const names_for_everything: List<Text> = [
-  "total", "totals", "grand total", "all", "citywide", "countywide", "statewide",
+  "total", "totals", "grand total", "city total", "county total", "all", "citywide", "countywide",
+  "statewide",
 ]
 
 pub fn Area.new(name: Str) -> Area { Area { name: unicode.trim(name), key: key_for(name) } }
@@ -60,4 +61,22 @@ pub fn Members.covering(picked: [Area]) -> Members {
 pub proof fn nobody_is_counted_twice(members: Members, block: Area, first: Size, second: Size) {
   require first < second < members.areas.size
   claim not (members.areas[first].covers(block) and members.areas[second].covers(block))
+}
+
+// Tracts nest in counties, and their names show it. But a city or a ZIP code can cut across both,
+// and nothing in its name says where.
+type Family = county | municipality | zip_code | district
+
+fn Area.family(self) -> Family? {
+  words = @short_name().words().list()
+  if words.any(word => word is "Tract" | "Block" | "County" | "Parish") { return :county }
+  if words.any(word => word is "ZCTA5" | "ZIP") { return :zip_code }
+  if words.any(word => word is "Congressional" | "Senate" | "School") { return :district }
+  if words is [.., "city" | "town" | "village" | "borough" | "CDP"] { :municipality } else { none }
+}
+
+// Two of the areas that are of kinds whose boundaries can cross, if there are any.
+pub fn crossing_pair(areas: [Area]) -> (Area, Area)? {
+  first = try areas.first_where(it => it.family() is not none)
+  (first, try areas.first_where(it => it.family() is not none and it.family() != first.family()))
 }

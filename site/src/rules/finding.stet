@@ -1,5 +1,6 @@
 // What the significance test can't see, and a reporter should know before she prints.
 import ./amounts
+import ./area { crossing_pair }
 import ./cell { Cell }
 import ./comparison { Comparison, are_alike }
 import ./period
@@ -46,6 +47,9 @@ fn cautions_for(sheet: Sheet, first: Cell, second: Cell) -> List<Text> {
     cautions.push(
       "{first.place.name} and {second.place.name} overlap, but the test treats them as independent."
     )
+  } else if first.place.id != second.place.id
+      and crossing_pair(first.place.members.areas + second.place.members.areas) is not none {
+    cautions.push("These are different kinds of area. If they overlap, they aren’t independent.")
   }
 
   if not is_same_name(first.column.title, second.column.title) {

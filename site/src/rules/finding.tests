@@ -58,3 +58,8 @@ test "overlapping periods and exact counts are pointed out" {
     and exact.contains("tested as exact")
     and periods.contains("periods overlap")
 }
+
+test "a city may overlap the county that it's compared with" {
+  sheet = Pasted.read("Area,Homes\nElm city,100 ±5\nLake County,900 ±5").added_to(Sheet {})
+  expect compare(("Elm city", "Homes"), ("Lake County", "Homes"), sheet).ruling == :with_care
+}

@@ -5,7 +5,7 @@ import ../desk
 import ../dialogs
 import ../grid_state
 import ../rules/amounts
-import ../rules/area { Area, Members }
+import ../rules/area { Area, Members, crossing_pair }
 import ./form_dialog { FormDialog }
 
 const most_suggestions = 50
@@ -15,17 +15,29 @@ pub view CombineDialog(picked: List<Area>, replacing: Size? = none, old_name: St
   var name: Text = old_name
   var keys = Set.of(picked.map(area => area.key))
   var search = ""
+  var is_vouched_for = false
   var problem = ""
 
   live areas = desk.sheet.areas.filter(area => @keys.has(area.key))
   live members = Members.covering(@areas)
   live repeated = @areas.filter(area => picked.count(other => other.key == area.key) > 1)
   live nested = @areas.filter(area => not @members.areas.has(area))
+  live crossing = crossing_pair(@members.areas)
   live found = desk.sheet.areas.filter(
     area => not @keys.has(area.key) and text_search.contains(area.name, @search)
   )
 
+  fn choose(options: [combobox.Option]) {
+    @keys = Set.of(options.map(option => option.value))
+    @is_vouched_for = false
+  }
+
   fn save() {
+    if @crossing is not none and not @is_vouched_for {
+      @problem = "Check that these areas don’t overlap, or people could be counted twice."
+      return
+    }
+
     var changed = copy desk.sheet
     changed.combine(@name, @areas, replacing) catch e {
       @problem = e.reason
@@ -52,7 +64,7 @@ pub view CombineDialog(picked: List<Area>, replacing: Size? = none, old_name: St
         options={@found[..min(@found.size, most_suggestions)].map(option_for)}
         no_options="No other area has that name."
         on.search={@search = value}
-        on.change={@keys = Set.of(value.map(option => option.value))}
+        on.change={choose(value)}
       />
     </div>
     if not @repeated.is_empty() {
@@ -61,9 +73,19 @@ pub view CombineDialog(picked: List<Area>, replacing: Size? = none, old_name: St
     if not @nested.is_empty() {
       <p class="alert">"Inside another of these areas, and so left out: {names(@nested)}."</p>
     }
-    <small class="muted">
-      "The page knows areas by their names. It can see that a tract is in its county, but not that a city or a ZIP code overlaps it, so combine areas of one kind."
-    </small>
+    if @crossing is some((one, other)) {
+      <p class="alert warning">
+        "{one.short_name()} and {other.short_name()} are different kinds of area, whose boundaries may cross."
+      </p>
+      <label>
+        <input type="checkbox" checked={edit @is_vouched_for}/>
+        "I’ve checked that none of these overlap"
+      </label>
+    } else {
+      <small class="muted">
+        "The page has no map, so it sees an overlap only where the names show one, as in “Tract 7; Lake County” and “Lake County”."
+      </small>
+    }
   </FormDialog>
 }
 

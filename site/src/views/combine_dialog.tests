@@ -57,3 +57,14 @@ test "rows can be ticked across several searches" {
   save_neighborhood(tab, "Ends")
   expect row(tab, "Ends")[5] == "1,910 no margin"
 }
+
+test "a city and a county are combined only once the reporter vouches for them" {
+  tab = open_tab("/")
+  paste_table(tab, "Area\tHomes\nElm city, Ohio\t900 ±30\nLake County, Ohio\t500 ±40")
+  start_combining(tab, ["Elm city", "Lake County"])
+  save_neighborhood(tab, "Region")
+  expect problem(tab).starts_with("Check that these areas don’t overlap")
+  tab.click("I’ve checked that none of these overlap")
+  tab.click("Save neighborhood")
+  expect row(tab, "Region") == ["1,400 ±50"]
+}
