@@ -9,12 +9,14 @@ import ./sample { sample_sheet }
 var history = undo.History<Sheet>.new(max_steps: 50)
 
 // After another tab has saved, an Undo here would erase its work.
-live saved = storage.slot("sheet", sample_sheet(), on.outside_change: @history.clear())
+live saved =
+  storage.slot("sheet", sample_sheet(), shows_notice: false, on.outside_change: @history.clear())
 
 pub live sheet = @saved.value
 pub live places = places_in(@sheet)
 pub live can_undo = @history.can_undo()
 pub live can_redo = @history.can_redo()
+pub live is_unsaved = @saved.has_failed
 pub live is_unreadable = @saved.is_unreadable
 
 pub fn keep(changed: Sheet) {

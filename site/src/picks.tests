@@ -52,6 +52,8 @@ test "the drawings are to scale" {
   tab.click(cell("Tract 101", 5))
   tab.click(cell("Tract 102", 5))
 
+  expect tab.texts(css("figcaption.row b")) == ["● Tract 101", "● Tract 102"]
+
   // 4,120 ±388 and 3,655 ±341 span 3,314 to 4,508.
   expect tab.texts(css(".intervals text")) == ["3,314", "4,508"]
   expect tab.attribute(css(".first .band"), "x1") == "35%"

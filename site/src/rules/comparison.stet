@@ -104,7 +104,7 @@ fn Comparison.particulars(self, cell: Cell, other: Cell) -> Text {
 
 fn setting(cell: Cell) -> List<Text> {
   period = cell.column.period
-  when = if cell.column.is_change() { "the span from {period}" } else { period }
+  when = if period.contains(" to ") { "the span from {period}" } else { period }
   if period.is_empty() { [cell.place.name] } else { [cell.place.name, when] }
 }
 

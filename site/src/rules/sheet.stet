@@ -41,10 +41,11 @@ pub fn Sheet.combine(edit self, name: Str, picked: [Area], replacing: Size? = no
   if name.is_blank() { fail Refusal("Give the neighborhood a name.") }
   if @has_row_named(name, replacing) { fail Refusal("Another row has that name.") }
 
-  neighborhood = Neighborhood { id: replacing else @new_id(), name: name.trim(), members }
-  match @neighborhoods.find_where(other => other.id == replacing) {
-    some(at) => @neighborhoods[at] = neighborhood
-    none => @neighborhoods.push(neighborhood)
+  if @neighborhoods.find_where(other => other.id == replacing) is some(at) {
+    @neighborhoods[at] = Neighborhood { id: @neighborhoods[at].id, name: name.trim(), members }
+  } else {
+    id = @new_id()
+    @neighborhoods.push(Neighborhood { id, name: name.trim(), members })
   }
 }
 

@@ -56,7 +56,7 @@ fn trust_note(cell: Cell) -> Text {
     :no_margin(_) => "With no margin of error, this can’t be tested."
     :known(_) if cell.reading.trend == :too_close => "The test can’t tell this from no change."
     :known(_) if cell.column.is_change() => "{label}, going by the weaker of its two ends."
-    :known(estimate) if estimate.margin == 0.0 => "Exact: it has no sampling error."
+    :known(estimate) if estimate.margin == 0.0 => "Its margin is zero, so it’s tested as exact."
     :known(estimate) if estimate.value == 0.0 =>
       "{label}: the sample found none, but there may be some."
     :known(estimate) => {

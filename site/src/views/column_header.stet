@@ -17,7 +17,7 @@ pub view ColumnHeader(column: Column) {
     class.worked-out={column.formula() is not none}
     aria-sort={if is_sorted { "descending" } else { "none" }}
   >
-    <menus.Menu class="plain heading" aria-label={column.heading()}>
+    <menus.Menu class="plain heading" aria-label={column.heading()} title={column.heading()}>
       view label() {
         <span class="title">{column.title}</span> " " <small>{column.period}</small>
       }

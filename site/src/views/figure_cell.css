@@ -22,4 +22,4 @@ small { display: block; font-size: 0.72rem; font-weight: 400; color: var(--muted
   box-shadow: inset 0 0 0 2px var(--pencil);
 }
 
-.standing { position: absolute; inset: 0.45rem auto auto 0.55rem; color: var(--first); font-size: 0.8rem; }
+.standing { position: absolute; inset: auto auto 0.3rem 1rem; color: var(--first); }

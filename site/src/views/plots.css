@@ -1,6 +1,6 @@
 figure { display: grid; gap: 0.35rem; margin: 0; }
 figcaption { margin: 0; font-size: 0.82rem; color: var(--muted-foreground); }
-figcaption b { color: var(--foreground); }
+figcaption b { color: var(--pencil, var(--foreground)); }
 
 svg { overflow: visible; }
 text { font-size: 11px; fill: var(--muted-foreground); }

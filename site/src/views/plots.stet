@@ -1,5 +1,6 @@
 // The drawings that go with a comparison.
 import ../rules/amounts { Style }
+import ../rules/cell { Cell }
 import ../rules/comparison { Comparison }
 import ../rules/figure { Estimate }
 import ../rules/significance { Level, needed_gap }
@@ -31,7 +32,11 @@ view Intervals(first: Estimate, second: Estimate, comparison: Comparison) {
   style = comparison.style_for(comparison.first)
 
   <figure>
-    <figcaption>"Each estimate, with its margin on both sides"</figcaption>
+    <figcaption class="row">
+      <b class="first">"● {telling_label(comparison.first, comparison.second)}"</b>
+      <b class="second">"● {telling_label(comparison.second, comparison.first)}"</b>
+      "with their margins"
+    </figcaption>
     <svg class="intervals" width="100%" height="58" aria-hidden="true">
       <g class="first"><Interval estimate={first} scale={scale} y={10}/></g>
       <g class="second"><Interval estimate={second} scale={scale} y={29}/></g>
@@ -40,6 +45,15 @@ view Intervals(first: Estimate, second: Estimate, comparison: Comparison) {
       <text x="100%" y="56" text-anchor="end">{style.value(scale.high)}</text>
     </svg>
   </figure>
+}
+
+fn telling_label(cell: Cell, other: Cell) -> Text {
+  if cell.place.id != other.place.id { return cell.place.name }
+  if cell.column.title == other.column.title and cell.column.period != "" {
+    cell.column.period
+  } else {
+    cell.column.title
+  }
 }
 
 view Interval(estimate: Estimate, scale: Scale, y: Int) {

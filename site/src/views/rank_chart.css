@@ -11,11 +11,12 @@ ul { margin: 0; padding: 0; list-style: none; }
 
 .rank {
   display: grid;
-  grid-template-columns: minmax(0, 1fr) minmax(0, 1.15fr) 5.5rem;
+  grid-template-columns: minmax(0, 1.2fr) minmax(0, 1fr) 5.25rem;
   gap: 0.5rem;
   align-items: center;
   min-height: 40px;
   margin: 0;
+  padding-block: 0.25rem;
   line-height: 1.15;
 }
 

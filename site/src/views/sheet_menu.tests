@@ -39,3 +39,10 @@ test "a saved sheet that can't be read is reported" {
   tab.reload()
   expect tab.texts(css(".alert")) == ["The sheet that was saved here couldn’t be read."]
 }
+
+test "with storage full, the work goes on and the page says that it isn't saved" {
+  tab = open_tab("/")
+  tab.set_storage_full(true)
+  paste_table(tab, "Area,Homes\nAsh,100 ±30")
+  expect row(tab, "Ash") == ["100 ±30"] and tab.has_text(css(".alert"), "couldn’t be saved")
+}

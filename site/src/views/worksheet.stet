@@ -14,6 +14,11 @@ pub view Worksheet() {
     if desk.is_unreadable {
       <p class="alert warning">"The sheet that was saved here couldn’t be read."</p>
     }
+    if desk.is_unsaved {
+      <p class="alert warning" role="alert">
+        "This sheet couldn’t be saved in the browser. Remove some columns, or download it before you leave."
+      </p>
+    }
     if desk.sheet.is_sample {
       <p class="sample-note">
         <b>"Sample."</b>
@@ -57,6 +62,7 @@ view Legend() {
     <li class="rough"><span class="value">"Rough"</span></li>
     <li class="dimmed"><span class="value">"Shaky, no margin or no clear change"</span></li>
     <li class="absent">"No figure"</li>
+    <li>"▲ ▼ ≈ Above, below or near your pick"</li>
     <li class="end">
       <button class="link" on.click={dialogs.open(:method)}>"How it’s worked out"</button>
     </li>
