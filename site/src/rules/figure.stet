@@ -56,6 +56,7 @@ pub fn total(parts: [Figure]) -> Figure {
 // The part as a percentage of the whole that includes it.
 pub fn share(part: Figure, whole: Figure) -> Figure {
   claim knows_no_more(result, part, whole)
+  claim if result.has_value() and part.has_margin() and whole.has_margin() { result.has_margin() }
 
   top = part.value() else return part
   base = whole.value() else return whole

@@ -16,6 +16,7 @@ pub table Ruling | label: Str {
 pub data Finding { comparison: Comparison, ruling: Ruling, cautions: List<Text> }
 
 pub fn Finding.new(sheet: Sheet, first: Cell, second: Cell) -> Finding {
+  claim identical(result.comparison.first, first) and identical(result.comparison.second, second)
   claim result.comparison.level == sheet.level
   claim (result.ruling == :solid)
     == (result.comparison.verdict.is_clear() and result.cautions.is_empty())
