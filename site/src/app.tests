@@ -41,6 +41,8 @@ test "the search finds places by name" {
   tab = open_tab("/")
   tab.type("Find a place", "tract 30")
   expect tab.texts(css(".place")) == ["Tract 301", "Tract 302"]
+  tab.type("Find a place", "nowhere")
+  expect tab.is_visible("No place has that name.")
 }
 
 test "the keys move among the figures, pick them and undo" {
@@ -67,4 +69,13 @@ test "the page fits a phone, and leads down to the sentence" {
 test "random use never breaks the page" {
   set_time_limit(180s)
   open_tab("/").run_random_steps(80)
+}
+
+test "Escape from a menu or a dialog leaves the picks alone" {
+  tab = open_tab("/")
+  for opener in ["More", "Add column"] {
+    tab.click(opener)
+    tab.press("escape")
+    expect sentence(tab).contains("Millrace")
+  }
 }

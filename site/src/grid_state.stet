@@ -86,7 +86,11 @@ pub fn find(text: Str) {
 pub fn show_all() {
   @table.clear_selection()
   find("")
+  scroll_to_start()
 }
+
+// New neighborhoods and new columns are both near the first corner.
+pub fn scroll_to_start() { Window.scroll("sheet-grid", 0, 0) }
 
 pub fn ticked_places() -> List<Place> {
   desk.places.filter(place => @table.selected.has(place.id.text()))

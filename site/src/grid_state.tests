@@ -34,6 +34,7 @@ test "a sheet of 3,200 tracts can be compared, combined and ranked" {
 
   tab.type("Find a place", "County 0x")
   tab.click("Select all rows shown")
+  tab.scroll_by(css(".sheet-grid"), 0.0, 9000.0)
   tab.click("Combine 400 rows")
   save_neighborhood(tab, "Zero")
 

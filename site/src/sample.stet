@@ -5,7 +5,7 @@ import ./rules/cell { CellId }
 import ./rules/column { Formula }
 import ./rules/sheet { Sheet }
 
-pub const table_text: Str = embed "sample.csv"
+const table_text: Str = embed "sample.csv"
 
 pub fn sample_sheet() -> Sheet {
   build() catch _ { panic("the sample is valid") }

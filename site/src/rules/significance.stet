@@ -1,4 +1,5 @@
-// The significance test. Every "higher", "lower", "rose" and "fell" on the page comes from `judge`.
+// The significance test. Every "higher" and "lower" on the page, and every rank, comes from
+// `judge`.
 import json { Json }
 import ./figure { Estimate, Figure, joint_margin }
 

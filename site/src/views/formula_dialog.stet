@@ -1,6 +1,7 @@
 // Adds a column for a share or a change.
 import ../desk
 import ../dialogs
+import ../grid_state
 import ../rules/cell { Reading }
 import ../rules/column { Formula, Step }
 import ../rules/formula
@@ -48,6 +49,7 @@ pub view FormulaDialog() {
       :refused(reason) => @problem = reason
       :ready(changed) => {
         desk.keep(changed)
+        grid_state.scroll_to_start()
         dialogs.close()
       }
     }

@@ -14,9 +14,11 @@ pub view SheetGrid() {
   <data_table.Table
     table={grid_state.table}
     label="Estimates"
+    empty="No place has that name."
     cards={false}
     header={Header}
     body={Body}
+    id="sheet-grid"
     class="pin-first sheet-grid"
   />
 }

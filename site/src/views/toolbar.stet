@@ -14,6 +14,7 @@ pub view Toolbar() {
       <Icon name={icons.clipboard_paste}/>"Paste data"
     </button>
     <button
+      disabled={desk.sheet.areas.is_empty()}
       on.click={dialogs.open(:combine(grid_state.ticked_places().flat_map(it => it.members.areas)))}
     >
       <Icon name={icons.combine}/>
@@ -29,7 +30,9 @@ pub view Toolbar() {
         <Icon name={icons.trash}/>
       </button>
     }
-    <button on.click={dialogs.open(:formula)}><Icon name={icons.percent}/>"Add column"</button>
+    <button disabled={desk.sheet.columns.is_empty()} on.click={dialogs.open(:formula)}>
+      <Icon name={icons.percent}/>"Add column"
+    </button>
     <button
       class="ghost icon"
       aria-label="Undo"

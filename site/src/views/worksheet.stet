@@ -62,7 +62,7 @@ view Legend() {
     <li class="rough"><span class="value">"Rough"</span></li>
     <li class="dimmed"><span class="value">"Shaky, no margin or no clear change"</span></li>
     <li class="absent">"No figure"</li>
-    <li>"▲ ▼ ≈ Above, below or near your pick"</li>
+    <li>"▲ ▼ ≈ Against your pick"</li>
     <li class="end">
       <button class="link" on.click={dialogs.open(:method)}>"How it’s worked out"</button>
     </li>
