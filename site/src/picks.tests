@@ -1,5 +1,5 @@
 import test_tabs { css, open_tab, role }
-import ./steps { cell, sentence, stamp }
+import ./steps { cell, is_dimmed, sentence, stamp }
 
 with test_tabs
 
@@ -63,4 +63,16 @@ test "the drawings are to scale" {
   // The gap is 465, the hurdle is 516.6, and the scale ends at 1.06 × 808.9.
   expect tab.attribute(css(".gap"), "width") == "54.2%"
     and tab.attribute(css(".chosen line"), "x1") == "60.2%"
+}
+
+test "the level reaches the marks, the dimming and the meter" {
+  tab = open_tab("/")
+  tab.click(cell("Millrace", 3))
+
+  // Against +7.6 ±5.5, Alder Heights is 8.2 below, and needs 6.1 at 90% or 9.6 at 99%.
+  expect tab.texts(css(".standing"))[..3] == ["▼", "▼", "≈"]
+  expect not is_dimmed(tab, "Millrace", 3) and tab.count(css(".gap.passes")) == 1
+  tab.click(role(:button, "99%"))
+  expect tab.texts(css(".standing"))[..3] == ["▼", "≈", "≈"]
+  expect is_dimmed(tab, "Millrace", 3) and tab.count(css(".gap.passes")) == 0
 }

@@ -1,5 +1,5 @@
 import test_tabs { css, open_tab }
-import ../steps { cell, paste_table, problem, row, sentence }
+import ../steps { cell, paste_table, problem, row, save_neighborhood, sentence, start_combining }
 
 with test_tabs
 
@@ -54,4 +54,16 @@ test "a sort puts what's withheld last, and not among the zeros" {
   tab.click("Sort, largest first")
   expect tab.texts(css(".place")) == ["Cedar", "Birch", "Ash"]
   expect tab.texts(css(".figure")) == ["7 ±2", "−5 ±2", "withheld"]
+}
+
+test "a column that was mistaken for a count stops being added up" {
+  tab = open_tab("/")
+  paste_table(tab, "Area,Pay\nAsh,900 ±30\nBirch,500 ±40")
+  start_combining(tab, ["Ash", "Birch"])
+  save_neighborhood(tab, "North")
+  tab.click("Pay")
+  tab.click("Rename")
+  tab.type(css("dialog select"), "dollars")
+  tab.click("Save column")
+  expect tab.texts(css(".figure")) == ["can’t add", "$900 ±$30", "$500 ±$40"]
 }
