@@ -1,5 +1,5 @@
 import test_tabs { css, open_tab, role }
-import ./steps { cell, is_dimmed, sentence, stamp }
+import ./steps { cell, is_dimmed, paste_table, sentence, stamp }
 
 with test_tabs
 
@@ -13,6 +13,26 @@ test "the page opens on a sentence, which can be swapped round and copied" {
     .contains("Old Harbor (about 15.1%, ±3.2 points) was lower than that in Millrace")
   tab.click("Copy")
   expect tab.copied() == sentence(tab)
+}
+
+test "every caution is shown, and goes with the sentence from either Copy button" {
+  tab = open_tab("/")
+  paste_table(tab, "Area,Homes\nAsh,100 ±60\nBirch,900 ±*****")
+  tab.click(cell("Ash", 1))
+  tab.click(cell("Birch", 1))
+  shaky = "Ash (Homes) is shaky, so don’t lean on its exact number."
+  exact = "Birch (Homes) has a margin of zero, so it’s tested as exact."
+  expect stamp(tab) == "Passes, but check first"
+  expect tab.texts(css(".cautions li")) == [shaky, exact]
+
+  whole = "{sentence(tab)} [Check first: {shaky} {exact}]"
+  tab.click("Copy")
+  expect tab.copied() == whole
+  tab.click("Keep")
+  tab.click("Notebook (1)")
+  expect tab.texts(css(".cautions li")) == [shaky, exact]
+  tab.click("Copy all")
+  expect (tab.copied() else "").starts_with("{whole}\n\nThese figures are survey estimates")
 }
 
 test "a stricter test takes back a rise, and is remembered" {

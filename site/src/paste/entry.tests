@@ -6,14 +6,25 @@ test "numbers are read as people write them" {
   expect read_figure("0", "13") == Figure(0.0, 13.0)
 }
 
+// What the Bureau, its API and spreadsheets write where there's no number.
+const marks_for_nothing: List<Text> = [
+  "", " ", "-", "–", "—", ".", "N", "NA", "n/a", "#N/A", "null", "NULL", "(X)", "(D)", "(S)", "*",
+  "**", "***", "withheld", "Suppressed", "-222222222", "-333333333", "-666666666", "-999,999,999",
+  "-888888888.0",
+]
+
 test "no mark for a withheld estimate is read as a number" {
-  mark = each("", " ", "-", "N", "(X)", "**", "null", "-666666666", "-999,999,999", "-888888888.0")
-  expect read_figure(mark, "12") == :missing(:withheld)
+  for mark in marks_for_nothing + ["-555555555"] {
+    expect read_figure(mark, "12") == :missing(:withheld)
+    expect read_figure("{mark} ±12", "") == :missing(:withheld)
+  }
 }
 
 test "no mark for a missing margin is read as a number" {
-  mark = each("", "±", "-", "N", "(X)", "**", "***", "-222222222", "-333333333", "-4", "wide")
-  expect read_figure("50", mark) == :no_margin(50.0)
+  for mark in marks_for_nothing + ["±", "-4", "wide", "None", "NaN", "****", "%", "$"] {
+    expect read_figure("50", mark) == :no_margin(50.0)
+    expect read_figure("50 ±{mark}", "") == :no_margin(50.0)
+  }
 }
 
 test "a controlled count has a margin of zero" {
@@ -32,6 +43,12 @@ test "what could be misread isn't guessed at" {
 
 test "a value comes only from digits" (estimate: Text, margin: Text) {
   if read_figure(estimate, margin).has_value() { expect estimate.bytes.any(it => it.is_digit()) }
+}
+
+test "a margin comes only from digits, or from the mark for a controlled count" (margin: Text) {
+  if read_figure("50", margin).has_margin() {
+    expect margin.bytes.any(it => it.is_digit()) or margin.contains("*****")
+  }
 }
 
 test "whole numbers read back" (value: u32, margin: u32) {

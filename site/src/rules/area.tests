@@ -14,6 +14,21 @@ test "an area inside another is left out, in either order" {
   expect kept(["Eastside", "Total:", "Westside"]) == ["Total:"]
 }
 
+test "a row for the whole table covers every other" {
+  whole = each(
+    "Total",
+    "TOTALS",
+    "Grand Total",
+    "City total",
+    "County total:",
+    "All",
+    "Citywide",
+    "Countywide",
+    "Statewide",
+  )
+  expect kept(["Eastside", whole, "Tract 7; Lake County; Ohio"]) == [whole]
+}
+
 test "names that only look alike are different areas" {
   expect kept(["Tract 1", "Tract 10", "Virginia", "West Virginia"]).size == 4
   expect kept(["Lake County, Ohio", "Lake County, Indiana"]).size == 2
