@@ -1,6 +1,8 @@
 // Reads one estimate and its margin, as the Census Bureau and spreadsheets write them.
+import ../rules/column { Unit }
 import ../rules/figure { Figure, Gap }
 import ../rules/refusal { Refusal }
+import ../rules/written { Mark, Written }
 
 // The Bureau's API sends these in place of a number that it doesn't have.
 const withheld_codes: List<F64> = [
@@ -15,26 +17,51 @@ const controlled_code = -555555555.0
 // This keeps every sum and quotient finite, and is more than a spreadsheet ever writes.
 const most_digits = 24
 
-// The margin may be in the estimate's own text instead, as in "1,204 ±87".
-pub fn read_figure(estimate: Str, margin: Str) -> Figure {
-  plain = estimate.replace("+/-", "±").replace("\u{a0}", " ")
-  (before, after) = plain.cut_text("±")
-  value_text = if after is none { before.trim() } else { without_suffix(before.trim(), "(") }
-  value = read_number(value_text) else return :missing(gap_for(value_text))
-  if withheld_codes.has(value) { return :missing(:withheld) }
+// `from_heading` is what the heading over the margins says that they are.
+pub fn read_written(estimate: Str, margin: Str, from_heading: Mark = :bare) -> Written {
+  (value_text, margin_text) = split(estimate, margin)
+  margin_mark = if from_heading == :bare { mark_of(margin_text) } else { from_heading }
+  Written(read_numbers(value_text, margin_text), mark_of(value_text), margin_mark)
+}
 
-  Figure(value, read_margin(without_suffix((after else margin).trim(), ")")))
+pub fn read_figure(estimate: Str, margin: Str, unit: Unit = :count) -> Figure {
+  read_written(estimate, margin).in_unit(unit)
 }
 
 // Someone who is typing can mend a slip, so here one is refused and not left as a gap.
-pub fn read_typed(estimate: Str, margin: Str) -> Figure {
-  figure = read_figure(estimate, margin)
-  if figure == :missing(:unreadable) { fail Refusal("The estimate has to be a number, or blank.") }
+pub fn read_typed(estimate: Str, margin: Str) -> Written {
+  if read_figure(estimate, margin) == :missing(:unreadable) {
+    fail Refusal("The estimate has to be a number, or blank.")
+  }
+
   if not margin.is_blank() and read_margin(margin) is none {
     fail Refusal("The margin has to be a number that isn’t negative, or blank.")
   }
 
-  figure
+  read_written(estimate, margin)
+}
+
+pub fn estimate_mark(cell: Str) -> Mark { mark_of(split(cell, "").0) }
+
+// The margin may be in the estimate's own text instead, as in "1,204 ±87".
+fn split(estimate: Str, margin: Str) -> (Text, Text) {
+  plain = estimate.replace("+/-", "±").replace("\u{a0}", " ")
+  (before, after) = plain.cut_text("±")
+  (
+    if after is none { before.trim() } else { without_suffix(before.trim(), "(") },
+    without_suffix((after else margin).trim(), ")"),
+  )
+}
+
+fn mark_of(text: Str) -> Mark {
+  if text.has('%') { :percent } else if text.has('$') { :dollars } else { :bare }
+}
+
+fn read_numbers(estimate: Str, margin: Str) -> Figure {
+  value = read_number(estimate) else return :missing(gap_for(estimate))
+  if withheld_codes.has(value) { return :missing(:withheld) }
+
+  Figure(value, read_margin(margin))
 }
 
 fn read_margin(text: Str) -> F64? {

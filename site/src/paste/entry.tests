@@ -55,3 +55,34 @@ test "whole numbers read back" (value: u32, margin: u32) {
   text = "{Int(value).with_commas()} ±{margin}"
   expect read_figure(text, "") == Figure(F64(value), F64(margin))
 }
+
+type Sign = plain | percent | dollars
+
+fn signed(number: u16, sign: Sign) -> Text {
+  match sign {
+    :plain => "{number}"
+    :percent => "{number}%"
+    :dollars => "${number}"
+  }
+}
+
+test "a margin is used only if it's in its estimate's unit" (
+  value: u16,
+  value_sign: Sign,
+  margin: u16,
+  margin_sign: Sign,
+  unit: Unit,
+) {
+  (first, second) = (signed(value, value_sign), signed(margin, margin_sign))
+  (estimate_text, margin_text) =
+    each((first, second), (first, "±{second}"), ("{first} (+/-{second})", ""))
+  meant: Sign = match (value_sign, unit) {
+    (:plain, :percent) => :percent
+    (:plain, :dollars) => :dollars
+    else => value_sign
+  }
+
+  is_used = margin_sign == :plain or margin_sign == meant
+  expect read_figure(estimate_text, margin_text, unit)
+    == Figure(F64(value), if is_used { F64(margin) } else { none })
+}

@@ -1,6 +1,7 @@
 // What a column's heading says about it. These are guesses, which the reporter sees and can change.
 import ../rules/column { Unit }
 import ../rules/period
+import ../rules/written { Mark }
 import ./entry
 
 const margin_words: List<Text> = ["moe", "margin", "margins"]
@@ -35,6 +36,37 @@ pub fn is_for_margins(heading: Str, all: [Text]) -> Bool {
 }
 
 pub fn variable_for(margin_heading: Str) -> Text? { "{try margin_heading.strip_suffix("M")}E" }
+
+const relative_phrases: List<Text> = [
+  "relative moe",
+  "relative margin",
+  "percent of estimate",
+  "percent of the estimate",
+]
+
+// Margins can be percentages with no sign on them, under a heading such as "MOE (%)".
+pub fn mark_for_margins(heading: Str, estimates_heading: Str) -> Mark {
+  if is_relative(heading, estimates_heading) { return :relative }
+  if says_percent(heading) and not says_percent(estimates_heading) { :percent } else { :bare }
+}
+
+// "Other relative MOE" is only the margin of "Other relative".
+fn is_relative(heading: Str, estimates_heading: Str) -> Bool {
+  plain = words_of(heading).join(" ")
+  relative_phrases.any(phrase => plain.contains(phrase))
+    and stem(heading) != stem(estimates_heading)
+}
+
+// Neither "MOE (90%)" nor "Below 150 percent of poverty" does.
+fn says_percent(heading: Str) -> Bool {
+  var follows_number = false
+  for word in words_of(heading) {
+    if word is "percent" | "percentage" | "pct" and not follows_number { return true }
+    follows_number = word.to_int() is not none and period.year(word) is none
+  }
+
+  false
+}
 
 // What an estimate's heading has in common with its margin's.
 pub fn stem(heading: Str) -> Text {
@@ -86,7 +118,7 @@ pub fn guess_unit(heading: Str, cells: [Text]) -> Unit {
   is_average = mentions(heading, ["median", "mean", "average", "avg", "capita", "index"])
   is_money = mentions(heading, ["income", "earnings", "rent", "value", "dollars", "cost", "costs"])
   if cells.any(cell => cell.contains("$")) { return :dollars }
-  if cells.any(cell => cell.contains("%")) { return :percent }
+  if cells.any(cell => entry.estimate_mark(cell) == :percent) { return :percent }
   if mentions(heading, ["percent", "percentage", "pct", "rate", "share"]) { return :percent }
   if is_average {
     return if is_money { :dollars } else { :number }

@@ -5,18 +5,22 @@ import ../rules/figure { Figure }
 import ../rules/period { tidy }
 import ../rules/refusal { Refusal }
 import ../rules/sheet { Sheet, is_same_name }
+import ../rules/written { Mark, Written }
 import ./entry
 import ./heading
 import ./layout { Layout, read_layout }
 
-// One column of estimates. It has a figure for each of the table's areas, in order.
+// One column of estimates. It has an entry for each of the table's areas, in order.
 pub data Measure {
   title: Text,
   period: Text,
   unit: Unit,
   margins_from: Text?,
-  figures: List<Figure>,
+  entries: List<Written>,
 }
+
+// The reporter can change the unit, and with it which margins are used.
+pub fn Measure.figures(self) -> List<Figure> { @entries.map(it => it.in_unit(@unit)) }
 
 // `unused` has the headings of the columns that were neither estimates nor their margins.
 pub data Pasted { areas: List<Area>, measures: List<Measure>, unused: List<Text> }
@@ -127,14 +131,15 @@ fn read_measure(table: Layout, at: Size, margins_at: Size?) -> Measure {
   estimates = table.cells(at)
   margins = margins_at.map(it => table.cells(it)) else []
   (title, period) = heading.title_and_period(table.headings[at])
+  mark = margins_at.map(it => heading.mark_for_margins(table.headings[it], table.headings[at]))
   Measure {
     title,
     period,
     unit: heading.guess_unit(table.headings[at], estimates),
     margins_from: margins_at.map(it => table.headings[it]),
-    figures: List.filled_by(
+    entries: List.filled_by(
       estimates.size,
-      row => entry.read_figure(estimates[row], margins.get(row) else ""),
+      row => entry.read_written(estimates[row], margins.get(row) else "", mark else Mark.bare),
     ),
   }
 }
@@ -173,11 +178,11 @@ fn Pasted.fill(self, edit sheet: Sheet, measure: Measure) {
   }
 
   edit target = sheet.columns[at]
-  if target.unit == measure.unit and edit target.source is :pasted(figures) {
-    for row, area in @areas { figures[area.key] = measure.figures[row] }
-  } else {
+  if target.unit != measure.unit or target.formula() is not none {
     fail Refusal("The sheet has a different kind of column called “{measure.heading()}”.")
   }
+
+  for row, area in @areas { target.write(area.key, measure.entries[row]) }
 }
 
 // How many of the sheet's figures a measure would change.
@@ -186,7 +191,8 @@ pub fn Pasted.count_replaced(self, measure: Measure, sheet: Sheet) -> Int {
   :pasted(figures) = sheet.columns[at].source else return 0
   var count = 0
   for row, area in @areas {
-    if figures.get(area.key) is some(held) and held != measure.figures[row] { count += 1 }
+    fresh = measure.entries[row].in_unit(measure.unit)
+    if figures.get(area.key) is some(held) and held != fresh { count += 1 }
   }
 
   count

@@ -1,6 +1,8 @@
 import ../rules/place { places_in }
 
-fn figures_of(text: Str) -> List<List<Figure>> { Pasted.read(text).measures.map(it => it.figures) }
+fn figures_of(text: Str) -> List<List<Figure>> {
+  Pasted.read(text).measures.map(it => it.figures())
+}
 
 fn refusal_of(text: Str) -> Text {
   _ = Pasted.read(text).added_to(Sheet {}) catch e { return e.reason }
@@ -17,7 +19,7 @@ test "cells copied from a spreadsheet" {
       period: "2023",
       unit: :count,
       margins_from: "MOE",
-      figures: [Figure(1200.0, 90.0), Figure(300.0, none)],
+      entries: [Figure(1200.0, 90.0), Figure(300.0, none)].map(it => Written(it, :bare, :bare)),
     },
   ]
 }
@@ -30,7 +32,7 @@ test "a download from data.census.gov" {
     """)
   expect pasted.areas.map(it => it.name) == ["Census Tract 2001; Lake County; Ohio"]
   expect pasted.measures.map(it => it.title) == ["Total", "Renter occupied"]
-  expect pasted.measures.map(it => it.figures[0]) == [Figure(1500.0, 120.0), Figure(400.0, 85.0)]
+  expect pasted.measures.map(it => it.figures()[0]) == [Figure(1500.0, 120.0), Figure(400.0, 85.0)]
 }
 
 test "a table with its places across the top" {
@@ -41,8 +43,8 @@ test "a table with its places across the top" {
     """)
   expect pasted.areas.map(it => it.name) == ["Ohio", "Iowa"]
   expect pasted.measures.map(it => it.title) == ["Total", "Renter occupied"]
-  expect pasted.measures[0].figures == [Figure(1500.0, 120.0), Figure(900.0, 0.0)]
-  expect pasted.measures[1].figures == [Figure(400.0, 85.0), :missing(:withheld)]
+  expect pasted.measures[0].figures() == [Figure(1500.0, 120.0), Figure(900.0, 0.0)]
+  expect pasted.measures[1].figures() == [Figure(400.0, 85.0), :missing(:withheld)]
 }
 
 test "margins are matched by heading, wherever they stand" {
@@ -52,7 +54,7 @@ test "margins are matched by heading, wherever they stand" {
 
 test "margins that could be either column's go to neither" {
   pasted = Pasted.read("Area,Poor,All,MOE 1,MOE 2\nA,1,2,3,4")
-  expect pasted.measures.map(it => it.figures[0]) == [Figure(1.0, none), Figure(2.0, none)]
+  expect pasted.measures.map(it => it.figures()[0]) == [Figure(1.0, none), Figure(2.0, none)]
   expect pasted.unused == ["MOE 1", "MOE 2"]
 }
 
@@ -93,4 +95,35 @@ test "a margin doesn't stray to another column" {
   headings = each("Area,Estimate,MOE,Renters,MOE", "Area,2018,MOE 2018,Renters 2018,MOE 2018")
   expect figures_of("{headings}\nA,1,2,3,4") == [[Figure(1.0, 2.0)], [Figure(3.0, 4.0)]]
   expect figures_of("Area,Poor 2018,Poor 2023,MOE 2018\nA,1,2,3")[1] == [Figure(2.0, none)]
+}
+
+test "counts with percentages for margins stay counts, and get no margin" {
+  text = each(
+    "Area,Homes,MOE\nA,1000,15%",
+    "Area,Homes\nA,1000 ±15%",
+    "Area,Homes,MOE (%)\nA,1000,15",
+    "Area,Homes 2023,MOE 2023 pct\nA,1000,15",
+    "Area,Homes,Percent Margin of Error\nA,1000,±15",
+    "Area,Homes,Relative MOE\nA,1000,0.15",
+  )
+  expect Pasted.read(text).measures.map(it => it.unit) == [:count]
+  expect figures_of(text) == [[:no_margin(1000.0)]]
+}
+
+test "a percentage's margin is in points, unless its heading says that it's relative" {
+  text =
+    each("Area,Poor,MOE\nA,20%,3%", "Area,Poor rate,MOE\nA,20,3%", "Area,Poor rate,MOE %\nA,20,3")
+  expect figures_of(text) == [[Figure(20.0, 3.0)]]
+  expect figures_of("Area,Poor,MOE as % of estimate\nA,20%,15%") == [[:no_margin(20.0)]]
+}
+
+test "a heading that only mentions a percentage or a relative keeps its margins" {
+  headings = each(
+    "Homes,MOE (90%)",
+    "Other relative,Other relative MOE",
+    "Estimate!!Rent is 30 percent or more,Margin of Error!!Rent is 30 percent or more",
+    "Rent as a percentage of income,Rent as a percentage of income MOE",
+  )
+  measure = Measure { ..Pasted.read("Area,{headings}\nA,1000,15").measures[0], unit: :count }
+  expect measure.figures() == [Figure(1000.0, 15.0)]
 }

@@ -2,6 +2,7 @@
 import json { Json }
 import ./area { Area, Members }
 import ./figure { Figure }
+import ./written { Written }
 
 pub table Unit | label: Str {
   count        | "Count"
@@ -31,8 +32,16 @@ pub Formula is Json
 pub type Source = pasted(Map<Text, Figure>) | worked_out(Formula)
 pub Source is Json
 
-// A formula reads only older columns, so none can go round in a circle.
-pub data Column { key id: Size, title: Text, period: Text, unit: Unit, source: Source }
+// A formula reads only older columns, so none can go round in a circle. `needs_its_unit` says that
+// some of its margins would be misread in any other.
+pub data Column {
+  key id: Size,
+  title: Text,
+  period: Text,
+  unit: Unit,
+  source: Source,
+  needs_its_unit: Bool = false,
+}
   where if source is :worked_out(formula) {
     formula.first < id and formula.second < id
   } else {
@@ -50,6 +59,20 @@ pub fn Column.formula(self) -> Formula? {
 }
 
 pub fn Column.is_change(self) -> Bool { @formula() is some(formula) and formula.step != :share }
+
+// Whatever is pasted or typed comes in through here. A worked-out column is left alone.
+pub fn Column.write(edit self, area_key: Str, written: Written) {
+  claim @unit == old @unit
+  claim if @source is :pasted(figures) {
+    identical(figures.get(area_key), some(written.in_unit(@unit)))
+  }
+
+  claim @needs_its_unit == (old @needs_its_unit or written.depends_on(@unit))
+
+  figure = written.in_unit(@unit)
+  if written.depends_on(@unit) { @needs_its_unit = true }
+  if edit @source is :pasted(figures) { figures[area_key] = figure }
+}
 
 pub fn find(columns: [Column], id: Size) -> read Column? {
   columns.first_where(column => column.id == id)

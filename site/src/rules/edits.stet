@@ -1,11 +1,11 @@
 // Putting a sheet right: corrections, new labels and removals. None of them leaves a neighborhood
 // short of an area, or a formula short of a column.
 import ./column { Column, Unit }
-import ./figure { Figure }
 import ./period { tidy }
 import ./place { PlaceId }
 import ./refusal { Refusal }
 import ./sheet { Sheet }
+import ./written { Written }
 
 // A column whose formula reads this one.
 fn dependent_of(sheet: Sheet, id: Size) -> read Column? {
@@ -53,6 +53,10 @@ pub fn relabeled(take sheet: Sheet, id: Size, title: Str, period: Str, unit: Uni
   if title.is_blank() { fail Refusal("Give the column a name.") }
 
   var column = copy sheet.columns[at]
+  if column.needs_its_unit and unit != column.unit {
+    fail Refusal("Its margins were written in its present unit, and would be misread in another.")
+  }
+
   column.title = title.trim()
   if not is_fixed(sheet, column) { (column.period, column.unit) = (tidy(period), unit) }
   if sheet.find_heading(column.heading()) is some(other) and other != at {
@@ -63,10 +67,13 @@ pub fn relabeled(take sheet: Sheet, id: Size, title: Str, period: Str, unit: Uni
   sheet
 }
 
-pub fn corrected(take sheet: Sheet, id: Size, area_key: Str, figure: Figure) -> Sheet {
+pub fn corrected(take sheet: Sheet, id: Size, area_key: Str, written: Written) -> Sheet {
   at = position_of(sheet, id)
-  if edit sheet.columns[at].source is :pasted(figures) { figures[area_key] = figure }
+  if written.loses_margin_in(sheet.columns[at].unit) {
+    fail Refusal("The margin has to be in the same unit as the estimate.")
+  }
 
+  sheet.columns[at].write(area_key, written)
   sheet
 }
 

@@ -67,3 +67,27 @@ test "a column that was mistaken for a count stops being added up" {
   tab.click("Save column")
   expect tab.texts(css(".figure")) == ["can’t add", "$900 ±$30", "$500 ±$40"]
 }
+
+test "a percentage isn't taken as the margin of a count" {
+  tab = open_tab("/")
+  tab.click(cell("Tract 403", 6))
+  tab.click("Correct this figure")
+  tab.type("Margin of error", "15%")
+  tab.click("Save figure")
+  expect problem(tab) == "The margin has to be in the same unit as the estimate."
+}
+
+test "a column whose margins were read as points can't become a count, even after a reload" {
+  tab = open_tab("/")
+  paste_table(tab, "Area,Share owners,MOE\nAsh,80,15%")
+  tab.reload()
+  tab.click("Share owners")
+  tab.click("Rename")
+  tab.type(css("dialog select"), "count")
+  tab.click("Save column")
+  expect problem(tab).starts_with("Its margins were written in its present unit")
+  tab.type(css("dialog select"), "percent")
+  tab.type("Name", "Owners")
+  tab.click("Save column")
+  expect problem(tab) == "" and row(tab, "Ash") == ["80.0% ±15.0 points"]
+}

@@ -141,12 +141,8 @@ pub view PasteDialog(initial: Text) {
       <Summary table={table}/>
       <ul class="measures">
         for at, choice in @choices key at {
-          measure = table.measures.get(at) else continue
-          replaced = if choice.is_ticked {
-            table.count_replaced(choice.applied_to(measure, @usual_period), @target)
-          } else {
-            0
-          }
+          measure = choice.applied_to(table.measures.get(at) else continue, @usual_period)
+          replaced = if choice.is_ticked { table.count_replaced(measure, @target) } else { 0 }
           <MeasureRow
             number={at + 1}
             measure={measure}
@@ -196,8 +192,10 @@ view MeasureRow(
   usual_period: Str,
   replaced: Int,
 ) {
-  without_value = measure.figures.count(it => not it.has_value())
-  without_margin = measure.figures.count(it => it is :no_margin(_))
+  figures = measure.figures()
+  without_value = figures.count(it => not it.has_value())
+  without_margin = figures.count(it => it is :no_margin(_))
+  misfits = measure.entries.count(it => it.loses_margin_in(measure.unit))
 
   <li>
     <input type="checkbox" aria-label="Use column {number}" checked={edit @choice.is_ticked}/>
@@ -214,6 +212,9 @@ view MeasureRow(
       if measure.margins_from is some(source) { "Margins from “{source}”. " }
       if without_value > 0 { <b>"{without_value} with no estimate. "</b> }
       if without_margin > 0 { <b>"{without_margin} with no margin. "</b> }
+      if misfits > 0 {
+        <b>"Leaves out {misfits.with_noun("margin")} in a different unit from the estimates. "</b>
+      }
       if replaced > 0 {
         <b>
           "Replaces {replaced.with_noun("figure")} in the sheet. To keep both, change its name or period."

@@ -1,5 +1,5 @@
 import test_tabs { css, open_tab }
-import ../steps { paste_table, problem, row }
+import ../steps { cell, paste_table, problem, row, stamp }
 
 with test_tabs
 
@@ -69,4 +69,20 @@ test "a paste can be undone and redone, until another tab changes the sheet" {
   expect row(tab, "Ash") == ["1,200 ±90"]
   paste_table(open_tab("/"), "Area,Owners\nAsh,70 ±9")
   expect row(tab, "Ash") == ["1,200 ±90", "70 ±9"] and tab.is_disabled("Undo")
+}
+
+test "margins that are percentages of counts are left out, even if the unit was first misjudged" {
+  tab = open_tab("/")
+  tab.click("Paste data")
+  tab.type("Table", "Area\tShare owners\tMOE\nAsh\t1,000\t15%\nBirch\t1,100\t12%")
+  expect tab.texts(css(".measures small")) == ["Margins from “MOE”."]
+  tab.type("Unit of column 1", "count")
+  expect tab.texts(css(".measures small")) == [
+    "Margins from “MOE”. 2 with no margin. Leaves out 2 margins in a different unit from the estimates.",
+  ]
+  tab.click("Add to sheet")
+  expect tab.texts(css(".figure")) == ["1,000 no margin", "1,100 no margin"]
+  tab.click(cell("Ash", 1))
+  tab.click(cell("Birch", 1))
+  expect stamp(tab) == "Can’t be tested"
 }
