@@ -1,6 +1,7 @@
 // Areas, and groups of them in which nobody is counted twice.
 import json { Json }
 import unicode
+import ./names
 
 // The key is the name's parts from the widest inward, as in "/ohio/lake county/tract 7/". So two
 // spellings of an area have one key, and its key begins the key of every area inside it.
@@ -61,6 +62,18 @@ pub fn Members.covering(picked: [Area]) -> Members {
 pub proof fn nobody_is_counted_twice(members: Members, block: Area, first: Size, second: Size) {
   require first < second < members.areas.size
   claim not (members.areas[first].covers(block) and members.areas[second].covers(block))
+}
+
+pub spec fn have_separate_names(areas: [Area]) -> Bool {
+  names.are_apart(areas.map(area => names.parts_of(area.name)))
+}
+
+// An area, and one that its name shows may be the same or inside it, though their keys don't.
+pub fn overlapping_pair(areas: [Area]) -> (Area, Area)? {
+  claim (result is none) == have_separate_names(areas)
+
+  (wide, narrow) = try names.find_overlap(areas.map(area => names.parts_of(area.name)))
+  (areas[wide], areas[narrow])
 }
 
 // Tracts nest in counties, and their names show it. But a city or a ZIP code can cut across both,

@@ -2,7 +2,7 @@
 // only what she pasted and how she combined it. Every other figure is worked out when it's needed.
 import json { Json }
 import unicode
-import ./area { Area, Members }
+import ./area { Area, Members, overlapping_pair }
 import ./cell { Pair }
 import ./column { Column, Formula }
 import ./formula
@@ -36,6 +36,13 @@ pub fn Sheet.combine(edit self, name: Str, picked: [Area], replacing: Size? = no
   members = Members.covering(picked)
   if members.areas.size < 2 {
     fail Refusal("A neighborhood needs two or more separate areas.")
+  }
+
+  // "Lake County" may be another state's, so leaving either out could be wrong too.
+  if overlapping_pair(members.areas) is some((wide, narrow)) {
+    fail Refusal(
+      "Going by their names, “{wide.name}” may include “{narrow.name}”. Take one out, or paste them with names that tell them apart."
+    )
   }
 
   if name.is_blank() { fail Refusal("Give the neighborhood a name.") }

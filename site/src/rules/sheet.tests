@@ -41,6 +41,13 @@ test "a neighborhood needs two separate areas and a name of its own" {
   expect sheet.neighborhoods.map(it => it.name) == ["NORTH"]
 }
 
+test "areas whose names show an overlap aren't combined, though their keys differ" {
+  var sheet = Sheet {}
+  (tract, other) = ("Census Tract 1; Lake County; Ohio", each("Lake County", "Census Tract 1"))
+  expect sheet.combine("Both", [Area(tract), Area("Tract 2"), Area(other)]) fails Refusal { .. }
+  expect sheet.neighborhoods.is_empty()
+}
+
 test "a formula's column gets a title, a period and a unit" {
   var sheet = small_sheet()
   sheet.add_column("", Formula { step: :share, first: 1, second: 2 })

@@ -23,6 +23,20 @@ test "a tract that's ticked along with its county is left out" {
   expect row(tab, "Region") == ["1,400 ±50"]
 }
 
+test "a tract isn't added to a county whose name leaves off the state" {
+  tab = open_tab("/")
+  paste_table(
+    tab,
+    "Area\tPeople\nCensus Tract 1; Lake County; Ohio\t800 ±9\nLake County\t20,000 ±9",
+  )
+  start_combining(tab, ["Census Tract 1", "Lake County"])
+  save_neighborhood(tab, "Region")
+  expect problem(tab).starts_with(
+    "Going by their names, “Lake County” may include “Census Tract 1; Lake County; Ohio”."
+  )
+  expect row(tab, "Region") == []
+}
+
 test "one area, or no name, isn't a neighborhood" {
   tab = open_tab("/")
   start_combining(tab, ["Tract 101"])

@@ -1,0 +1,132 @@
+// What two areas' names show about an overlap. A key only matches a name that's written out to the
+// same state, so this also takes names that leave parts off, or write them another way.
+import unicode
+import ./states
+
+pub type Kind = block | block_group | tract | county | municipality
+
+// One area in a name, such as the "lake county" in "Tract 7; Lake County; Ohio".
+pub data Part { text: Text, kind: Kind? }
+
+// The area itself comes first, and then those around it. The whole table's row has no parts.
+pub fn parts_of(name: Str) -> List<Part> {
+  var plain = unicode.name_key(name).replace("\u{a0}", " ")
+  for mark in [";", ":", "(", ")", " - ", " – ", " in "] { plain = plain.replace(mark, ",") }
+  plain.split(',').list().filter_map(read_part)
+}
+
+const total_words: List<Text> = ["total", "totals", "subtotal", "overall", "combined"]
+
+const names_for_everything: List<Text> = [
+  "", "citywide", "countywide", "statewide", "nationwide", "united states", "us", "usa", "all",
+  "all areas", "all places", "all tracts", "all counties", "all wards", "all neighborhoods",
+]
+
+// "Grand total" is everything, but "Grand" is a county in Colorado.
+const kinds_of_total: List<Text> = ["grand", "city", "town", "county", "state", "population"]
+
+fn read_part(text: Str) -> Part? {
+  words = text.words().list().map(plain_word).filter(it => not it.is_empty() and it != "census")
+  telling = words.filter(it => not total_words.has(it))
+  joined = telling.join(" ")
+  if names_for_everything.has(joined) { return none }
+  if telling.size < words.size and kinds_of_total.has(joined) { return none }
+
+  Part { text: states.name_for(joined) else joined, kind: kind_of(telling) }
+}
+
+// Drops the dots and stars of "St. Paul*", and the padding of tract "0101.00".
+fn plain_word(word: Str) -> Text {
+  (whole, fraction) = word.cut('.')
+  number = whole.to_int() else return word.replace(".", "").replace("*", "")
+  if fraction is some(decimals) and decimals is not "" | "00" {
+    "{number}.{decimals}"
+  } else {
+    "{number}"
+  }
+}
+
+fn kind_of(words: [Text]) -> Kind? {
+  if words.has("block") {
+    return if words.has("group") { :block_group } else { :block }
+  }
+
+  if words.has("tract") { return :tract }
+  if words is [.., "city" | "town" | "village" | "borough" | "cdp"] { return :municipality }
+  if words.has("county") or words.has("parish") { :county } else { none }
+}
+
+// Whether `narrow` could be the area that `wide` names, or inside it. That's when it mentions that
+// area, and the two don't put it in different places.
+pub fn may_cover(wide: [Part], narrow: [Part]) -> Bool {
+  claim if result {
+    wide.is_empty() or narrow.any(part => part.text == wide[0].text)
+  }
+
+  if wide.is_empty() { return true }
+  for at, part in narrow {
+    if part.text == wide[0].text and not contradict(wide[1..], narrow[at + 1..]) { return true }
+  }
+
+  false
+}
+
+// "Lake County" contradicts "Pine County", but not "Ohio", and not a name that leaves it off.
+fn contradict(a: [Part], b: [Part]) -> Bool {
+  a.any(one => not b.has(one) and b.any(other => other.kind == one.kind and not a.has(other)))
+}
+
+pub spec fn are_apart(names: [List<Part>]) -> Bool {
+  every wide in 0..names.size {
+    every narrow in 0..names.size { wide == narrow or not may_cover(names[wide], names[narrow]) }
+  }
+}
+
+// The positions of a name and of one that it may cover. A neighborhood can have thousands of areas,
+// so each is only tried against those that it mentions.
+pub fn find_overlap(names: [List<Part>]) -> (Size, Size)? {
+  claim (result is none) == are_apart(names)
+  claim if result is some((wide, narrow)) { wide < names.size and narrow < names.size }
+
+  if names.size < 2 { return none }
+  if names.find_where(it => it.is_empty()) is some(whole) {
+    return (whole, if whole == 0 { 1 } else { 0 })
+  }
+
+  positions = positions_by_first_part(names)
+  for narrow, name in names {
+    invariant every done in 0..narrow {
+      every wide in 0..names.size { wide == done or not may_cover(names[wide], names[done]) }
+    }
+
+    for at, part in name {
+      invariant every wide in 0..names.size {
+        if wide != narrow and name[..at].any(it => it.text == names[wide][0].text) {
+          not may_cover(names[wide], name)
+        }
+      }
+
+      namesakes = positions.get(part.text) else continue
+      if namesakes.first_where(it => it != narrow and may_cover(names[it], name)) is some(wide) {
+        return (wide, narrow)
+      }
+    }
+  }
+
+  none
+}
+
+fn positions_by_first_part(names: [List<Part>]) -> Map<Text, List<Size>> {
+  claim every at, name in names {
+    name.is_empty() or (result.get(name[0].text) is some(found) and found.has(at))
+  }
+
+  claim every _, found in result { found.all(at => at < names.size) }
+
+  var positions = Map<Text, List<Size>>()
+  for at, name in names {
+    if name.first() is some(first) { positions.get_or_insert(first.text, []).push(at) }
+  }
+
+  positions
+}

@@ -1,0 +1,66 @@
+fn overlap(a: Str, b: Str) -> Bool { find_overlap([parts_of(a), parts_of(b)]) is not none }
+
+const tract = "Census Tract 1; Lake County; Ohio"
+
+test "a name that leaves parts off, or writes them another way, still shows an overlap" {
+  other = each(
+    "Lake County",
+    "Census Tract 1",
+    "Tract 1",
+    "Tract 0001.00",
+    "Ohio",
+    "Lake County, OH",
+    "Tract 1, Lake County",
+    "Tract 1, Ohio",
+    "Tract 1 (Lake County)",
+    "Tract 1 in Lake County",
+    "Lake County - Tract 1",
+    "Lake County: Tract 1",
+    "Block Group 2; Census Tract 1",
+    "LAKE\u{a0}COUNTY*",
+    "Lake County total",
+    "Total, Lake County",
+    "Ohio, United States",
+  )
+  expect overlap(tract, other) and overlap(other, tract)
+}
+
+test "a row for everything overlaps any other" {
+  whole = each(
+    "Total",
+    "Grand total",
+    "County  total:",
+    "State total",
+    "Subtotal",
+    "Overall",
+    "All tracts",
+    "Total population",
+    "Countywide",
+    "U.S.",
+    "(Total)",
+  )
+  expect overlap(whole, "Eastside") and overlap("Eastside", whole)
+}
+
+test "names that differ where they both say something don't overlap" {
+  other = each(
+    "Pine County",
+    "Indiana",
+    "Lake County, Indiana",
+    "Lake County, IN",
+    "Tract 10",
+    "Tract 1.01",
+    "Tract 1; Pine County",
+    "Tract 1; Lake County; Indiana",
+    "Tract 2; Lake County; Ohio",
+    "Salt Lake County",
+    "Ohio County, West Virginia",
+    "Grand County total",
+    "All Saints",
+    "Grand",
+    "Block Group 1; Tract 2; Lake County",
+  )
+  expect not overlap(tract, other) and not overlap(other, tract)
+  expect not overlap("Virginia", "West Virginia") and not overlap("Washington", "Eastside")
+  expect not overlap("Downtown (north)", "Downtown (south)")
+}
