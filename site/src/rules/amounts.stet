@@ -67,6 +67,7 @@ pub table gap_label(gap: Gap) -> Str {
   :not_addable => "can’t add"
   :no_base     => "no base"
   :not_a_part  => "not a share"
+  :overlapping => "may overlap"
 }
 
 pub table gap_reason(gap: Gap) -> Str {
@@ -77,6 +78,7 @@ pub table gap_reason(gap: Gap) -> Str {
   :not_addable => "Medians, averages and percentages can’t be added across areas. Only counts can."
   :no_base     => "This would mean dividing by a figure of zero or less."
   :not_a_part  => "The part is negative or larger than the whole, so it can’t be a share of it."
+  :overlapping => "Going by their names, one of its areas may include another. Take one out."
 }
 
 expect Style.usual(:dollars).value(-52_100.4) == "−$52,100"

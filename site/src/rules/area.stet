@@ -72,6 +72,8 @@ pub spec fn have_separate_names(areas: [Area]) -> Bool {
 pub fn overlapping_pair(areas: [Area]) -> (Area, Area)? {
   claim (result is none) == have_separate_names(areas)
 
+  if areas.size < 2 { return none }
+
   (wide, narrow) = try names.find_overlap(areas.map(area => names.parts_of(area.name)))
   (areas[wide], areas[narrow])
 }

@@ -98,6 +98,7 @@ pub fn Cell.ends(self) -> (CellId, CellId)? {
 // The areas that leave a combined cell without its figure or its margin.
 pub fn Cell.areas_lacking(self, sheet: Sheet) -> List<Text> {
   if @place.tier != :neighborhood { return [] }
+  if @place.clash is some((wide, narrow)) { return [wide.name, narrow.name] }
 
   lacking = @place.members.areas.filter(area => {
     own = column.figure_for(sheet.columns, @column.id, Members.covering([area]))

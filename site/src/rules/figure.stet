@@ -7,7 +7,7 @@ pub data Estimate { value: F64, margin: F64 }
 pub Estimate is Json
 
 // Why a cell has no number.
-pub type Gap = withheld | off_scale | unreadable | not_pasted | not_addable | no_base | not_a_part
+pub type Gap = withheld | off_scale | unreadable | not_pasted | not_addable | no_base | not_a_part | overlapping
 pub Gap is Json
 
 // What isn't known has no number in it, so no sum can take it for zero.

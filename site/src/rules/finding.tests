@@ -63,3 +63,10 @@ test "a city may overlap the county that it's compared with" {
   sheet = Pasted.read("Area,Homes\nElm city,100 ±5\nLake County,900 ±5").added_to(Sheet {})
   expect compare(("Elm city", "Homes"), ("Lake County", "Homes"), sheet).ruling == :with_care
 }
+
+test "a tract overlaps its county, even one whose name leaves off the state" {
+  sheet = Pasted.read("Area\tHomes\nTract 1; Lake County; Ohio\t100 ±5\nLake County\t900 ±5")
+    .added_to(Sheet {})
+  finding = compare(("Tract 1", "Homes"), ("Lake County", "Homes"), sheet)
+  expect finding.ruling == :with_care and finding.text().contains("Tract 1 and Lake County overlap")
+}

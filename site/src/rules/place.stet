@@ -1,6 +1,6 @@
 // A place is a row of the sheet: a pasted area, or a neighborhood made of several.
 import json { Json }
-import ./area { Area, Members }
+import ./area { Area, Members, have_separate_names, overlapping_pair }
 import ./column
 import ./figure { Figure }
 import ./sheet { Sheet }
@@ -27,36 +27,51 @@ pub fn Tier.noun(self) -> Str {
   }
 }
 
-pub data Place { key id: PlaceId, name: Text, tier: Tier, members: Members }
+// A neighborhood with a `clash` can't be made, but a sheet that was saved earlier may have one.
+pub type Place {
+  pub readonly key id: PlaceId,
+  pub readonly name: Text,
+  pub readonly tier: Tier,
+  pub readonly members: Members,
+  pub readonly clash: (Area, Area)?,
+}
+  claim (@clash is none) == have_separate_names(@members.areas)
+
+fn Place.new(id: PlaceId, name: Str, tier: Tier, members: Members) -> Place {
+  Place { id, name, tier, members, clash: overlapping_pair(members.areas) }
+}
 
 pub fn Place.figure(self, sheet: Sheet, column_id: Size) -> Figure {
+  claim if have_separate_names(@members.areas) {
+    identical(result, column.figure_for(sheet.columns, column_id, @members))
+  } else {
+    not result.has_value()
+  }
+
+  if @clash is not none { return :missing(:overlapping) }
   column.figure_for(sheet.columns, column_id, @members)
 }
 
 pub fn Place.overlaps(self, other: Place) -> Bool {
   @members.areas.any(mine => other.members.areas.any(theirs => mine.overlaps(theirs)))
+    or overlapping_pair(@members.areas + other.members.areas) is not none
 }
 
 // The neighborhoods, and then the areas. An area goes by its short name, unless another has it too.
 pub fn places_in(sheet: Sheet) -> List<Place> {
-  var places = sheet.neighborhoods.map(it => Place {
-    id: :neighborhood(it.id),
-    name: it.name,
-    tier: :neighborhood,
-    members: it.members,
-  })
+  var places = sheet.neighborhoods.map(it => Place(:neighborhood(it.id), it.name, :neighborhood, it.members))
 
   var uses = Map<Text, Int>()
   for area in sheet.areas { uses.get_or_insert(area.short_name(), 0) += 1 }
 
   wider = wider_keys(sheet.areas)
   for area in sheet.areas {
-    places.push(Place {
-      id: :area(area.key),
-      name: if uses.get(area.short_name()) == 1 { area.short_name() } else { area.name },
-      tier: if wider.has(area.key) { :wider(area.key.bytes.count(it => it == '/')) } else { :area },
-      members: Members.covering([area]),
-    })
+    places.push(Place(
+      :area(area.key),
+      if uses.get(area.short_name()) == 1 { area.short_name() } else { area.name },
+      if wider.has(area.key) { :wider(area.key.bytes.count(it => it == '/')) } else { :area },
+      Members.covering([area]),
+    ))
   }
 
   places

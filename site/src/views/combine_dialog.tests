@@ -1,5 +1,10 @@
+import json
 import test_tabs { css, open_tab, role, wait }
-import ../steps { paste_table, problem, row, save_neighborhood, sentence, stamp, start_combining }
+import ../paste/pasted { Pasted }
+import ../rules/sheet { Neighborhood, Sheet }
+import ../steps {
+  cell, paste_table, problem, row, save_neighborhood, sentence, stamp, start_combining,
+}
 
 with test_tabs
 
@@ -35,6 +40,23 @@ test "a tract isn't added to a county whose name leaves off the state" {
     "Going by their names, “Lake County” may include “Census Tract 1; Lake County; Ohio”."
   )
   expect row(tab, "Region") == []
+}
+
+test "a saved neighborhood that counts a tract twice still loads, and has no figure" {
+  var sheet =
+    Pasted.read("Area\tPeople\nTract 1; Lake; Ohio\t800 ±9\nTract 1\t800 ±9").added_to(Sheet {})
+  sheet.neighborhoods.push(Neighborhood {
+    id: 9,
+    name: "Twice",
+    members: Members.covering(sheet.areas),
+  })
+
+  tab = open_tab("/")
+  tab.store(:local, "sheet", json.encode(sheet))
+  tab.reload()
+  expect tab.texts(css(".figure")) == ["may overlap", "800 ±9", "800 ±9"]
+  tab.click(cell("Twice", 1))
+  expect tab.has_text(css(".trust"), "Look at Tract 1; Lake; Ohio, Tract 1.")
 }
 
 test "one area, or no name, isn't a neighborhood" {
