@@ -3,6 +3,7 @@ import json { Json }
 import ./area { Area, Members, have_separate_names, overlapping_pair }
 import ./column
 import ./figure { Figure }
+import ./names
 import ./sheet { Sheet }
 
 pub type PlaceId = area(Text) | neighborhood(Size)
@@ -85,5 +86,22 @@ fn wider_keys(areas: [Area]) -> Set<Text> {
     if keys.get(at + 1) is some(next) and next.starts_with(key) { wider.add(key) }
   }
 
+  // The key of "Lake County" doesn't begin that of "Tract 7; Lake County; Ohio", and nor does that
+  // of "Overall". Only a name in one part is read, since to read thousands would slow every change.
+  around = keys_around(keys)
+  for area in areas.filter(it => it.key.bytes.count(byte => byte == '/') == 2) {
+    if around.has(area.key) or names.parts_of(area.name).is_empty() { wider.add(area.key) }
+  }
+
   wider
+}
+
+// The keys that the areas around these would have, if each were named alone.
+fn keys_around(keys: [Text]) -> Set<Text> {
+  var around = Set<Text>()
+  for key in keys {
+    for part in key.cut_last('/').0.cut_last('/').0.split('/') { around.add("/{part}/") }
+  }
+
+  around
 }

@@ -24,6 +24,12 @@ test "rows get the shortest name that's theirs alone, and a tier" {
   expect places.map(it => it.overlaps(places[0])) == [true, true, false, true, true]
 }
 
+test "a county or a total isn't ranked against its tracts, however short its name" {
+  pasted = ["Tract 1; Lake; Ohio", "Tract 2; Lake; Ohio", "Lake", "Overall", "Tract 3"]
+  expect places_in(Sheet { areas: pasted.map(name => Area(name)) }).map(it => it.tier.noun())
+    == ["area", "area", "wider area", "wider area", "area"]
+}
+
 test "a neighborhood needs two separate areas and a name of its own" {
   var sheet = small_sheet()
   pair = [Area("A, Lake"), Area("B, Lake")]
