@@ -78,20 +78,8 @@ pub fn overlapping_pair(areas: [Area]) -> (Area, Area)? {
   (areas[wide], areas[narrow])
 }
 
-// Tracts nest in counties, and their names show it. But a city or a ZIP code can cut across both,
-// and nothing in its name says where.
-type Family = county | municipality | zip_code | district
-
-fn Area.family(self) -> Family? {
-  words = @short_name().words().list()
-  if words.any(word => word is "Tract" | "Block" | "County" | "Parish") { return :county }
-  if words.any(word => word is "ZCTA5" | "ZIP") { return :zip_code }
-  if words.any(word => word is "Congressional" | "Senate" | "School") { return :district }
-  if words is [.., "city" | "town" | "village" | "borough" | "CDP"] { :municipality } else { none }
-}
-
-// Two of the areas that are of kinds whose boundaries can cross, if there are any.
-pub fn crossing_pair(areas: [Area]) -> (Area, Area)? {
-  first = try areas.first_where(it => it.family() is not none)
-  (first, try areas.first_where(it => it.family() is not none and it.family() != first.family()))
+// Two areas that may well overlap, though their names don't say, such as a city and a county.
+pub fn doubtful_pair(areas: [Area]) -> (Area, Area)? {
+  (one, other) = try names.find_doubt(areas.map(area => names.parts_of(area.name)))
+  (areas[one], areas[other])
 }

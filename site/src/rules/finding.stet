@@ -1,6 +1,6 @@
 // What the significance test can't see, and a reporter should know before she prints.
 import ./amounts
-import ./area { crossing_pair }
+import ./area { doubtful_pair }
 import ./cell { Cell }
 import ./comparison { Comparison, are_alike }
 import ./period
@@ -49,7 +49,7 @@ fn cautions_for(sheet: Sheet, first: Cell, second: Cell) -> List<Text> {
       "{first.place.name} and {second.place.name} overlap, but the test treats them as independent."
     )
   } else if first.place.id != second.place.id
-      and crossing_pair(first.place.members.areas + second.place.members.areas) is not none {
+      and doubtful_pair(first.place.members.areas + second.place.members.areas) is not none {
     cautions.push("These are different kinds of area. If they overlap, they aren’t independent.")
   }
 

@@ -1,9 +1,8 @@
 // What two areas' names show about an overlap. A key only matches a name that's written out to the
 // same state, so this also takes names that leave parts off, or write them another way.
 import unicode
+import ./kind { Kind }
 import ./states
-
-pub type Kind = block | block_group | tract | county | municipality
 
 // One area in a name, such as the "lake county" in "Tract 7; Lake County; Ohio".
 pub data Part { text: Text, kind: Kind? }
@@ -32,7 +31,7 @@ fn read_part(text: Str) -> Part? {
   if names_for_everything.has(joined) { return none }
   if telling.size < words.size and kinds_of_total.has(joined) { return none }
 
-  Part { text: states.name_for(joined) else joined, kind: kind_of(telling) }
+  Part { text: states.full_name(joined) else joined, kind: Kind.of(telling) }
 }
 
 // Drops the dots and stars of "St. Paul*", and the padding of tract "0101.00".
@@ -44,16 +43,6 @@ fn plain_word(word: Str) -> Text {
   } else {
     "{number}"
   }
-}
-
-fn kind_of(words: [Text]) -> Kind? {
-  if words.has("block") {
-    return if words.has("group") { :block_group } else { :block }
-  }
-
-  if words.has("tract") { return :tract }
-  if words is [.., "city" | "town" | "village" | "borough" | "cdp"] { return :municipality }
-  if words.has("county") or words.has("parish") { :county } else { none }
 }
 
 // Whether `narrow` could be the area that `wide` names, or inside it. That's when it mentions that
@@ -73,8 +62,11 @@ pub fn may_cover(wide: [Part], narrow: [Part]) -> Bool {
 
 // "Lake County" contradicts "Pine County", but not "Ohio", and not a name that leaves it off.
 fn contradict(a: [Part], b: [Part]) -> Bool {
-  a.any(one => not b.has(one) and b.any(other => other.kind == one.kind and not a.has(other)))
+  a.any(one => not b.has(one) and b.any(other => are_rivals(one, other) and not a.has(other)))
 }
+
+// "Washington" may be no state, so it's taken to be the same kind of area as a bare "Lake".
+fn are_rivals(a: Part, b: Part) -> Bool { (a.kind else Kind.state) == (b.kind else Kind.state) }
 
 pub spec fn are_apart(names: [List<Part>]) -> Bool {
   every wide in 0..names.size {
@@ -129,4 +121,40 @@ fn positions_by_first_part(names: [List<Part>]) -> Map<Text, List<Size>> {
   }
 
   positions
+}
+
+// The positions of two names that show no overlap, but leave one likely enough to ask about.
+pub fn find_doubt(names: [List<Part>]) -> (Size, Size)? {
+  for kind in Kind.all {
+    one = names.find_where(it => it.first()?.kind == kind) else continue
+    if names.find_where(it => may_meet(kind, it)) is some(other) { return (one, other) }
+  }
+
+  find_namesakes(names)
+}
+
+// A tract is clear of a county if it names a county of its own. A city never is.
+fn may_meet(kind: Kind, name: [Part]) -> Bool {
+  own = name.first()?.kind else return false
+  if own == kind or own.holds(kind) { return false }
+  not (kind.holds(own) and name.any(part => part.kind == kind))
+}
+
+// "Lake" may be short for the "Lake County" in another name.
+fn find_namesakes(names: [List<Part>]) -> (Size, Size)? {
+  var by_short_form = Map<Text, Size>()
+  for at, name in names {
+    for part in name.filter(it => it.kind is :county | :township | :municipality) {
+      by_short_form[part.text.cut_last(' ').0] = at
+    }
+  }
+
+  for at, name in names {
+    first = name.first() else continue
+    if first.kind is none and by_short_form.get(first.text) is some(other) and other != at {
+      return (at, other)
+    }
+  }
+
+  none
 }

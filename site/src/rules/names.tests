@@ -64,3 +64,34 @@ test "names that differ where they both say something don't overlap" {
   expect not overlap("Virginia", "West Virginia") and not overlap("Washington", "Eastside")
   expect not overlap("Downtown (north)", "Downtown (south)")
 }
+
+fn are_in_doubt(a: Str, b: Str) -> Bool { find_doubt([parts_of(a), parts_of(b)]) is not none }
+
+test "areas that may cross or nest, where the names don't say, are in doubt" {
+  (a, b) = each(
+    ("Tract 1", "Lake County"),
+    ("Block 1001; Tract 1", "Block Group 1; Tract 1"),
+    ("Lake County", "Ohio"),
+    ("Elm city, Ohio", "Lake County, Ohio"),
+    ("Kansas City", "johnson county"),
+    ("Elm township", "Elm village"),
+    ("ZCTA5 44060", "Tract 1; Lake County; Ohio"),
+    ("Congressional District 1", "Elm School District"),
+    ("State House District 4", "State Senate District 2"),
+    ("Lake", "Tract 1; Lake County"),
+    ("Springfield", "Springfield city, Ohio"),
+  )
+  expect are_in_doubt(a, b) and are_in_doubt(b, a)
+}
+
+test "areas of one kind, or that say where they are, aren't in doubt" {
+  (a, b) = each(
+    ("Tract 1", "Tract 2"),
+    ("Tract 1; Pine County", "Lake County"),
+    ("Elm city, Indiana", "Ohio"),
+    ("Elm city", "Oak village"),
+    ("Lake County School District", "Elm School District"),
+    ("Eastside", "Westside"),
+  )
+  expect not are_in_doubt(a, b) and not are_in_doubt(b, a)
+}

@@ -2,7 +2,7 @@
 // only what she pasted and how she combined it. Every other figure is worked out when it's needed.
 import json { Json }
 import unicode
-import ./area { Area, Members, overlapping_pair }
+import ./area { Area, Members, doubtful_pair, overlapping_pair }
 import ./cell { Pair }
 import ./column { Column, Formula }
 import ./formula
@@ -32,7 +32,13 @@ pub fn Sheet.new_id(edit self) -> Size {
 }
 
 // Makes a neighborhood of the picked areas, in place of the one with the id `replacing` if any.
-pub fn Sheet.combine(edit self, name: Str, picked: [Area], replacing: Size? = none) {
+pub fn Sheet.combine(
+  edit self,
+  name: Str,
+  picked: [Area],
+  replacing: Size? = none,
+  is_vouched_for: Bool = false,
+) {
   members = Members.covering(picked)
   if members.areas.size < 2 {
     fail Refusal("A neighborhood needs two or more separate areas.")
@@ -43,6 +49,10 @@ pub fn Sheet.combine(edit self, name: Str, picked: [Area], replacing: Size? = no
     fail Refusal(
       "Going by their names, “{wide.name}” may include “{narrow.name}”. Take one out, or paste them with names that tell them apart."
     )
+  }
+
+  if not is_vouched_for and doubtful_pair(members.areas) is not none {
+    fail Refusal("Check that these areas don’t overlap, or people could be counted twice.")
   }
 
   if name.is_blank() { fail Refusal("Give the neighborhood a name.") }

@@ -50,7 +50,8 @@ test "a neighborhood needs two separate areas and a name of its own" {
 test "areas whose names show an overlap aren't combined, though their keys differ" {
   var sheet = Sheet {}
   (tract, other) = ("Census Tract 1; Lake County; Ohio", each("Lake County", "Census Tract 1"))
-  expect sheet.combine("Both", [Area(tract), Area("Tract 2"), Area(other)]) fails Refusal { .. }
+  picked = [Area(tract), Area("Tract 2"), Area(other)]
+  expect sheet.combine("Both", picked, is_vouched_for: true) fails Refusal { .. }
   expect sheet.neighborhoods.is_empty()
 }
 

@@ -5,7 +5,7 @@ import ../desk
 import ../dialogs
 import ../grid_state
 import ../rules/amounts
-import ../rules/area { Area, Members, crossing_pair }
+import ../rules/area { Area, Members, doubtful_pair }
 import ./form_dialog { FormDialog }
 
 const most_suggestions = 50
@@ -22,7 +22,7 @@ pub view CombineDialog(picked: List<Area>, replacing: Size? = none, old_name: St
   live members = Members.covering(@areas)
   live repeated = @areas.filter(area => picked.count(other => other.key == area.key) > 1)
   live nested = @areas.filter(area => not @members.areas.has(area))
-  live crossing = crossing_pair(@members.areas)
+  live doubt = doubtful_pair(@members.areas)
   live found = desk.sheet.areas.filter(
     area => not @keys.has(area.key) and text_search.contains(area.name, @search)
   )
@@ -33,13 +33,8 @@ pub view CombineDialog(picked: List<Area>, replacing: Size? = none, old_name: St
   }
 
   fn save() {
-    if @crossing is not none and not @is_vouched_for {
-      @problem = "Check that these areas don’t overlap, or people could be counted twice."
-      return
-    }
-
     var changed = copy desk.sheet
-    changed.combine(@name, @areas, replacing) catch e {
+    changed.combine(@name, @areas, replacing, is_vouched_for: @is_vouched_for) catch e {
       @problem = e.reason
       return
     }
@@ -73,9 +68,9 @@ pub view CombineDialog(picked: List<Area>, replacing: Size? = none, old_name: St
     if not @nested.is_empty() {
       <p class="alert">"Inside another of these areas, and so left out: {names(@nested)}."</p>
     }
-    if @crossing is some((one, other)) {
+    if @doubt is some((one, other)) {
       <p class="alert warning">
-        "{one.short_name()} and {other.short_name()} are different kinds of area, whose boundaries may cross."
+        "{one.short_name()} and {other.short_name()} may overlap, and their names don’t say."
       </p>
       <label>
         <input type="checkbox" checked={edit @is_vouched_for}/>
