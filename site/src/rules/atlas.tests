@@ -1,0 +1,97 @@
+// A made-up country with a map, which says who really lives where. Its counties and tracts reuse
+// their names, as real ones do, and its rows are named in all the ways that people shorten them.
+import ../paste/pasted { Pasted }
+import ./area { Area }
+import ./place { places_in }
+import ./sheet { Sheet }
+
+// A state, a county, a tract or a block group, as the turns taken to reach it from the top.
+type Path = List<Bool> where 1 <= it.size <= 4
+
+data Spelling { is_short: Bool, is_shouted: Bool, has_commas: Bool }
+data Row { path: Path, spelling: Spelling, left_off: [Bool; 3] }
+type Rows = List<Row> where it.size <= 5
+
+// Block group n of the 16 has 2ⁿ people. So an area's population is also the set of its groups.
+fn people_in(path: [Bool]) -> Int {
+  if path.size < 4 { return people_in(path + [false]) + people_in(path + [true]) }
+
+  var number = 0
+  for turn in path { number = 2 * number + Int(turn) }
+  1 << number
+}
+
+fn part_of_name(depth: Int, turn: Bool, is_short: Bool) -> Text {
+  match depth {
+    0 if is_short => if turn { "OH" } else { "IN" }
+    0 => if turn { "Ohio" } else { "Indiana" }
+    1 => if turn { "Lake County" } else { "Salt Lake County" }
+    2 if is_short => if turn { "Tract 0001.00" } else { "Tract 0010.00" }
+    2 => if turn { "Census Tract 1" } else { "Census Tract 10" }
+    else => if turn { "Block Group 1" } else { "Block Group 2" }
+  }
+}
+
+fn Row.names_depth(self, depth: Int) -> Bool { depth == @path.size - 1 or not @left_off[depth] }
+
+fn Row.name(self) -> Text {
+  var parts = List<Text>()
+  for depth, turn in reverse @path {
+    if @names_depth(depth) { parts.push(part_of_name(depth, turn, @spelling.is_short)) }
+  }
+
+  name = parts.join(if @spelling.has_commas { "," } else { ";  " })
+  if @spelling.is_shouted { name.upper_ascii() } else { name }
+}
+
+// A sheet has one row for a name, so a later row with the same name is dropped.
+fn distinct(rows: [Row]) -> List<Row> {
+  var keys = Set<Text>()
+  rows.filter(row => keys.add(Area(row.name()).key))
+}
+
+// The population of all the rows combined, and the rows that were counted. It's none if refused.
+fn combined(rows: [Row], is_vouched_for: Bool) -> (F64?, List<Row>)? {
+  if rows.is_empty() { return none }
+
+  lines = rows.map(row => "{row.name()}\t{people_in(row.path)} ±1")
+  var sheet = Pasted.read("Area\tPeople\n{lines.join("\n")}").added_to(Sheet {})
+  sheet.combine("Region", copy sheet.areas, is_vouched_for: is_vouched_for) catch _ { return none }
+  region = places_in(sheet)[0]
+  counted = rows.filter(row => region.members.areas.has(Area(row.name())))
+  (region.figure(sheet, 0).value(), counted)
+}
+
+fn people_in_any(rows: [Row]) -> F64 {
+  var groups = 0
+  for row in rows { groups |= people_in(row.path) }
+  F64(groups)
+}
+
+test "however rows are named, nobody is counted twice unless the reporter vouches" (rows: Rows) {
+  if combined(distinct(rows), false) is some((total, counted)) {
+    expect total == people_in_any(counted)
+  }
+}
+
+test "vouching doesn't add a row to one that its name puts it in" (inner: Row, outer: Row) {
+  for depth in 0..inner.path.size {
+    if not inner.names_depth(depth) { continue }
+
+    around = Row { ..outer, path: inner.path[..=depth] }
+    expect combined(distinct([inner, around]), true) is none
+    expect combined(distinct([around, inner]), true) is none
+  }
+}
+
+test "rows with their full names are combined, and everyone in them is counted" (
+  paths: List<Path>,
+  spelling: Spelling,
+) {
+  rows = distinct(paths.map(path => Row { path, spelling, left_off: [false; 3] }))
+  is_one_area = rows.is_empty() or rows.any(row => F64(people_in(row.path)) == people_in_any(rows))
+  match combined(rows, false) {
+    some((total, _)) => expect total == people_in_any(rows)
+    none => expect is_one_area
+  }
+}
