@@ -7,7 +7,16 @@ pub data Estimate { value: F64, margin: F64 }
 pub Estimate is Json
 
 // Why a cell has no number.
-pub type Gap = withheld | off_scale | unreadable | not_pasted | not_addable | no_base | not_a_part | overlapping
+pub type Gap =
+  | withheld
+  | off_scale
+  | unreadable
+  | not_pasted
+  | not_addable
+  | no_base
+  | not_a_part
+  | overlapping
+
 pub Gap is Json
 
 // What isn't known has no number in it, so no sum can take it for zero.
@@ -93,9 +102,10 @@ pub spec fn knows_no_more(answer: Figure, a: Figure, b: Figure) -> Bool {
 
 // The formula for a share subtracts under its root. When that leaves less than nothing, the
 // handbook turns to the wider formula for a ratio. This does so at exactly nothing too, since a
-// sample of 80 people out of 80 doesn't show that the share is 100% with no error.
+// sample of 80 people out of 80 doesn't show that the share is 100% with no error. Rounding can
+// leave a hair where there should be nothing, so that counts as nothing too.
 pub fn needs_ratio_formula(part: Estimate, whole: Estimate) -> Bool {
-  part.margin <= scaled_margin(part, whole)
+  part.margin <= scaled_margin(part, whole) * (1.0 + 1e-9)
 }
 
 fn scaled_margin(top: Estimate, base: Estimate) -> F64 { top.value * base.margin / base.value }

@@ -21,6 +21,12 @@ test "a share turns to the ratio formula when nothing is left under the root" {
   expect is_about(share(Figure(80.0, 20.0), Figure(80.0, 20.0)), 100.0, 35.355)
 }
 
+test "rounding doesn't make a neighborhood's share of 100% exact" {
+  // √(31² + 47²) isn't a whole number, and 351 times it over 351 is a hair less than it.
+  everyone = total([Figure(101.0, 31.0), Figure(250.0, 47.0)])
+  expect is_about(share(everyone, everyone), 100.0, 22.685)
+}
+
 test "a share needs a whole that could hold the part" {
   expect share(Figure(0.0, 12.0), Figure(0.0, 12.0)) == :missing(:no_base)
   expect share(Figure(11.0, 2.0), Figure(10.0, 2.0)) == :missing(:not_a_part)

@@ -17,7 +17,10 @@ pub type Kind =
 
 // `words` are in lower case.
 pub fn Kind.of(words: [Text]) -> Kind? {
-  if words.has("block") { return if words.has("group") { :block_group } else { :block } }
+  if words.has("block") {
+    return if words.has("group") { :block_group } else { :block }
+  }
+
   if words.has("tract") { return :tract }
   if words.has("zcta5") or words.has("zcta") or words.has("zip") { return :zip_code }
   if words.has("congressional") { return :congressional_district }

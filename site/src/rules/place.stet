@@ -60,19 +60,22 @@ pub fn Place.overlaps(self, other: Place) -> Bool {
 
 // The neighborhoods, and then the areas. An area goes by its short name, unless another has it too.
 pub fn places_in(sheet: Sheet) -> List<Place> {
-  var places = sheet.neighborhoods.map(it => Place(:neighborhood(it.id), it.name, :neighborhood, it.members))
+  var places =
+    sheet.neighborhoods.map(it => Place(:neighborhood(it.id), it.name, :neighborhood, it.members))
 
   var uses = Map<Text, Int>()
   for area in sheet.areas { uses.get_or_insert(area.short_name(), 0) += 1 }
 
   wider = wider_keys(sheet.areas)
   for area in sheet.areas {
-    places.push(Place(
-      :area(area.key),
-      if uses.get(area.short_name()) == 1 { area.short_name() } else { area.name },
-      if wider.has(area.key) { :wider(area.key.bytes.count(it => it == '/')) } else { :area },
-      Members.covering([area]),
-    ))
+    places.push(
+      Place(
+        :area(area.key),
+        if uses.get(area.short_name()) == 1 { area.short_name() } else { area.name },
+        if wider.has(area.key) { :wider(area.key.bytes.count(it => it == '/')) } else { :area },
+        Members.covering([area]),
+      )
+    )
   }
 
   places
