@@ -2,6 +2,7 @@
 // margins from cell to cell. The formulas are the approximations in the Census Bureau's handbook,
 // "Understanding and Using American Community Survey Data". Every margin is at 90% confidence.
 import json { Json }
+import ./handbook { is_exactly }
 
 pub data Estimate { value: F64, margin: F64 }
 pub Estimate is Json
@@ -52,9 +53,17 @@ pub fn joint_margin(a: F64, b: F64) -> F64 { (a * a + b * b).sqrt() }
 pub fn total(parts: [Figure]) -> Figure {
   claim result.has_value() == every part in parts { part.has_value() }
   claim result.has_margin() == every part in parts { part.has_margin() }
+  claim if result.value() is some(value) { identical(value, handbook.sum_of_values(parts)) }
+  claim if result.margin() is some(margin) {
+    identical(margin, handbook.sum_of_squared_margins(parts).sqrt())
+  }
 
   var sum = 0.0, squares = 0.0, has_margins = true
-  for part in parts {
+  for at, part in parts {
+    invariant if has_margins {
+      identical(squares, handbook.sum_of_squared_margins(parts[..at]))
+    }
+
     sum += (part.value() else return part)
     if part.margin() is some(margin) { squares += margin * margin } else { has_margins = false }
   }
@@ -66,6 +75,13 @@ pub fn total(parts: [Figure]) -> Figure {
 pub fn share(part: Figure, whole: Figure) -> Figure {
   claim knows_no_more(result, part, whole)
   claim if result.has_value() and part.has_margin() and whole.has_margin() { result.has_margin() }
+  claim if (part, whole) is (:known(x), :known(y)) and 0.0 <= x.value <= y.value and y.value > 0.0 {
+    is_exactly(result, 100.0 * x.value / y.value, handbook.proportion_margin(x, y))
+  }
+
+  claim if (part.value(), whole.value()) is (some(x), some(y)) and (y <= 0.0 or x < 0.0 or x > y) {
+    not result.has_value()
+  }
 
   top = part.value() else return part
   base = whole.value() else return whole
@@ -78,6 +94,9 @@ pub fn share(part: Figure, whole: Figure) -> Figure {
 pub fn change(earlier: Figure, later: Figure) -> Figure {
   claim result.has_value() == (earlier.has_value() and later.has_value())
   claim result.has_margin() == (earlier.has_margin() and later.has_margin())
+  claim if (earlier, later) is (:known(a), :known(b)) {
+    is_exactly(result, b.value - a.value, handbook.difference_margin(a, b))
+  }
 
   from = earlier.value() else return earlier
   to = later.value() else return later
@@ -86,6 +105,11 @@ pub fn change(earlier: Figure, later: Figure) -> Figure {
 
 pub fn percent_change(earlier: Figure, later: Figure) -> Figure {
   claim knows_no_more(result, earlier, later)
+  claim if (earlier, later) is (:known(a), :known(b)) and a.value > 0.0 {
+    is_exactly(result, 100.0 * (b.value - a.value) / a.value, handbook.ratio_margin(b, a))
+  }
+
+  claim if earlier.value() is some(a) and a <= 0.0 { not result.has_value() }
 
   from = earlier.value() else return earlier
   to = later.value() else return later

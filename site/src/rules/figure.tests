@@ -54,3 +54,53 @@ test "whatever rests on a missing margin has a value and no margin" {
   expect change(bare, other) == :no_margin(150.0)
   expect percent_change(other, bare) == :no_margin(-75.0)
 }
+
+// These work out each variance in whole numbers, as a fraction, with no rounding and no roots.
+data Count { value: u16, margin: u8 }
+
+fn Count.figure(self) -> Figure { Figure(F64(@value), F64(@margin)) }
+fn Count.variance(self) -> i128 { i128(@margin) * @margin }
+
+fn has_variance(figure: Figure, top: i128, base: i128) -> Bool {
+  expected = F64(top) / F64(base)
+  figure.margin() is some(margin)
+    and margin >= 0.0
+    and (margin * margin).is_near(expected, 1e-6 * expected)
+}
+
+test "the variances of a total's parts add up, as do a change's ends" (counts: List<Count>) {
+  var variance: i128 = 0
+  for count in counts { variance += count.variance() }
+  summed = total(counts.map(it => it.figure()))
+  expect summed.value() == F64(counts.sum(it => Int(it.value)))
+    and has_variance(summed, variance, 1)
+  if counts is [a, b, ..] {
+    moved = change(a.figure(), b.figure())
+    expect moved.value() == F64(Int(b.value) - a.value)
+    expect has_variance(moved, a.variance() + b.variance(), 1)
+  }
+}
+
+test "a percent change has the variance of a ratio" (earlier: Count, later: Count) {
+  if earlier.value == 0 { return }
+
+  (x, y) = (i128(later.value), i128(earlier.value))
+  top = later.variance() * y * y + earlier.variance() * x * x
+  expect has_variance(percent_change(earlier.figure(), later.figure()), 10_000 * top, y * y * y * y)
+}
+
+test "a neighborhood's share has the variance of a proportion, or else of a ratio" (
+  areas: [(Count, Count); 2],
+  is_everyone: Bool,
+) {
+  parts = areas.map(it => it.0)
+  wholes = if is_everyone { parts } else { areas.map(it => it.1) }
+  (x, y) = (i128(parts[0].value) + parts[1].value, i128(wholes[0].value) + wholes[1].value)
+  if x > y or y == 0 { return }
+
+  own = (parts[0].variance() + parts[1].variance()) * y * y
+  carried = (wholes[0].variance() + wholes[1].variance()) * x * x
+  top = if own > carried { own - carried } else { own + carried }
+  result = share(total(parts.map(it => it.figure())), total(wholes.map(it => it.figure())))
+  expect has_variance(result, 10_000 * top, y * y * y * y)
+}
