@@ -17,9 +17,7 @@ pub live finding: Finding? = match @cells {
 }
 
 pub fn finding_for(first: CellId, second: CellId) -> Finding? {
-  one = try Cell.find(desk.sheet, desk.places, first)
-  other = try Cell.find(desk.sheet, desk.places, second)
-  Finding(desk.sheet, one, other)
+  Finding.find(desk.sheet, desk.places, first, second)
 }
 
 // Picking a cell again drops it, and a third cell starts a new pair.

@@ -1,12 +1,12 @@
 // One cell of the sheet, and how far its figure can be trusted.
 import json { Json }
 import ./amounts { Style }
-import ./area { Members }
-import ./column { Column, Formula }
+import ./area { Members, have_separate_names }
+import ./column { Column, Formula, figure_for, rests_on }
 import ./figure { Figure }
 import ./place { Place, PlaceId }
 import ./sheet { Sheet }
-import ./significance { Verdict, judge, published_z }
+import ./significance { Verdict, judge, passes_test, published_z }
 
 pub data CellId { place: PlaceId, column: Size }
 pub CellId is Json
@@ -36,11 +36,30 @@ pub fn trust_in(figure: Figure) -> Trust {
 }
 
 // Only a change has a `trend`, which says how its later figure stands against its earlier one.
-pub data Reading { figure: Figure, style: Style, trust: Trust, trend: Verdict? }
+// No other file can make a Reading or a Cell, so all that's drawn has been through these claims.
+pub type Reading {
+  pub readonly figure: Figure,
+  pub readonly style: Style,
+  pub readonly trust: Trust,
+  pub readonly trend: Verdict?,
+}
 
 // A change near zero can be very precise, so its error isn't weighed against its own size. It gets
 // the trust of its weaker end, and the verdict that picking its two ends would.
 pub fn Reading.new(sheet: Sheet, place: Place, column: Column) -> Reading {
+  claim identical(result.figure, place.figure(sheet, column.id))
+  claim result.style.unit == column.unit
+  claim if result.trend is some(trend) and trend.is_clear() {
+    column.formula() is some(formula) and {
+      (from, to) = (place.figure(sheet, formula.first), place.figure(sheet, formula.second))
+      if trend == :higher {
+        passes_test(to, from, sheet.level)
+      } else {
+        passes_test(from, to, sheet.level)
+      }
+    }
+  }
+
   figure = place.figure(sheet, column.id)
   style = Style.usual(column.unit, is_signed: column.is_change())
   if column.is_change() and figure.has_value() and column.formula() is some(formula) {
@@ -59,6 +78,8 @@ fn weaker(a: Trust, b: Trust) -> Trust {
 pub fn Reading.is_dimmed(self) -> Bool { @trust is :shaky | :unknown or @trend == :too_close }
 
 pub fn Reading.value_text(self) -> Text {
+  claim if not @figure.has_value() { not result.bytes.any(it => it.is_digit()) }
+
   match @figure {
     :known(estimate) => @style.value(estimate.value)
     :no_margin(value) => @style.value(value)
@@ -67,6 +88,8 @@ pub fn Reading.value_text(self) -> Text {
 }
 
 pub fn Reading.margin_text(self) -> Text {
+  claim if not @figure.has_margin() { not result.bytes.any(it => it.is_digit()) }
+
   match @figure {
     :known(estimate) => "±{@style.distance(estimate.margin)}"
     :no_margin(_) => "no margin"
@@ -74,12 +97,35 @@ pub fn Reading.margin_text(self) -> Text {
   }
 }
 
-pub data Cell { place: Place, column: Column, reading: Reading }
+pub type Cell {
+  pub readonly place: Place,
+  pub readonly column: Column,
+  pub readonly reading: Reading,
+}
 
 pub fn Cell.find(sheet: Sheet, places: [Place], id: CellId) -> Cell? {
+  claim (result is not none)
+    == (places.any(it => it.id == id.place) and sheet.columns.any(it => it.id == id.column))
+  claim if result is some(cell) {
+    cell.place.id == id.place
+      and places.has(cell.place)
+      and cell.column.id == id.column
+      and identical(cell.reading.figure, cell.place.figure(sheet, id.column))
+  }
+
+  claim if result is some(cell) and cell.reading.figure.has_margin() { cell.is_sound(sheet) }
+
   place = try places.first_where(it => it.id == id.place)
   column = try sheet.column(id.column)
   Cell { place, column, reading: Reading(sheet, place, column) }
+}
+
+// Its figure is the sheet's own, none of its areas is named as inside another, and every pasted
+// figure under it has a value and a margin.
+pub spec fn Cell.is_sound(self, sheet: Sheet) -> Bool {
+  identical(@reading.figure, figure_for(sheet.columns, @column.id, @place.members))
+    and have_separate_names(@place.members.areas)
+    and rests_on(sheet.columns, @column.id, @place.members).all(it => it.has_margin())
 }
 
 pub fn Cell.id(self) -> CellId { CellId { place: @place.id, column: @column.id } }
@@ -101,7 +147,7 @@ pub fn Cell.areas_lacking(self, sheet: Sheet) -> List<Text> {
   if @place.clash is some((wide, narrow)) { return [wide.name, narrow.name] }
 
   lacking = @place.members.areas.filter(area => {
-    own = column.figure_for(sheet.columns, @column.id, Members.covering([area]))
+    own = figure_for(sheet.columns, @column.id, Members.covering([area]))
     match @reading.figure {
       :known(_) => false
       :no_margin(_) => own is :no_margin(_)

@@ -83,6 +83,7 @@ pub fn find(columns: [Column], id: Size) -> read Column? {
 pub fn figure_for(columns: [Column], id: Size, members: Members) -> Figure {
   claim if result.has_value() { rests_on(columns, id, members).all(it => it.has_value()) }
   claim if result.has_margin() { rests_on(columns, id, members).all(it => it.has_margin()) }
+  claim identical(result, meaning_of(columns, id, members))
 
   column = find(columns, id) else return :missing(:not_pasted)
   match column.source {
@@ -114,11 +115,12 @@ fn combined(parts: [Figure], unit: Unit) -> Figure {
   claim if parts.size > 1 and unit != :count { not result.has_value() }
 
   if parts is [only] { return only }
+  if parts.is_empty() { return :missing(:not_pasted) }
   if unit == :count { figure.total(parts) } else { :missing(:not_addable) }
 }
 
 // Every pasted figure under a cell, through however many formulas.
-spec fn rests_on(columns: [Column], id: Size, members: Members) -> [Figure] {
+pub spec fn rests_on(columns: [Column], id: Size, members: Members) -> [Figure] {
   decreases id
 
   column = find(columns, id) else return [:missing(:not_pasted)]
@@ -126,5 +128,29 @@ spec fn rests_on(columns: [Column], id: Size, members: Members) -> [Figure] {
     :pasted(figures) => members.areas.map(area => pasted_for(figures, area))
     :worked_out(formula) =>
       rests_on(columns, formula.first, members) + rests_on(columns, formula.second, members)
+  }
+}
+
+// Which of figure.stet's formulas a cell gets, and with which inputs in which order.
+spec fn meaning_of(columns: [Column], id: Size, members: Members) -> Figure {
+  decreases id
+
+  column = find(columns, id) else return :missing(:not_pasted)
+  match column.source {
+    :pasted(figures) => match members.areas.size {
+      0 => :missing(:not_pasted)
+      1 => pasted_for(figures, members.areas[0])
+      _ if column.unit != :count => :missing(:not_addable)
+      else => figure.total(members.areas.map(area => pasted_for(figures, area)))
+    }
+    :worked_out(formula) => {
+      a = meaning_of(columns, formula.first, members)
+      b = meaning_of(columns, formula.second, members)
+      match formula.step {
+        :share => figure.share(a, b)
+        :change => figure.change(a, b)
+        :percent_change => figure.percent_change(a, b)
+      }
+    }
   }
 }

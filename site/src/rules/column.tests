@@ -41,4 +41,5 @@ test "one area's gap is the whole row's" {
   expect cell(3, ["A", "C"]) == :missing(:withheld)
   expect cell(1, ["A", "C"]) == :no_margin(150.0)
   expect cell(1, ["A", "Elsewhere"]) == :missing(:not_pasted)
+  expect cell(1, []) == :missing(:not_pasted)
 }

@@ -23,6 +23,10 @@ pub fn Comparison.new(first: Cell, second: Cell, level: Level) -> Comparison {
     and identical(result.second, second)
     and result.level == level
   claim if first.column.unit != second.column.unit { result.verdict == :untestable }
+  claim if first.column.unit == second.column.unit
+      and first.column.is_change() == second.column.is_change() {
+    result.verdict == judge(first.reading.figure, second.reading.figure, level)
+  }
 
   verdict = if are_alike(first, second) {
     judge(first.reading.figure, second.reading.figure, level)
@@ -43,6 +47,12 @@ pub data Sentence { before: Text, link: Text, after: Text }
 pub fn Sentence.text(self) -> Text { "{@before} {@link} {@after}" }
 
 pub fn Comparison.sentence(self) -> Sentence {
+  claim (result.link == "was higher than") == (@verdict == :higher)
+  claim (result.link == "was lower than") == (@verdict == :lower)
+  claim if not @verdict.is_clear() {
+    not result.link.contains("higher") and not result.link.contains("lower")
+  }
+
   claim if result.link.contains("higher") {
     passes_test(@first.reading.figure, @second.reading.figure, @level)
   }

@@ -1,10 +1,12 @@
 // What the significance test can't see, and a reporter should know before she prints.
 import ./amounts
 import ./area { doubtful_pair }
-import ./cell { Cell }
+import ./cell { Cell, CellId }
 import ./comparison { Comparison, are_alike }
 import ./period
+import ./place { Place }
 import ./sheet { Sheet, is_same_name }
+import ./significance { passes_test }
 
 pub table Ruling | label: Str {
   solid          | "Solid enough to print"
@@ -13,9 +15,36 @@ pub table Ruling | label: Str {
   untestable     | "Can’t be tested"
 }
 
-pub data Finding { comparison: Comparison, ruling: Ruling, cautions: List<Text> }
+pub type Finding {
+  pub readonly comparison: Comparison,
+  pub readonly ruling: Ruling,
+  pub readonly cautions: List<Text>,
+}
 
-pub fn Finding.new(sheet: Sheet, first: Cell, second: Cell) -> Finding {
+// The page's only way to a sentence. Its claims reach from the verdict back to what was pasted.
+pub fn Finding.find(sheet: Sheet, places: [Place], first: CellId, second: CellId) -> Finding? {
+  claim if result is some(found) {
+    found.comparison.first.id() == first and found.comparison.second.id() == second
+  }
+
+  claim if result is some(found) and found.comparison.verdict == :higher {
+    is_shown_above(sheet, found.comparison.first, found.comparison.second)
+  }
+
+  claim if result is some(found) and found.comparison.verdict == :lower {
+    is_shown_above(sheet, found.comparison.second, found.comparison.first)
+  }
+
+  Finding(sheet, try Cell.find(sheet, places, first), try Cell.find(sheet, places, second))
+}
+
+spec fn is_shown_above(sheet: Sheet, high: Cell, low: Cell) -> Bool {
+  high.is_sound(sheet)
+    and low.is_sound(sheet)
+    and passes_test(high.reading.figure, low.reading.figure, sheet.level)
+}
+
+fn Finding.new(sheet: Sheet, first: Cell, second: Cell) -> Finding {
   claim identical(result.comparison.first, first) and identical(result.comparison.second, second)
   claim result.comparison.level == sheet.level
   claim (result.ruling == :solid)
@@ -34,6 +63,9 @@ pub fn Finding.new(sheet: Sheet, first: Cell, second: Cell) -> Finding {
 
 // The cautions go wherever the sentence is copied to.
 pub fn Finding.text(self) -> Text {
+  claim result.starts_with(@comparison.sentence().text())
+  claim if not @cautions.is_empty() { result.ends_with("{@cautions.join(" ")}]") }
+
   sentence = @comparison.sentence().text()
   if @cautions.is_empty() { sentence } else { "{sentence} [Check first: {@cautions.join(" ")}]" }
 }

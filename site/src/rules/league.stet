@@ -15,8 +15,22 @@ pub type League {
 }
 
 pub fn League.new(sheet: Sheet, places: [Place], column_id: Size, tier: Tier) -> League {
+  claim result.level == sheet.level and result.figures.size == result.positions.size
+  claim result.positions.size == places.count(place => place.tier == tier)
+  claim every at, position in result.positions {
+    position < places.size
+      and places[position].tier == tier
+      and identical(result.figures[at], places[position].figure(sheet, column_id))
+  }
+
   var entries = List<(Size, Figure)>()
   for position, place in places {
+    invariant every entry in entries {
+      entry.0 < places.size
+        and places[entry.0].tier == tier
+        and identical(entry.1, places[entry.0].figure(sheet, column_id))
+    }
+
     if place.tier == tier { entries.push((position, place.figure(sheet, column_id))) }
   }
 

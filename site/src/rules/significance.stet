@@ -27,6 +27,8 @@ pub fn needed_gap(a: Estimate, b: Estimate, level: Level) -> F64 {
 pub fn judge(a: Figure, b: Figure, level: Level) -> Verdict {
   claim if result == :higher { passes_test(a, b, level) }
   claim if result == :lower { passes_test(b, a, level) }
+  claim if passes_test(a, b, level) and not is_a_tie(a, b, level) { result == :higher }
+  claim if passes_test(b, a, level) and not is_a_tie(b, a, level) { result == :lower }
   claim (result == :untestable) == not (a.has_margin() and b.has_margin())
 
   (:known(first), :known(second)) = (a, b) else return :untestable
@@ -44,11 +46,21 @@ fn clearly_exceeds(high: Estimate, low: Estimate, level: Level) -> Bool {
 // The test as the claims state it, which shares nothing with the code above.
 pub spec fn passes_test(high: Figure, low: Figure, level: Level) -> Bool {
   (:known(a), :known(b)) = (high, low) else return false
+  a.value - b.value > hurdle(a, b, level)
+}
+
+// Whether the gap is the hurdle, but for rounding.
+spec fn is_a_tie(high: Figure, low: Figure, level: Level) -> Bool {
+  (:known(a), :known(b)) = (high, low) else return false
+  (a.value - b.value).is_near(hurdle(a, b, level), 1e-12 * (1.0 + a.value.abs() + b.value.abs()))
+}
+
+spec fn hurdle(a: Estimate, b: Estimate, level: Level) -> F64 {
   critical = match level {
     :ninety => 1.645
     :ninety_five => 1.960
     :ninety_nine => 2.576
   }
 
-  a.value - b.value > (a.margin * a.margin + b.margin * b.margin).sqrt() * (critical / 1.645)
+  (a.margin * a.margin + b.margin * b.margin).sqrt() * (critical / 1.645)
 }
