@@ -1,0 +1,96 @@
+// Drawn tables, taken from pasted text to the sentence and the download, against a model in whole
+// numbers. This covers the reading and the wording, which are on either side of the proofs.
+import ../paste/pasted { Pasted }
+import ./area { Area }
+import ./column { Formula }
+import ./finding { Finding }
+import ./fixtures { cell_at }
+import ./place { places_in }
+import ./sheet { Sheet }
+import ./significance { Level }
+import ./spreadsheet { as_csv }
+
+// `luck` leaves one entry in sixteen with no estimate, and another with no margin.
+data Entry { value: u8, margin: u8, luck: u8 }
+data Row { earlier: Entry, later: Entry }
+
+// A value and a variance, each of which may be unknown.
+data Model { value: Int?, variance: Int? }
+
+fn Entry.model(self) -> Model {
+  if @luck % 16 == 7 { return Model { value: none, variance: none } }
+  Model {
+    value: 3 * Int(@value),
+    variance: if @luck % 16 == 9 { none } else { Int(@margin).pow(2) },
+  }
+}
+
+fn Entry.cells(self, mark: Str) -> Text {
+  value: Text = if @model().value is some(number) { "{number}" } else { mark }
+  if @luck % 16 == 9 { "{value},{mark}" } else { "{value},{@margin}" }
+}
+
+fn joined(a: Model, b: Model, sign: Int) -> Model {
+  (some(first), some(second)) = (a.value, b.value) else return Model { value: none, variance: none }
+  value = first + sign * second
+  (some(one), some(other)) = (a.variance, b.variance) else return Model { value, variance: none }
+  Model { value, variance: one + other }
+}
+
+fn link_for(a: Model, b: Model, level: Level) -> Str {
+  apart = joined(a, b, -1)
+  (some(gap), some(variance)) = (apart.value, apart.variance) else return "can’t be tested against"
+  z_thousandths = [1645, 1960, 2576][Int(level)]
+  if (gap * 1645).pow(2) <= z_thousandths.pow(2) * variance {
+    return "was not clearly different from"
+  }
+
+  if gap > 0 { "was higher than" } else { "was lower than" }
+}
+
+fn Model.words(self) -> Text {
+  value = @value else return "not available"
+  variance = @variance else return "about {value.with_commas()}, margin unknown"
+  "about {value.with_commas()}, ±{F64(variance).sqrt().to_fixed(0)}"
+}
+
+fn sheet_of(rows: [Row; 3], mark: Str, level: Level) -> Sheet {
+  var text = "Area,Homes 2018,MOE,Homes 2023,MOE\nOak,1,1,1,1"
+  for at, name in ["Ash", "Birch", "Cedar"] {
+    text.add("\n{name},{rows[at].earlier.cells(mark)},{rows[at].later.cells(mark)}")
+  }
+
+  var sheet = Pasted.read(text).added_to(Sheet { level })
+  sheet.add_column("Rise", Formula { step: :change, first: 0, second: 1 })
+  sheet.combine("North", [Area("Ash"), Area("Birch"), Area("ash")])
+  sheet
+}
+
+fn finding_in(sheet: Sheet, heading: Str) -> Finding {
+  (north, cedar) = (cell_at(sheet, "North", heading), cell_at(sheet, "Cedar", heading))
+  Finding.find(sheet, places_in(sheet), north.id(), cedar.id()) else panic("both cells exist")
+}
+
+test "a pasted table gives the model's sentences and download" (rows: [Row; 3], level: Level) {
+  sheet = sheet_of(rows, each("", "null", "-666666666"), level)
+  north = joined(rows[0].later.model(), rows[1].later.model(), 1)
+  cedar = rows[2].later.model()
+  expect finding_in(sheet, "Homes, 2023")
+    .text()
+    .starts_with(
+      "In 2023, the number of homes in North ({north.words()}) {link_for(north, cedar, level)} that in Cedar ({cedar.words()})"
+    )
+
+  north_rise = joined(north, joined(rows[0].earlier.model(), rows[1].earlier.model(), 1), -1)
+  cedar_rise = joined(cedar, rows[2].earlier.model(), -1)
+  expect finding_in(sheet, "Rise").comparison.sentence().link
+    == link_for(north_rise, cedar_rise, level)
+
+  line = as_csv(sheet, places_in(sheet), sheet.columns[0]).lines()[1].replace("\"", "")
+  [.., value, margin] = line.split(',').list() else panic("a row has cells")
+  expect value == (north_rise.value.map(it => "{it}") else "withheld")
+  match north_rise.variance {
+    some(variance) => expect (margin.to_float() else -1.0).is_near(F64(variance).sqrt(), 1e-4)
+    none => expect margin == "no margin"
+  }
+}
