@@ -127,3 +127,10 @@ test "a heading that only mentions a percentage or a relative keeps its margins"
   measure = Measure { ..Pasted.read("Area,{headings}\nA,1000,15").measures[0], unit: :count }
   expect measure.figures() == [Figure(1000.0, 15.0)]
 }
+
+test "a second paste can't put another unit into a column" {
+  counts = Pasted.read("Area,Poor\nA,500 ±40").added_to(Sheet {})
+  expect Pasted.read("Area,Poor\nB,12% ±3%").added_to(counts) fails Refusal {
+    reason: "The sheet has a different kind of column called “Poor”.",
+  }
+}

@@ -21,3 +21,8 @@ test "a combined cell names the areas that hold it back" {
     == ["Dogwood"]
   expect cell_at(sheet, "North", each("Poverty rate", "Median rent")).areas_lacking(sheet) == []
 }
+
+test "a change is trusted no more than its weaker end" {
+  // Birch goes from 100 ±60, which is shaky, to 40 ±10, which is rough.
+  expect cell_at(small_sheet(), "Birch", "Growth").reading.trust == :shaky
+}

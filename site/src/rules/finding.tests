@@ -1,4 +1,5 @@
 import ../paste/pasted { Pasted }
+import ./column { Formula }
 import ./fixtures { cell_at, small_sheet }
 
 fn compare(first: (Str, Str), second: (Str, Str), sheet: Sheet) -> Finding {
@@ -69,4 +70,23 @@ test "a tract overlaps its county, even one whose name leaves off the state" {
     .added_to(Sheet {})
   finding = compare(("Tract 1", "Homes"), ("Lake County", "Homes"), sheet)
   expect finding.ruling == :with_care and finding.text().contains("Tract 1 and Lake County overlap")
+}
+
+test "two changes get the cautions about their own ends" {
+  var sheet = Pasted.read(
+    "Area,Rent 2017-2021,Rent 2019-2023\nAsh,$500 ±5,$900 ±5\nBirch,$500 ±5,$600 ±5"
+  ).added_to(Sheet {})
+  sheet.add_column("Rise", Formula { step: :change, first: 0, second: 1 })
+  expect compare(("Ash", "Rise"), ("Birch", "Rise"), sheet).cautions is [periods, dollars]
+    and periods.contains("periods overlap")
+    and dollars.contains("inflation")
+}
+
+test "figures that are said to differ are written so that they do" {
+  sheet = Pasted.read("Area,Rate\nAsh,12.34% ±0.01\nBirch,12.31% ±0.01").added_to(Sheet {})
+  expect compare(("Ash", "Rate"), ("Birch", "Rate"), sheet)
+    .text()
+    .contains(
+      "(about 12.34%, ±0.01 points) was higher than that in Birch (about 12.31%, ±0.01 points)"
+    )
 }

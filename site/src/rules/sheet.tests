@@ -72,8 +72,18 @@ fn objection_to(step: Step, first: Size, second: Size, title: Str = "") -> Text 
 test "a formula that makes no sense is refused" {
   expect objection_to(:share, 1, 1) == "Choose two different columns."
   expect objection_to(:share, 3, 2) == "A share needs two counts."
+  expect objection_to(:share, 2, 3) == "A share needs two counts."
   expect objection_to(:share, 0, 2) == "The part and the whole have to be from the same period."
   expect objection_to(:change, 0, 3) == "Those columns are in different units."
   expect objection_to(:change, 1, 0) == "The earlier column has the later period. Swap them."
   expect objection_to(:share, 1, 2, title: "rent") == "Another column has that name."
+}
+
+test "a change can't go into another formula, since it shares its figures with its ends" {
+  var sheet = small_sheet()
+  sheet.add_column("", Formula { step: :change, first: 0, second: 1 })
+  (first, second) = each((4, 1), (0, 4))
+  expect sheet.plan_column("Again", Formula { step: :change, first, second }) fails Refusal {
+    reason: "A change can’t go into another formula.",
+  }
 }

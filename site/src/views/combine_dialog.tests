@@ -104,3 +104,16 @@ test "a city and a county are combined only once the reporter vouches for them" 
   tab.click("Save neighborhood")
   expect row(tab, "Region") == ["1,400 ±50"]
 }
+
+test "vouching doesn't carry over to an area that's added afterward" {
+  tab = open_tab("/")
+  paste_table(tab, "Area,Homes\nTract 1,100 ±5\nLake County,900 ±30\nElm city,500 ±40")
+  start_combining(tab, ["Tract 1", "Lake County"])
+  expect tab.texts(css(".alert"))
+    == ["Lake County and Tract 1 may overlap, and their names don’t say."]
+  tab.click("I’ve checked that none of these overlap")
+  tab.type("Areas in it", "Elm")
+  tab.click(role(:option, "Elm city"))
+  save_neighborhood(tab, "Region")
+  expect problem(tab).starts_with("Check that these areas don’t overlap")
+}

@@ -91,3 +91,12 @@ test "a column whose margins were read as points can't become a count, even afte
   tab.click("Save column")
   expect problem(tab) == "" and row(tab, "Ash") == ["80.0% ±15.0 points"]
 }
+
+test "a withheld estimate is offered for correction as a blank, and stays withheld" {
+  tab = open_tab("/")
+  tab.click(cell("Tract 501", 6))
+  tab.click("Correct this figure")
+  expect tab.value("Estimate") == "" and tab.value("Margin of error") == ""
+  tab.click("Save figure")
+  expect row(tab, "Tract 501")[5] == "withheld"
+}
