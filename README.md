@@ -29,41 +29,75 @@ Enter picks one, Escape clears the picks, and Ctrl+Z undoes a change.
 
 ## The rules, and what's proved
 
+A proof here is about the calls that return, in floating point, and none covers what a view draws.
+
 **A sentence says higher or lower only when the difference passes the chosen test.** It's proved that
 the words joining the two figures include "higher" or "lower" only if the gap, in that direction, is
-more than the test needs at the sheet's level, as computed in floating point. It's only tested that
-a gap which passes does get those words, and that the rest of the sentence names the right places
-and numbers.
+more than the test needs at the sheet's level, and that the figures tested are the ones that the
+sheet works out for the two cells. It's proved that a gap which passes by more than rounding does get
+those words, if the figures are of one kind. That the rest of the sentence names the right places
+and numbers is only tested, on drawn tables against a model in whole numbers.
 
-**No area is counted twice in a combined row.** It's proved that no neighborhood can hold an area
-twice, or both an area and one inside it, and that the areas kept cover all those picked and come
-from among them. A saved sheet is checked for repeats as it loads. Telling from the names which
-areas are the same, or inside each other, is only tested, and the page has no map. So it sees that
-"Tract 7; Lake County; Ohio" is in "Lake County, Ohio" and in "Total". It makes you vouch for a mix
-of kinds that can cross, such as a city and a county. It can't see that "Downtown" overlaps "Ward 3".
+Every verdict rests on the margins, so two more things are proved:
+
+- **How wide they are.** A total, a share, a change and a percent change each have the value and the
+  margin of the formula in rules/handbook.stet, and each cell gets the right formula. Apart from the
+  formulas, and up to rounding, a total's or a change's margin is no less than any of its parts', a
+  percent change's is no less than the later figure's as a percentage of the earlier figure, and a
+  share's isn't zero unless its part's is. Those hold for inputs of zero, or from 10⁻⁶ to 10¹⁵. Drawn
+  tests check the formulas against variances worked in whole numbers.
+- **Their unit.** A margin that's marked as a percentage or as dollars is used only if its estimate
+  has the same mark, or has none and is in a column of that unit. Finding the marks in cells and
+  headings is only tested, and so is refusing to change such a column's unit later. A margin in the
+  wrong unit with nothing to mark it can't be seen.
+
+**No area is counted twice in a combined row.** The page has no map, so this goes by names.
+
+- Each name gives a key. It's proved that no neighborhood holds a key twice, or one inside another,
+  and that the areas kept cover all those picked and come from among them. A saved sheet is checked
+  for that as it loads.
+- Keys miss a name that's shortened, so each name is also read into its parts. It's proved that a row
+  has no figure if one of its areas' names may cover another's. That such a row can't be made in the
+  first place is only tested.
+- Reading a name into its key and its parts, what "may cover" means, and when you have to vouch are
+  only tested. Drawn tests do that against a made-up map, with names shortened and respelled, and
+  check too that full names are always accepted. The page can't see that "Downtown" overlaps
+  "Ward 3", and it takes your word when you vouch.
 
 **A withheld estimate or a missing margin is never treated as zero.** It's proved that a cell has a
 value only if every pasted figure under it has one, through any neighborhood and any formulas, and
-likewise a margin. It's proved that a figure with no margin is never judged higher or lower. Reading
-the pasted marks, such as `N`, `(X)`, `-666666666` and a blank, is only tested.
+likewise a margin. It's proved that every cell's reading holds that figure, that its text has no
+digit for a value or a margin that it lacks, and that it's never judged higher or lower without a
+margin. Reading the pasted marks, such as `N`, `(X)`, `null`, `-666666666` and a blank, is only
+tested, and so are the download and the form for corrections.
 
 It's also proved that a range of ranks runs from just after the figures that test higher to just
-before those that test lower, so that a figure with no margin gets the whole range. Choosing which
-places are ranked together is only tested.
+before those that test lower, so that a figure with no margin gets the whole range, and that the
+figures ranked are the sheet's own, at its level. Choosing which places are ranked together is only
+tested. It's proved that a finding's text ends with its cautions, and tested that Copy uses that text.
 
-Everything else is only tested: the sums and margins themselves, against answers worked by hand;
-the reading of tables; the cautions; and all that the page draws. The census layouts in the tests
-were written by hand, since no real download was available.
+Everything else is only tested: the reading of tables, which cautions apply, what's dimmed, and all
+that the page draws. The census layouts in the tests were written by hand, since no real download
+was available.
 
 ## Decisions where the brief was silent
 
 - Pasted margins are taken to be at 90%, as the American Community Survey publishes them, and are
   always shown at 90%. Choosing 95% or 99% changes only the test.
 - A share uses the Census Bureau's formula for a part inside its whole. That's narrower than treating
-  the two as strictly independent, which is the fallback when nothing is left under its root.
+  the two as strictly independent, which is the fallback when nothing is left under its root. When
+  only a little is left, the margin is very narrow.
 - Every margin goes into a total, even those of several estimates of zero. The Bureau counts only the
   largest of those, so this errs on the wide side.
 - A margin of `*****` isn't missing. It marks a count with no sampling error, and is read as zero.
+- A margin in another unit, such as `15%` beside a count, is left out, and the preview says so. It
+  isn't converted, since it may belong to a column of percentages.
+- An area that's named in full as inside another is left out of their neighborhood. If the names
+  only suggest it, as "Tract 1; Lake County; Ohio" and "Lake County" do, the neighborhood is refused,
+  and one that was saved earlier shows "may overlap". That errs toward refusing, so "New York, NY"
+  has to be "New York city, NY" to join "Yonkers, NY".
+- You have to vouch for areas that may overlap where the names don't say: a city and a county, a
+  bare "Tract 1" and a county, or "Lake" and "Lake County".
 - Only counts are added, so a neighborhood has no median.
 - A figure is rough when its standard error is over 15% of it, and shaky, and so dimmed, over 30%.
   A change is dimmed too if its two ends don't pass the test.
