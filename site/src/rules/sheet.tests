@@ -87,3 +87,25 @@ test "a change can't go into another formula, since it shares its figures with i
     reason: "A change can’t go into another formula.",
   }
 }
+
+test "areas whose names can't show that they're separate aren't added without a question" {
+  (one, other) = each(
+    ("Cleveland", "Cuyahoga County"),
+    ("Ward 3", "Tract 1"),
+    ("Lake Co.", "Lake County"),
+    ("Midwest Region", "Ohio"),
+    ("Cleveland, OH Metro Area", "Cuyahoga County, Ohio"),
+    ("Kansas City, MO-KS Metro Area", "Overland Park city, Kansas"),
+    ("Hempstead town, Nassau County, New York", "Levittown CDP, New York"),
+    ("Lake County, Ill.", "Tract 1; Lake County; Illinois"),
+    ("Elm city (part), Lake County", "Elm city, Ohio"),
+    ("Tract 1; Lake", "Tract 1; Ohio"),
+    ("St. Louis County", "Saint Louis County"),
+    ("Doña Ana County", "Dona Ana County"),
+    ("Eastside total", "Ash"),
+    ("Total, Eastside", "Ash"),
+    ("All residents", "Ash"),
+  )
+  var sheet = Sheet {}
+  expect sheet.combine("Both", [Area(one), Area(other)]) fails Refusal { .. }
+}
