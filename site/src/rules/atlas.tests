@@ -3,6 +3,7 @@
 import ../paste/pasted { Pasted }
 import ./area { Area }
 import ./place { places_in }
+import ./refusal { Refusal }
 import ./sheet { Sheet }
 
 // A state, a county, a tract or a block group, as the turns taken to reach it from the top.
@@ -94,4 +95,26 @@ test "rows with their full names are combined, and everyone in them is counted" 
     some((total, _)) => expect total == people_in_any(rows)
     none => expect is_one_area
   }
+}
+
+// Each of these could stand for an area of any size, for all that the page can tell.
+const nicknames: List<Text> = ["Shore", "Shore Co.", "OH-IN Metro Area", "Shore total", "Ward 3"]
+
+test "rows that share people aren't added unasked, though one has words that the page can't read" (
+  loose: Row,
+  other: Row,
+  nickname_at: [u8?; 4],
+) {
+  if people_in(loose.path) & people_in(other.path) == 0 { return }
+
+  var parts = List<Text>()
+  for depth, turn in reverse loose.path {
+    if not loose.names_depth(depth) { continue }
+
+    nickname = nickname_at[depth].map(it => nicknames[it % nicknames.size])
+    parts.push(nickname else part_of_name(depth, turn, loose.spelling.is_short))
+  }
+
+  var sheet = Sheet {}
+  expect sheet.combine("Region", [Area(parts.join(", ")), Area(other.name())]) fails Refusal { .. }
 }
