@@ -78,8 +78,13 @@ pub fn overlapping_pair(areas: [Area]) -> (Area, Area)? {
   (areas[wide], areas[narrow])
 }
 
-// Two areas that may well overlap, though their names don't say, such as a city and a county.
+// Two areas whose names don't show that they're separate, which the reporter has to vouch for.
 pub fn doubtful_pair(areas: [Area]) -> (Area, Area)? {
   (one, other) = try names.find_doubt(areas.map(area => names.parts_of(area.name)))
   (areas[one], areas[other])
+}
+
+// Whether some are of kinds that may well overlap, such as a city and a county.
+pub fn may_cross(areas: [Area]) -> Bool {
+  names.find_crossing(areas.map(area => names.parts_of(area.name))) is not none
 }

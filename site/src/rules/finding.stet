@@ -1,6 +1,6 @@
 // What the significance test can't see, and a reporter should know before she prints.
 import ./amounts
-import ./area { doubtful_pair }
+import ./area { may_cross }
 import ./cell { Cell, CellId }
 import ./comparison { Comparison, are_alike }
 import ./period
@@ -81,7 +81,7 @@ fn cautions_for(sheet: Sheet, first: Cell, second: Cell) -> List<Text> {
       "{first.place.name} and {second.place.name} overlap, but the test treats them as independent."
     )
   } else if first.place.id != second.place.id
-      and doubtful_pair(first.place.members.areas + second.place.members.areas) is not none {
+      and may_cross(first.place.members.areas + second.place.members.areas) {
     cautions.push("These are different kinds of area. If they overlap, they aren’t independent.")
   }
 

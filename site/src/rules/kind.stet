@@ -14,6 +14,7 @@ pub type Kind =
   | senate_district
   | house_district
   | school_district
+  | subtotal
 
 // `words` are in lower case.
 pub fn Kind.of(words: [Text]) -> Kind? {

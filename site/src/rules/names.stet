@@ -1,5 +1,6 @@
 // What two areas' names show about an overlap. A key only matches a name that's written out to the
 // same state, so this also takes names that leave parts off, or write them another way.
+import text_search
 import unicode
 import ./kind { Kind }
 import ./states
@@ -9,9 +10,18 @@ pub data Part { text: Text, kind: Kind? }
 
 // The area itself comes first, and then those around it. The whole table's row has no parts.
 pub fn parts_of(name: Str) -> List<Part> {
-  var plain = unicode.name_key(name).replace("\u{a0}", " ")
+  var plain = text_search.fold(unicode.name_key(name)).replace("\u{a0}", " ")
   for mark in [";", ":", "(", ")", " - ", " – ", " in "] { plain = plain.replace(mark, ",") }
-  plain.split(',').list().filter_map(read_part)
+  var parts = plain.split(',').list().filter_map(read_part)
+  if parts.first() is some(own) and own.kind is none and says_total(plain) {
+    parts[0].kind = :subtotal
+  }
+
+  parts
+}
+
+fn says_total(name: Str) -> Bool {
+  name.replace(",", " ").words().list().any(word => total_words.has(plain_word(word)))
 }
 
 const total_words: List<Text> = ["total", "totals", "subtotal", "overall", "combined"]
@@ -19,6 +29,7 @@ const total_words: List<Text> = ["total", "totals", "subtotal", "overall", "comb
 const names_for_everything: List<Text> = [
   "", "citywide", "countywide", "statewide", "nationwide", "united states", "us", "usa", "all",
   "all areas", "all places", "all tracts", "all counties", "all wards", "all neighborhoods",
+  "all residents", "all people", "all households",
 ]
 
 // "Grand total" is everything, but "Grand" is a county in Colorado.
@@ -36,6 +47,8 @@ fn read_part(text: Str) -> Part? {
 
 // Drops the dots and stars of "St. Paul*", and the padding of tract "0101.00".
 fn plain_word(word: Str) -> Text {
+  if word == "saint" { return "st" }
+
   (whole, fraction) = word.cut('.')
   number = whole.to_int() else return word.replace(".", "").replace("*", "")
   if fraction is some(decimals) and decimals is not "" | "00" {
@@ -125,6 +138,11 @@ fn positions_by_first_part(names: [List<Part>]) -> Map<Text, List<Size>> {
 
 // The positions of two names that show no overlap, but leave one likely enough to ask about.
 pub fn find_doubt(names: [List<Part>]) -> (Size, Size)? {
+  find_crossing(names) else find_unlike(names)
+}
+
+// The same, for names that say what kinds of area they are.
+pub fn find_crossing(names: [List<Part>]) -> (Size, Size)? {
   for kind in Kind.all {
     one = names.find_where(it => it.first()?.kind == kind) else continue
     if names.find_where(it => may_meet(kind, it)) is some(other) { return (one, other) }
@@ -157,4 +175,28 @@ fn find_namesakes(names: [List<Part>]) -> (Size, Size)? {
   }
 
   none
+}
+
+// Two names that differ only show that their areas are separate if they're written the same way.
+// "Cleveland" differs from "Cuyahoga County", and "Lake County, Ill." from "Lake County, Illinois".
+fn find_unlike(names: [List<Part>]) -> (Size, Size)? {
+  var forms = Map<List<Kind?>, Size>()
+  for at, name in names {
+    form = name.map(it => it.kind)
+    if forms.has(form) { continue }
+
+    for seen, other in forms {
+      if not lies_in(form, seen) and not lies_in(seen, form) { return (other, at) }
+    }
+
+    forms[form] = at
+  }
+
+  none
+}
+
+// Whether a name of the `inner` form says which area of the `outer` form it's in.
+fn lies_in(inner: [Kind?], outer: [Kind?]) -> Bool {
+  ([some(narrow), ..], [some(wide), ..]) = (inner, outer) else return false
+  wide.holds(narrow) and inner.size > outer.size and inner[inner.size - outer.size..] == outer
 }
