@@ -109,3 +109,16 @@ test "areas whose names can't show that they're separate aren't added without a 
   var sheet = Sheet {}
   expect sheet.combine("Both", [Area(one), Area(other)]) fails Refusal { .. }
 }
+
+test "a slash in a name doesn't put one area inside another" {
+  var sheet = Sheet { areas: ["Downtown", "Downtown/Midtown", "Harbor"].map(name => Area(name)) }
+  expect places_in(sheet).all(it => it.tier == :area)
+  sheet.combine("Center", copy sheet.areas, is_vouched_for: true)
+  expect sheet.neighborhoods[0].members.areas.size == 3
+}
+
+test "an area that's named after two others may hold either" {
+  (joint, single) = (each("Downtown/Midtown", "Downtown & Midtown"), each("Downtown", "Midtown"))
+  var sheet = Sheet {}
+  expect sheet.combine("Center", [joint, single, "Harbor"].map(it => Area(it))) fails Refusal { .. }
+}
