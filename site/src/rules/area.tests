@@ -41,3 +41,11 @@ test "saved members that repeat an area don't load" {
 }
 
 expect Area("Tract 7; Lake County; Ohio").short_name() == "Tract 7"
+
+test "only a comma or a semicolon puts one area inside another" {
+  mark = Char(each(u8(32)..127))
+  (one, other) = (Area("East"), Area("West"))
+  joined = Area("East{mark}West")
+  expect not one.covers(joined) and other.covers(joined) == (mark is ',' | ';')
+  expect not joined.overlaps(Area("West, East"))
+}
