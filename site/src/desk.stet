@@ -2,6 +2,7 @@
 import storage
 import extra/undo
 import ./rules/place { places_in }
+import ./rules/rekey { read_saved }
 import ./rules/sheet { Sheet }
 import ./rules/significance { Level }
 import ./sample { sample_sheet }
@@ -10,7 +11,7 @@ var history = undo.History<Sheet>.new(max_steps: 50)
 
 // After another tab has saved, an Undo here would erase its work.
 live saved =
-  storage.slot("sheet", sample_sheet(), shows_notice: false, on.outside_change: @history.clear())
+  storage.slot("sheet", sample_sheet(), from_text: read_saved, shows_notice: false, on.outside_change: @history.clear())
 
 pub live sheet = @saved.value
 pub live places = places_in(@sheet)

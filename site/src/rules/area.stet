@@ -20,7 +20,8 @@ fn key_for(name: Str) -> Text {
   if names_for_everything.has(plain) { return "" }
   if plain == "united states" { return "/" }
 
-  parts = plain.split(',').list().map(part => part.words().list().join(" "))
+  // A "/" inside a part would read as nesting. No ";" is left, so that can stand for it.
+  parts = plain.replace("/", ";").split(',').list().map(part => part.words().list().join(" "))
   "/{parts.reversed().join("/")}/"
 }
 

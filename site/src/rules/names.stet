@@ -138,7 +138,7 @@ fn positions_by_first_part(names: [List<Part>]) -> Map<Text, List<Size>> {
 
 // The positions of two names that show no overlap, but leave one likely enough to ask about.
 pub fn find_doubt(names: [List<Part>]) -> (Size, Size)? {
-  find_crossing(names) else find_unlike(names)
+  find_crossing(names) else find_unlike(names) else find_joined(names)
 }
 
 // The same, for names that say what kinds of area they are.
@@ -199,4 +199,27 @@ fn find_unlike(names: [List<Part>]) -> (Size, Size)? {
 fn lies_in(inner: [Kind?], outer: [Kind?]) -> Bool {
   ([some(narrow), ..], [some(wide), ..]) = (inner, outer) else return false
   wide.holds(narrow) and inner.size > outer.size and inner[inner.size - outer.size..] == outer
+}
+
+// "Downtown/Midtown" may hold "Midtown", or share it with "Midtown & Harbor".
+fn find_joined(names: [List<Part>]) -> (Size, Size)? {
+  var joined_in = Map<Text, Size>()
+  for at, name in names {
+    pieces = pieces_of(name)
+    if pieces.size < 2 { continue }
+    for piece in pieces { joined_in[piece] = at }
+  }
+
+  for at, name in names {
+    for piece in pieces_of(name) {
+      if joined_in.get(piece) is some(other) and other != at { return (other, at) }
+    }
+  }
+
+  none
+}
+
+fn pieces_of(name: [Part]) -> List<Text> {
+  own = name.first() else return []
+  own.text.replace("&", "/").replace(" and ", "/").split('/').list().map(it => Text(it.trim()))
 }
