@@ -134,3 +134,14 @@ test "a second paste can't put another unit into a column" {
     reason: "The sheet has a different kind of column called “Poor”.",
   }
 }
+
+test "a paste can't give a second row a neighborhood's name" {
+  var sheet = Pasted.read("Area,Homes\nAsh,1 ±1\nBirch,2 ±1").added_to(Sheet {})
+  sheet.combine("North", copy sheet.areas)
+  expect Pasted.read("Area,Homes\nnorth,9 ±1").added_to(sheet) fails Refusal {
+    reason: "A neighborhood is already called “North”. Rename it, or take that row out of the table.",
+  }
+
+  longer = Pasted.read("Area\tHomes\nNorth, Ohio\t9 ±1").added_to(sheet)
+  expect places_in(longer).map(it => it.name) == ["North", "Ash", "Birch", "North, Ohio"]
+}

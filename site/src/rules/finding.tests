@@ -1,6 +1,7 @@
 import ../paste/pasted { Pasted }
 import ./column { Formula }
 import ./fixtures { cell_at, small_sheet }
+import ./place { places_in }
 
 fn compare(first: (Str, Str), second: (Str, Str), sheet: Sheet) -> Finding {
   Finding(sheet, cell_at(sheet, first.0, first.1), cell_at(sheet, second.0, second.1))
@@ -88,5 +89,17 @@ test "figures that are said to differ are written so that they do" {
     .text()
     .contains(
       "(about 12.34%, ±0.01 points) was higher than that in Birch (about 12.31%, ±0.01 points)"
+    )
+}
+
+test "a sentence doesn't cut a name down to another place's" {
+  name = each("Cleveland, OH Metro Area", "Wards 1, 2 and 3", "Lake County, Tract 1")
+  sheet = Pasted.read("Area\tHomes\n{name}\t900 ±5\nAsh, Ohio\t100 ±5").added_to(Sheet {})
+  (first, second) =
+    (cell_at(sheet, places_in(sheet)[0].name, "Homes"), cell_at(sheet, "Ash", "Homes"))
+  expect Finding(sheet, first, second)
+    .text()
+    .starts_with(
+      "The number of homes in {name} (about 900, ±5) was higher than that in Ash (about 100, ±5)"
     )
 }
