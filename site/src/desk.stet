@@ -10,8 +10,13 @@ import ./sample { sample_sheet }
 var history = undo.History<Sheet>.new(max_steps: 50)
 
 // After another tab has saved, an Undo here would erase its work.
-live saved =
-  storage.slot("sheet", sample_sheet(), from_text: read_saved, shows_notice: false, on.outside_change: @history.clear())
+live saved = storage.slot(
+  "sheet",
+  sample_sheet(),
+  from_text: read_saved,
+  shows_notice: false,
+  on.outside_change: @history.clear(),
+)
 
 pub live sheet = @saved.value
 pub live places = places_in(@sheet)

@@ -155,7 +155,16 @@ pub fn Pasted.added_to(self, take sheet: Sheet) -> Sheet {
   if @measures.is_empty() { fail Refusal("Tick at least one column.") }
 
   known = Set.of(sheet.areas.map(area => area.key))
-  sheet.areas.append(@areas.filter(area => not known.has(area.key)))
+  added = @areas.filter(area => not known.has(area.key))
+  for neighborhood in sheet.neighborhoods {
+    if added.any(area => is_same_name(area.name, neighborhood.name)) {
+      fail Refusal(
+        "A neighborhood is already called “{neighborhood.name}”. Rename it, or take that row out of the table."
+      )
+    }
+  }
+
+  sheet.areas.append(added)
   for measure in @measures {
     if measure.title.is_blank() { fail Refusal("Give each column a name.") }
     if @measures.count(other => is_same_name(other.heading(), measure.heading())) > 1 {

@@ -25,8 +25,13 @@ fn key_for(name: Str) -> Text {
   "/{parts.reversed().join("/")}/"
 }
 
-// "Tract 7" for "Tract 7; Lake County; Ohio".
-pub fn Area.short_name(self) -> Str { @name.cut(';').0.cut(',').0.trim() }
+// "Tract 7" for "Tract 7; Lake County; Ohio". The Bureau's semicolons always lead outward, but a
+// comma may be part of the name, as in "Cleveland, OH Metro Area".
+pub fn Area.short_name(self) -> Str {
+  first = @name.cut(';').0.trim()
+  (own, some(rest)) = first.cut(',') else return first
+  if names.says_only_where(rest, own) { own.trim() } else { first }
+}
 
 // An area covers itself too.
 pub fn Area.covers(self, other: Area) -> Bool { other.key.starts_with(@key) }

@@ -34,6 +34,9 @@ pub fn Kind.of(words: [Text]) -> Kind? {
   if states.full_name(words.join(" ")) is none { none } else { :state }
 }
 
+// Whether it's one of the Bureau's own areas, each of which lies wholly in one of the kind above.
+pub fn Kind.nests(self) -> Bool { self is :state | :county | :tract | :block_group | :block }
+
 // Tracts nest in counties, but a city, a ZIP code or a district can cut across both.
 pub fn Kind.holds(self, inner: Kind) -> Bool {
   match self {

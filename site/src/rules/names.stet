@@ -58,6 +58,15 @@ fn plain_word(word: Str) -> Text {
   }
 }
 
+// Whether the rest of a name has nothing but the areas around its own, such as a county and a
+// state.
+pub fn says_only_where(rest: Str, own: Str) -> Bool {
+  own_kind = read_part(own.lower_ascii())?.kind
+  parts_of(rest).all(
+    part => part.kind is some(kind) and kind.nests() and not (own_kind?.holds(kind) else false)
+  )
+}
+
 // Whether `narrow` could be the area that `wide` names, or inside it. That's when it mentions that
 // area, and the two don't put it in different places.
 pub fn may_cover(wide: [Part], narrow: [Part]) -> Bool {

@@ -1,5 +1,6 @@
 // A place is a row of the sheet: a pasted area, or a neighborhood made of several.
 import json { Json }
+import unicode
 import ./area { Area, Members, have_separate_names, overlapping_pair }
 import ./column
 import ./figure { Figure }
@@ -58,20 +59,23 @@ pub fn Place.overlaps(self, other: Place) -> Bool {
     or overlapping_pair(@members.areas + other.members.areas) is not none
 }
 
-// The neighborhoods, and then the areas. An area goes by its short name, unless another has it too.
+// The neighborhoods, and then the areas. An area goes by its short name, unless another row has it.
 pub fn places_in(sheet: Sheet) -> List<Place> {
   var places =
     sheet.neighborhoods.map(it => Place(:neighborhood(it.id), it.name, :neighborhood, it.members))
 
+  short_names = sheet.areas.map(area => Text(area.short_name()))
   var uses = Map<Text, Int>()
-  for area in sheet.areas { uses.get_or_insert(area.short_name(), 0) += 1 }
+  for name in short_names + sheet.neighborhoods.map(it => it.name) {
+    uses.get_or_insert(unicode.name_key(name), 0) += 1
+  }
 
   wider = wider_keys(sheet.areas)
-  for area in sheet.areas {
+  for at, area in sheet.areas {
     places.push(
       Place(
         :area(area.key),
-        if uses.get(area.short_name()) == 1 { area.short_name() } else { area.name },
+        if uses.get(unicode.name_key(short_names[at])) == 1 { short_names[at] } else { area.name },
         if wider.has(area.key) { :wider(area.key.bytes.count(it => it == '/')) } else { :area },
         Members.covering([area]),
       )

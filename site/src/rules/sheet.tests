@@ -2,7 +2,7 @@ import ./column { Step, Unit }
 import ./place { places_in }
 
 fn small_sheet() -> Sheet {
-  var sheet = Sheet { areas: ["A, Lake", "B, Lake", "B, Pine", "Lake"].map(name => Area(name)) }
+  var sheet = Sheet { areas: ["A; Lake", "B; Lake", "B; Pine", "Lake"].map(name => Area(name)) }
   headings: [(Str, Str, Unit)] = [
     ("Renters", "2018", :count), ("Renters", "2023", :count), ("Homes", "2023", :count),
     ("Rent", "2023", :dollars),
@@ -17,9 +17,9 @@ fn small_sheet() -> Sheet {
 
 test "rows get the shortest name that's theirs alone, and a tier" {
   var sheet = small_sheet()
-  sheet.combine(" North ", [Area("A, Lake"), Area("B, Pine")])
+  sheet.combine(" North ", [Area("A; Lake"), Area("B; Pine")])
   places = places_in(sheet)
-  expect places.map(it => it.name) == ["North", "A", "B, Lake", "B, Pine", "Lake"]
+  expect places.map(it => it.name) == ["North", "A", "B; Lake", "B; Pine", "Lake"]
   expect places.map(it => it.tier) == [:neighborhood, :area, :area, :area, :wider(2)]
   expect places.map(it => it.overlaps(places[0])) == [true, true, false, true, true]
 }
@@ -32,8 +32,8 @@ test "a county or a total isn't ranked against its tracts, however short its nam
 
 test "a neighborhood needs two separate areas and a name of its own" {
   var sheet = small_sheet()
-  pair = [Area("A, Lake"), Area("B, Lake")]
-  expect sheet.combine("North", [Area("A, Lake"), Area("Lake")]) fails Refusal {
+  pair = [Area("A; Lake"), Area("B; Lake")]
+  expect sheet.combine("North", [Area("A; Lake"), Area("Lake")]) fails Refusal {
     reason: "A neighborhood needs two or more separate areas.",
   }
 
