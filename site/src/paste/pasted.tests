@@ -145,3 +145,18 @@ test "a paste can't give a second row a neighborhood's name" {
   longer = Pasted.read("Area\tHomes\nNorth, Ohio\t9 ±1").added_to(sheet)
   expect places_in(longer).map(it => it.name) == ["North", "Ash", "Birch", "North, Ohio"]
 }
+
+test "margins aren't given to a neighbor when the table shows that they're another column's" {
+  text =
+    each("Area,Poor 2018,Renters 2018,Poor MOE\nA,1,2,3", "Area,MOE,Poor,MOE,Renters\nA,3,1,4,2")
+  expect figures_of(text) == [[:no_margin(1.0)], [:no_margin(2.0)]]
+}
+
+test "estimates with their margins in the cell aren't taken for margins, whatever their heading" {
+  expect figures_of("Area,Poor,Homes ± MOE\nA,10,1204±87")
+    == [[:no_margin(10.0)], [Figure(1204.0, 87.0)]]
+  expect figures_of("Area,Poor\nA,12±3±4") == [[:no_margin(12.0)]]
+
+  counts = Measure { ..Pasted.read("Area,Homes ± % MOE\nA,1000 ±15").measures[0], unit: :count }
+  expect counts.figures() == [:no_margin(1000.0)]
+}
