@@ -160,3 +160,36 @@ test "estimates with their margins in the cell aren't taken for margins, whateve
   counts = Measure { ..Pasted.read("Area,Homes ± % MOE\nA,1000 ±15").measures[0], unit: :count }
   expect counts.figures() == [:no_margin(1000.0)]
 }
+
+type MarginPlace = nowhere | in_cell | under_one_heading | beside | named_beside | named_at_end
+
+test "wherever a table puts its margins, an estimate gets its own or none" {
+  places = [each(MarginPlace.all), each(MarginPlace.all), each(MarginPlace.all)]
+  year = each("", " 2023")
+  var columns = List<(Text, Text)>(), at_end = List<(Text, Text)>()
+  for at, title in ["Poor", "Renters", "Cars"] {
+    (heading, value, margin) = ("{title}{year}", "{100 + at}", "{10 + at}")
+    match places[at] {
+      :in_cell => columns.push((heading, "{value}±{margin}"))
+      :under_one_heading => columns.push(("{heading} ± MOE", "{value}±{margin}"))
+      else => columns.push((heading, value))
+    }
+
+    match places[at] {
+      :beside => columns.push(("MOE", margin))
+      :named_beside => columns.push(("{title} MOE", margin))
+      :named_at_end => at_end.push(("{title} MOE", margin))
+      else => {}
+    }
+  }
+
+  columns += at_end
+  read =
+    figures_of("Area,{columns.map(it => it.0).join(",")}\nA,{columns.map(it => it.1).join(",")}")
+  expect read.map(it => it[0].value()) == [100.0, 101.0, 102.0]
+  for at, place in places {
+    margin = read[at][0].margin()
+    is_plain = place is :in_cell | :under_one_heading or (place != :nowhere and at_end.is_empty())
+    expect margin == F64(10 + at) or (margin is none and not is_plain)
+  }
+}
