@@ -41,6 +41,10 @@ pub fn read_typed(estimate: Str, margin: Str) -> Written {
   read_written(estimate, margin)
 }
 
+pub fn has_its_margin(cell: Str) -> Bool {
+  (cell.contains("±") or cell.contains("+/-")) and read_figure(cell, "").has_margin()
+}
+
 pub fn estimate_mark(cell: Str) -> Mark { mark_of(split(cell, "").0) }
 
 // The margin may be in the estimate's own text instead, as in "1,204 ±87".
@@ -65,10 +69,11 @@ fn read_numbers(estimate: Str, margin: Str) -> Figure {
 }
 
 fn read_margin(text: Str) -> F64? {
-  plain = text.replace("+/-", "").replace("±", "").replace("\u{a0}", " ")
-  if plain.trim() == controlled_mark { return 0.0 }
+  signed = text.replace("+/-", "±").replace("\u{a0}", " ")
+  plain = (signed.trim().strip_prefix("±") else signed[..]).trim()
+  if plain == controlled_mark { return 0.0 }
 
-  number = try read_number(plain.trim())
+  number = try read_number(plain)
   if number == controlled_code { return 0.0 }
   if number >= 0.0 { number } else { none }
 }

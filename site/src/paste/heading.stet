@@ -61,7 +61,7 @@ fn is_relative(heading: Str, estimates_heading: Str) -> Bool {
 fn says_percent(heading: Str) -> Bool {
   var follows_number = false
   for word in words_of(heading) {
-    if word is "percent" | "percentage" | "pct" and not follows_number { return true }
+    if is_percent(word) and not follows_number { return true }
     follows_number = word.to_int() is not none and period.year(word) is none
   }
 
@@ -74,6 +74,13 @@ pub fn stem(heading: Str) -> Text {
     .filter(word => not margin_words.has(word) and not filler_words.has(word))
     .join(" ")
 }
+
+// The words that say what's counted, which leaves out years, levels and percent signs.
+pub fn subject(heading: Str) -> List<Text> {
+  words_of(stem(heading)).filter(word => not is_percent(word) and not word[0].is_digit())
+}
+
+fn is_percent(word: Str) -> Bool { word is "percent" | "percentage" | "pct" }
 
 // Gives ("Renters", "2019–2023") for "Renters (2019-2023)" and the like.
 pub fn title_and_period(heading: Str) -> (Text, Text) {

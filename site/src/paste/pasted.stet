@@ -68,6 +68,7 @@ fn names_column(table: Layout) -> Size {
 fn role_of(table: Layout, at: Size) -> Role {
   (title, cells) = (table.headings[at], table.cells(at))
   if heading.is_for_codes(title) { return :other }
+  if cells.any(cell => entry.has_its_margin(cell)) { return :estimates }
   if heading.is_for_margins(title, table.headings) { return :margins }
   if cells.any(cell => cell.starts_with("±") or cell.starts_with("+/-")) { return :margins }
   if is_words(cells) or cells.all(cell => cell.is_empty()) { :other } else { :estimates }
@@ -99,6 +100,8 @@ fn one_row_each(table: Layout, names_at: Size) -> List<List<Text>> {
 fn match_margins(headings: [Text], roles: [Role]) -> Map<Size, Size> {
   positions = List.filled_by(roles.size, at => Size(at))
   stems = headings.map(it => heading.stem(it))
+  subjects = headings.map(it => heading.subject(it))
+  are_margins_first = roles.filter(it => it is :estimates | :margins) is [:margins, .., :estimates]
   var margins = Map<Size, Size>()
   for at in positions.filter(it => roles[it] == :margins) {
     variable = heading.variable_for(headings[at])
@@ -112,7 +115,10 @@ fn match_margins(headings: [Text], roles: [Role]) -> Map<Size, Size> {
     )
     if namesakes is [only] {
       margins[only] = at
-    } else if follows_its_estimates(headings, roles, at) and not margins.has(at - 1) {
+    } else if not are_margins_first
+        and follows_its_estimates(headings, roles, at)
+        and not names_another(subjects, roles, at)
+        and not margins.has(at - 1) {
       margins[at - 1] = at
     }
   }
@@ -127,11 +133,27 @@ fn follows_its_estimates(headings: [Text], roles: [Role], at: Size) -> Bool {
   period.is_empty() or period == heading.title_and_period(headings[at - 1]).1
 }
 
+// "Poor MOE" isn't the margin of the "Renters" before it, if there's a column for the poor.
+fn names_another(subjects: [List<Text>], roles: [Role], at: Size) -> Bool {
+  shared = subjects.map(subject => subjects[at].count(word => subject.has(word)))
+  for other, role in roles {
+    if role == :estimates and shared[other] > shared[at - 1] { return true }
+  }
+
+  false
+}
+
 fn read_measure(table: Layout, at: Size, margins_at: Size?) -> Measure {
   estimates = table.cells(at)
   margins = margins_at.map(it => table.cells(it)) else []
   (title, period) = heading.title_and_period(table.headings[at])
-  mark = margins_at.map(it => heading.mark_for_margins(table.headings[it], table.headings[at]))
+  mark: Mark = match margins_at {
+    some(other) => heading.mark_for_margins(table.headings[other], table.headings[at])
+    none if heading.is_for_margins(table.headings[at], []) =>
+      heading.mark_for_margins(table.headings[at], "")
+    none => :bare
+  }
+
   Measure {
     title,
     period,
@@ -139,7 +161,7 @@ fn read_measure(table: Layout, at: Size, margins_at: Size?) -> Measure {
     margins_from: margins_at.map(it => table.headings[it]),
     entries: List.filled_by(
       estimates.size,
-      row => entry.read_written(estimates[row], margins.get(row) else "", mark else Mark.bare),
+      row => entry.read_written(estimates[row], margins.get(row) else "", mark),
     ),
   }
 }
