@@ -1,4 +1,6 @@
-import ../paste/pasted { Pasted }
+import ../paste/entry
+import ../paste/pasted { Measure, Pasted }
+import ./area { Area }
 import ./fixtures { cell_at, small_sheet, small_table }
 
 test "neither input of a formula can be removed, or get another period or unit" {
@@ -14,4 +16,13 @@ test "a row that's removed and pasted again doesn't get its old figures back" {
   sheet = without_rows(sheet, Set.of([cell_at(sheet, "Ash", "Residents").place.id]))
   sheet = Pasted.read("Area,Cars\nAsh,5 ±1").added_to(sheet)
   expect cell_at(sheet, "Ash", "Residents").reading.figure == :missing(:not_pasted)
+}
+
+test "a percentage can't be typed or pasted into a column of counts" {
+  typed = entry.read_typed("15%", "3%")
+  expect corrected(small_sheet(), 0, Area("Ash").key, typed) fails Refusal { .. }
+
+  var mixed = Pasted.read("Area,Poor\nAsh,1000 ±50\nBirch,12% ±3%")
+  mixed.measures[0].unit = :count
+  expect mixed.added_to(Sheet {}) fails Refusal { .. }
 }
