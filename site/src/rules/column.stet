@@ -63,6 +63,7 @@ pub fn Column.is_change(self) -> Bool { @formula() is some(formula) and formula.
 // Whatever is pasted or typed comes in through here. A worked-out column is left alone.
 pub fn Column.write(edit self, area_key: Str, written: Written) {
   claim @unit == old @unit
+  claim fails == (written.is_a_percentage() and @unit is :count | :dollars)
   claim if @source is :pasted(figures) {
     identical(figures.get(area_key), some(written.in_unit(@unit)))
   }

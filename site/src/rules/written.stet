@@ -43,6 +43,8 @@ table fits(margin: Mark, estimate: Mark, unit: Unit) -> Bool {
   _        | _        | _        => false
 }
 
+pub fn Written.is_a_percentage(self) -> Bool { @estimate_mark == :percent }
+
 pub fn Written.loses_margin_in(self, unit: Unit) -> Bool {
   @figure.has_margin() and not @in_unit(unit).has_margin()
 }
