@@ -2,6 +2,7 @@
 import json { Json }
 import ./area { Area, Members }
 import ./figure { Figure }
+import ./refusal { Refusal }
 import ./written { Written }
 
 pub table Unit | label: Str {
@@ -64,11 +65,18 @@ pub fn Column.is_change(self) -> Bool { @formula() is some(formula) and formula.
 pub fn Column.write(edit self, area_key: Str, written: Written) {
   claim @unit == old @unit
   claim fails == (written.is_a_percentage() and @unit is :count | :dollars)
-  claim if @source is :pasted(figures) {
+  claim if fails { identical(self, old self) }
+  claim if succeeds and @source is :pasted(figures) {
     identical(figures.get(area_key), some(written.in_unit(@unit)))
   }
 
-  claim @needs_its_unit == (old @needs_its_unit or written.depends_on(@unit))
+  claim if succeeds {
+    @needs_its_unit == (old @needs_its_unit or written.depends_on(@unit))
+  }
+
+  if written.is_a_percentage() and @unit is :count | :dollars {
+    fail Refusal("A percentage can’t go into “{@heading()}”, whose figures are in another unit.")
+  }
 
   figure = written.in_unit(@unit)
   if written.depends_on(@unit) { @needs_its_unit = true }

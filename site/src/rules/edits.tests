@@ -1,5 +1,5 @@
 import ../paste/entry
-import ../paste/pasted { Measure, Pasted }
+import ../paste/pasted { Pasted }
 import ./area { Area }
 import ./fixtures { cell_at, small_sheet, small_table }
 
