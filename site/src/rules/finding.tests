@@ -103,3 +103,23 @@ test "a sentence doesn't cut a name down to another place's" {
       "The number of homes in {name} (about 900, ±5) was higher than that in Ash (about 100, ±5)"
     )
 }
+
+test "periods that overlap are pointed out, however they're typed" {
+  (earlier, later) = each(
+    ("2021 ACS 5-year", "2023 ACS 5-year"),
+    ("ACS (2017-2021)", "ACS (2019-2023)"),
+    ("2017—2021", "2019—2023"),
+  )
+  var sheet = Pasted.read("Area,Homes 2001,Homes 2002\nAsh,100 ±5,200 ±5").added_to(Sheet {})
+  (sheet.columns[0].period, sheet.columns[1].period) = (period.tidy(earlier), period.tidy(later))
+  finding = compare(("Ash", sheet.columns[0].heading()), ("Ash", sheet.columns[1].heading()), sheet)
+  expect finding.ruling == :with_care and finding.text().contains("periods overlap")
+}
+
+test "a change from one measure to another isn't solid" {
+  var sheet = Pasted.read("Area,Poor 2018,Renters 2023\nAsh,100 ±5,200 ±5\nBirch,100 ±5,900 ±5")
+    .added_to(Sheet {})
+  sheet.add_column("", Formula { step: :change, first: 0, second: 1 })
+  finding = compare(("Ash", "Change in poor"), ("Birch", "Change in poor"), sheet)
+  expect finding.ruling == :with_care and finding.text().contains("different measures")
+}
