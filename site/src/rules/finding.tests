@@ -123,3 +123,16 @@ test "a change from one measure to another isn't solid" {
   finding = compare(("Ash", "Change in poor"), ("Birch", "Change in poor"), sheet)
   expect finding.ruling == :with_care and finding.text().contains("different measures")
 }
+
+test "two changes have every caution about their columns that one of them has alone" {
+  headings = ["Poor 2017-2021", "Poor 2019-2023", "Renters 2019-2023", "Poor 2024"]
+  (first, second) = each((0, 1), (0, 2), (1, 2), (0, 3), (2, 3))
+  sign = each("", "$")
+  var sheet = Pasted.read(
+    "Area,{headings[first]},{headings[second]}\nAsh,{sign}100 ±5,{sign}200 ±5\nBirch,100 ±5,900 ±5"
+  ).added_to(Sheet {})
+  sheet.add_column("Rise", Formula { step: :change, first: 0, second: 1 })
+  (earlier, later) = (sheet.columns[0].heading(), sheet.columns[1].heading())
+  expect compare(("Ash", "Rise"), ("Birch", "Rise"), sheet).cautions
+    == compare(("Ash", earlier), ("Ash", later), sheet).cautions
+}
