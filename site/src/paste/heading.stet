@@ -105,9 +105,11 @@ pub fn title_and_period(heading: Str) -> (Text, Text) {
   (if title.is_empty() { "Estimate" } else { title.strip_suffix(",") else title }, when)
 }
 
+// A year that's run into a word, as in "Pop2020", is left in the title.
 fn as_period(word: Str) -> Text? {
   bare = word.replace("(", "").replace(")", "").replace("-", "–")
-  if period.years(bare) is none { none } else { bare }
+  pieces = bare.replace("–", " ").replace("/", " ").words().list().map(it => period.year(it))
+  if pieces.all(it => it is none) { none } else { bare }
 }
 
 // The Bureau's headings are paths, such as "Estimate!!Total:!!Renter occupied".

@@ -85,15 +85,9 @@ fn cautions_for(sheet: Sheet, first: Cell, second: Cell) -> List<Text> {
     cautions.push("These are different kinds of area. If they overlap, they aren’t independent.")
   }
 
-  if not is_same_name(first.column.title, second.column.title) {
-    cautions.push(
-      "These are different measures. Make sure that they can be compared, and that neither includes the other."
-    )
-  }
-
-  cautions += about_periods(sheet, first.column.id, second.column.id)
+  cautions += about_columns(sheet, first.column.id, second.column.id)
   for (later, earlier) in [first.ends(), second.ends()].filter_map(it => it) {
-    cautions += about_periods(sheet, earlier.column, later.column)
+    cautions += about_columns(sheet, earlier.column, later.column)
   }
 
   distinct(cautions)
@@ -114,10 +108,16 @@ fn about_figure(cell: Cell) -> Text? {
   }
 }
 
-fn about_periods(sheet: Sheet, first_id: Size, second_id: Size) -> List<Text> {
+fn about_columns(sheet: Sheet, first_id: Size, second_id: Size) -> List<Text> {
   first = sheet.column(first_id) else return []
   second = sheet.column(second_id) else return []
   var cautions = List<Text>()
+  if not is_same_name(first.title, second.title) {
+    cautions.push(
+      "These are different measures. Make sure that they can be compared, and that neither includes the other."
+    )
+  }
+
   if period.overlap(first.period, second.period) {
     cautions.push(
       "The survey periods overlap, and the Census Bureau advises against comparing those."

@@ -9,17 +9,47 @@ pub fn year(word: Str) -> Int? {
 }
 
 pub fn years(period: Str) -> Years? {
-  spaced = period.replace("–", " ").replace("-", " ").replace("/", " ")
-  var found = List<Int>()
-  for word in spaced.words() {
+  words = words_of(period)
+  var found = List<Int>(), length = 1
+  for at, word in words {
+    next = words.get(at + 1) else ""
     if year(word) is some(number) {
       found.push(number)
-    } else if word.size == 2 and found.last() is some(start) and word.to_int() is some(short) {
-      found.push(start / 100 * 100 + short)
+      if short_year(next, number) is some(end) { found.push(end) }
+    } else if next is "year" | "years" | "yr" {
+      length = max(length, years_in(word))
     }
   }
 
-  Years { first: try found.min(), last: try found.max() }
+  // The Bureau names a survey by its last year, as in "2023 ACS 5-Year Estimates".
+  last = try found.max()
+  Years { first: min(try found.min(), last - length + 1), last }
+}
+
+table years_in(word: Str) -> Int {
+  "5" or "five"  => 5
+  "3" or "three" => 3
+  else           => 1
+}
+
+// The "02" of "1998–02" is 2002, but the "06" of "2023–06" is a month.
+fn short_year(word: Str, start: Int) -> Int? {
+  if word.size != 2 { return none }
+
+  ahead = ((try word.to_int()) - start).floor_mod(100)
+  if ahead < 50 { start + ahead } else { none }
+}
+
+// The runs of digits and the runs of letters.
+fn words_of(period: Str) -> List<Text> {
+  var spaced = "", was_digit = false
+  for byte in period.lower_ascii().bytes {
+    if byte.is_digit() != was_digit { spaced.push(' ') }
+    spaced.push(if byte is '0'..='9' | 'a'..='z' { byte } else { ' ' })
+    was_digit = byte.is_digit()
+  }
+
+  spaced.words().list().map(word => Text(word))
 }
 
 // Whether two different periods have a year in common, and so some of the same households.
