@@ -118,3 +118,13 @@ test "rows that share people aren't added unasked, though one has words that the
   var sheet = Sheet {}
   expect sheet.combine("Region", [Area(parts.join(", ")), Area(other.name())]) fails Refusal { .. }
 }
+
+test "rows are ranked together just when they're the same kind of area" (drawn: Rows) {
+  rows = distinct(drawn)
+  places = places_in(Sheet { areas: rows.map(row => Area(row.name())) })
+  for one, row in rows {
+    for other, rival in rows {
+      expect (places[one].tier == places[other].tier) == (row.path.size == rival.path.size)
+    }
+  }
+}
