@@ -1,10 +1,11 @@
 // The places that are ranked against each other in one column.
 import ./cell { Cell }
 import ./figure { Figure }
-import ./place { Place, Tier }
+import ./place { Place }
 import ./ranks { RankRange, rank_range }
 import ./sheet { Sheet }
 import ./significance { Level }
+import ./tier { Tier }
 
 // `positions` are in the sheet's list of places, and run from the highest figure down.
 pub type League {

@@ -4,8 +4,8 @@ import unicode
 import ./area { Area, Members, have_separate_names, overlapping_pair }
 import ./column
 import ./figure { Figure }
-import ./names
 import ./sheet { Sheet }
+import ./tier { Tier, tiers_of }
 
 pub type PlaceId = area(Text) | neighborhood(Size)
 pub PlaceId is Json
@@ -14,18 +14,6 @@ pub fn PlaceId.text(self) -> Text {
   match self {
     :area(key) => "area {key}"
     :neighborhood(id) => "neighborhood {id}"
-  }
-}
-
-// A place is ranked only within its tier, so never against its own parts. A `wider` area has other
-// rows inside it, and its depth tells a state from a county.
-pub type Tier = neighborhood | area | wider(depth: Int)
-
-pub fn Tier.noun(self) -> Str {
-  match self {
-    :neighborhood => "neighborhood"
-    :area => "area"
-    :wider(_) => "wider area"
   }
 }
 
@@ -70,45 +58,17 @@ pub fn places_in(sheet: Sheet) -> List<Place> {
     uses.get_or_insert(unicode.name_key(name), 0) += 1
   }
 
-  wider = wider_keys(sheet.areas)
+  tiers = tiers_of(sheet.areas)
   for at, area in sheet.areas {
     places.push(
       Place(
         :area(area.key),
         if uses.get(unicode.name_key(short_names[at])) == 1 { short_names[at] } else { area.name },
-        if wider.has(area.key) { :wider(area.key.bytes.count(it => it == '/')) } else { :area },
+        tiers[at],
         Members.covering([area]),
       )
     )
   }
 
   places
-}
-
-// Once the keys are sorted, the ones inside an area come straight after its own.
-fn wider_keys(areas: [Area]) -> Set<Text> {
-  keys = areas.map(area => area.key).sorted()
-  var wider = Set<Text>()
-  for at, key in keys {
-    if keys.get(at + 1) is some(next) and next.starts_with(key) { wider.add(key) }
-  }
-
-  // The key of "Lake County" doesn't begin that of "Tract 7; Lake County; Ohio", and nor does that
-  // of "Overall". Only a name in one part is read, since to read thousands would slow every change.
-  around = keys_around(keys)
-  for area in areas.filter(it => it.key.bytes.count(byte => byte == '/') == 2) {
-    if around.has(area.key) or names.parts_of(area.name).is_empty() { wider.add(area.key) }
-  }
-
-  wider
-}
-
-// The keys that the areas around these would have, if each were named alone.
-fn keys_around(keys: [Text]) -> Set<Text> {
-  var around = Set<Text>()
-  for key in keys {
-    for part in key.cut_last('/').0.cut_last('/').0.split('/') { around.add("/{part}/") }
-  }
-
-  around
 }

@@ -20,7 +20,7 @@ test "rows get the shortest name that's theirs alone, and a tier" {
   sheet.combine(" North ", [Area("A; Lake"), Area("B; Pine")])
   places = places_in(sheet)
   expect places.map(it => it.name) == ["North", "A", "B; Lake", "B; Pine", "Lake"]
-  expect places.map(it => it.tier) == [:neighborhood, :area, :area, :area, :wider(2)]
+  expect places.map(it => it.tier) == [:neighborhood, :area, :area, :area, :wider(:unknown(1))]
   expect places.map(it => it.overlaps(places[0])) == [true, true, false, true, true]
 }
 
