@@ -136,3 +136,16 @@ test "two changes have every caution about their columns that one of them has al
   expect compare(("Ash", "Rise"), ("Birch", "Rise"), sheet).cautions
     == compare(("Ash", earlier), ("Ash", later), sheet).cautions
 }
+
+fn rates(ash: Str, birch: Str) -> Finding {
+  var sheet = Pasted.read("Area,Owners,Homes\nAsh,{ash}\nBirch,{birch}").added_to(Sheet {})
+  sheet.add_column("Rate", Formula { step: :share, first: 0, second: 1 })
+  compare(("Ash", "Rate"), ("Birch", "Rate"), sheet)
+}
+
+test "a difference that passes only because a share's margin all but cancels isn't solid" {
+  // Ash is 80% ±1.3, but would be ±11.3 if its part's margin were 80 and not 81.
+  finding = rates("800 ±81,1000 ±100", "750 ±76,1000 ±100")
+  expect finding.ruling == :with_care and finding.text().contains("as independent")
+  expect rates("800 ±81,1000 ±100", "300 ±76,1000 ±100").ruling == :solid
+}
