@@ -94,3 +94,56 @@ test "a pasted table gives the model's sentences and download" (rows: [Row; 3], 
     none => expect margin == "no margin"
   }
 }
+
+// The whole is the part and the rest. Its margin is drawn apart from the part's.
+data Split { part: u8, rest: u8, part_margin: u8, whole_margin: u8 }
+
+fn Split.whole(self) -> Int { Int(@part) + @rest + 1 }
+
+fn Split.cells(self) -> Text {
+  "{10 * Int(@part)} ±{@part_margin},{10 * @whole()} ±{@whole_margin}"
+}
+
+fn Split.rate(self) -> F64 { F64(@part) / F64(@whole()) }
+
+// Each estimate's error, times how far it moves the rate, squared and added.
+fn Split.variance(self) -> F64 {
+  by_part = F64(@part_margin) / F64(10 * @whole())
+  by_whole = F64(@whole_margin) * @rate() / F64(10 * @whole())
+  by_part * by_part + by_whole * by_whole
+}
+
+test "what's solid would pass with every pasted estimate treated as independent" (
+  splits: [Split; 4],
+  level: Level,
+) {
+  lines = [
+    "Ash,{splits[0].cells()},{splits[1].cells()}",
+    "Birch,{splits[2].cells()},{splits[3].cells()}",
+  ]
+  var sheet = Pasted.read("Area,Poor 2018,All 2018,Poor 2023,All 2023\n{lines.join("\n")}")
+    .added_to(Sheet { level })
+  sheet.add_column("Rate", Formula { step: :share, first: 0, second: 1 })
+  sheet.add_column("Rate", Formula { step: :share, first: 2, second: 3 })
+  sheet.add_column("Rise", Formula { step: :change, first: 4, second: 5 })
+
+  [a, b, c, d] = splits
+  (heading, gap, variance) = each(
+    ("Rate, 2023", b.rate() - d.rate(), b.variance() + d.variance()),
+    (
+      "Rise",
+      (b.rate() - a.rate()) - (d.rate() - c.rate()),
+      a.variance() + b.variance() + c.variance() + d.variance(),
+    ),
+  )
+  (ash, birch) = (cell_at(sheet, "Ash", heading), cell_at(sheet, "Birch", heading))
+  finding = Finding.find(sheet, places_in(sheet), ash.id(), birch.id()) else panic("both exist")
+
+  needed = variance.sqrt() * [1.645, 1.960, 2.576][Int(level)] / 1.645
+  is_doubted = finding.text().contains("as independent")
+  if finding.comparison.verdict.is_clear() and not gap.abs().is_near(needed, 1e-9) {
+    expect is_doubted == (gap.abs() < needed)
+  }
+
+  if finding.ruling == :solid { expect not is_doubted }
+}
