@@ -91,6 +91,17 @@ pub fn share(part: Figure, whole: Figure) -> Figure {
   Figure(100.0 * top / base, share_margin(part, whole))
 }
 
+// The same share, with the margin that it would have if its part and its whole erred independently.
+pub fn independent_share(part: Figure, whole: Figure) -> Figure {
+  claim knows_no_more(result, part, whole)
+  claim if (part, whole) is (:known(x), :known(y)) and result.margin() is some(margin) {
+    identical(margin, handbook.ratio_margin(x, y))
+  }
+
+  usual = share(part, whole)
+  Figure(usual.value() else return usual, ratio_margin(part, whole))
+}
+
 pub fn change(earlier: Figure, later: Figure) -> Figure {
   claim result.has_value() == (earlier.has_value() and later.has_value())
   claim result.has_margin() == (earlier.has_margin() and later.has_margin())

@@ -3,10 +3,11 @@ import ./amounts
 import ./area { may_cross }
 import ./cell { Cell, CellId }
 import ./comparison { Comparison, are_alike }
+import ./figure { Figure }
 import ./period
 import ./place { Place }
 import ./sheet { Sheet, is_same_name }
-import ./significance { passes_test }
+import ./significance { judge, passes_test }
 
 pub table Ruling | label: Str {
   solid          | "Solid enough to print"
@@ -85,12 +86,40 @@ fn cautions_for(sheet: Sheet, first: Cell, second: Cell) -> List<Text> {
     cautions.push("These are different kinds of area. If they overlap, they aren’t independent.")
   }
 
+  if leans_on_a_share(sheet, first, second) {
+    cautions.push(
+      "This passes with the Census Bureau’s formula for a share, but wouldn’t if the part and the whole were treated as independent."
+    )
+  }
+
   cautions += about_columns(sheet, first.column.id, second.column.id)
   for (later, earlier) in [first.ends(), second.ends()].filter_map(it => it) {
     cautions += about_columns(sheet, earlier.column, later.column)
   }
 
   distinct(cautions)
+}
+
+// The Bureau's formula takes the whole's error off the part's, which can leave next to nothing.
+fn leans_on_a_share(sheet: Sheet, first: Cell, second: Cell) -> Bool {
+  usual = judge(first.reading.figure, second.reading.figure, sheet.level)
+  strict = judge(
+    as_independent(sheet, first.place, first.column.id),
+    as_independent(sheet, second.place, second.column.id),
+    sheet.level,
+  )
+  usual.is_clear() and strict != usual
+}
+
+fn as_independent(sheet: Sheet, place: Place, column_id: Size) -> Figure {
+  formula = sheet.column(column_id)?.formula() else return place.figure(sheet, column_id)
+  first = as_independent(sheet, place, formula.first)
+  second = as_independent(sheet, place, formula.second)
+  match formula.step {
+    :share => figure.independent_share(first, second)
+    :change => figure.change(first, second)
+    :percent_change => figure.percent_change(first, second)
+  }
 }
 
 fn about_figure(cell: Cell) -> Text? {

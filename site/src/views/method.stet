@@ -20,7 +20,7 @@ pub view MethodDialog() {
       </dd>
       <dt>"Shares"</dt>
       <dd>
-        "The margin is √(part’s margin² − (share × whole’s margin)²) ÷ whole. If that leaves nothing under the root, and for a percent change, the minus becomes a plus."
+        "The margin is √(part’s margin² − (share × whole’s margin)²) ÷ whole. If that leaves nothing under the root, and for a percent change, the minus becomes a plus. A difference that would fail with a plus in every share is stamped “check first”."
       </dd>
       <dt>"The test"</dt>
       <dd>
