@@ -79,3 +79,11 @@ test "Escape from a menu or a dialog leaves the picks alone" {
     expect sentence(tab).contains("Millrace")
   }
 }
+
+test "the arrow keys reach a figure that was found by a search" {
+  tab = open_tab("/")
+  tab.type("Find a place", "tract 30")
+  tab.focus(cell("Tract 301", 1))
+  tab.press("right")
+  expect tab.is_focused(cell("Tract 301", 2))
+}
