@@ -1,5 +1,5 @@
-import test_tabs { becomes_true, css, open_tab, role, wait }
-import ./steps { cell, is_dimmed, row, sentence }
+import test_tabs { BrowserTab, becomes_true, css, open_tab, role, wait }
+import ./steps { cell, is_dimmed, paste_table, row, sentence }
 
 with test_tabs
 
@@ -86,4 +86,33 @@ test "the arrow keys reach a figure that was found by a search" {
   tab.focus(cell("Tract 301", 1))
   tab.press("right")
   expect tab.is_focused(cell("Tract 301", 2))
+}
+
+fn walk_the_rows(tab: BrowserTab) {
+  shown = tab.texts(css(".place"))
+  tab.focus(cell(shown[0], 1))
+  tab.press("right")
+  for place in shown {
+    expect tab.is_focused(cell(place, 2))
+    tab.press("down")
+  }
+
+  tab.press("up")
+  expect tab.is_focused(cell(shown[shown.size - 2], 2))
+}
+
+test "the arrow keys walk the rows as they're shown, whatever is sorted, found or folded" {
+  set_time_limit(120s)
+  tab = open_tab("/")
+  paste_table(tab, "Area,Homes,Cars\nTotal,9,9\nAsh,1,1\nBirch,3,3\nCedar,2,2\nAspen,4,4")
+  walk_the_rows(tab)
+  tab.type("Find a place", "a")
+  walk_the_rows(tab)
+  tab.click("Homes")
+  tab.click("Sort, largest first")
+  walk_the_rows(tab)
+  tab.type("Find a place", "")
+  walk_the_rows(tab)
+  tab.click("Wider areas and totals 1")
+  walk_the_rows(tab)
 }
