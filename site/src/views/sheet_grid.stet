@@ -67,9 +67,12 @@ view GridCell(row: grid_state.Row, field: Text) {
   }
 }
 
+// `position` is in the sheet's places, which a sort or a search sets apart from the table's rows.
 fn move_focus(event: KeyEvent, position: Size, column: Size) {
   move = cells.move_for(event.key, is_jump: false, is_right_to_left: false) else return
-  shown = grid_state.grouping.lines.filter_map(line => line.position())
+  shown = grid_state.grouping.lines.filter_map(
+    line => grid_state.table.row_at(try line.position())?.record.position
+  )
   here = cells.Cell { line: shown.find(position) else return, column }
   last = cells.Cell { line: shown.size - 1, column: grid_state.columns.size - 1 }
   if event.alt or event.meta or move is :page_up | :page_down { return }
