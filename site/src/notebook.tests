@@ -1,4 +1,4 @@
-import test_tabs { open_tab, role }
+import test_tabs { css, open_tab, role }
 import ./steps { cell, sentence, stamp }
 
 with test_tabs
@@ -25,4 +25,13 @@ test "kept sentences outlast a reload, and are tested again at a new level" {
   tab.click("Kept")
   tab.click("Notebook")
   expect tab.is_visible("Nothing kept yet")
+}
+
+test "removing a row doesn't take a kept sentence with it" {
+  tab = open_tab("/")
+  tab.click("Keep")
+  tab.click("Select Millrace")
+  tab.click("Remove ticked rows")
+  expect tab.is_visible("Notebook (1)")
+  expect tab.has_text(css(".toasts"), "A sentence in the notebook")
 }
