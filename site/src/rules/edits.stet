@@ -1,8 +1,9 @@
 // Putting a sheet right: corrections, new labels and removals. None of them leaves a neighborhood
-// short of an area, or a formula short of a column.
+// short of an area, a formula short of a column, or a kept sentence short of a figure.
+import ./cell { CellId }
 import ./column { Column, Unit }
 import ./period { tidy }
-import ./place { PlaceId }
+import ./place { PlaceId, places_in }
 import ./refusal { Refusal }
 import ./sheet { Sheet }
 import ./written { Written }
@@ -14,9 +15,28 @@ fn dependent_of(sheet: Sheet, id: Size) -> read Column? {
   )
 }
 
+// A sheet that was saved earlier may have pairs that have lost a cell, which the notebook leaves
+// out.
+fn cells_in_notebook(sheet: Sheet) -> List<CellId> {
+  places = Set.of(places_in(sheet).map(it => it.id))
+  var cells = List<CellId>()
+  for pair in sheet.kept {
+    both = [pair.first, pair.second]
+    if both.all(it => places.has(it.place) and sheet.column(it.column) is not none) {
+      cells.extend(both)
+    }
+  }
+
+  cells
+}
+
 pub fn without_column(take sheet: Sheet, id: Size) -> Sheet {
   if dependent_of(sheet, id) is some(other) {
     fail Refusal("“{other.heading()}” is worked out from this column. Remove that first.")
+  }
+
+  if cells_in_notebook(sheet).any(it => it.column == id) {
+    fail Refusal("A sentence in the notebook uses this column. Drop that first.")
   }
 
   sheet.columns.retain(it => it.id != id)
@@ -24,6 +44,10 @@ pub fn without_column(take sheet: Sheet, id: Size) -> Sheet {
 }
 
 pub fn without_rows(take sheet: Sheet, ids: Set<PlaceId>) -> Sheet {
+  if cells_in_notebook(sheet).any(it => ids.has(it.place)) {
+    fail Refusal("A sentence in the notebook is about a ticked row. Drop that first.")
+  }
+
   sheet.neighborhoods.retain(it => not ids.has(:neighborhood(it.id)))
   for neighborhood in sheet.neighborhoods {
     if neighborhood.members.areas.first_where(it => ids.has(:area(it.key))) is some(area) {
