@@ -149,3 +149,12 @@ test "a difference that passes only because a share's margin all but cancels isn
   expect finding.ruling == :with_care and finding.text().contains("as independent")
   expect rates("800 ±81,1000 ±100", "300 ±76,1000 ±100").ruling == :solid
 }
+
+test "a small rise and a small fall aren't both written as zero" {
+  sheet = Pasted.read("Area,Rate\nAsh,0.04% ±0.01\nBirch,-0.04% ±0.01").added_to(Sheet {})
+  expect compare(("Ash", "Rate"), ("Birch", "Rate"), sheet)
+    .text()
+    .contains(
+      "(about 0.04%, ±0.01 points) was higher than that in Birch (about −0.04%, ±0.01 points)"
+    )
+}
