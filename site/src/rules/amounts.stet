@@ -20,7 +20,8 @@ pub fn Style.usual(unit: Unit, is_signed: Bool = false) -> Style {
 // Adds decimals until two different numbers look different.
 pub fn Style.telling_apart(self, a: F64, b: F64) -> Style {
   for places in @places..=most_places {
-    if a.to_fixed(places) != b.to_fixed(places) { return Style { ..self, places } }
+    finer = Style { ..self, places }
+    if finer.value(a) != finer.value(b) { return finer }
   }
 
   self
