@@ -83,6 +83,10 @@ pub fn share(part: Figure, whole: Figure) -> Figure {
     not result.has_value()
   }
 
+  claim if (part.value(), whole.value()) is (some(x), some(y)) and 0.0 <= x <= y and y > 0.0 {
+    identical(result.value(), some(100.0 * x / y))
+  }
+
   top = part.value() else return part
   base = whole.value() else return whole
   if base <= 0.0 { return :missing(:no_base) }
@@ -109,6 +113,10 @@ pub fn change(earlier: Figure, later: Figure) -> Figure {
     is_exactly(result, b.value - a.value, handbook.difference_margin(a, b))
   }
 
+  claim if (earlier.value(), later.value()) is (some(a), some(b)) {
+    identical(result.value(), some(b - a))
+  }
+
   from = earlier.value() else return earlier
   to = later.value() else return later
   Figure(to - from, change_margin(earlier, later))
@@ -121,6 +129,9 @@ pub fn percent_change(earlier: Figure, later: Figure) -> Figure {
   }
 
   claim if earlier.value() is some(a) and a <= 0.0 { not result.has_value() }
+  claim if (earlier.value(), later.value()) is (some(a), some(b)) and a > 0.0 {
+    identical(result.value(), some(100.0 * (b - a) / a))
+  }
 
   from = earlier.value() else return earlier
   to = later.value() else return later

@@ -24,6 +24,14 @@ pub type Finding {
 
 // The page's only way to a sentence. Its claims reach from the verdict back to what was pasted.
 pub fn Finding.find(sheet: Sheet, places: [Place], first: CellId, second: CellId) -> Finding? {
+  claim (result is none)
+    == (Cell.find(sheet, places, first) is none or Cell.find(sheet, places, second) is none)
+  claim if result is some(found) and are_alike(found.comparison.first, found.comparison.second) {
+    found.comparison.verdict == judge(
+      found.comparison.first.reading.figure, found.comparison.second.reading.figure, sheet.level,
+    )
+  }
+
   claim if result is some(found) {
     found.comparison.first.id() == first and found.comparison.second.id() == second
   }

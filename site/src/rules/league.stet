@@ -18,6 +18,10 @@ pub type League {
 pub fn League.new(sheet: Sheet, places: [Place], column_id: Size, tier: Tier) -> League {
   claim result.level == sheet.level and result.figures.size == result.positions.size
   claim result.positions.size == places.count(place => place.tier == tier)
+  claim every position, place in places {
+    if place.tier == tier { result.positions.has(position) }
+  }
+
   claim every at, position in result.positions {
     position < places.size
       and places[position].tier == tier
@@ -30,6 +34,10 @@ pub fn League.new(sheet: Sheet, places: [Place], column_id: Size, tier: Tier) ->
       entry.0 < places.size
         and places[entry.0].tier == tier
         and identical(entry.1, places[entry.0].figure(sheet, column_id))
+    }
+
+    invariant every done in 0..position {
+      if places[done].tier == tier { entries.any(entry => entry.0 == done) }
     }
 
     if place.tier == tier { entries.push((position, place.figure(sheet, column_id))) }
@@ -61,7 +69,11 @@ pub fn leagues(sheet: Sheet, places: [Place], column_id: Size) -> List<League> {
 }
 
 // Each range takes a pass over the league, so it's only worked out for a row that's showing.
-pub fn League.range_at(self, at: Size) -> RankRange { rank_range(@figures, at, @level) }
+pub fn League.range_at(self, at: Size) -> RankRange {
+  claim result == rank_range(@figures, at, @level)
+
+  rank_range(@figures, at, @level)
+}
 
 pub fn League.count_untestable(self) -> Int { @figures.count(it => not it.has_margin()) }
 
