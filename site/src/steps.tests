@@ -24,6 +24,13 @@ pub fn paste_table(tab: BrowserTab, text: Str) {
   tab.click("Add to sheet")
 }
 
+pub fn start_new_sheet(tab: BrowserTab, text: Str) {
+  tab.click("Paste data")
+  tab.paste("Table", text)
+  tab.click("Start a new sheet with this table")
+  tab.click("Add to sheet")
+}
+
 pub fn problem(tab: BrowserTab) -> Text { tab.texts(css(".problem")).join("|") }
 
 pub fn start_combining(tab: BrowserTab, places: [Str]) {

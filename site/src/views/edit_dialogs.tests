@@ -1,5 +1,7 @@
 import test_tabs { css, open_tab }
-import ../steps { cell, paste_table, problem, row, save_neighborhood, sentence, start_combining }
+import ../steps {
+  cell, paste_table, problem, row, save_neighborhood, sentence, start_combining, start_new_sheet,
+}
 
 with test_tabs
 
@@ -99,4 +101,15 @@ test "a withheld estimate is offered for correction as a blank, and stays withhe
   expect tab.value("Estimate") == "" and tab.value("Margin of error") == ""
   tab.click("Save figure")
   expect row(tab, "Tract 501")[5] == "withheld"
+}
+
+test "a correction that was left open doesn't land in the sheet that another tab has started" {
+  tab = open_tab("/")
+  paste_table(tab, "Area,Homes\nAsh,100 ±5")
+  tab.click(cell("Ash", 1))
+  tab.click("Correct this figure")
+  other = open_tab("/")
+  start_new_sheet(other, "Area,Cars\nAsh,900 ±50")
+  tab.click("Save figure")
+  expect row(other, "Ash") == ["900 ±50"]
 }
