@@ -10,13 +10,21 @@ pub view FormDialog(
   children: view(),
   is_wide: Bool = false,
 ) {
+  fn submit() {
+    if dialogs.is_out_of_date {
+      @problem = "This has been changed in another tab. Cancel, and open it again."
+    } else {
+      on.submit()
+    }
+  }
+
   <dialog.AlertDialog
     aria-label={title}
     class="form-dialog"
     class.wide={is_wide}
     on.close={dialogs.close()}
   >
-    <form on.submit={on.submit()} on.input={@problem = ""}>
+    <form on.submit={submit()} on.input={@problem = ""}>
       <h2>{title}</h2>
       children()
       <footer>
