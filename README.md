@@ -10,6 +10,19 @@ tried only in Chromium.
     stet test           # runs the tests, which need Chromium
     stet release        # writes the site to site/dist
 
+## Open questions for the owner
+
+- **Which margin should a share have?** The page shows the Census Bureau's, which takes the whole's
+  error off the part's. The spec says to treat estimates as independent, which would add it. So 800
+  ±81 of 1,000 ±100 shows ±1.3 points, and would be ±11.4. A sentence that passes only by the
+  Bureau's formula is stamped "check first", but it still says higher or lower, and the ranks, the
+  dimming and ▲ ▼ have no such caution.
+- **Should every neighborhood need vouching for?** Names can't show every overlap. These are added
+  with no question: "Downtown" and "Ward 3", two codes such as "39085" and "39085200100", and an
+  Alaska borough and a city in it.
+- **Is a bare "2023" one year or five?** It's taken as one, so "2021" against "2023" gets no caution
+  even if both are five-year surveys. "2019–2023" and "2023 5-year" do.
+
 ## Using it
 
 The page opens on a made-up town, with two figures already picked.
@@ -31,12 +44,12 @@ Enter picks one, Escape clears the picks, and Ctrl+Z undoes a change.
 
 A proof here is about the calls that return, in floating point, and none covers what a view draws.
 
-**A sentence says higher or lower only when the difference passes the chosen test.** It's proved that
-the words joining the two figures include "higher" or "lower" only if the gap, in that direction, is
-more than the test needs at the sheet's level, and that the figures tested are the ones that the
-sheet works out for the two cells. It's proved that a gap which passes by more than rounding does get
-those words, if the figures are of one kind. That the rest of the sentence names the right places
-and numbers is only tested, on drawn tables against a model in whole numbers.
+**A sentence says higher or lower only when the difference passes the chosen test.** It's proved
+that the words joining the two figures include "higher" or "lower" only if the gap, in that
+direction, is more than the test needs at the sheet's level, and that the figures tested are the
+ones that the sheet works out for the two cells. It's proved that a gap which passes by more than
+rounding does get those words, if the figures are of one kind. That the rest of the sentence names
+the right places and numbers is only tested, on drawn tables against a model in whole numbers.
 
 Every verdict rests on the margins, so two more things are proved:
 
@@ -44,25 +57,27 @@ Every verdict rests on the margins, so two more things are proved:
   margin of the formula in rules/handbook.stet, and each cell gets the right formula. Apart from the
   formulas, and up to rounding, a total's or a change's margin is no less than any of its parts', a
   percent change's is no less than the later figure's as a percentage of the earlier figure, and a
-  share's isn't zero unless its part's is. Those hold for inputs of zero, or from 10⁻⁶ to 10¹⁵. Drawn
-  tests check the formulas against variances worked in whole numbers.
+  share's isn't zero unless its part's is. Those hold for inputs of zero, or from 10⁻⁶ to 10¹⁵.
+  Drawn tests check the formulas against variances worked in whole numbers.
 - **Their unit.** A margin that's marked as a percentage or as dollars is used only if its estimate
   has the same mark, or has none and is in a column of that unit. Finding the marks in cells and
   headings is only tested, and so is refusing to change such a column's unit later. A margin in the
-  wrong unit with nothing to mark it can't be seen.
+  wrong unit with nothing to mark it can't be seen. An estimate that's marked as a percentage can't
+  be written into a column of counts or dollars, though you can change a column's unit afterward.
 
 **No area is counted twice in a combined row.** The page has no map, so this goes by names.
 
 - Each name gives a key. It's proved that no neighborhood holds a key twice, or one inside another,
   and that the areas kept cover all those picked and come from among them. A saved sheet is checked
   for that as it loads.
-- Keys miss a name that's shortened, so each name is also read into its parts. It's proved that a row
-  has no figure if one of its areas' names may cover another's. That such a row can't be made in the
-  first place is only tested.
+- Keys miss a name that's shortened, so each name is also read into its parts. It's proved that a
+  row has no figure if one of its areas' names may cover another's. That such a row can't be made in
+  the first place is only tested.
 - Reading a name into its key and its parts, what "may cover" means, and when you have to vouch are
   only tested. Drawn tests do that against a made-up map, with names shortened and respelled, and
-  check too that full names are always accepted. The page can't see that "Downtown" overlaps
-  "Ward 3", and it takes your word when you vouch.
+  check too that full names are always accepted. They swap words that the page can't read into one
+  name at a time. It can't see an overlap between two such names, and it takes your word when you
+  vouch. A neighborhood that's already saved isn't asked about again.
 
 **A withheld estimate or a missing margin is never treated as zero.** It's proved that a cell has a
 value only if every pasted figure under it has one, through any neighborhood and any formulas, and
@@ -73,39 +88,53 @@ tested, and so are the download and the form for corrections.
 
 It's also proved that a range of ranks runs from just after the figures that test higher to just
 before those that test lower, so that a figure with no margin gets the whole range, and that the
-figures ranked are the sheet's own, at its level. Choosing which places are ranked together is only
-tested. It's proved that a finding's text ends with its cautions, and tested that Copy uses that text.
+figures ranked are the sheet's own, each once, at its level. Choosing which places are ranked
+together is only tested. It's proved that a finding's text ends with its cautions, and tested that
+Copy uses that text.
 
-Everything else is only tested: the reading of tables, which cautions apply, what's dimmed, and all
-that the page draws. The census layouts in the tests were written by hand, since no real download
-was available.
+Everything else is only tested: the reading of tables, which margins go with which estimates, which
+cautions apply, what's dimmed, and all that the page draws. The census layouts in the tests were
+written by hand, since no real download was available.
 
 ## Decisions where the brief was silent
 
 - Pasted margins are taken to be at 90%, as the American Community Survey publishes them, and are
   always shown at 90%. Choosing 95% or 99% changes only the test.
-- A share uses the Census Bureau's formula for a part inside its whole. That's narrower than treating
-  the two as strictly independent, which is the fallback when nothing is left under its root. When
-  only a little is left, the margin is very narrow.
-- Every margin goes into a total, even those of several estimates of zero. The Bureau counts only the
-  largest of those, so this errs on the wide side.
+- A share uses the Census Bureau's formula for a part inside its whole. That's narrower than
+  treating the two as strictly independent, which is the fallback when nothing is left under its
+  root.
+- Every margin goes into a total, even those of several estimates of zero. The Bureau counts only
+  the largest of those, so this errs on the wide side.
 - A margin of `*****` isn't missing. It marks a count with no sampling error, and is read as zero.
 - A margin in another unit, such as `15%` beside a count, is left out, and the preview says so. It
   isn't converted, since it may belong to a column of percentages.
+- Margins go to the column with the same heading, or else to the one before them. They're left
+  unused if their heading is more like another column's, or the table puts its margins first.
+- The places' names are in the column headed "Name", or else the first, or the second after a code.
+  So a table that starts with "State" and "County" is named by its states.
+- A row's name leaves off the county and the state, unless another row would then have it too. Other
+  words after a comma stay, as in "Cleveland, OH Metro Area". A paste can't add an area with a
+  neighborhood's name.
 - An area that's named in full as inside another is left out of their neighborhood. If the names
-  only suggest it, as "Tract 1; Lake County; Ohio" and "Lake County" do, the neighborhood is refused,
-  and one that was saved earlier shows "may overlap". That errs toward refusing, so "New York, NY"
-  has to be "New York city, NY" to join "Yonkers, NY".
-- You have to vouch for areas that may overlap where the names don't say: a city and a county, a
-  bare "Tract 1" and a county, or "Lake" and "Lake County".
+  only suggest it, as "Tract 1; Lake County; Ohio" and "Lake County" do, the neighborhood is
+  refused, and one that was saved earlier shows "may overlap". That errs toward refusing, so "New
+  York, NY" has to be "New York city, NY" to join "Yonkers, NY".
+- You have to vouch for areas unless their names are written the same way, or one says which area
+  of the other's kind it's in. So you're asked about a city and a county, a bare "Tract 1" and a
+  county, "Eastside total" and "Ash", and also "Downtown/Midtown" and "Midtown".
 - Only counts are added, so a neighborhood has no median.
 - A figure is rough when its standard error is over 15% of it, and shaky, and so dimmed, over 30%.
   A change is dimmed too if its two ends don't pass the test.
 - A comparison that passes is stamped "check first" if a figure is shaky or exact, the places or the
-  periods overlap, the measures differ, a change is negative, or the dollars are of different years.
-  Those cautions are copied with the sentence.
-- Neighborhoods, areas and totals are ranked apart. A place with no figure widens everyone's range,
-  since to leave it out would rank it last. There's no correction for making many comparisons.
+  periods overlap, the measures differ, a change is negative, the dollars are of different years, or
+  it wouldn't pass with a share's part and whole treated as independent. Those cautions are copied
+  with the sentence.
+- Neighborhoods, areas and totals are ranked apart, and so are states, counties, tracts and block
+  groups. Other kinds of area, such as cities, are ranked with the smallest. A place with no figure
+  widens everyone's range, since to leave it out would rank it last. There's no correction for
+  making many comparisons.
+- A row or a column can't be removed while a neighborhood, a formula or a kept sentence uses it.
+- A form won't save if another tab has changed the column or the neighborhood that it's about.
 - The first paste replaces the sample, so that real and made-up figures never mix.
 
 ## The code
