@@ -83,10 +83,6 @@ pub fn share(part: Figure, whole: Figure) -> Figure {
     not result.has_value()
   }
 
-  claim if (part.value(), whole.value()) is (some(x), some(y)) and 0.0 <= x <= y and y > 0.0 {
-    identical(result.value(), some(100.0 * x / y))
-  }
-
   top = part.value() else return part
   base = whole.value() else return whole
   if base <= 0.0 { return :missing(:no_base) }
@@ -113,10 +109,6 @@ pub fn change(earlier: Figure, later: Figure) -> Figure {
     is_exactly(result, b.value - a.value, handbook.difference_margin(a, b))
   }
 
-  claim if (earlier.value(), later.value()) is (some(a), some(b)) {
-    identical(result.value(), some(b - a))
-  }
-
   from = earlier.value() else return earlier
   to = later.value() else return later
   Figure(to - from, change_margin(earlier, later))
@@ -129,15 +121,24 @@ pub fn percent_change(earlier: Figure, later: Figure) -> Figure {
   }
 
   claim if earlier.value() is some(a) and a <= 0.0 { not result.has_value() }
-  claim if (earlier.value(), later.value()) is (some(a), some(b)) and a > 0.0 {
-    identical(result.value(), some(100.0 * (b - a) / a))
-  }
 
   from = earlier.value() else return earlier
   to = later.value() else return later
   if from <= 0.0 { return :missing(:no_base) }
 
   Figure(100.0 * (to - from) / from, ratio_margin(later, earlier))
+}
+
+pub proof fn a_missing_margin_changes_no_value(first: Figure, second: Figure, a: F64, b: F64) {
+  require identical(first.value(), some(a)), identical(second.value(), some(b))
+  claim identical(change(first, second).value(), some(b - a))
+  claim if a > 0.0 {
+    identical(percent_change(first, second).value(), some(100.0 * (b - a) / a))
+  }
+
+  claim if 0.0 <= a <= b and b > 0.0 {
+    identical(share(first, second).value(), some(100.0 * a / b))
+  }
 }
 
 // An answer has a value, or a margin, only if both of its inputs have one.
