@@ -193,3 +193,23 @@ test "wherever a table puts its margins, an estimate gets its own or none" {
     expect margin == F64(10 + at) or (margin is none and not is_plain)
   }
 }
+
+fn names_in(text: Str) -> List<Text> { Pasted.read(text).areas.map(it => it.name) }
+
+test "columns for areas of several sizes name a place together" {
+  lakes = Pasted.read("County,State,Poor\nLake County,Ohio,1\nLake County,Indiana,2")
+  expect places_in(lakes.added_to(Sheet {})).map(it => it.name)
+    == ["Lake County; Ohio", "Lake County; Indiana"]
+  expect lakes.unused == []
+  expect names_in("County,Tract,Poor\nLake County,101,1") == ["Tract 101; Lake County"]
+  expect names_in("state,county,Poor\n39,085,1") == ["County 085; State 39"]
+  expect names_in("GEOID,City,State,Poor\n3916000,Cleveland,Ohio,1") == ["Cleveland; Ohio"]
+  expect refusal_of("State,County,Poor\n,,1") == "One row has figures but no name."
+}
+
+test "names that come from any other column, or from the only such one, stand alone" {
+  expect names_in("State,County,Name,Poor\nOhio,Lake County,Mentor,1") == ["Mentor"]
+  expect names_in("Area,State,County,Poor\nShore,Ohio,Lake County,1") == ["Shore"]
+  expect names_in("GEOID,State,County,Poor\n39085,Ohio,Lake County,1") == ["39085"]
+  expect names_in("Tract,Poor\n101,1") == ["101"]
+}

@@ -1,5 +1,5 @@
 import test_tabs { css, open_tab }
-import ../steps { cell, paste_table, problem, row, stamp }
+import ../steps { cell, paste_table, problem, row, sentence, stamp }
 
 with test_tabs
 
@@ -85,4 +85,21 @@ test "margins that are percentages of counts are left out, even if the unit was 
   tab.click(cell("Ash", 1))
   tab.click(cell("Birch", 1))
   expect stamp(tab) == "Can’t be tested"
+}
+
+test "a table of states and counties is named by its counties" {
+  tab = open_tab("/")
+  paste_table(
+    tab,
+    "State,County,Poor,MOE\nOhio,Lake County,20000,900\nIndiana,Porter County,15000,800",
+  )
+  expect tab.texts(css(".place")) == ["Lake County", "Porter County"]
+  tab.click(cell("Lake County", 1))
+  tab.click(cell("Porter County", 1))
+  expect stamp(tab) == "Solid enough to print"
+  expect sentence(tab).starts_with(
+    "The number of poor in Lake County (about 20,000, ±900) was higher than that in Porter County"
+  )
+  paste_table(tab, "Area,Cars\n\"Lake County, Ohio\",70 ±9")
+  expect tab.texts(css(".figure")) == ["20,000 ±900", "70 ±9", "15,000 ±800", "no data"]
 }
