@@ -213,3 +213,47 @@ test "names that come from any other column, or from the only such one, stand al
   expect names_in("GEOID,State,County,Poor\n39085,Ohio,Lake County,1") == ["39085"]
   expect names_in("Tract,Poor\n101,1") == ["101"]
 }
+
+// From the smallest to the largest.
+table Extent  | heading: Str  | example: Str     | number: Str {
+  block_group | "Block group" | "Block Group 2"  | "2"
+  tract       | "Tract"       | "Census Tract 7" | "7.01"
+  place       | "Place"       | "Shore CDP"      | "49056"
+  city        | "City"        | "Mentor"         | "12"
+  county      | "County"      | "Lake County"    | "085"
+  state       | "State"       | "Ohio"           | "39"
+}
+
+type Filling = named | numbered | blank
+
+test "a row's name has every area that its table puts it in, smallest first" (
+  drawn: List<(Extent, Filling)>,
+  is_shouted: Bool,
+  figures_at: u8,
+) {
+  var seen = Set<Extent>()
+  standing = drawn.filter(it => seen.add(it.0))
+  if standing.size < 2 or standing.all(it => it.1 == :blank) { return }
+
+  var columns = standing.map(
+    ((extent, filling)) => (
+      if is_shouted { extent.heading.upper_ascii() } else { Text(extent.heading) },
+      Text(match filling {
+        :named => extent.example
+        :numbered => extent.number
+        :blank => ""
+      }),
+    )
+  )
+  columns.insert(1 + Int(figures_at) % columns.size, ("Poor", "500 ±40"))
+  text = "{columns.map(it => it.0).join(",")}\n{columns.map(it => it.1).join(",")}"
+
+  var parts = List<Text>()
+  for extent in Extent.all {
+    if standing.has((extent, :named)) { parts.push(extent.example) }
+    if standing.has((extent, :numbered)) { parts.push("{extent.heading} {extent.number}") }
+  }
+
+  expect names_in(text) == [parts.join("; ")]
+  expect figures_of(text) == [[Figure(500.0, 40.0)]] and Pasted.read(text).unused == []
+}

@@ -128,3 +128,36 @@ test "rows are ranked together just when they're the same kind of area" (drawn: 
     }
   }
 }
+
+test "with a column for each size of area, every row keeps its people, and is counted once" (
+  paths: List<Path>,
+  is_reversed: Bool,
+) {
+  spelling = Spelling { is_short: false, is_shouted: false, has_commas: false }
+  rows = distinct(paths.map(path => Row { path, spelling, left_off: [false; 3] }))
+  if rows.is_empty() { return }
+
+  var text = if is_reversed {
+    "Block group,Tract,County,State"
+  } else {
+    "State,County,Tract,Block group"
+  }
+
+  text.add(",People")
+  for row in rows {
+    var cells =
+      List.filled_by(4, at => row.path.get(at).map(it => part_of_name(at, it, false)) else "")
+    if is_reversed { cells.reverse() }
+    text.add("\n{cells.join(",")},{people_in(row.path)} ±1")
+  }
+
+  var sheet = Pasted.read(text).added_to(Sheet {})
+  expect sheet.areas.map(area => area.key) == rows.map(row => Area(row.name()).key)
+  expect places_in(sheet).map(it => it.figure(sheet, 0).value() else -1.0)
+    == rows.map(row => F64(people_in(row.path)))
+
+  if rows.any(row => F64(people_in(row.path)) == people_in_any(rows)) { return }
+
+  sheet.combine("Region", copy sheet.areas)
+  expect places_in(sheet)[0].figure(sheet, 0).value() == people_in_any(rows)
+}
