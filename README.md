@@ -111,7 +111,16 @@ written by hand, since no real download was available.
 - Margins go to the column with the same heading, or else to the one before them. They're left
   unused if their heading is more like another column's, or the table puts its margins first.
 - The places' names are in the column headed "Name", or else the first, or the second after a code.
-  So a table that starts with "State" and "County" is named by its states.
+- If that column is headed Block group, Tract, Place, City, County or State, and the table has
+  several of those, they name the place together, in that order: "Lake County; Ohio". A bare number
+  gets its heading, as in "Tract 101", and a blank is skipped, so a row with no county is its
+  state's. The limits:
+  - Only those six headings count. A table of State, County and "Census tract" or "Neighborhood" is
+    named by its counties, so head the smallest area's column "Name". A GEOID that comes first still
+    names the rows, and a lone Tract column still gives "101".
+  - Words are used as they're written. "Washington" under County shows as "Washington", and a tract
+    that's listed under two cities is taken for two areas.
+  - A saved sheet keeps its names, so one that was named by its states has to be pasted again.
 - A row's name leaves off the county and the state, unless another row would then have it too. Other
   words after a comma stay, as in "Cleveland, OH Metro Area". A paste can't add an area with a
   neighborhood's name.

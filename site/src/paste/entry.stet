@@ -45,6 +45,11 @@ pub fn has_its_margin(cell: Str) -> Bool {
   (cell.contains("±") or cell.contains("+/-")) and read_figure(cell, "").has_margin()
 }
 
+pub fn are_words(cells: [Text]) -> Bool {
+  not cells.any(cell => read_figure(cell, "").has_value())
+    and cells.any(cell => read_figure(cell, "") == :missing(:unreadable))
+}
+
 pub fn estimate_mark(cell: Str) -> Mark { mark_of(split(cell, "").0) }
 
 // The margin may be in the estimate's own text instead, as in "1,204 ±87".

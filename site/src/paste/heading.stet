@@ -25,6 +25,9 @@ pub fn is_for_names(heading: Str) -> Bool {
   words_of(heading).join(" ") is "name" | "geographic area name"
 }
 
+// "BLOCK_GROUP" reads as "Block group".
+pub fn reads_as(heading: Str, label: Str) -> Bool { words_of(heading) == words_of(label) }
+
 // Codes and annotations may look like numbers, but aren't estimates.
 pub fn is_for_codes(heading: Str) -> Bool {
   code_headings.has(words_of(heading).join(" ")) or mentions(heading, ["annotation"])

@@ -9,6 +9,7 @@ import ../rules/written { Mark, Written }
 import ./entry
 import ./heading
 import ./layout { Layout, read_layout }
+import ./naming { Naming }
 
 // One column of estimates. It has an entry for each of the table's areas, in order.
 pub data Measure {
@@ -27,9 +28,9 @@ pub data Pasted { areas: List<Area>, measures: List<Measure>, unused: List<Text>
 
 pub fn Pasted.read(text: Str) -> Pasted {
   var table = read_layout(text)
-  names_at = names_column(table)
-  table.rows = one_row_each(table, names_at)
-  roles = List.filled_by(table.headings.size, at => if at == names_at {
+  naming = Naming(table)
+  table.rows = one_row_each(table, naming)
+  roles = List.filled_by(table.headings.size, at => if naming.reads(at) {
     Role.names
   } else {
     role_of(table, at)
@@ -49,21 +50,10 @@ pub fn Pasted.read(text: Str) -> Pasted {
   }
 
   if measures.is_empty() { fail Refusal("None of those columns has estimates in it.") }
-  Pasted { areas: table.cells(names_at).map(name => Area(name)), measures, unused }
+  Pasted { areas: table.rows.map(row => Area(naming.name_in(row))), measures, unused }
 }
 
 type Role = names | estimates | margins | other
-
-fn names_column(table: Layout) -> Size {
-  if table.headings.find_where(it => heading.is_for_names(it)) is some(at) { return at }
-  if is_words(table.cells(1))
-      and heading.is_for_codes(table.headings[0])
-      and not heading.is_for_codes(table.headings[1]) {
-    1
-  } else {
-    0
-  }
-}
 
 fn role_of(table: Layout, at: Size) -> Role {
   (title, cells) = (table.headings[at], table.cells(at))
@@ -71,19 +61,14 @@ fn role_of(table: Layout, at: Size) -> Role {
   if cells.any(cell => entry.has_its_margin(cell)) { return :estimates }
   if heading.is_for_margins(title, table.headings) { return :margins }
   if cells.any(cell => cell.starts_with("±") or cell.starts_with("+/-")) { return :margins }
-  if is_words(cells) or cells.all(cell => cell.is_empty()) { :other } else { :estimates }
-}
-
-fn is_words(cells: [Text]) -> Bool {
-  not cells.any(cell => entry.read_figure(cell, "").has_value())
-    and cells.any(cell => entry.read_figure(cell, "") == :missing(:unreadable))
+  if entry.are_words(cells) or cells.all(cell => cell.is_empty()) { :other } else { :estimates }
 }
 
 // A row that was pasted twice is read once. Two different rows can't be the same area.
-fn one_row_each(table: Layout, names_at: Size) -> List<List<Text>> {
+fn one_row_each(table: Layout, naming: Naming) -> List<List<Text>> {
   var rows = Map<Text, List<Text>>()
   for row in table.rows {
-    name = row.get(names_at) else ""
+    name = naming.name_in(row)
     if name.is_empty() { fail Refusal("One row has figures but no name.") }
     if rows.get_or_insert(Area(name).key, row) != row {
       fail Refusal(
