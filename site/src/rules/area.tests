@@ -49,3 +49,27 @@ test "only a comma or a semicolon puts one area inside another" {
   expect not one.covers(joined) and other.covers(joined) == (mark is ',' | ';')
   expect not joined.overlaps(Area("West, East"))
 }
+
+fn standing(a: Str, b: Str) -> Str {
+  areas = [Area(a), Area(b)]
+  if overlapping_pair(areas) is not none { return "refused" }
+  if doubtful_pair(areas) is none { "added" } else { "asked" }
+}
+
+test "what two codes show about an overlap" {
+  (a, b, expected) = each(
+    ("0500000US39085", "1400000US39085200100", "refused"),
+    ("01001", "1400000US01001020100", "refused"),
+    ("0100000US", "39085200100", "refused"),
+    ("39085", "0500000US39085", "refused"),
+    ("39085", "3908520010", "asked"),
+    ("39", "39085", "asked"),
+    ("101", "1011", "asked"),
+    ("860Z200US44060", "39085200100", "asked"),
+    ("39085", "0500000US39035", "added"),
+    ("BUS12", "BUS123", "added"),
+    ("Ward 3", "Ward 31", "added"),
+    ("Downtown", "Ward 3", "added"),
+  )
+  expect standing(a, b) == expected and standing(b, a) == expected
+}

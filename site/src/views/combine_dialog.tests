@@ -117,3 +117,44 @@ test "vouching doesn't carry over to an area that's added afterward" {
   save_neighborhood(tab, "Region")
   expect problem(tab).starts_with("Check that these areas don’t overlap")
 }
+
+const coded =
+  "GEOID,Poor\n39085,20000 ±900\n39085200100,800 ±100\n39085200200,600 ±75\n39035101101,800 ±100"
+
+test "a county's code isn't added to the code of its own tract, even if it's vouched for" {
+  tab = open_tab("/")
+  paste_table(tab, coded)
+  start_combining(tab, ["39085", "39085200100"])
+  save_neighborhood(tab, "Region")
+  expect problem(tab).starts_with("Going by their names, “39085” may include “39085200100”.")
+  tab.click("I’ve checked that none of these overlap")
+  tab.click("Save neighborhood")
+  expect problem(tab).starts_with("Going by their names") and row(tab, "Region") == []
+}
+
+test "codes of one length are added with no question, and others once they're vouched for" {
+  tab = open_tab("/")
+  paste_table(tab, coded)
+  start_combining(tab, ["39085200100", "39085200200"])
+  save_neighborhood(tab, "Shore")
+  expect row(tab, "Shore") == ["1,400 ±125"]
+  start_combining(tab, ["39085", "39035101101"])
+  save_neighborhood(tab, "Region")
+  expect problem(tab).starts_with("Check that these areas don’t overlap")
+  tab.click("I’ve checked that none of these overlap")
+  tab.click("Save neighborhood")
+  expect row(tab, "Region") == ["20,800 ±906"]
+}
+
+test "a saved neighborhood of a county's code and its tract's has no figure" {
+  var sheet = Pasted.read(coded).added_to(Sheet {})
+  for id, (name, other) in [("Twice", 1), ("Apart", 3)] {
+    members = Members.covering([sheet.areas[0], sheet.areas[other]])
+    sheet.neighborhoods.push(Neighborhood { id: 9 + id, name, members })
+  }
+
+  tab = open_tab("/")
+  tab.store(:local, "sheet", json.encode(sheet))
+  tab.reload()
+  expect row(tab, "Twice") == ["may overlap"] and row(tab, "Apart") == ["20,800 ±906"]
+}
