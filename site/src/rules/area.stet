@@ -1,6 +1,7 @@
 // Areas, and groups of them in which nobody is counted twice.
 import json { Json }
 import unicode
+import ./codes
 import ./names
 
 // The key is the name's parts from the widest inward, as in "/ohio/lake county/tract 7/". So two
@@ -72,6 +73,7 @@ pub proof fn nobody_is_counted_twice(members: Members, block: Area, first: Size,
 
 pub spec fn have_separate_names(areas: [Area]) -> Bool {
   names.are_apart(areas.map(area => names.parts_of(area.name)))
+    and codes.are_apart(areas.map(area => codes.code_of(area.name)))
 }
 
 // An area, and one that its name shows may be the same or inside it, though their keys don't.

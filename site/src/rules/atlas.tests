@@ -161,3 +161,49 @@ test "with a column for each size of area, every row keeps its people, and is co
   sheet.combine("Region", copy sheet.areas)
   expect places_in(sheet)[0].figure(sheet, 0).value() == people_in_any(rows)
 }
+
+// The Bureau's digits for each turn, and what it puts before a code of each depth.
+const digits: List<List<Text>> = [["01", "39"], ["001", "085"], ["020100", "200100"], ["1", "2"]]
+const levels: List<Text> = ["0400000US", "0500000US", "1400000US", "1500000US"]
+
+data Coded { path: Path, has_level: Bool }
+type CodedRows = List<Coded> where 2 <= it.size <= 4
+
+fn Coded.name(self) -> Text {
+  var name: Text = if @has_level { levels[@path.size - 1] } else { "" }
+  for depth, turn in @path { name.add(digits[depth][Int(turn)]) }
+  name
+}
+
+test "rows that are named by codes are refused, asked about or added, as the map says" (
+  drawn: CodedRows,
+) {
+  var seen = Set<Text>()
+  rows = drawn.filter(row => seen.add(row.name()))
+  if rows.size < 2 { return }
+
+  var is_any_shared = false, is_plainly_shared = false
+  for at, row in rows {
+    for other in rows[..at].filter(it => people_in(it.path) & people_in(row.path) != 0) {
+      is_any_shared = true
+      if row.path == other.path or max(row.path.size, other.path.size) > 2 {
+        is_plainly_shared = true
+      }
+    }
+  }
+
+  is_vouched_for = each(false, true)
+  areas = rows.map(row => Area(row.name()))
+  var sheet = Sheet { areas }
+  _ = sheet.combine("Region", areas, is_vouched_for: is_vouched_for) catch _ {}
+  is_added = not sheet.neighborhoods.is_empty()
+  if is_added {
+    expect sheet.neighborhoods[0].members.areas.size == rows.size
+  }
+
+  if is_vouched_for {
+    expect is_added == not is_plainly_shared
+  } else {
+    expect is_added == (not is_any_shared and rows.all(it => it.path.size == rows[0].path.size))
+  }
+}

@@ -1,0 +1,34 @@
+// What the Census Bureau's codes for areas show about an overlap. A state has 2 digits, its
+// counties add 3, their tracts add 6, and so on.
+
+// A shorter code may be a city's or a ZIP code, which can begin with another's digits by chance.
+const tract_digits = 11
+
+// The "39085" of "39085" or of "0500000US39085". The nation's "0100000US" has an empty code.
+pub fn code_of(name: Str) -> Text? {
+  if not name.is_empty() and is_digits(name) { return name }
+
+  upper = name.upper_ascii()
+  (level, some(code)) = upper.cut_text("US") else return none
+  if is_level(level) and is_digits(code) { code } else { none }
+}
+
+// Such as "0500000", or the "860Z200" of a ZIP code.
+fn is_level(text: Str) -> Bool {
+  text.size >= 3
+    and is_digits(text.first_bytes(3))
+    and text.bytes.all(it => it is '0'..='9' | 'A'..='Z')
+}
+
+fn is_digits(text: Str) -> Bool { text.bytes.all(it => it.is_digit()) }
+
+// No code is there twice, and none as long as a tract's begins with another.
+pub spec fn are_apart(codes: [Text?]) -> Bool {
+  every wide in 0..codes.size {
+    every narrow in 0..codes.size {
+      if wide != narrow and codes[wide] is some(outer) and codes[narrow] is some(inner) {
+        inner != outer and not (inner.size >= tract_digits and inner.starts_with(outer))
+      }
+    }
+  }
+}
