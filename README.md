@@ -71,9 +71,10 @@ Every verdict rests on the margins, so two more things are proved:
   and that the areas kept cover all those picked and come from among them. A saved sheet is checked
   for that as it loads.
 - Keys miss a name that's shortened, so each name is also read into its parts. It's proved that a
-  row has no figure if one of its areas' names may cover another's. That such a row can't be made in
-  the first place is only tested.
-- Reading a name into its key and its parts, what "may cover" means, and when you have to vouch are
+  row has no figure if one of its areas' names may cover another's, if two have the same code, or
+  if a code of eleven digits or more begins with another. That such a row can't be made in the first
+  place is only tested.
+- Reading a name into its key, its parts and its code, what "may cover" means, and when you have to vouch are
   only tested. Drawn tests do that against a made-up map, with names shortened and respelled, and
   check too that full names are always accepted. They swap words that the page can't read into one
   name at a time. It can't see an overlap between two such names, and it takes your word when you
@@ -131,6 +132,16 @@ written by hand, since no real download was available.
 - You have to vouch for areas unless their names are written the same way, or one says which area
   of the other's kind it's in. So you're asked about a city and a county, a bare "Tract 1" and a
   county, "Eastside total" and "Ash", and also "Downtown/Midtown" and "Midtown".
+- A name is a code if it's all digits, or is like "0500000US39085", whose code is the digits after
+  "US". You have to vouch for codes of different lengths. A neighborhood is refused, or shows "may
+  overlap" if it was saved earlier, when it has one code twice, or when a code of eleven digits or
+  more begins with another. The limits:
+  - Different codes of one length are added with no question, though one may be a county's and the
+    other a ZIP code in it. So are a code and a name that shows no kind, such as "Downtown".
+  - A state's code and its county's are only asked about, and so are a county's and its tract's if a
+    spreadsheet has dropped their leading zero. A number with a word, as in "Tract 101", isn't a
+    code.
+  - A county and a ZIP code that happen to have the same digits are refused.
 - Only counts are added, so a neighborhood has no median.
 - A figure is rough when its standard error is over 15% of it, and shaky, and so dimmed, over 30%.
   A change is dimmed too if its two ends don't pass the test.

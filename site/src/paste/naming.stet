@@ -1,4 +1,5 @@
 // Which of a table's columns name its places.
+import ../rules/codes { code_of }
 import ./entry
 import ./heading
 import ./layout { Layout }
@@ -6,7 +7,7 @@ import ./layout { Layout }
 // From the smallest area to the largest.
 const area_labels: List<Text> = ["Block group", "Tract", "Place", "City", "County", "State"]
 
-// `label` goes before a bare number, which wouldn't say what it is among the other parts.
+// `label` goes before a bare number or code, which wouldn't say what it is among the other parts.
 data Part { column: Size, label: Text }
 
 // Several columns, such as County and State, name a place together, from the smallest area outward.
@@ -57,5 +58,6 @@ pub fn Naming.name_in(self, row: [Text]) -> Text {
 fn Part.text_in(self, row: [Text]) -> Text? {
   cell = try row.get(@column)
   if cell.is_empty() { return none }
-  if entry.read_number(cell) is none { cell } else { "{@label} {cell}" }
+  is_bare = entry.read_number(cell) is not none or code_of(cell) is not none
+  if is_bare { "{@label} {cell}" } else { cell }
 }

@@ -203,6 +203,7 @@ test "columns for areas of several sizes name a place together" {
   expect lakes.unused == []
   expect names_in("County,Tract,Poor\nLake County,101,1") == ["Tract 101; Lake County"]
   expect names_in("state,county,Poor\n39,085,1") == ["County 085; State 39"]
+  expect names_in("State,County,Poor\nOhio,0500000US39085,1") == ["County 0500000US39085; Ohio"]
   expect names_in("GEOID,City,State,Poor\n3916000,Cleveland,Ohio,1") == ["Cleveland; Ohio"]
   expect refusal_of("State,County,Poor\n,,1") == "One row has figures but no name."
 }

@@ -82,13 +82,15 @@ pub fn overlapping_pair(areas: [Area]) -> (Area, Area)? {
 
   if areas.size < 2 { return none }
 
-  (wide, narrow) = try names.find_overlap(areas.map(area => names.parts_of(area.name)))
+  by_words = names.find_overlap(areas.map(area => names.parts_of(area.name)))
+  (wide, narrow) = by_words else try codes.find_overlap(areas.map(area => codes.code_of(area.name)))
   (areas[wide], areas[narrow])
 }
 
 // Two areas whose names don't show that they're separate, which the reporter has to vouch for.
 pub fn doubtful_pair(areas: [Area]) -> (Area, Area)? {
-  (one, other) = try names.find_doubt(areas.map(area => names.parts_of(area.name)))
+  by_words = names.find_doubt(areas.map(area => names.parts_of(area.name)))
+  (one, other) = by_words else try codes.find_doubt(areas.map(area => codes.code_of(area.name)))
   (areas[one], areas[other])
 }
 

@@ -32,3 +32,45 @@ pub spec fn are_apart(codes: [Text?]) -> Bool {
     }
   }
 }
+
+// The positions of a code, and of one that's the same or inside it.
+pub fn find_overlap(codes: [Text?]) -> (Size, Size)? {
+  claim (result is none) == are_apart(codes)
+  claim if result is some((wide, narrow)) { wide < codes.size and narrow < codes.size }
+
+  var positions = Map<Text, Size>()
+  for at, entry in codes {
+    invariant every code, position in positions { position < at and codes[position] == code }
+    invariant every done in 0..at {
+      if codes[done] is some(code) { positions.get(code) == done }
+    }
+
+    code = entry else continue
+    if positions.get(code) is some(earlier) { return (earlier, at) }
+    positions[code] = at
+  }
+
+  for narrow, entry in codes {
+    invariant every done in 0..narrow {
+      if codes[done] is some(inner) and inner.size >= tract_digits {
+        every outer, _ in positions { outer == inner or not inner.starts_with(outer) }
+      }
+    }
+
+    code = entry else continue
+    if code.size < tract_digits { continue }
+    for size in 0..code.size {
+      invariant every outer, _ in positions { outer.size >= size or not code.starts_with(outer) }
+
+      if positions.get(code[..size]) is some(wide) { return (wide, narrow) }
+    }
+  }
+
+  none
+}
+
+// The positions of two codes of different lengths, which are for different kinds of area.
+pub fn find_doubt(codes: [Text?]) -> (Size, Size)? {
+  one = try codes.find_where(it => it is not none)
+  (one, try codes.find_where(it => it is some(code) and code.size != codes[one]?.size))
+}
