@@ -96,3 +96,23 @@ test "the level reaches the marks, the dimming and the meter" {
   expect tab.texts(css(".standing"))[..3] == ["▼", "≈", "≈"]
   expect is_dimmed(tab, "Millrace", 3) and tab.count(css(".gap.passes")) == 0
 }
+
+test "bare years that may overlap are checked first, until their periods say 1-year" {
+  tab = open_tab("/")
+  paste_table(tab, "Area,Poor 2021,Poor 2023\nTract 1,500 ±90,800 ±100\nTract 2,90 ±9,200 ±20")
+  tab.click(cell("Tract 1", 2))
+  tab.click(cell("Tract 2", 2))
+  expect stamp(tab) == "Solid enough to print"
+  tab.click(cell("Tract 1", 1))
+  tab.click(cell("Tract 1", 2))
+  expect stamp(tab) == "Passes, but check first"
+  expect tab.texts(css(".cautions li")) == [
+    "A bare year may be the last of five, and then these survey periods overlap. If it’s a one-year survey, writing “1-year” in the period settles it.",
+  ]
+
+  tab.click("Poor, 2023")
+  tab.click("Rename")
+  tab.type("Period", "2023 1-year")
+  tab.click("Save column")
+  expect stamp(tab) == "Solid enough to print"
+}

@@ -158,3 +158,36 @@ test "a small rise and a small fall aren't both written as zero" {
       "(about 0.04%, ±0.01 points) was higher than that in Birch (about −0.04%, ±0.01 points)"
     )
 }
+
+// One place in two columns, picked as two figures and as their change.
+fn over_time(earlier: Str, later: Str) -> Finding {
+  var sheet = Pasted.read("Area,{earlier},{later}\nAsh,500 ±90,800 ±100").added_to(Sheet {})
+  sheet.add_column("Rise", Formula { step: :change, first: 0, second: 1 })
+  (to, from) = cell_at(sheet, "Ash", "Rise").ends() else panic("a change has ends")
+  Finding.find(sheet, places_in(sheet), to, from) else panic("both cells exist")
+}
+
+test "a bare year may be the last of five" {
+  (earlier, later) = each(
+    ("Poor 2021", "Poor 2023"),
+    ("Poor 2019-2023", "Poor 2024"),
+    ("Poor 2019 1-year", "Poor 2023"),
+  )
+  finding = over_time(earlier, later)
+  expect finding.ruling == :with_care
+  expect finding.cautions is [only] and only.contains("last of five") and only.contains("“1-year”")
+}
+
+test "years that can't overlap are solid" {
+  (earlier, later) = each(
+    ("Poor 2018", "Poor 2023"),
+    ("Poor 2021 1-year", "Poor 2023 1-year"),
+    ("Poor 2021", "Poor 2023 1-year"),
+  )
+  expect over_time(earlier, later).ruling == :solid
+}
+
+test "a heading that ends with its survey gives that as its period" {
+  expect over_time("Poor 2021 ACS 5-year", "Poor 2023 ACS 5-year").cautions
+    == ["The survey periods overlap, and the Census Bureau advises against comparing those."]
+}
