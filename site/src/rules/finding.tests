@@ -191,3 +191,68 @@ test "a heading that ends with its survey gives that as its period" {
   expect over_time("Poor 2021 ACS 5-year", "Poor 2023 ACS 5-year").cautions
     == ["The survey periods overlap, and the Census Bureau advises against comparing those."]
 }
+
+type Wording = bare | one_year | five_year | acs_five_year | range
+type Age = Int where 0 <= it <= 15
+data Survey { age: Age, wording: Wording }
+
+fn Survey.last(self) -> Int { 2023 - @age }
+
+fn Survey.heading(self) -> Text {
+  match @wording {
+    :bare => "Poor {@last()}"
+    :one_year => "Poor {@last()} 1-year"
+    :five_year => "Poor ({@last()} 5-Year Estimates)"
+    :acs_five_year => "Poor, {@last()} ACS 5-year"
+    :range => "Poor {@last() - 4}-{@last()}"
+  }
+}
+
+// The years in which its households were asked, if a bare year stands for `bare_length` of them.
+fn Survey.asked(self, bare_length: Int) -> List<Int> {
+  length = match @wording {
+    :bare => bare_length
+    :one_year => 1
+    else => 5
+  }
+
+  List.filled_by(length, back => @last() - back)
+}
+
+fn share_households(a: Survey, b: Survey, bare_length: Int) -> Bool {
+  (one, other) = (a.asked(bare_length), b.asked(bare_length))
+  one != other and one.any(year => other.has(year))
+}
+
+fn across(sheet: Sheet, first: Size, second: Size) -> Finding {
+  places = places_in(sheet)
+  cells = [first, second].map(column => CellId { place: places[0].id, column })
+  Finding.find(sheet, places, cells[0], cells[1]) else panic("both cells exist")
+}
+
+test "two surveys are solid just when they can't share a year" (a: Survey, b: Survey) {
+  if a.heading() == b.heading() { return }
+
+  sheet = Pasted.read("Area\t{a.heading()}\t{b.heading()}\nAsh\t500 ±9\t800 ±9").added_to(Sheet {})
+  finding = across(sheet, 0, 1)
+  if share_households(a, b, 1) {
+    expect finding.cautions is [only] and only.starts_with("The survey periods overlap")
+  } else if share_households(a, b, 5) {
+    expect finding.cautions is [only] and only.starts_with("A bare year")
+  } else {
+    expect finding.ruling == :solid
+  }
+}
+
+test "two changes aren't solid if any two of their four surveys may share a year" {
+  wording = each(Wording.all)
+  (gap, span) = (each(1..=5), each(1, 5))
+  surveys = [2 * span + gap, span + gap, span, 0].map(age => Survey { age, wording })
+  headings = surveys.map(it => it.heading()).join("\t")
+  var sheet =
+    Pasted.read("Area\t{headings}\nAsh\t100 ±5\t200 ±5\t300 ±5\t900 ±5").added_to(Sheet {})
+  sheet.add_column("Rise", Formula { step: :change, first: 0, second: 1 })
+  sheet.add_column("Rise", Formula { step: :change, first: 2, second: 3 })
+  is_shared = surveys.any(a => surveys.any(b => share_households(a, b, 5)))
+  expect (across(sheet, 4, 5).ruling == :solid) == not is_shared
+}
