@@ -149,6 +149,11 @@ written by hand, since no real download was available.
   periods overlap, the measures differ, a change is negative, the dollars are of different years, or
   it wouldn't pass with a share's part and whole treated as independent. Those cautions are copied
   with the sentence.
+- A bare year may be the last of five, so "2021" against "2023", or "2019–2023" against "2024", is
+  "check first". So are two changes if an end of one may overlap an end of the other. Writing
+  "1-year" in the period settles it. A formula fixes its columns' periods, so do that before adding
+  one, or remove it first. A heading that ends like "2023 1-year" or "2023 ACS 5-year" gives those
+  words as its period.
 - Neighborhoods, areas and totals are ranked apart, and so are states, counties, tracts and block
   groups. Other kinds of area, such as cities, are ranked with the smallest. A place with no figure
   widens everyone's range, since to leave it out would rank it last. There's no correction for

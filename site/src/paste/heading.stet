@@ -96,9 +96,9 @@ pub fn title_and_period(heading: Str) -> (Text, Text) {
   if words.size > 1 { words.retain(word => word.lower_ascii() != "estimate") }
 
   var when = ""
-  if words.last() is some(last) and as_period(last) is some(found) {
+  if closing_period(words) is some((at, found)) {
     when = found
-    words.truncate(words.size - 1)
+    words.truncate(at)
   } else if words.first() is some(first) and as_period(first) is some(found) {
     when = found
     _ = words.remove(0)
@@ -106,6 +106,19 @@ pub fn title_and_period(heading: Str) -> (Text, Text) {
 
   title = words.join(" ")
   (if title.is_empty() { "Estimate" } else { title.strip_suffix(",") else title }, when)
+}
+
+// The period that a heading ends with, such as "2023" or "2023 ACS 5-year", and where it starts.
+fn closing_period(words: [Str]) -> (Size, Text)? {
+  if as_period(try words.last()) is some(found) { return (words.size - 1, found) }
+
+  for at, word in words {
+    found = as_period(word.strip_suffix(",") else word) else continue
+    survey = words[at + 1..].join(" ").replace("(", "").replace(")", "")
+    if period.is_a_survey(survey) and words[..at].last() != "to" { return (at, "{found} {survey}") }
+  }
+
+  none
 }
 
 // A year that's run into a word, as in "Pop2020", is left in the title.

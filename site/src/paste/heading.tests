@@ -29,3 +29,13 @@ test "only what looks like a count is taken for one" {
   expect guess_unit("Median age", ["41"]) == :number and guess_unit("Size", ["2.4"]) == :number
   expect guess_unit("Size", ["3", "2.4", "N"]) == :number
 }
+
+test title_and_period {
+  "Poor 2023 1-year"              => ("Poor", "2023 1-year")
+  "Poor_2023_ACS_5-year_estimate" => ("Poor", "2023 ACS 5-year")
+  "Poor, 2019-2023 (five-year)"   => ("Poor", "2019–2023 five-year")
+  "Built 2010 or later 2023, 5yr" => ("Built 2010 or later", "2023 5yr")
+  "Poor 2019 to 2023 5-year"      => ("Poor 2019 to 2023 5-year", "")
+  "Moved since 2020 with 4-year"  => ("Moved since 2020 with 4-year", "")
+  "Children 2023 under 5 years"   => ("Children 2023 under 5 years", "")
+}

@@ -2,7 +2,7 @@
 import ../rules/area { Area }
 import ../rules/column { Column, Unit }
 import ../rules/figure { Figure }
-import ../rules/period { tidy }
+import ../rules/period { may_spell_out, tidy }
 import ../rules/refusal { Refusal }
 import ../rules/sheet { Sheet, is_same_name }
 import ../rules/written { Mark, Written }
@@ -115,7 +115,8 @@ fn follows_its_estimates(headings: [Text], roles: [Role], at: Size) -> Bool {
   if at == 0 or roles[at - 1] != :estimates or roles.get(at + 1) == :margins { return false }
 
   (_, period) = heading.title_and_period(headings[at])
-  period.is_empty() or period == heading.title_and_period(headings[at - 1]).1
+  (_, before) = heading.title_and_period(headings[at - 1])
+  period.is_empty() or period == before or may_spell_out(period, before)
 }
 
 // "Poor MOE" isn't the margin of the "Renters" before it, if there's a column for the poor.

@@ -258,3 +258,15 @@ test "a row's name has every area that its table puts it in, smallest first" (
   expect names_in(text) == [parts.join("; ")]
   expect figures_of(text) == [[Figure(500.0, 40.0)]] and Pasted.read(text).unused == []
 }
+
+test "margins whose heading names a survey go to estimates that could be from it" {
+  (estimates, margin) = each(
+    ("Poor", some(9.0)),
+    ("Poor 2023", 9.0),
+    ("Poor 2019-2023", 9.0),
+    ("Poor 2023 ACS 5-year", 9.0),
+    ("Poor 2023 1-year", none),
+    ("Poor 2021 5-year", none),
+  )
+  expect figures_of("Area,{estimates},MOE 2023 5-year\nA,500,9") == [[Figure(500.0, margin)]]
+}

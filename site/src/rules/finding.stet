@@ -105,6 +105,11 @@ fn cautions_for(sheet: Sheet, first: Cell, second: Cell) -> List<Text> {
     cautions += about_columns(sheet, earlier.column, later.column)
   }
 
+  // "2010 to 2015" looks clear of "2018 to 2023", but a survey named 2018 can reach back to 2014.
+  for one in periods_of_ends(sheet, first) {
+    cautions += periods_of_ends(sheet, second).filter_map(other => about_periods(one, other))
+  }
+
   distinct(cautions)
 }
 
@@ -155,11 +160,7 @@ fn about_columns(sheet: Sheet, first_id: Size, second_id: Size) -> List<Text> {
     )
   }
 
-  if period.overlap(first.period, second.period) {
-    cautions.push(
-      "The survey periods overlap, and the Census Bureau advises against comparing those."
-    )
-  }
+  if about_periods(first.period, second.period) is some(caution) { cautions.push(caution) }
 
   if first.unit == :dollars and first.period != second.period {
     cautions.push(
@@ -168,6 +169,21 @@ fn about_columns(sheet: Sheet, first_id: Size, second_id: Size) -> List<Text> {
   }
 
   cautions
+}
+
+fn about_periods(first: Str, second: Str) -> Text? {
+  if period.overlap(first, second) {
+    "The survey periods overlap, and the Census Bureau advises against comparing those."
+  } else if period.may_overlap(first, second) {
+    "A bare year may be the last of five, and then these survey periods overlap. If it’s a one-year survey, writing “1-year” in the period settles it."
+  } else {
+    none
+  }
+}
+
+fn periods_of_ends(sheet: Sheet, cell: Cell) -> List<Text> {
+  (later, earlier) = cell.ends() else return []
+  [earlier, later].filter_map(it => sheet.column(it.column)?.period)
 }
 
 fn distinct(texts: [Text]) -> List<Text> {

@@ -8,28 +8,45 @@ pub fn year(word: Str) -> Int? {
   if word.size == 4 and 1900 <= number < 2100 { number } else { none }
 }
 
-pub fn years(period: Str) -> Years? {
+// A bare year has no range or length to say how long its survey ran, and may be the last of five.
+const longest_survey = 5
+
+pub fn years(period: Str, bare_length: Int = 1) -> Years? {
   words = words_of(period)
-  var found = List<Int>(), length = 1
+  var found = List<Int>(), lengths = List<Int>()
   for at, word in words {
     next = words.get(at + 1) else ""
     if year(word) is some(number) {
       found.push(number)
       if short_year(next, number) is some(end) { found.push(end) }
-    } else if next is "year" | "years" | "yr" {
-      length = max(length, years_in(word))
+    } else if next is "year" | "years" | "yr" and years_in(word) is some(stated) {
+      lengths.push(stated)
     }
   }
 
   // The Bureau names a survey by its last year, as in "2023 ACS 5-Year Estimates".
   last = try found.max()
+  length = lengths.max() else if found.size == 1 { bare_length } else { 1 }
   Years { first: min(try found.min(), last - length + 1), last }
 }
 
-table years_in(word: Str) -> Int {
+table years_in(word: Str) -> Int? {
   "5" or "five"  => 5
   "3" or "three" => 3
-  else           => 1
+  "1" or "one"   => 1
+  else           => none
+}
+
+// Whether it only says which survey a year is from, as "1-year" and "ACS 5-Year Estimates" do.
+pub fn is_a_survey(text: Str) -> Bool {
+  words_of(text).filter(word => word is not "acs" | "estimates") is [length, "year" | "yr"]
+    and years_in(length) is not none
+}
+
+// Whether `full` names its survey, as "2023 5-year" does, and could be what `other` stands for.
+pub fn may_spell_out(full: Str, other: Str) -> Bool {
+  if not is_a_survey(full.cut(' ').1 else "") { return false }
+  other.is_empty() or [years(other), years(other, bare_length: longest_survey)].has(years(full))
 }
 
 // The "02" of "1998–02" is 2002, but the "06" of "2023–06" is a month.
@@ -53,10 +70,13 @@ fn words_of(period: Str) -> List<Text> {
 }
 
 // Whether two different periods have a year in common, and so some of the same households.
-pub fn overlap(a: Str, b: Str) -> Bool {
-  (some(one), some(other)) = (years(a), years(b)) else return false
+pub fn overlap(a: Str, b: Str, bare_length: Int = 1) -> Bool {
+  (some(one), some(other)) = (years(a, bare_length), years(b, bare_length)) else return false
   one != other and one.first <= other.last and other.first <= one.last
 }
+
+// Whether they would if each bare year were the last of five.
+pub fn may_overlap(a: Str, b: Str) -> Bool { overlap(a, b, bare_length: longest_survey) }
 
 pub fn is_after(a: Str, b: Str) -> Bool {
   years(a) is some(one) and years(b) is some(other) and one.last > other.last
