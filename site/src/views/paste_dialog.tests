@@ -1,5 +1,7 @@
 import test_tabs { css, open_tab }
-import ../steps { cell, paste_table, problem, row, sentence, stamp }
+import ../steps {
+  cell, paste_table, problem, row, save_neighborhood, sentence, stamp, start_combining,
+}
 
 with test_tabs
 
@@ -102,4 +104,25 @@ test "a table of states and counties is named by its counties" {
   )
   paste_table(tab, "Area,Cars\n\"Lake County, Ohio\",70 ±9")
   expect tab.texts(css(".figure")) == ["20,000 ±900", "70 ±9", "15,000 ±800", "no data"]
+}
+
+const incomes = "NAME,B19013_001E,B19013_001M\nTract 1,52000,3000\nTract 2,61000,4000"
+
+test "medians under a Bureau code wait for their unit, and then aren't added up" {
+  tab = open_tab("/")
+  paste_table(tab, incomes)
+  expect problem(tab) == "Choose a unit for “B19013 001E”."
+  expect tab.value("Unit of column 1") == "" and tab.is_disabled("Undo")
+  tab.type("Unit of column 1", "dollars")
+  tab.click("Add to sheet")
+  start_combining(tab, ["Tract 1", "Tract 2"])
+  save_neighborhood(tab, "Shore")
+  expect tab.texts(css(".figure")) == ["can’t add", "$52,000 ±$3,000", "$61,000 ±$4,000"]
+}
+
+test "codes with the Bureau's labels under them are added with no question" {
+  tab = open_tab("/")
+  labels = "Geographic Area Name,Estimate!!Median income,Margin of Error!!Median income"
+  paste_table(tab, incomes.replace("M\n", "M\n{labels}\n"))
+  expect tab.texts(css(".figure")) == ["$52,000 ±$3,000", "$61,000 ±$4,000"]
 }
