@@ -270,3 +270,38 @@ test "margins whose heading names a survey go to estimates that could be from it
   )
   expect figures_of("Area,{estimates},MOE 2023 5-year\nA,500,9") == [[Figure(500.0, margin)]]
 }
+
+// Detailed, collapsed, subject, profile and supplemental tables, and the decennial census's.
+const table_ids: List<Text> = [
+  "B19013", "B19013A", "B06004APR", "C17002", "S1901_C01", "DP03", "CP03_2023", "K201902", "P13",
+  "PCT12",
+]
+
+test "whole numbers under a Bureau code can't reach a sheet in a unit that nobody chose" (
+  table_at: u8,
+  line: u8,
+  is_lower_case: Bool,
+  values: [u16; 2],
+) {
+  id = table_ids[table_at % table_ids.size]
+  number = Int(line).zero_pad(3)
+  code = each("{id}_{number}E", "{id}_{number}PE", "{id}_E{number}", "{id}{number}", "{id}e{line}0")
+  title = each(code, "{code} 2023", "{code} (2023 5-year)", "Estimate {code}")
+  text =
+    "NAME,{if is_lower_case { title.lower_ascii() } else { title }}\nA,{values[0]}\nB,{values[1]}"
+  expect refusal_of(text).starts_with("Choose a unit")
+}
+
+test "a label or a cell that tells the unit is still enough" {
+  (title, cell, unit) = each(
+    ("B19013_001E", "$52000", Unit.dollars),
+    ("DP03_0009PE", "5%", :percent),
+    ("B01002_001E", "41.2", :number),
+    ("B19013_001E Median income", "52000", :dollars),
+    ("B25003_003E Renters", "400", :count),
+    ("Pop2020", "400", :count),
+    ("Age18_24", "400", :count),
+    ("K12", "400", :count),
+  )
+  expect Pasted.read("NAME,{title}\nA,{cell}").added_to(Sheet {}).columns[0].unit == unit
+}
