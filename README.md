@@ -109,6 +109,14 @@ written by hand, since no real download was available.
 - A margin of `*****` isn't missing. It marks a count with no sampling error, and is read as zero.
 - A margin in another unit, such as `15%` beside a count, is left out, and the preview says so. It
   isn't converted, since it may belong to a column of percentages.
+- A Bureau code such as B19013_001E doesn't say its unit. If no label or cell tells, the preview
+  presumes none, and a ticked column can't be added until you choose, for it alone or for all such
+  columns at once. The limits:
+  - A "$", a "%" or a fraction in a cell tells. A fraction only shows that it isn't a count, so a
+    rate with no sign is taken as "Other median or average".
+  - Any other heading is still guessed at, so whole numbers under "Pay" or "mhi" are taken for
+    counts. So are those under a code with a word beside it, unless the word tells otherwise.
+  - A saved column keeps its unit, so one that was taken for a count has to be changed by Rename.
 - Margins go to the column with the same heading, or else to the one before them. They're left
   unused if their heading is more like another column's, or the table puts its margins first.
 - The places' names are in the column headed "Name", or else the first, or the second after a code.

@@ -138,8 +138,9 @@ fn plain_label(heading: Str) -> Text {
   (if telling.is_empty() { levels } else { telling }).join(": ")
 }
 
-// Only a count is ever added up, so any sign that a column isn't one is enough.
-pub fn guess_unit(heading: Str, cells: [Text]) -> Unit {
+// Only a count is ever added up, so any sign that a column isn't one is enough. A Bureau code gives
+// no sign either way, so whole numbers under one have no unit.
+pub fn guess_unit(heading: Str, cells: [Text]) -> Unit? {
   is_average = mentions(heading, ["median", "mean", "average", "avg", "capita", "index"])
   is_money = mentions(heading, ["income", "earnings", "rent", "value", "dollars", "cost", "costs"])
   if cells.any(cell => cell.contains("$")) { return :dollars }
@@ -150,8 +151,29 @@ pub fn guess_unit(heading: Str, cells: [Text]) -> Unit {
   }
 
   if is_money and words_of(title_and_period(heading).0).size <= 2 { return :dollars }
-  if cells.any(has_fraction) { :number } else { :count }
+  if cells.any(has_fraction) { return :number }
+  if is_only_a_code(heading) { none } else { :count }
 }
+
+// The letters that the Bureau's tables start with, as in B19013, S1901 and DP03.
+const table_letters: List<Text> = ["b", "c", "k", "s", "cp", "dp", "h", "p", "hct", "pct"]
+
+// A table and a line have at least this many between them, as in P1_001N.
+const fewest_code_digits = 4
+
+// Such as "B19013_001E" or "S1901_C01_012E 2023", with no label beside it.
+fn is_only_a_code(heading: Str) -> Bool {
+  words = words_of(stem(title_and_period(heading).0)).filter(word => word != "acs")
+  words.any(starts_as_a_table)
+    and words.all(word => count_digits(word) > 0)
+    and words.sum(count_digits) >= fewest_code_digits
+}
+
+fn starts_as_a_table(word: Text) -> Bool {
+  word.bytes.find_where(it => it.is_digit()) is some(at) and table_letters.has(word[..at])
+}
+
+fn count_digits(word: Text) -> Int { word.bytes.count(it => it.is_digit()) }
 
 fn has_fraction(cell: Text) -> Bool {
   entry.read_figure(cell, "").value() is some(value) and value != value.round()

@@ -1,6 +1,6 @@
 // A pasted table, with each column of estimates matched to its margins, and how it joins a sheet.
 import ../rules/area { Area }
-import ../rules/column { Column, Unit }
+import ../rules/column { Column, Unit, heading_of }
 import ../rules/figure { Figure }
 import ../rules/period { may_spell_out, tidy }
 import ../rules/refusal { Refusal }
@@ -11,17 +11,21 @@ import ./heading
 import ./layout { Layout, read_layout }
 import ./naming { Naming }
 
-// One column of estimates. It has an entry for each of the table's areas, in order.
+// One column of estimates. It has an entry for each of the table's areas, in order. It has no unit
+// if the table doesn't tell, and can't join a sheet until the reporter has chosen one.
 pub data Measure {
   title: Text,
   period: Text,
-  unit: Unit,
+  unit: Unit?,
   margins_from: Text?,
   entries: List<Written>,
 }
 
 // The reporter can change the unit, and with it which margins are used.
-pub fn Measure.figures(self) -> List<Figure> { @entries.map(it => it.in_unit(@unit)) }
+pub fn Measure.figures(self) -> List<Figure> {
+  unit = @unit else return []
+  @entries.map(it => it.in_unit(unit))
+}
 
 // `unused` has the headings of the columns that were neither estimates nor their margins.
 pub data Pasted { areas: List<Area>, measures: List<Measure>, unused: List<Text> }
@@ -152,11 +156,11 @@ fn read_measure(table: Layout, at: Size, margins_at: Size?) -> Measure {
   }
 }
 
-fn Measure.empty_column(self, id: Size) -> Column {
-  Column { id, title: @title.trim(), period: tidy(@period), unit: @unit, source: :pasted(Map()) }
+fn Measure.empty_column(self, id: Size, unit: Unit) -> Column {
+  Column { id, title: @title.trim(), period: tidy(@period), unit, source: :pasted(Map()) }
 }
 
-fn Measure.heading(self) -> Text { @empty_column(0).heading() }
+fn Measure.heading(self) -> Text { heading_of(@title.trim(), tidy(@period)) }
 
 // An area or a column that the sheet has already is filled in, and isn't added a second time.
 pub fn Pasted.added_to(self, take sheet: Sheet) -> Sheet {
@@ -188,14 +192,15 @@ pub fn Pasted.added_to(self, take sheet: Sheet) -> Sheet {
 }
 
 fn Pasted.fill(self, edit sheet: Sheet, measure: Measure) {
+  unit = measure.unit else fail Refusal("Choose a unit for “{measure.heading()}”.")
   at = sheet.find_heading(measure.heading()) else sheet.columns.size
   if at == sheet.columns.size {
     id = sheet.new_id()
-    sheet.columns.push(measure.empty_column(id))
+    sheet.columns.push(measure.empty_column(id, unit))
   }
 
   edit target = sheet.columns[at]
-  if target.unit != measure.unit or target.formula() is not none {
+  if target.unit != unit or target.formula() is not none {
     fail Refusal("The sheet has a different kind of column called “{measure.heading()}”.")
   }
 
@@ -207,9 +212,8 @@ pub fn Pasted.count_replaced(self, measure: Measure, sheet: Sheet) -> Int {
   at = sheet.find_heading(measure.heading()) else return 0
   :pasted(figures) = sheet.columns[at].source else return 0
   var count = 0
-  for row, area in @areas {
-    fresh = measure.entries[row].in_unit(measure.unit)
-    if figures.get(area.key) is some(held) and held != fresh { count += 1 }
+  for row, fresh in measure.figures() {
+    if figures.get(@areas[row].key) is some(held) and held != fresh { count += 1 }
   }
 
   count

@@ -51,8 +51,10 @@ pub data Column {
 
 pub Column is Json
 
-pub fn Column.heading(self) -> Text {
-  if @period.is_empty() { @title } else { "{@title}, {@period}" }
+pub fn Column.heading(self) -> Text { heading_of(@title, @period) }
+
+pub fn heading_of(title: Str, period: Str) -> Text {
+  if period.is_empty() { title } else { "{title}, {period}" }
 }
 
 pub fn Column.formula(self) -> Formula? {

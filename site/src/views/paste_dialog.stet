@@ -18,7 +18,7 @@ const example = "Area, Renters 2023, MOE, Households 2023, MOE\nEastside, 412, 8
 type Attempt = blank | refused(Text) | read(Pasted)
 
 // What the reporter may change about a pasted column.
-data Choice { is_ticked: Bool, title: Text, period: Text, unit: Unit }
+data Choice { is_ticked: Bool, title: Text, period: Text, unit: Unit? }
 
 fn attempt(text: Str) -> Attempt {
   if text.is_blank() { return :blank }
@@ -38,9 +38,9 @@ fn first_choices(reading: Attempt) -> List<Choice> {
   })
 }
 
-fn Choice.applied_to(self, measure: Measure, usual_period: Str) -> Measure {
+fn Choice.applied_to(self, measure: Measure, usual_period: Str, usual_unit: Unit?) -> Measure {
   period = if @period.is_blank() { usual_period } else { @period }
-  Measure { ..measure, title: @title, period, unit: @unit }
+  Measure { ..measure, title: @title, period, unit: @unit else usual_unit }
 }
 
 pub view PasteDialog(initial: Text) {
@@ -48,6 +48,7 @@ pub view PasteDialog(initial: Text) {
   var guesses = first_choices(attempt(initial))
   var choices = @guesses
   var usual_period = ""
+  var usual_unit: Unit? = none
   var starts_over = false
   var problem = ""
 
@@ -63,6 +64,7 @@ pub view PasteDialog(initial: Text) {
     if not fresh.is_empty() and fresh != @guesses {
       @guesses = fresh
       @choices = fresh
+      @usual_unit = none
     }
 
     @text = typed
@@ -88,7 +90,7 @@ pub view PasteDialog(initial: Text) {
     var measures = List<Measure>()
     for at, choice in @choices {
       if choice.is_ticked {
-        measures.push(choice.applied_to(table.measures[at], @usual_period))
+        measures.push(choice.applied_to(table.measures[at], @usual_period, @usual_unit))
       }
     }
 
@@ -139,9 +141,19 @@ pub view PasteDialog(initial: Text) {
     if @reading is :refused(reason) { <p class="alert warning">{reason}</p> }
     if @reading is :read(table) {
       <Summary table={table}/>
+      if @guesses.any(it => it.unit is none) {
+        <label>
+          "Unit, for columns that have none"
+          <select value={edit @usual_unit}>
+            <option value="">"Choose a unit"</option>
+            <UnitOptions/>
+          </select>
+        </label>
+      }
       <ul class="measures">
         for at, choice in @choices key at {
-          measure = choice.applied_to(table.measures.get(at) else continue, @usual_period)
+          measure =
+            choice.applied_to(table.measures.get(at) else continue, @usual_period, @usual_unit)
           replaced = if choice.is_ticked { table.count_replaced(measure, @target) } else { 0 }
           <MeasureRow
             number={at + 1}
@@ -195,7 +207,7 @@ view MeasureRow(
   figures = measure.figures()
   without_value = figures.count(it => not it.has_value())
   without_margin = figures.count(it => it is :no_margin(_))
-  misfits = measure.entries.count(it => it.loses_margin_in(measure.unit))
+  misfits = measure.entries.count(it => measure.unit is some(unit) and it.loses_margin_in(unit))
 
   <li>
     <input type="checkbox" aria-label="Use column {number}" checked={edit @choice.is_ticked}/>
@@ -205,11 +217,17 @@ view MeasureRow(
       placeholder={if usual_period.is_blank() { "Period" } else { usual_period }}
       value={edit @choice.period}
     />
-    <select aria-label="Unit of column {number}" value={edit @choice.unit}>
-      for unit in pasted_units { <option value={unit.name}>{unit.label}</option> }
+    <select
+      aria-label="Unit of column {number}"
+      value={measure.unit}
+      on.change={@choice.unit = value}
+    >
+      if measure.unit is none { <option value="">"Choose a unit"</option> }
+      <UnitOptions/>
     </select>
     <small class="muted">
       if measure.margins_from is some(source) { "Margins from “{source}”. " }
+      if measure.unit is none { <b>"A Census Bureau code doesn’t say its unit. "</b> }
       if without_value > 0 { <b>"{without_value} with no estimate. "</b> }
       if without_margin > 0 { <b>"{without_margin} with no margin. "</b> }
       if misfits > 0 {
@@ -222,4 +240,8 @@ view MeasureRow(
       }
     </small>
   </li>
+}
+
+view UnitOptions() {
+  for unit in pasted_units { <option value={unit.name}>{unit.label}</option> }
 }

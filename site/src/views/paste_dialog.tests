@@ -126,3 +126,30 @@ test "codes with the Bureau's labels under them are added with no question" {
   paste_table(tab, incomes.replace("M\n", "M\n{labels}\n"))
   expect tab.texts(css(".figure")) == ["$52,000 ±$3,000", "$61,000 ±$4,000"]
 }
+
+test "one choice gives a unit to every column that has none, and only in that table" {
+  tab = open_tab("/")
+  tab.click("Paste data")
+  tab.type("Table", "NAME,B19013_001E\nAsh,52000")
+  tab.type("Unit, for columns that have none", "percent")
+  tab.type("Table", "NAME,B25003_001E,B25003_003E,B25064_001E,Rate\nAsh,900,400,1200,12")
+  tab.click("Add to sheet")
+  expect problem(tab) == "Choose a unit for “B25003 001E”."
+  tab.type("Unit of column 3", "dollars")
+  tab.type("Unit, for columns that have none", "count")
+  expect [1, 2, 3, 4].map(it => tab.value("Unit of column {it}"))
+    == ["count", "count", "dollars", "percent"]
+  tab.click("Add to sheet")
+  expect row(tab, "Ash")
+    == ["900 no margin", "400 no margin", "$1,200 no margin", "12.0% no margin"]
+}
+
+test "a column that isn't ticked needs no unit" {
+  tab = open_tab("/")
+  tab.click("Paste data")
+  tab.type("Table", "NAME,B19013_001E,Homes\nAsh,52000,900 ±50")
+  expect tab.texts(css(".measures small"))[0] == "A Census Bureau code doesn’t say its unit."
+  tab.click("Use column 1")
+  tab.click("Add to sheet")
+  expect row(tab, "Ash") == ["900 ±50"]
+}
