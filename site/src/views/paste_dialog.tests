@@ -153,3 +153,14 @@ test "a column that isn't ticked needs no unit" {
   tab.click("Add to sheet")
   expect row(tab, "Ash") == ["900 ±50"]
 }
+
+test "a data profile's base row doesn't show its count as a percentage" {
+  tab = open_tab("/")
+  paste_table(tab, """
+    "Label (Grouping)","Ash!!Estimate","Ash!!Margin of Error","Ash!!Percent","Ash!!Percent Margin of Error"
+    "EMPLOYMENT STATUS","","","",""
+    "Population 16 years and over","3,000","±250","3,000","(X)"
+    "In labor force","1,900","±200","63.3%","±4.5"
+    """)
+  expect row(tab, "Ash") == ["3,000 ±250", "withheld", "1,900 ±200", "63.3% ±4.5 points"]
+}
