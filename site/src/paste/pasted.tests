@@ -305,3 +305,64 @@ test "a label or a cell that tells the unit is still enough" {
   )
   expect Pasted.read("NAME,{title}\nA,{cell}").added_to(Sheet {}).columns[0].unit == unit
 }
+
+// One line of a data profile. `other` is a percentage that isn't the line's count.
+type PercentCell = same | same_with_commas | same_with_sign | other
+type PercentMargin = not_applicable | api_code | blank | given
+data ProfileLine { count: u16, percent: PercentCell, margin: PercentMargin }
+
+type ProfileLayout = on_screen | download | older_download | codes | lines_down | named_lines
+
+fn ProfileLine.cells(self, is_marked_by_hand: Bool) -> Text {
+  is_base = @percent is :same | :same_with_commas and @margin is :not_applicable | :api_code
+  percent: Text = match @percent {
+    _ if is_base and is_marked_by_hand => "(X)"
+    :same => "{@count}"
+    :same_with_commas => Int(@count).with_commas()
+    :same_with_sign => "{@count}%"
+    :other => "{@count}.5"
+  }
+
+  margin = ["(X)", "-888888888", "", "±4.5"][Int(@margin)]
+  "{@count}\t±250\t{percent}\t{margin}"
+}
+
+fn profile(layout: ProfileLayout, a: Str, b: Str) -> Text {
+  headings = match layout {
+    :on_screen => "Ash!!Estimate\tAsh!!Margin of Error\tAsh!!Percent\tAsh!!Percent Margin of Error"
+    :download => "Estimate!!WORK!!@\tMargin of Error!!WORK!!@\tPercent!!WORK!!@\tPercent Margin of Error!!WORK!!@"
+    :older_download =>
+      "Estimate!!@\tMargin of Error!!@\tPercent Estimate!!@\tPercent Margin of Error!!@"
+    :codes => "DP03_000#E\tDP03_000#M\tDP03_000#PE\tDP03_000#PM"
+    :lines_down => "Estimate\tMargin of Error\tPercent\tPercent Margin of Error"
+    :named_lines => "@ 2023\tMOE\t@ (%) 2023\tMOE"
+  }
+
+  if layout is :on_screen | :lines_down { return "Label\t{headings}\nAdults\t{a}\nWorkers\t{b}" }
+
+  first = headings.replace("@", "Adults").replace("#", "1")
+  second = headings.replace("@", "Workers").replace("#", "2")
+  "NAME\t{first}\t{second}\nAsh\t{a}\t{b}"
+}
+
+// Both columns of each line are given one unit, since a code has none.
+fn as_percentages(text: Str) -> List<List<Figure>> {
+  Pasted.read(text).measures.map(it => Measure { ..it, unit: :percent }.figures())
+}
+
+test "in any layout of a profile, just the counts that are repeated under Percent read as (X)" (
+  a: ProfileLine,
+  b: ProfileLine,
+) {
+  layout = each(ProfileLayout.all)
+  text = profile(layout, a.cells(false), b.cells(false))
+  expect Pasted.read(text) == Pasted.read(profile(layout, a.cells(true), b.cells(true)))
+
+  withheld = as_percentages(text).sum(column => column.count(it => not it.has_value()))
+  expect withheld == [a, b].count(line => line.cells(true) != line.cells(false))
+}
+
+test "a percentage that only equals another line's count is kept" {
+  text = profile(each(ProfileLayout.all), "50\t±9\t40\t(X)", "40\t±9\t50\t(X)")
+  expect as_percentages(text).all(column => column.all(it => it.has_value()))
+}
