@@ -107,6 +107,9 @@ written by hand, since no real download was available.
 - Every margin goes into a total, even those of several estimates of zero. The Bureau counts only
   the largest of those, so this errs on the wide side.
 - A margin of `*****` isn't missing. It marks a count with no sampling error, and is read as zero.
+- On a data profile's base rows, the Bureau repeats the count under Percent. A Percent cell with no
+  % sign, which equals its own Estimate and has the margin `(X)`, is read as `(X)`, and so shows as
+  withheld. That goes for the API's codes too, where `-888888888` stands for `(X)`.
 - A margin in another unit, such as `15%` beside a count, is left out, and the preview says so. It
   isn't converted, since it may belong to a column of percentages.
 - A Bureau code such as B19013_001E doesn't say its unit. If no label or cell tells, the preview

@@ -14,6 +14,10 @@ const withheld_codes: List<F64> = [
 const controlled_mark = "*****"
 const controlled_code = -555555555.0
 
+// What the Bureau writes where a figure doesn't apply, and what its API sends for that.
+pub const not_applicable_mark = "(X)"
+const not_applicable_code = -888888888.0
+
 // This keeps every sum and quotient finite, and is more than a spreadsheet ever writes.
 const most_digits = 24
 
@@ -43,6 +47,16 @@ pub fn read_typed(estimate: Str, margin: Str) -> Written {
 
 pub fn has_its_margin(cell: Str) -> Bool {
   (cell.contains("±") or cell.contains("+/-")) and read_figure(cell, "").has_margin()
+}
+
+// On a data profile's base rows, the Bureau repeats the count under Percent, with no margin.
+pub fn repeats_count(percent: Str, margin: Str, count: Str) -> Bool {
+  is_not_applicable = margin.upper_ascii().ends_with(not_applicable_mark)
+    or read_number(margin) == not_applicable_code
+  is_not_applicable
+    and not percent.has('%')
+    and read_number(percent) is some(value)
+    and read_figure(count, "").value() == value
 }
 
 pub fn are_words(cells: [Text]) -> Bool {

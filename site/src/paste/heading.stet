@@ -83,6 +83,16 @@ pub fn subject(heading: Str) -> List<Text> {
   words_of(stem(heading)).filter(word => not is_percent(word) and not word[0].is_digit())
 }
 
+// For a Percent column, the stem of its Estimate's heading. DP03_0001PE goes with DP03_0001E.
+pub fn stem_of_its_estimate(heading: Str) -> Text? {
+  if is_only_a_code(heading) { return stem("{try heading.strip_suffix("PE")}E") }
+  if not says_percent(heading) { return none }
+
+  var words = words_of(stem(heading))
+  _ = words.remove(try words.find_where(word => is_percent(word)))
+  words.join(" ")
+}
+
 fn is_percent(word: Str) -> Bool { word is "percent" | "percentage" | "pct" }
 
 // Gives ("Renters", "2019–2023") for "Renters (2019-2023)" and the like.

@@ -40,12 +40,15 @@ pub fn Pasted.read(text: Str) -> Pasted {
     role_of(table, at)
   })
 
-  margins = match_margins(table.headings, roles)
+  stems = table.headings.map(it => heading.stem(it))
+  margins = match_margins(table.headings, roles, stems)
 
   var measures = List<Measure>(), unused = List<Text>()
   for at, role in roles {
     if role == :estimates {
-      measures.push(read_measure(table, at, margins.get(at)))
+      measures.push(
+        read_measure(table, at, margins.get(at), own_estimates(table, roles, stems, at))
+      )
     } else if role != :names
         and not margins.any((_, used) => used == at)
         and table.headings[at] != "" {
@@ -86,9 +89,8 @@ fn one_row_each(table: Layout, naming: Naming) -> List<List<Text>> {
 
 // Gives the position of the margins for each column of estimates that has some. A match by heading
 // comes before one by position.
-fn match_margins(headings: [Text], roles: [Role]) -> Map<Size, Size> {
+fn match_margins(headings: [Text], roles: [Role], stems: [Text]) -> Map<Size, Size> {
   positions = List.filled_by(roles.size, at => Size(at))
-  stems = headings.map(it => heading.stem(it))
   subjects = headings.map(it => heading.subject(it))
   are_margins_first = roles.filter(it => it is :estimates | :margins) is [:margins, .., :estimates]
   var margins = Map<Size, Size>()
@@ -133,9 +135,26 @@ fn names_another(subjects: [List<Text>], roles: [Role], at: Size) -> Bool {
   false
 }
 
-fn read_measure(table: Layout, at: Size, margins_at: Size?) -> Measure {
-  estimates = table.cells(at)
+// Where a Percent column's own Estimate is. A profile can have a label twice, so it's the nearest
+// before it if there is one. A heading that's only "Percent" goes with any.
+fn own_estimates(table: Layout, roles: [Role], stems: [Text], at: Size) -> Size? {
+  wanted = try heading.stem_of_its_estimate(table.headings[at])
+  is_unnamed = heading.subject(wanted).is_empty()
+  List
+    .filled_by(roles.size, it => Size(it))
+    .filter(it => it != at and roles[it] == :estimates and (is_unnamed or stems[it] == wanted))
+    .min_by(it => (it > at, (Int(at) - it).abs()))
+}
+
+fn read_measure(table: Layout, at: Size, margins_at: Size?, counts_at: Size?) -> Measure {
+  var estimates = table.cells(at)
   margins = margins_at.map(it => table.cells(it)) else []
+  for row, count in counts_at.map(it => table.cells(it)) else [] {
+    if margins.get(row) is some(margin) and entry.repeats_count(estimates[row], margin, count) {
+      estimates[row] = entry.not_applicable_mark
+    }
+  }
+
   (title, period) = heading.title_and_period(table.headings[at])
   mark: Mark = match margins_at {
     some(other) => heading.mark_for_margins(table.headings[other], table.headings[at])
