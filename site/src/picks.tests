@@ -1,5 +1,5 @@
 import test_tabs { css, open_tab, role }
-import ./steps { cell, is_dimmed, paste_table, sentence, stamp }
+import ./steps { cell, is_dimmed, paste_table, row, sentence, stamp }
 
 with test_tabs
 
@@ -115,4 +115,20 @@ test "bare years that may overlap are checked first, until their periods say 1-y
   tab.type("Period", "2023 1-year")
   tab.click("Save column")
   expect stamp(tab) == "Solid enough to print"
+}
+
+test "a value has as many decimals as its margin, in the grid, its card and its sentence" {
+  tab = open_tab("/")
+  paste_table(
+    tab,
+    "Area,Gini index,Rate\nAsh,0.4851 ±0.0012,12.34% ±0.02\nBirch,0.4649 ±0.0021,12.34% ±2\nCedar,0.4420 ±0.0310,N",
+  )
+  expect row(tab, "Ash") == ["0.485 ±0.001", "12.34% ±0.02 points"]
+  expect row(tab, "Birch") == ["0.465 ±0.002", "12.3% ±2.0 points"]
+  expect row(tab, "Cedar")[0] == "0.44 ±0.03"
+  tab.click(cell("Ash", 1))
+  tab.click(cell("Birch", 1))
+  expect sentence(tab)
+    .contains("Ash (about 0.485, ±0.001) was higher than that in Birch (about 0.465, ±0.002)")
+  expect tab.texts(css(".amount")) == ["0.485 ±0.001", "0.465 ±0.002"]
 }
