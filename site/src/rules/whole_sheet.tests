@@ -2,13 +2,14 @@
 // numbers. This covers the reading and the wording, which are on either side of the proofs.
 import ../paste/pasted { Pasted }
 import ./area { Area }
-import ./column { Formula }
+import ./column { Formula, pasted_units }
 import ./finding { Finding }
 import ./fixtures { cell_at }
 import ./place { places_in }
 import ./sheet { Sheet }
 import ./significance { Level }
 import ./spreadsheet { as_csv }
+import ./working { working_for }
 
 // `luck` leaves one entry in sixteen with no estimate, and another with no margin.
 data Entry { value: u8, margin: u8, luck: u8 }
@@ -146,4 +147,66 @@ test "what's solid would pass with every pasted estimate treated as independent"
   }
 
   if finding.ruling == :solid { expect not is_doubted }
+}
+
+// A value in ten-thousandths, and a margin of one or two digits at any of six scales.
+data Fine { value: u16, margin: u8, scale: u8 }
+
+fn Fine.exact(self) -> (F64, F64) {
+  (F64(@value) / 10_000.0, F64(1 + @margin % 99) / F64(Int(10).pow(1 + @scale % 6)))
+}
+
+fn Fine.cell(self) -> Text { "{@exact().0.to_fixed(4)} ±{@exact().1.to_fixed(6)}" }
+
+// The first number in some text, with how many decimals it has.
+fn first_number(text: Str) -> (F64, Int) {
+  start = text.bytes.find_where(it => it.is_digit()) else panic("it has a number")
+  digits = text[start..text.bytes.skip(start, number_bytes)]
+  (digits.to_float() else panic("it's a number"), digits.cut('.').1?.size else 0)
+}
+
+const number_bytes = ascii_set("0123456789.")
+
+fn expect_true_to(fine: Fine, value_text: Str, margin_text: Str) {
+  (value, margin) = fine.exact()
+  (shown, _) = first_number(value_text)
+  expect first_number(margin_text).0 > 0.0 and (shown - value).abs() <= margin * (1.0 + 1e-9)
+}
+
+test "nowhere is a value rounded by more than its margin, or its margin to nothing" (
+  a: Fine,
+  b: Fine,
+) {
+  unit = each(pasted_units)
+  var pasted = Pasted.read("Area,Level 2018,Level 2023\nAsh,{a.cell()},{b.cell()}")
+  for edit measure in pasted.measures { measure.unit = unit }
+  var sheet = pasted.added_to(Sheet {})
+  sheet.add_column("Rise", Formula { step: :change, first: 0, second: 1 })
+  (first, second) = (cell_at(sheet, "Ash", "Level, 2018"), cell_at(sheet, "Ash", "Level, 2023"))
+  rise = cell_at(sheet, "Ash", "Rise")
+  finding = Finding.find(sheet, places_in(sheet), first.id(), second.id()) else panic("both exist")
+  sentence = finding.comparison.sentence()
+
+  // The grid, and then the sentence.
+  var shown = [first, second, rise].map(it => (it.reading.value_text(), it.reading.margin_text()))
+  for half in [sentence.before, sentence.after] {
+    (value, some(margin)) = (half.cut('(').1 else "").cut_text("±") else panic("it has both")
+    shown.push((value, margin))
+  }
+
+  for (value, margin) in shown { expect first_number(value).1 >= first_number(margin).1 }
+  for (fine, at) in [(a, 0), (b, 1), (a, 3), (b, 4)] {
+    expect_true_to(fine, shown[at].0, shown[at].1)
+  }
+
+  if finding.comparison.verdict.is_clear() {
+    (one, other) = (first_number(shown[3].0).0, first_number(shown[4].0).0)
+    expect one != other and (one > other) == (finding.comparison.verdict == :higher)
+  }
+
+  working = working_for(sheet, rise) else panic("a change has its arithmetic")
+  expect_true_to(b, working.estimate, working.margin)
+
+  line = as_csv(sheet, places_in(sheet), sheet.columns[0]).lines()[1].split(',').list()
+  expect_true_to(a, line[3], line[4])
 }
