@@ -154,6 +154,9 @@ written by hand, since no real download was available.
     code.
   - A county and a ZIP code that happen to have the same digits are refused.
 - Only counts are added, so a neighborhood has no median.
+- A margin gets the decimals that it needs not to read as zero, up to six, and its value gets at
+  least as many: 0.485 ±0.001. Only in the download and in a card's arithmetic is a number that's
+  exactly whole written with none.
 - A figure is rough when its standard error is over 15% of it, and shaky, and so dimmed, over 30%.
   A change is dimmed too if its two ends don't pass the test.
 - A comparison that passes is stamped "check first" if a figure is shaky or exact, the places or the

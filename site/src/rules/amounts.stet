@@ -27,6 +27,16 @@ pub fn Style.telling_apart(self, a: F64, b: F64) -> Style {
   self
 }
 
+// Adds the decimals that a margin needs not to read as zero. Its value is written with them too, so
+// that it's never rounded by more than the margin.
+pub fn Style.fitting(self, margin: F64?) -> Style { @telling_apart(margin else return self, 0.0) }
+
+// With no commas or unit, for a calculator or a spreadsheet. A whole number needs no decimals.
+pub fn plain(number: F64, margin: F64?, usual_places: Int) -> Text {
+  if number == number.round() { return number.to_fixed(0) }
+  number.to_fixed(Style { unit: :number, places: usual_places }.fitting(margin).places)
+}
+
 // Such as "$52,100", "31.2%" or "+4.0 points".
 pub fn Style.value(self, number: F64) -> Text {
   size = digits(number.abs(), @places)
@@ -43,7 +53,7 @@ pub fn Style.value(self, number: F64) -> Text {
 // A margin or a gap. Between percentages that's in points, and it's never rounded down to nothing.
 pub fn Style.distance(self, number: F64) -> Text {
   unit: Unit = if @unit == :percent { :points } else { @unit }
-  Style { unit, places: @places }.telling_apart(number, 0.0).value(number)
+  Style { unit, places: @places }.fitting(number).value(number)
 }
 
 fn digits(size: F64, places: Int) -> Text {

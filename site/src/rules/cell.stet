@@ -61,7 +61,7 @@ pub fn Reading.new(sheet: Sheet, place: Place, column: Column) -> Reading {
   }
 
   figure = place.figure(sheet, column.id)
-  style = Style.usual(column.unit, is_signed: column.is_change())
+  style = Style.usual(column.unit, is_signed: column.is_change()).fitting(figure.margin())
   if column.is_change() and figure.has_value() and column.formula() is some(formula) {
     (earlier, later) = (place.figure(sheet, formula.first), place.figure(sheet, formula.second))
     trust = weaker(trust_in(earlier), trust_in(later))

@@ -1,10 +1,13 @@
 // The sheet as a CSV file.
 import csv
+import ./amounts { plain }
 import ./cell { Reading }
 import ./column { Column }
 import ./league { leagues }
 import ./place { Place }
 import ./sheet { Sheet }
+
+const usual_places = 4
 
 // The rows come in the order of the `ranked` column, with their ranks in it.
 pub fn as_csv(sheet: Sheet, places: [Place], ranked: Column) -> Text {
@@ -35,12 +38,9 @@ fn made_of(place: Place) -> Text { place.members.areas.map(area => area.name).jo
 
 // What isn't known is written in words, since a spreadsheet would take a blank for zero.
 fn two_cells(reading: Reading) -> List<Text> {
+  margin = reading.figure.margin()
   [
-    reading.figure.value().map(plain) else reading.value_text(),
-    reading.figure.margin().map(plain) else "no margin",
+    reading.figure.value().map(it => plain(it, margin, usual_places)) else reading.value_text(),
+    margin.map(it => plain(it, margin, usual_places)) else "no margin",
   ]
-}
-
-fn plain(number: F64) -> Text {
-  number.to_fixed(if number == number.round() { 0 } else { 4 })
 }

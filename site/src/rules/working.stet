@@ -1,4 +1,5 @@
 // The arithmetic behind a cell, written out so that an editor can check it with a calculator.
+import ./amounts { plain }
 import ./cell { Cell }
 import ./column { Step, pasted_for }
 import ./figure { Estimate, Figure, needs_ratio_formula }
@@ -7,6 +8,7 @@ import ./sheet { Sheet }
 pub data Working { estimate: Text, margin: Text }
 
 const most_terms = 12
+const usual_places = 2
 
 // It's none for a figure that was simply pasted, or that has no margin to work out.
 pub fn working_for(sheet: Sheet, cell: Cell) -> Working? {
@@ -32,13 +34,13 @@ fn for_total(parts: [Estimate]) -> Working {
   shown = parts[..min(parts.size, most_terms)]
   rest = if parts.size > most_terms { " + …" } else { "" }
   Working {
-    estimate: shown.map(it => plain(it.value)).join(" + ") + rest,
-    margin: "√({shown.map(it => "{plain(it.margin)}²").join(" + ")}{rest})",
+    estimate: shown.map(value_of).join(" + ") + rest,
+    margin: "√({shown.map(it => "{margin_of(it)}²").join(" + ")}{rest})",
   }
 }
 
 fn for_step(step: Step, first: Estimate, second: Estimate) -> Working {
-  (a, b) = (plain(first.value), plain(second.value))
+  (a, b) = (value_of(first), value_of(second))
   match step {
     :share => Working {
       estimate: "{a} ÷ {b} × 100",
@@ -50,7 +52,7 @@ fn for_step(step: Step, first: Estimate, second: Estimate) -> Working {
     }
     :change => Working {
       estimate: "{b} − {a}",
-      margin: "√({plain(second.margin)}² + {plain(first.margin)}²)",
+      margin: "√({margin_of(second)}² + {margin_of(first)}²)",
     }
     :percent_change => Working {
       estimate: "({b} − {a}) ÷ {a} × 100",
@@ -61,9 +63,8 @@ fn for_step(step: Step, first: Estimate, second: Estimate) -> Working {
 
 fn quotient_margin(top: Estimate, base: Estimate, sign: Str) -> Text {
   ratio = (top.value / base.value).to_fixed(4)
-  "√({plain(top.margin)}² {sign} ({ratio} × {plain(base.margin)})²) ÷ {plain(base.value)} × 100"
+  "√({margin_of(top)}² {sign} ({ratio} × {margin_of(base)})²) ÷ {value_of(base)} × 100"
 }
 
-fn plain(number: F64) -> Text {
-  number.to_fixed(if number == number.round() { 0 } else { 2 })
-}
+fn value_of(estimate: Estimate) -> Text { plain(estimate.value, estimate.margin, usual_places) }
+fn margin_of(estimate: Estimate) -> Text { plain(estimate.margin, estimate.margin, usual_places) }
