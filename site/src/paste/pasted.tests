@@ -366,3 +366,15 @@ test "a percentage that only equals another line's count is kept" {
   text = profile(each(ProfileLayout.all), "50\t±9\t40\t(X)", "40\t±9\t50\t(X)")
   expect as_percentages(text).all(column => column.all(it => it.has_value()))
 }
+
+test "a quoted heading may hold a line break, and a quoted name a quotation mark" {
+  pasted = Pasted.read("Area\t\"Poor\n2023\"\tMOE\n\"The \"\"Flats\"\"\"\t5\t1\n5\" Town\t6\t1")
+  expect pasted.areas.map(it => it.name) == ["The \"Flats\"", "5\" Town"]
+  expect pasted.measures.map(it => (it.title, it.period)) == [("Poor", "2023")]
+}
+
+test "a place that heads two different columns isn't read from just the later one" {
+  expect refusal_of("Label,Ash!!Estimate,Ash!!Estimate\nHomes,1,2")
+    == "Two different columns are headed “Ash!!Estimate”. Give each place a name of its own."
+  expect figures_of("Label,Ash!!Estimate,Ash!!Estimate\nHomes,1,1") == [[:no_margin(1.0)]]
+}

@@ -164,3 +164,23 @@ test "a data profile's base row doesn't show its count as a percentage" {
     """)
   expect row(tab, "Ash") == ["3,000 ±250", "withheld", "1,900 ±200", "63.3% ±4.5 points"]
 }
+
+const stray_quotes =
+  "Area\tPoor\tMOE\tNote\nOld Town\t1\t1\t\"\nMidtown\t2\t1\t\nFlats\t3\t1\t\"\nUptown\t4\t1\t"
+
+test "stray quotation marks that would merge rows between tabs are refused, with their line" {
+  tab = open_tab("/")
+  paste_table(tab, stray_quotes)
+  expect tab.texts(css(".alert")) == [
+    "A quotation mark on line 2 opens a cell with a tab in it, which could swallow other rows. Take the mark or the tab out.",
+  ]
+  expect problem(tab) == "There’s no table to add yet." and tab.is_disabled("Undo")
+}
+
+test "between commas, the preview says which lines were read as one row" {
+  tab = open_tab("/")
+  tab.paste("Paste data", stray_quotes.replace("\t", ","))
+  expect tab.texts(css(".alert")) == [
+    "Quotation marks join lines into one row: 2 to 4. If those are separate rows, take the marks out.",
+  ]
+}
