@@ -28,7 +28,13 @@ pub fn Measure.figures(self) -> List<Figure> {
 }
 
 // `unused` has the headings of the columns that were neither estimates nor their margins.
-pub data Pasted { areas: List<Area>, measures: List<Measure>, unused: List<Text> }
+// `warnings` tell of lines that didn't become rows of their own.
+pub data Pasted {
+  areas: List<Area>,
+  measures: List<Measure>,
+  unused: List<Text>,
+  warnings: List<Text> = [],
+}
 
 pub fn Pasted.read(text: Str) -> Pasted {
   var table = read_layout(text)
