@@ -122,6 +122,10 @@ written by hand, since no real download was available.
   - A saved column keeps its unit, so one that was taken for a count has to be changed by Rename.
 - Margins go to the column with the same heading, or else to the one before them. They're left
   unused if their heading is more like another column's, or the table puts its margins first.
+- A paste never loses a row without saying so. Between tabs, a quoted cell that holds a tab is
+  refused, with the line where it opens. Any other quoted cell that runs over several lines may be
+  meant, so the preview only names those lines, unless it's just a wrapped heading. The preview also
+  counts the rows that it leaves out as exact repeats. Two different rows for one place are refused.
 - The places' names are in the column headed "Name", or else the first, or the second after a code.
 - If that column is headed Block group, Tract, Place, City, County or State, and the table has
   several of those, they name the place together, in that order: "Lake County; Ohio". A bare number

@@ -1,17 +1,22 @@
 // Brings the layouts that census tables come in to one: a row of headings, then a row to a place.
 import csv
 import unicode
+import ../rules/amounts
 import ../rules/period
 import ../rules/refusal { Refusal }
 import ./entry
+import ./quoted { quoted_cells }
 
-pub data Layout { headings: List<Text>, rows: List<List<Text>> }
+pub data Layout { headings: List<Text>, rows: List<List<Text>>, warning: Text? }
 
 // A row may leave off its last cells, which are then blank.
 pub fn Layout.cells(self, column: Size) -> List<Text> { @rows.map(row => row.get(column) else "") }
 
 pub fn read_layout(text: Str) -> Layout {
-  var rows = split_cells(text)
+  // What's copied from a spreadsheet has tabs, however many commas are in its names and numbers.
+  separator: csv.Separator = if text.has('\t') { '\t' } else { csv.guess_separator(text) }
+  warning = check_quotes(text, separator)
+  var rows = split_cells(text, separator)
   if rows is [top, ..] and has_places_across(top) { rows = turned(rows) }
 
   // A download from data.census.gov has a row of codes above its row of labels.
@@ -36,12 +41,24 @@ pub fn read_layout(text: Str) -> Layout {
     )
   }
 
-  Layout { headings, rows }
+  Layout { headings, rows, warning }
 }
 
-fn split_cells(text: Str) -> List<List<Text>> {
-  // What's copied from a spreadsheet has tabs, however many commas are in its names and numbers.
-  separator: csv.Separator = if text.has('\t') { '\t' } else { csv.guess_separator(text) }
+// No cell needs a tab. One may well have a comma and a line break, so that only gets a warning.
+fn check_quotes(text: Str, separator: csv.Separator) -> Text? {
+  cells = quoted_cells(text, separator)
+  if separator == '\t' and cells.first_where(it => it.has_separator) is some(cell) {
+    fail Refusal(
+      "A quotation mark on line {cell.opens} opens a cell with a tab in it, which could swallow other rows. Take the mark or the tab out."
+    )
+  }
+
+  spans = cells.filter(it => it.may_hold_rows()).map(it => "{it.opens} to {it.closes}")
+  if spans.is_empty() { return none }
+  "Quotation marks join lines into one row: {amounts.listed(spans)}. If those are separate rows, take the marks out."
+}
+
+fn split_cells(text: Str, separator: csv.Separator) -> List<List<Text>> {
   repaired = csv.repair(text, separator, csv.Leniency { quotes: :allow_bare })
   rows = csv.rows(repaired, separator) catch e {
     fail Refusal("Line {e.line} couldn’t be read. Check its quotation marks.")
@@ -68,6 +85,11 @@ fn turned(rows: [List<Text>]) -> List<List<Text>> {
   var places = Set<Text>(), kinds = Set<Text>(), positions = Map<(Text, Text), Size>()
   for position, heading in rows[0] {
     (place, some(kind)) = heading.cut_text("!!") else continue
+    if positions.get((place, kind)) is some(earlier)
+        and rows[1..].any(row => row.get(earlier) != row.get(position)) {
+      fail Refusal("Two different columns are headed “{heading}”. Give each place a name of its own.")
+    }
+
     places.add(place)
     kinds.add(kind)
     positions[(place, kind)] = position

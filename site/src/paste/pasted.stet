@@ -33,13 +33,15 @@ pub data Pasted {
   areas: List<Area>,
   measures: List<Measure>,
   unused: List<Text>,
-  warnings: List<Text> = [],
+  warnings: List<Text>,
 }
 
 pub fn Pasted.read(text: Str) -> Pasted {
   var table = read_layout(text)
   naming = Naming(table)
-  table.rows = one_row_each(table, naming)
+  rows = one_row_each(table, naming)
+  warnings = [table.warning, about_repeats(table.rows.size - rows.size)].filter_map(it => it)
+  table.rows = rows
   roles = List.filled_by(table.headings.size, at => if naming.reads(at) {
     Role.names
   } else {
@@ -63,7 +65,7 @@ pub fn Pasted.read(text: Str) -> Pasted {
   }
 
   if measures.is_empty() { fail Refusal("None of those columns has estimates in it.") }
-  Pasted { areas: table.rows.map(row => Area(naming.name_in(row))), measures, unused }
+  Pasted { areas: table.rows.map(row => Area(naming.name_in(row))), measures, unused, warnings }
 }
 
 type Role = names | estimates | margins | other
@@ -91,6 +93,14 @@ fn one_row_each(table: Layout, naming: Naming) -> List<List<Text>> {
   }
 
   rows.values()
+}
+
+fn about_repeats(count: Int) -> Text? {
+  if count == 0 {
+    none
+  } else {
+    "Leaves out {count.with_noun("exact repeat")} of an earlier row."
+  }
 }
 
 // Gives the position of the margins for each column of estimates that has some. A match by heading

@@ -60,6 +60,8 @@ test "margins that could be either column's go to neither" {
 
 test "a row that's pasted twice is read once" {
   expect figures_of("Area,Poor\nA,5 ±1\nA,5 ±1") == [[Figure(5.0, 1.0)]]
+  expect Pasted.read("Area,Poor\nA,5\nA,5").warnings
+    == ["Leaves out 1 exact repeat of an earlier row."]
 }
 
 test "a table that would be misread is refused" {
@@ -371,6 +373,7 @@ test "a quoted heading may hold a line break, and a quoted name a quotation mark
   pasted = Pasted.read("Area\t\"Poor\n2023\"\tMOE\n\"The \"\"Flats\"\"\"\t5\t1\n5\" Town\t6\t1")
   expect pasted.areas.map(it => it.name) == ["The \"Flats\"", "5\" Town"]
   expect pasted.measures.map(it => (it.title, it.period)) == [("Poor", "2023")]
+  expect pasted.warnings == []
 }
 
 test "a place that heads two different columns isn't read from just the later one" {

@@ -141,6 +141,7 @@ pub view PasteDialog(initial: Text) {
     if @reading is :refused(reason) { <p class="alert warning">{reason}</p> }
     if @reading is :read(table) {
       <Summary table={table}/>
+      for warning in table.warnings { <p class="alert warning">{warning}</p> }
       if @guesses.any(it => it.unit is none) {
         <label>
           "Unit, for columns that have none"
