@@ -10,18 +10,18 @@ tried only in Chromium.
     stet test           # runs the tests, which need Chromium
     stet release        # writes the site to site/dist
 
-## Open questions for the owner
+## The owner's decisions
 
-- **Which margin should a share have?** The page shows the Census Bureau's, which takes the whole's
-  error off the part's. The spec says to treat estimates as independent, which would add it. So 800
-  ±81 of 1,000 ±100 shows ±1.3 points, and would be ±11.4. A sentence that passes only by the
-  Bureau's formula is stamped "check first", but it still says higher or lower, and the ranks, the
-  dimming and ▲ ▼ have no such caution.
-- **Should every neighborhood need vouching for?** Names can't show every overlap. These are added
-  with no question: "Downtown" and "Ward 3", two codes such as "39085" and "39085200100", and an
-  Alaska borough and a city in it.
-- **Is a bare "2023" one year or five?** It's taken as one, so "2021" against "2023" gets no caution
-  even if both are five-year surveys. "2019–2023" and "2023 5-year" do.
+- **A share has the Census Bureau's margin,** which editors check against. It takes the whole's
+  error off the part's, so 800 ±81 of 1,000 ±100 shows ±1.3 points, where treating the two as
+  strictly independent would give ±11.4. A sentence that passes only by the Bureau's formula is
+  stamped "check first". The ranks, the dimming and ▲ ▼ have no such caution.
+- **Not every neighborhood needs vouching for,** since a box that's always ticked is never read.
+  Names can't show every overlap, so these are added with no question: "Downtown" and "Ward 3", and
+  an Alaska borough and a city in it.
+- **A bare year may be the last of five.** Two different periods that would overlap on that reading,
+  such as "2021" and "2023", or "2019–2023" and "2024", are stamped "check first". Writing "1-year"
+  in the period settles it.
 
 ## Using it
 
@@ -74,11 +74,11 @@ Every verdict rests on the margins, so two more things are proved:
   row has no figure if one of its areas' names may cover another's, if two have the same code, or
   if a code of eleven digits or more begins with another. That such a row can't be made in the first
   place is only tested.
-- Reading a name into its key, its parts and its code, what "may cover" means, and when you have to vouch are
-  only tested. Drawn tests do that against a made-up map, with names shortened and respelled, and
-  check too that full names are always accepted. They swap words that the page can't read into one
-  name at a time. It can't see an overlap between two such names, and it takes your word when you
-  vouch. A neighborhood that's already saved isn't asked about again.
+- Reading a name into its key, its parts and its code, what "may cover" means, and when you have to
+  vouch are only tested. Drawn tests do that against a made-up map, with names shortened, respelled
+  and coded, and check too that full names are always accepted. They swap words that the page can't
+  read into one name at a time. It can't see an overlap between two such names, and it takes your
+  word when you vouch. A neighborhood that's already saved isn't asked about again.
 
 **A withheld estimate or a missing margin is never treated as zero.** It's proved that a cell has a
 value only if every pasted figure under it has one, through any neighborhood and any formulas, and
@@ -93,17 +93,17 @@ figures ranked are the sheet's own, each once, at its level. Choosing which plac
 together is only tested. It's proved that a finding's text ends with its cautions, and tested that
 Copy uses that text.
 
-Everything else is only tested: the reading of tables, which margins go with which estimates, which
-cautions apply, what's dimmed, and all that the page draws. The census layouts in the tests were
-written by hand, since no real download was available.
+Everything else is only tested: the reading of tables, with their places' names, units and periods,
+that no row is lost in silence, which margins go with which estimates, which cautions apply, how
+numbers are rounded, what's dimmed, and all that the page draws. The census layouts in the tests
+were written by hand, since no real download was available.
 
-## Decisions where the brief was silent
+## Other rules, and their limits
 
 - Pasted margins are taken to be at 90%, as the American Community Survey publishes them, and are
   always shown at 90%. Choosing 95% or 99% changes only the test.
-- A share uses the Census Bureau's formula for a part inside its whole. That's narrower than
-  treating the two as strictly independent, which is the fallback when nothing is left under its
-  root.
+- When nothing is left under the root of the Bureau's formula for a share, its part and its whole
+  are treated as independent.
 - Every margin goes into a total, even those of several estimates of zero. The Bureau counts only
   the largest of those, so this errs on the wide side.
 - A margin of `*****` isn't missing. It marks a count with no sampling error, and is read as zero.
@@ -164,14 +164,13 @@ written by hand, since no real download was available.
 - A figure is rough when its standard error is over 15% of it, and shaky, and so dimmed, over 30%.
   A change is dimmed too if its two ends don't pass the test.
 - A comparison that passes is stamped "check first" if a figure is shaky or exact, the places or the
-  periods overlap, the measures differ, a change is negative, the dollars are of different years, or
-  it wouldn't pass with a share's part and whole treated as independent. Those cautions are copied
-  with the sentence.
-- A bare year may be the last of five, so "2021" against "2023", or "2019–2023" against "2024", is
-  "check first". So are two changes if an end of one may overlap an end of the other. Writing
-  "1-year" in the period settles it. A formula fixes its columns' periods, so do that before adding
-  one, or remove it first. A heading that ends like "2023 1-year" or "2023 ACS 5-year" gives those
-  words as its period.
+  periods may overlap, the measures differ, a change is negative, the dollars are of different
+  years, or it wouldn't pass with a share's part and whole treated as independent. Those cautions
+  are copied with the sentence.
+- A year is bare if its period gives no range and no length, as in "ACS 2023". A heading that ends
+  like "2023 1-year" or "2023 ACS 5-year" gives those words as its period. A formula fixes its
+  columns' periods, so write "1-year" before adding one, or remove it first. Two changes are checked
+  end against end.
 - Neighborhoods, areas and totals are ranked apart, and so are states, counties, tracts and block
   groups. Other kinds of area, such as cities, are ranked with the smallest. A place with no figure
   widens everyone's range, since to leave it out would rank it last. There's no correction for

@@ -1,6 +1,7 @@
 import ../paste/pasted { Pasted }
 import ./column { Formula }
 import ./fixtures { cell_at, small_sheet }
+import ./league { range_of }
 import ./place { places_in }
 
 fn compare(first: (Str, Str), second: (Str, Str), sheet: Sheet) -> Finding {
@@ -148,6 +149,17 @@ test "a difference that passes only because a share's margin all but cancels isn
   finding = rates("800 ±81,1000 ±100", "750 ±76,1000 ±100")
   expect finding.ruling == :with_care and finding.text().contains("as independent")
   expect rates("800 ±81,1000 ±100", "300 ±76,1000 ±100").ruling == :solid
+}
+
+test "a share keeps the Bureau's margin, and is ranked by it" {
+  var sheet = Pasted.read("Area,Renters,Homes\nAsh,800 ±81,1000 ±100\nBirch,750 ±76,1000 ±100")
+    .added_to(Sheet {})
+  sheet.add_column("Rate", Formula { step: :share, first: 0, second: 1 })
+  cells = ["Ash", "Birch"].map(name => cell_at(sheet, name, "Rate"))
+  expect cells.map(it => "{it.reading.value_text()} {it.reading.margin_text()}")
+    == ["80.0% ±1.3 points", "75.0% ±1.2 points"]
+  expect Finding(sheet, cells[0], cells[1]).ruling == :with_care
+  expect cells.filter_map(it => range_of(it, sheet, places_in(sheet))?.text()) == ["1st", "2nd"]
 }
 
 test "a small rise and a small fall aren't both written as zero" {
