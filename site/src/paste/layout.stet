@@ -87,7 +87,9 @@ fn turned(rows: [List<Text>]) -> List<List<Text>> {
     (place, some(kind)) = heading.cut_text("!!") else continue
     if positions.get((place, kind)) is some(earlier)
         and rows[1..].any(row => row.get(earlier) != row.get(position)) {
-      fail Refusal("Two different columns are headed “{heading}”. Give each place a name of its own.")
+      fail Refusal(
+        "Two different columns are headed “{heading}”. Give each place a name of its own."
+      )
     }
 
     places.add(place)

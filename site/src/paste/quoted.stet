@@ -33,4 +33,6 @@ pub fn quoted_cells(text: Str, separator: u8) -> List<Quoted> {
 }
 
 // A heading is often wrapped, and has taken in no row unless it holds a separator too.
-pub fn Quoted.may_hold_rows(self) -> Bool { @closes > @opens and (@has_separator or not @is_heading) }
+pub fn Quoted.may_hold_rows(self) -> Bool {
+  @closes > @opens and (@has_separator or not @is_heading)
+}
