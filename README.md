@@ -134,8 +134,8 @@ were written by hand, since no real download was available.
   - Only those six headings count. A table of State, County and "Census tract" or "Neighborhood" is
     named by its counties, so head the smallest area's column "Name". A GEOID that comes first still
     names the rows, and a lone Tract column still gives "101".
-  - Words are used as they're written. "Washington" under County shows as "Washington", and a tract
-    that's listed under two cities is taken for two areas.
+  - Words are used as they're written, so "Washington" under County shows as "Washington", and
+    nothing says that it's a county. A tract that's listed under two cities is taken for two areas.
   - A saved sheet keeps its names, so one that was named by its states has to be pasted again.
 - A row's name leaves off the county and the state, unless another row would then have it too. Other
   words after a comma stay, as in "Cleveland, OH Metro Area". A paste can't add an area with a

@@ -131,4 +131,5 @@ test "a value has as many decimals as its margin, in the grid, its card and its 
   expect sentence(tab)
     .contains("Ash (about 0.485, ±0.001) was higher than that in Birch (about 0.465, ±0.002)")
   expect tab.texts(css(".amount")) == ["0.485 ±0.001", "0.465 ±0.002"]
+  expect tab.texts(css(".meter b")) == ["0.020", "0.002"]
 }

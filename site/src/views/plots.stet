@@ -69,7 +69,7 @@ view GapMeter(first: Estimate, second: Estimate, comparison: Comparison) {
   gap = (first.value - second.value).abs()
   needed = needed_gap(first, second, comparison.level)
   scale = Scale { low: 0.0, high: 1.06 * max(gap, needed_gap(first, second, :ninety_nine)) }
-  style = Style.usual(comparison.first.column.unit).telling_apart(gap, needed)
+  style = Style.usual(comparison.first.column.unit).fitting(needed).telling_apart(gap, needed)
 
   <figure class="meter">
     <figcaption>
