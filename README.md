@@ -132,8 +132,8 @@ were written by hand, since no real download was available.
   gets its heading, as in "Tract 101", and a blank is skipped, so a row with no county is its
   state's. The limits:
   - Only those six headings count. A table of State, County and "Census tract" or "Neighborhood" is
-    named by its counties, so head the smallest area's column "Name". A GEOID that comes first still
-    names the rows, and a lone Tract column still gives "101".
+    named by its counties, so head the smallest area's column "Name". A table that starts "GEOID,
+    State, County" is named by its codes, and a lone Tract column gives "101".
   - Words are used as they're written, so "Washington" under County shows as "Washington", and
     nothing says that it's a county. A tract that's listed under two cities is taken for two areas.
   - A saved sheet keeps its names, so one that was named by its states has to be pasted again.
