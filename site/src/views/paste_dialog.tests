@@ -1,4 +1,5 @@
 import test_tabs { css, open_tab }
+import ../paste/bureau { download, line, on_screen }
 import ../steps {
   cell, paste_table, problem, row, save_neighborhood, sentence, stamp, start_combining,
 }
@@ -183,4 +184,45 @@ test "between commas, the preview says which lines were read as one row" {
   expect tab.texts(css(".alert")) == [
     "Quotation marks join lines into one row: 2 to 4. If those are separate rows, take the marks out.",
   ]
+}
+
+const tracts: List<Str> = ["Census Tract 1", "Census Tract 2"]
+
+test "a line that's indented under Male is titled and printed as the males'" {
+  lines = [
+    line(0, "Total:", "4,000 ±300; 3,000 ±250"),
+    line(1, "Male:", "2,000 ±200; 1,500 ±150"),
+    line(2, "Under 5 years", "220 ±40; 90 ±30"),
+    line(1, "Female:", "2,000 ±200; 1,500 ±150"),
+    line(2, "Under 5 years", "80 ±30; 210 ±40"),
+  ]
+  tab = open_tab("/")
+  for text in [on_screen(lines), download(lines)] {
+    paste_table(tab, text)
+    expect problem(tab) == ""
+    expect tab.texts(css(".column-header"))
+      == ["Total", "Male", "Male: Under 5 years", "Female", "Female: Under 5 years"]
+    expect tracts.map(it => row(tab, it)) == [
+      ["4,000 ±300", "2,000 ±200", "220 ±40", "2,000 ±200", "80 ±30"],
+      ["3,000 ±250", "1,500 ±150", "90 ±30", "1,500 ±150", "210 ±40"],
+    ]
+  }
+
+  for tract in tracts { tab.click(cell(tract, 3)) }
+  expect sentence(tab).starts_with(
+    "The number of male: Under 5 years in Census Tract 1 (about 220, ±40) was higher than that in"
+  )
+}
+
+test "medians that are indented under a label with no figures aren't added up" {
+  tab = open_tab("/")
+  paste_table(tab, on_screen([
+    line(0, "Median household income in the past 12 months --"),
+    line(1, "Total:", "52,000 ±3,000; 61,000 ±4,000"),
+    line(2, "Householder under 25 years", "30,000 ±3,000; 35,000 ±4,000"),
+  ]))
+  start_combining(tab, tracts)
+  save_neighborhood(tab, "Shore")
+  expect row(tab, "Shore") == ["can’t add", "can’t add"]
+  expect row(tab, tracts[0]) == ["$52,000 ±$3,000", "$30,000 ±$3,000"]
 }
