@@ -107,6 +107,14 @@ were written by hand, since no real download was available.
 - Every margin goes into a total, even those of several estimates of zero. The Bureau counts only
   the largest of those, so this errs on the wide side.
 - A margin of `*****` isn't missing. It marks a count with no sampling error, and is read as zero.
+- In the layout of data.census.gov's screen, with the places across the top, a label is under the
+  nearest label above it that's indented less, by ordinary or no-break spaces, and so on upward. One
+  with no figures counts too. The column gets the title that the Bureau's download gives that line,
+  such as "Male: Under 5 years", and all of those labels help to tell its unit. You can shorten a
+  title in the preview. The limits:
+  - A table that has lost its indents can't show what a label is under, so each stands alone.
+  - A column that was saved under a bare label, such as "Under 5 years", isn't matched by its longer
+    title. A paste adds a second column, unless you first rename one of them.
 - On a data profile's base rows, the Bureau repeats the count under Percent. A Percent cell with no
   % sign, which equals its own Estimate and has the margin `(X)`, is read as `(X)`, and so shows as
   withheld. That goes for the API's codes too, where `-888888888` stands for `(X)`.

@@ -7,17 +7,21 @@ import ../rules/refusal { Refusal }
 import ./entry
 import ./quoted { quoted_cells }
 
+const separators = ascii_set(",;|")
+
 pub data Layout { headings: List<Text>, rows: List<List<Text>>, warning: Text? }
 
 // A row may leave off its last cells, which are then blank.
 pub fn Layout.cells(self, column: Size) -> List<Text> { @rows.map(row => row.get(column) else "") }
 
 pub fn read_layout(text: Str) -> Layout {
-  // What's copied from a spreadsheet has tabs, however many commas are in its names and numbers.
-  separator: csv.Separator = if text.has('\t') { '\t' } else { csv.guess_separator(text) }
+  separator = separator_in(text)
   warning = check_quotes(text, separator)
-  var rows = split_cells(text, separator)
-  if rows is [top, ..] and has_places_across(top) { rows = turned(rows) }
+  untrimmed = split_cells(text, separator)
+  var rows = untrimmed.map(row => row.map(cell => Text(unicode.trim(cell))))
+  if rows is [top, ..] and has_places_across(top) {
+    rows = turned(rows, paths_of(untrimmed[1..].map(row => row[0])))
+  }
 
   // A download from data.census.gov has a row of codes above its row of labels.
   if rows is [codes, labels, ..] and codes.has("NAME") and labels.has("Geographic Area Name") {
@@ -44,6 +48,19 @@ pub fn read_layout(text: Str) -> Layout {
   Layout { headings, rows, warning }
 }
 
+fn separator_in(text: Str) -> csv.Separator {
+  // What's copied from a spreadsheet has tabs, however many commas are in its names and numbers.
+  if text.has('\t') { return '\t' }
+
+  // A label with no figures may be alone on its line, which would mislead the guess.
+  top = unicode.trim(text).cut('\n').0.replace("\"", "")
+  if top.find_in(separators) is some(at) and has_places_across([top[..at], top[at..]]) {
+    return top[at]
+  }
+
+  csv.guess_separator(text)
+}
+
 // No cell needs a tab. One may well have a comma and a line break, so that only gets a warning.
 fn check_quotes(text: Str, separator: csv.Separator) -> Text? {
   cells = quoted_cells(text, separator)
@@ -64,7 +81,7 @@ fn split_cells(text: Str, separator: csv.Separator) -> List<List<Text>> {
     fail Refusal("Line {e.line} couldn’t be read. Check its quotation marks.")
   }
 
-  rows.map(row => row.map(cell => Text(unicode.trim(cell)))).filter(row => runs_past(row, 0))
+  rows.filter(row => row.any(cell => not unicode.trim(cell).is_empty()))
 }
 
 fn runs_past(row: [Text], width: Size) -> Bool {
@@ -80,8 +97,33 @@ fn has_places_across(headings: [Text]) -> Bool {
   headings is [corner, first, ..] and corner.starts_with("Label") and first.contains("!!")
 }
 
-// Gives each place a row, with a column for each pair of a label and a kind such as "Estimate".
-fn turned(rows: [List<Text>]) -> List<List<Text>> {
+data Group { indent: Int, path: Text }
+
+// Each label as the Bureau's download writes it, such as "Total:!!Male:!!Under 5 years". A label is
+// under the nearest one above it that's indented less.
+fn paths_of(cells: [Text]) -> List<Text> {
+  var paths = List<Text>(), open = List<Group>()
+  for cell in cells {
+    label = unicode.trim(cell)
+
+    // A blank isn't a label, so it doesn't close the groups above it.
+    if label.is_empty() {
+      paths.push("")
+      continue
+    }
+
+    indent = unicode.split_prefix_where(cell, it => it.is_space()).0.char_count()
+    open.retain(group => group.indent < indent)
+    path: Text = if open.last() is some(group) { "{group.path}!!{label}" } else { label }
+    open.push(Group { indent, path })
+    paths.push(path)
+  }
+
+  paths
+}
+
+// Gives each place a row, with a column for each pair of a path and a kind such as "Estimate".
+fn turned(rows: [List<Text>], paths: [Text]) -> List<List<Text>> {
   var places = Set<Text>(), kinds = Set<Text>(), positions = Map<(Text, Text), Size>()
   for position, heading in rows[0] {
     (place, some(kind)) = heading.cut_text("!!") else continue
@@ -98,8 +140,8 @@ fn turned(rows: [List<Text>]) -> List<List<Text>> {
   }
 
   var headings: List<Text> = ["Name"]
-  for row in rows[1..] {
-    for kind in kinds { headings.push("{kind}!!{row[0]}") }
+  for path in paths {
+    for kind in kinds { headings.push("{kind}!!{path}") }
   }
 
   var turned_rows: List<List<Text>> = [headings]

@@ -98,3 +98,8 @@ test "a first label that's alone on its line doesn't hide what separates the cel
   )
   expect titles_in(text) == ["Median age --: Male"]
 }
+
+test "a row with no label doesn't end a group" {
+  text = "Label\tAsh!!Estimate\nMale:\t9\n\t\n\t8\n  Under 5 years\t7"
+  expect titles_in(text) == ["Male", "", "Male: Under 5 years"]
+}
