@@ -431,3 +431,15 @@ test "between tabs, a stray mark is always refused, on the line where it opens" 
     none => expect refusal == ""
   }
 }
+
+test "a heading that tells its unit isn't asked about" {
+  (title, cells, unit) = each(
+    ("Estimate!!Median gross rent", ["950", "950"], Unit.dollars),
+    ("Estimate!!Median gross rent as a percentage of household income", ["31.0", "27.0"], :percent),
+    ("Estimate!!Total:!!Income in the past 12 months below poverty level:", ["800", "800"], :count),
+    ("Income", ["52000", "52000"], :dollars),
+    ("Poverty rate", ["12", "12"], :percent),
+    ("Paying over 30 percent", ["45.5", "45"], :percent),
+  )
+  expect Pasted.read("NAME,{title}\nA,{cells[0]}\nB,{cells[1]}").measures[0].unit == unit
+}

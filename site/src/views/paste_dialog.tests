@@ -1,4 +1,4 @@
-import test_tabs { css, open_tab }
+import test_tabs { BrowserTab, css, open_tab }
 import ../paste/bureau { download, line, on_screen }
 import ../steps {
   cell, paste_table, problem, row, save_neighborhood, sentence, stamp, start_combining,
@@ -225,4 +225,59 @@ test "medians that are indented under a label with no figures aren't added up" {
   save_neighborhood(tab, "Shore")
   expect row(tab, "Shore") == ["can’t add", "can’t add"]
   expect row(tab, tracts[0]) == ["$52,000 ±$3,000", "$30,000 ±$3,000"]
+}
+
+// The numbers of the columns that the preview presumes no unit for.
+fn asked_about(tab: BrowserTab) -> List<Int> {
+  List
+    .filled_by(tab.count(css(".measures li")), at => Int(at) + 1)
+    .filter(number => tab.value("Unit of column {number}") == "")
+}
+
+fn add_as_counts(tab: BrowserTab) {
+  tab.type("Unit, for columns that have none", "count")
+  tab.click("Add to sheet")
+}
+
+test "households in brackets of rent burden wait for their unit, and then add up" {
+  lines = [
+    line(0, "Total:", "1,500 ±120; 1,200 ±90"),
+    line(1, "30.0 to 34.9 percent", "120 ±30; 60 ±40"),
+    line(1, "50.0 percent or more", "600 ±120; 200 ±50"),
+  ]
+  tab = open_tab("/")
+  paste_table(tab, each(on_screen(lines), download(lines)))
+  expect problem(tab) == "Choose a unit for “30.0 to 34.9 percent”." and tab.is_disabled("Undo")
+  expect asked_about(tab) == [2, 3] and tab.value("Unit of column 1") == "count"
+  expect tab.texts(css(".measures b"))
+    == List.filled(2, "The percentage in its heading may only describe who’s counted.")
+  add_as_counts(tab)
+  start_combining(tab, tracts)
+  save_neighborhood(tab, "Shore")
+  expect row(tab, "Shore") == ["2,700 ±150", "180 ±50", "800 ±130"]
+}
+
+test "under a profile's heading about a percentage of income, only the Estimates are asked about" {
+  tab = open_tab("/")
+  paste_table(tab, """
+    "Label (Grouping)","Ash!!Estimate","Ash!!Margin of Error","Ash!!Percent","Ash!!Percent Margin of Error"
+    "GROSS RENT AS A PERCENTAGE OF HOUSEHOLD INCOME (GRAPI)","","","",""
+    "    Occupied units paying rent","3,000","±250","3,000","(X)"
+    "        35.0 percent or more","1,900","±200","63.3%","±4.5"
+    """)
+  expect asked_about(tab) == [1, 3]
+  add_as_counts(tab)
+  expect row(tab, "Ash") == ["3,000 ±250", "withheld", "1,900 ±200", "63.3% ±4.5 points"]
+}
+
+test "homes for rent aren't taken for dollars" {
+  tab = open_tab("/")
+  paste_table(tab, download([line(0, "Total:"), line(1, "For rent", "60 ±30; 20 ±16")]))
+  expect asked_about(tab) == [1]
+  expect tab.texts(css(".measures b"))
+    == ["The word for money in its heading may only describe who’s counted."]
+  add_as_counts(tab)
+  start_combining(tab, tracts)
+  save_neighborhood(tab, "Shore")
+  expect row(tab, "Shore") == ["80 ±34"]
 }
