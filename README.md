@@ -128,6 +128,19 @@ were written by hand, since no real download was available.
   - Any other heading is still guessed at, so whole numbers under "Pay" or "mhi" are taken for
     counts. So are those under a code with a word beside it, unless the word tells otherwise.
   - A saved column keeps its unit, so one that was taken for a count has to be changed by Rename.
+- Some words may only describe who's counted: "percent" straight after a number, "as a percentage
+  of", and, in the Bureau's two layouts, a word for money, as in "For rent". If they're the only
+  reason to take a column for percentages or dollars, and its estimates are all whole numbers with
+  no % or $, the preview says so and asks, as it does for a code. "%" and "pct" count as "percent".
+  The limits:
+  - Other headings are still guessed at. One that also says median, mean, average, per capita, rate
+    or share isn't asked about, so a median income under "Below 100 percent of the poverty level" is
+    taken for a percentage. Nor is one with a Percent of its own, which includes one after a year or
+    after punctuation, as in "Poor 2023 percent" and "Under 18 (%)".
+  - Under your own headings, a word for money in a title of one or two words means dollars, so
+    that's what "For rent" is taken for. In a longer title it's ignored, in any layout.
+  - A saved column keeps its unit, so a count that was taken for a percentage or for dollars has to
+    be changed by Rename.
 - Margins go to the column with the same heading, or else to the one before them. They're left
   unused if their heading is more like another column's, or the table puts its margins first.
 - A paste never loses a row without saying so. Between tabs, a quoted cell that holds a tab is

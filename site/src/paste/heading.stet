@@ -1,4 +1,5 @@
 // What a column's heading says about it. These are guesses, which the reporter sees and can change.
+import unicode
 import ../rules/column { Unit }
 import ../rules/period
 import ../rules/written { Mark }
@@ -50,6 +51,9 @@ const relative_phrases: List<Text> = [
 // Margins can be percentages with no sign on them, under a heading such as "MOE (%)".
 pub fn mark_for_margins(heading: Str, estimates_heading: Str) -> Mark {
   if is_relative(heading, estimates_heading) { return :relative }
+
+  // "Rent as a percentage of income" says percent, but may be a count.
+  if has_own_percent(heading) and not has_own_percent(estimates_heading) { return :percent }
   if says_percent(heading) and not says_percent(estimates_heading) { :percent } else { :bare }
 }
 
@@ -69,6 +73,31 @@ fn says_percent(heading: Str) -> Bool {
   }
 
   false
+}
+
+// "Under 18 (%)" has one. "Below 150 percent of poverty" and "Rent as a percentage of income" may
+// only describe who's counted.
+fn has_own_percent(heading: Str) -> Bool {
+  for phrase in unicode.split_where(heading, it => it is '!' | ':' | ',' | '(' | ')') {
+    words = words_of(phrase)
+    for at, word in words {
+      if is_percent(word) and not may_describe(words[..at], word, words[at + 1..]) { return true }
+    }
+  }
+
+  false
+}
+
+fn may_describe(before: [Text], percent: Str, after: [Text]) -> Bool {
+  if before is [.., "as", "a"] and after is ["of", ..] { return true }
+  percent != "percentage" and before.last() is some(word) and is_an_amount(word)
+}
+
+// Such as "50", "20-24" or "30+", but not a year.
+fn is_an_amount(word: Text) -> Bool {
+  count_digits(word) > 0
+    and not word.bytes.any(it => it is 'a'..='z')
+    and period.years(word) is none
 }
 
 // What an estimate's heading has in common with its margin's.
@@ -100,7 +129,7 @@ pub fn title_and_period(heading: Str) -> (Text, Text) {
   label = plain_label(heading).replace("_", " ")
 
   // The years in a label such as "Built 2000 to 2009" aren't the survey's.
-  if heading.contains("!!") or label.cut_last(' ').0.ends_with(" to") { return (label, "") }
+  if is_a_path(heading) or label.cut_last(' ').0.ends_with(" to") { return (label, "") }
 
   var words = label.words().list()
   if words.size > 1 { words.retain(word => word.lower_ascii() != "estimate") }
@@ -139,6 +168,8 @@ fn as_period(word: Str) -> Text? {
 }
 
 // The Bureau's headings are paths, such as "Estimate!!Total:!!Renter occupied".
+fn is_a_path(heading: Str) -> Bool { heading.contains("!!") }
+
 fn plain_label(heading: Str) -> Text {
   levels = heading.split_text("!!")
     .list()
@@ -148,21 +179,46 @@ fn plain_label(heading: Str) -> Text {
   (if telling.is_empty() { levels } else { telling }).join(": ")
 }
 
-// Only a count is ever added up, so any sign that a column isn't one is enough. A Bureau code gives
-// no sign either way, so whole numbers under one have no unit.
-pub fn guess_unit(heading: Str, cells: [Text]) -> Unit? {
-  is_average = mentions(heading, ["median", "mean", "average", "avg", "capita", "index"])
+const average_words: List<Text> = ["median", "mean", "average", "avg", "capita"]
+const ratio_words: List<Text> = ["rate", "share"]
+
+// Only a count is ever added up, so any sign that a column isn't one is enough.
+pub fn guess_unit(heading: Str, cells: [Text]) -> Unit {
+  is_average = mentions(heading, average_words + ["index"])
   is_money = mentions(heading, ["income", "earnings", "rent", "value", "dollars", "cost", "costs"])
-  if cells.any(cell => cell.contains("$")) { return :dollars }
-  if cells.any(cell => entry.estimate_mark(cell) == :percent) { return :percent }
-  if mentions(heading, ["percent", "percentage", "pct", "rate", "share"]) { return :percent }
+  if marked_unit(cells) is some(unit) { return unit }
+  if mentions(heading, ratio_words + ["percent", "percentage", "pct"]) { return :percent }
   if is_average {
     return if is_money { :dollars } else { :number }
   }
 
   if is_money and words_of(title_and_period(heading).0).size <= 2 { return :dollars }
-  if cells.any(has_fraction) { return :number }
-  if is_only_a_code(heading) { none } else { :count }
+  if cells.any(has_fraction) { :number } else { :count }
+}
+
+fn marked_unit(cells: [Text]) -> Unit? {
+  if cells.any(cell => cell.contains("$")) { return :dollars }
+  if cells.any(cell => entry.estimate_mark(cell) == :percent) { :percent } else { none }
+}
+
+pub table Doubt | reason: Str {
+  code          | "A Census Bureau code doesn’t say its unit."
+  percent_words | "The percentage in its heading may only describe who’s counted."
+  money_word    | "The word for money in its heading may only describe who’s counted."
+}
+
+// Why a guess can't be presumed. A sign or a fraction in a cell leaves no doubt.
+pub fn doubt_about(guess: Unit, heading: Str, cells: [Text]) -> Doubt? {
+  if mentions(heading, average_words + ratio_words) { return none }
+
+  doubt: Doubt = match guess {
+    :count if is_only_a_code(heading) => :code
+    :percent if not has_own_percent(heading) => :percent_words
+    :dollars if is_a_path(heading) => :money_word
+    else => return none
+  }
+
+  if marked_unit(cells) is none and not cells.any(has_fraction) { doubt } else { none }
 }
 
 // The letters that the Bureau's tables start with, as in B19013, S1901 and DP03.

@@ -7,16 +7,17 @@ import ../rules/refusal { Refusal }
 import ../rules/sheet { Sheet, is_same_name }
 import ../rules/written { Mark, Written }
 import ./entry
-import ./heading
+import ./heading { Doubt }
 import ./layout { Layout, read_layout }
 import ./naming { Naming }
 
 // One column of estimates. It has an entry for each of the table's areas, in order. It has no unit
-// if the table doesn't tell, and can't join a sheet until the reporter has chosen one.
+// if the table leaves a `doubt`, and can't join a sheet until the reporter has chosen one.
 pub data Measure {
   title: Text,
   period: Text,
   unit: Unit?,
+  doubt: Doubt? = none,
   margins_from: Text?,
   entries: List<Written>,
 }
@@ -179,10 +180,13 @@ fn read_measure(table: Layout, at: Size, margins_at: Size?, counts_at: Size?) ->
     none => :bare
   }
 
+  guess = heading.guess_unit(table.headings[at], estimates)
+  doubt = heading.doubt_about(guess, table.headings[at], estimates)
   Measure {
     title,
     period,
-    unit: heading.guess_unit(table.headings[at], estimates),
+    unit: if doubt is none { guess } else { none },
+    doubt,
     margins_from: margins_at.map(it => table.headings[it]),
     entries: List.filled_by(
       estimates.size,

@@ -1,7 +1,7 @@
 // Which unit the preview presumes, for headings that are put together from words of known meaning.
 import ../rules/column { Unit }
 import ./bureau { download, line, on_screen }
-import ./pasted { Pasted }
+import ./pasted { Measure, Pasted }
 
 // What a label mentions while it says who's counted. `money_in_passing` is in a longer label.
 type Mention = nothing | percentage | money | money_in_passing
@@ -87,4 +87,12 @@ test "a label tells the same of a line that's under it" {
   (upper, lower) = each((group, label[..]), (label[..], group))
   lines = [line(0, upper), line(1, lower, Figures.whole.written)]
   expect unit_in(each(on_screen(lines), download(lines))) == right_unit(:whole, says, mention, true)
+}
+
+test "whatever a count's label mentions, margins that are headed as percentages are left out" {
+  (label, _) = each(labels)
+  heading = each("MOE (%)", "{label} MOE (%)", "Percent Margin of Error")
+  measure = Pasted.read("Area\t{label}\t{heading}\nAsh\t600\t15").measures[0]
+  expect Measure { ..measure, unit: :count }.figures() == [:no_margin(600.0)]
+  expect Measure { ..measure, unit: :percent }.figures()[0].margin() == 15.0
 }

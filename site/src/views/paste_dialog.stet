@@ -228,7 +228,7 @@ view MeasureRow(
     </select>
     <small class="muted">
       if measure.margins_from is some(source) { "Margins from “{source}”. " }
-      if measure.unit is none { <b>"A Census Bureau code doesn’t say its unit. "</b> }
+      if measure.unit is none and measure.doubt is some(doubt) { <b>"{doubt.reason} "</b> }
       if without_value > 0 { <b>"{without_value} with no estimate. "</b> }
       if without_margin > 0 { <b>"{without_margin} with no margin. "</b> }
       if misfits > 0 {
