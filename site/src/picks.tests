@@ -133,3 +133,19 @@ test "a value has as many decimals as its margin, in the grid, its card and its 
   expect tab.texts(css(".amount")) == ["0.485 ±0.001", "0.465 ±0.002"]
   expect tab.texts(css(".meter b")) == ["0.020", "0.002"]
 }
+
+test "a survey's length is printed with a hyphen, and a range of years with an en dash" {
+  tab = open_tab("/")
+  paste_table(
+    tab,
+    "Area,Poor 2021 1-year,Poor 2023 1-year,Poor 2019-2023\nTract 1,500 ±90,800 ±100,600 ±50",
+  )
+  expect tab.texts(css(".column-header"))
+    == ["Poor 2021 1-year", "Poor 2023 1-year", "Poor 2019–2023"]
+  tab.click(cell("Tract 1", 1))
+  tab.click(cell("Tract 1", 2))
+  expect stamp(tab) == "Solid enough to print"
+  expect sentence(tab).starts_with(
+    "In Tract 1, the number of poor in 2021 1-year (about 500, ±90) was lower than that in 2023 1-year"
+  )
+}

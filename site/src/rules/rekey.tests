@@ -32,3 +32,18 @@ test "such a sheet keeps its rows and its notebook, and a paste finds its row" w
   expect row(tab, "Downtown/Midtown") == ["200 ±30", "70 ±9"] and row(tab, "Shore")[0] == "500 ±50"
   expect tab.is_visible("Notebook (1)")
 }
+
+test "a column that was saved with a dash in 1-year takes a paste, and a whole" with test_tabs {
+  var saved = Pasted.read("Area,Poor\nAsh,500 ±90").added_to(Sheet {})
+  saved.columns[0].period = "2023 1–year"
+  tab = open_tab("/")
+  tab.store(:local, "sheet", json.encode(saved))
+  tab.reload()
+  paste_table(tab, "Area,Poor 2023 1-year,Residents 2023 1-year\nAsh,800 ±100,2000 ±*****")
+  expect tab.texts(css(".column-header")) == ["Poor 2023 1-year", "Residents 2023 1-year"]
+  tab.click("Add column")
+  tab.type("Part", "Poor, 2023 1-year")
+  tab.type("Whole", "Residents, 2023 1-year")
+  tab.click("Add to sheet")
+  expect row(tab, "Ash") == ["40.0% ±5.0 points", "800 ±100", "2,000 ±0"]
+}
