@@ -1,8 +1,11 @@
+import json
 import ../paste/pasted { Pasted }
 import ./column { Formula }
+import ./edits { relabeled }
 import ./fixtures { cell_at, small_sheet }
 import ./league { range_of }
 import ./place { places_in }
+import ./rekey { read_saved }
 
 fn compare(first: (Str, Str), second: (Str, Str), sheet: Sheet) -> Finding {
   Finding(sheet, cell_at(sheet, first.0, first.1), cell_at(sheet, second.0, second.1))
@@ -267,4 +270,46 @@ test "two changes aren't solid if any two of their four surveys may share a year
   sheet.add_column("Rise", Formula { step: :change, first: 2, second: 3 })
   is_shared = surveys.any(a => surveys.any(b => share_households(a, b, 5)))
   expect (across(sheet, 4, 5).ruling == :solid) == not is_shared
+}
+
+// Each part of a period as it's printed. As it's written, it may have either dash.
+const survey_years: List<Text> = ["2023", "2019–2023", "2019–23"]
+
+const survey_lengths: List<Text> = [
+  "",
+  " 1-year",
+  " 3-yr",
+  " ACS 5-Year Estimates",
+  " five-year",
+  " 5yr",
+]
+
+type Arrival = in_a_heading | typed_in_the_preview | typed_later | saved_earlier
+
+fn with_period(written: Str, arrival: Arrival) -> Sheet {
+  var pasted =
+    Pasted.read("Area,Poor {if arrival == :in_a_heading { written } else { "" }}\nAsh,5 ±1")
+  if arrival == :typed_in_the_preview { pasted.measures[0].period = written }
+
+  var sheet = pasted.added_to(Sheet {})
+  match arrival {
+    :in_a_heading | :typed_in_the_preview => sheet
+    :typed_later => relabeled(sheet, 0, "Poor", written, :count)
+    :saved_earlier => {
+      sheet.columns[0].period = written.replace("-", "–")
+      read_saved(json.encode(sheet)) else panic("a saved sheet opens")
+    }
+  }
+}
+
+test "however a period arrives, it has one spelling, for print, a second paste and a formula" {
+  printed = "{each(survey_years)}{each(survey_lengths)}"
+  spellings = [printed, printed.replace("–", "-"), printed.replace("-", "–")]
+  (first, second) = (each(spellings), each(spellings))
+  var sheet = Pasted.read("Area,Poor {second},Residents {second}\nAsh,6 ±1,90 ±1\nBirch,9 ±1,99 ±1")
+    .added_to(with_period(first, each(Arrival.all)))
+  sheet.add_column("Rate", Formula { step: :share, first: 0, second: 1 })
+  expect sheet.columns.map(it => it.heading())
+    == ["Poor, {printed}", "Residents, {printed}", "Rate, {printed}"]
+  expect compare(("Ash", "Rate"), ("Birch", "Rate"), sheet).text().starts_with("In {printed}, the")
 }
