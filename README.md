@@ -192,6 +192,8 @@ were written by hand, since no real download was available.
   like "2023 1-year" or "2023 ACS 5-year" gives those words as its period. A formula fixes its
   columns' periods, so write "1-year" before adding one, or remove it first. Two changes are checked
   end against end.
+- In a period, a survey's length is printed with a hyphen and a range of years with an en dash,
+  whichever was pasted or typed. A period that was saved as "1–year" opens as "1-year".
 - Neighborhoods, areas and totals are ranked apart, and so are states, counties, tracts and block
   groups. Other kinds of area, such as cities, are ranked with the smallest. A place with no figure
   widens everyone's range, since to leave it out would rank it last. There's no correction for

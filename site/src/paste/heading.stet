@@ -162,7 +162,7 @@ fn closing_period(words: [Str]) -> (Size, Text)? {
 
 // A year that's run into a word, as in "Pop2020", is left in the title.
 fn as_period(word: Str) -> Text? {
-  bare = word.replace("(", "").replace(")", "").replace("-", "–")
+  bare = period.tidy(word.replace("(", "").replace(")", ""))
   pieces = bare.replace("–", " ").replace("/", " ").words().list().map(it => period.year(it))
   if pieces.all(it => it is none) { none } else { bare }
 }

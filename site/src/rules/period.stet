@@ -1,7 +1,24 @@
 // A column's period is free text, such as "2019–2023". This finds the years in it.
 pub data Years { first: Int, last: Int }
 
-pub fn tidy(period: Str) -> Text { period.trim().replace("-", "–") }
+// A range gets an en dash and a survey's length a hyphen, whichever was written. Periods are
+// compared as text, so a column's always comes through here.
+pub fn tidy(period: Str) -> Text {
+  pieces = period.trim().replace("–", "-").split('-').list().map(it => Text(it))
+  var tidied = copy pieces[0]
+  for at in 1..pieces.size {
+    tidied.add("{if make_a_length(pieces[at - 1], pieces[at]) { "-" } else { "–" }}{pieces[at]}")
+  }
+
+  tidied
+}
+
+// The two sides of "5-year" do, but not those of "Year 2019–Year 2023".
+fn make_a_length(before: Str, after: Str) -> Bool {
+  words_of(after) is ["year" | "years" | "yr" | "month", ..]
+    and words_of(before).last() is some(count)
+    and year(count) is none
+}
 
 pub fn year(word: Str) -> Int? {
   number = try word.to_int()

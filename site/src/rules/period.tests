@@ -25,3 +25,13 @@ test "one year is read as one year" {
     each("2023", "2023 ACS 1-year", "(2023)", "2023-06", "2023, past 12 months", "FY2023")
   ) == Years { first: 2023, last: 2023 }
 }
+
+test tidy {
+  " 2019-2023 "                => "2019–2023"
+  "2019-2023-5-year"           => "2019–2023–5-year"
+  "2021 1–year to 2023 1–year" => "2021 1-year to 2023 1-year"
+  "2023 60-month"              => "2023 60-month"
+  "Year 2019-Year 2023"        => "Year 2019–Year 2023"
+  "-"                          => "–"
+  ""                           => ""
+}

@@ -1,12 +1,16 @@
-// Brings a saved sheet's keys up to date. One that was saved by an earlier version of the page may
-// have a key that reads the "/" in a name as one area inside another.
+// Brings a saved sheet's keys and periods up to date. One that was saved by an earlier version of
+// the page may have a key that reads the "/" in a name as one area inside another, or an en dash in
+// "1-year".
 import json
 import ./area { Area, Members }
 import ./cell { CellId, Pair }
+import ./period { tidy }
 import ./sheet { Sheet }
 
 pub fn read_saved(text: Str) -> Sheet? {
   var sheet = try json.try_decode<Sheet>(text)
+  for edit column in sheet.columns { column.period = tidy(column.period) }
+
   renamed = sheet.areas.filter(area => area.name.has('/') and area != Area(area.name))
   if renamed.is_empty() { return sheet }
 
