@@ -216,12 +216,11 @@ pub fn Pasted.added_to(self, take sheet: Sheet) -> Sheet {
   }
 
   sheet.areas.append(added)
-  for measure in @measures {
+  headings = @measures.map(it => it.heading())
+  for at, measure in @measures {
     if measure.title.is_blank() { fail Refusal("Give each column a name.") }
-    if @measures.count(other => is_same_name(other.heading(), measure.heading())) > 1 {
-      fail Refusal(
-        "Two columns are called “{measure.heading()}”. Change the name or the period of one."
-      )
+    if headings.count(other => is_same_name(other, headings[at])) > 1 {
+      fail Refusal("Two columns are called “{headings[at]}”. Change the name or the period of one.")
     }
 
     @fill(edit sheet, measure)
