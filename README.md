@@ -93,10 +93,14 @@ figures ranked are the sheet's own, each once, at its level. Choosing which plac
 together is only tested. It's proved that a finding's text ends with its cautions, and tested that
 Copy uses that text.
 
-Everything else is only tested: the reading of tables, with their places' names, units and periods,
-that no row is lost in silence, which margins go with which estimates, which cautions apply, how
-numbers are rounded, what's dimmed, and all that the page draws. The census layouts in the tests
-were written by hand, since no real download was available.
+It's proved that a paste is refused unless each column that it adds has a unit. Which unit is
+presumed, and when none is, are only tested.
+
+Everything else is only tested: the reading of tables, with their places' names, titles and periods,
+that a title keeps the groups that its label is under and is the same in both of the Bureau's
+layouts, that no row is lost in silence, which margins go with which estimates, which cautions
+apply, how numbers are rounded, what's dimmed, and all that the page draws. The census layouts in
+the tests were written by hand, since no real download was available.
 
 ## Other rules, and their limits
 
@@ -138,7 +142,8 @@ were written by hand, since no real download was available.
     taken for a percentage. Nor is one with a Percent of its own, which includes one after a year or
     after punctuation, as in "Poor 2023 percent" and "Under 18 (%)".
   - Under your own headings, a word for money in a title of one or two words means dollars, so
-    that's what "For rent" is taken for. In a longer title it's ignored, in any layout.
+    that's what "For rent" is taken for. In any layout, a longer title with no other sign is taken
+    for a count, even "Aggregate household income".
   - A saved column keeps its unit, so a count that was taken for a percentage or for dollars has to
     be changed by Rename.
 - Margins go to the column with the same heading, or else to the one before them. They're left

@@ -203,6 +203,8 @@ fn Measure.heading(self) -> Text { heading_of(@title.trim(), tidy(@period)) }
 
 // An area or a column that the sheet has already is filled in, and isn't added a second time.
 pub fn Pasted.added_to(self, take sheet: Sheet) -> Sheet {
+  claim if succeeds { @measures.all(it => it.unit is not none) }
+
   if @measures.is_empty() { fail Refusal("Tick at least one column.") }
 
   known = Set.of(sheet.areas.map(area => area.key))
@@ -230,6 +232,8 @@ pub fn Pasted.added_to(self, take sheet: Sheet) -> Sheet {
 }
 
 fn Pasted.fill(self, edit sheet: Sheet, measure: Measure) {
+  claim if succeeds { measure.unit is not none }
+
   unit = measure.unit else fail Refusal("Choose a unit for “{measure.heading()}”.")
   at = sheet.find_heading(measure.heading()) else sheet.columns.size
   if at == sheet.columns.size {
