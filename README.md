@@ -1,9 +1,9 @@
 # Survey Margin Story Sheet
 
-A reporter's grid that carries census margins of error through combined neighborhoods, shares and
-changes, and says which comparisons are solid enough to print. It runs in the browser, saves there,
-and sends nothing anywhere. It's written in Stet, whose pages are experimental, and it has been
-tried only in Chromium.
+A reporter's grid that carries census margins of error through combined neighborhoods, sums, shares
+and changes, and says which comparisons are solid enough to print. It runs in the browser, saves
+there, and sends nothing anywhere. It's written in Stet, whose pages are experimental, and it has
+been tried only in Chromium.
 
     stet run --watch    # serves it at http://127.0.0.1:8080
     stet prove          # proves the claims
@@ -29,9 +29,10 @@ The page opens on a made-up town, with two figures already picked.
 
 1. **Paste** a table anywhere on the page, or open a CSV file. It needs headings, and a name for
    each place. Margins go in columns of their own, or in the cell, as in `1,204 ±87`. The layouts
-   that data.census.gov gives are read too. A second paste is matched to the first by name.
+   that data.census.gov gives are read too. A second paste is matched to the first by name. The
+   first twelve columns start out ticked, and there's "Tick all" and "Tick none".
 2. **Tick rows and combine them** into a neighborhood.
-3. **Add a column** for a share, a change or a percent change.
+3. **Add a column** for a share, a change, a percent change or a sum.
 4. **Click two figures** for a sentence, with the test drawn under it and the arithmetic behind each
    figure. One pick marks the rest of its column ▲, ▼ or ≈. A change picked alone compares its ends.
 5. **Ranks** has each place's range of plausible ranks. The **Notebook** keeps sentences, and tests
@@ -184,6 +185,24 @@ the tests were written by hand, since no real download was available.
     code.
   - A county and a ZIP code that happen to have the same digits are refused.
 - Only counts are added, so a neighborhood has no median.
+- A sum needs a name and two or more counts, which may be other sums but not changes. They all have
+  one period, which the sum takes, or all have none. Its margin is the root of the sum of their
+  squared margins, and it's dimmed by that alone. If a part has no estimate, the sum shows that
+  part's reason, and if a part only lacks its margin, so does the sum.
+- A column's label is the title that its table first gave it. Shortening it, renaming it or pasting
+  into it again doesn't change that. A column that was saved before there were labels takes the
+  title that it has when the sheet opens.
+- Looking through any sums to the pasted columns, a sum is refused if one is reached twice, if one's
+  label begins with another's and then a colon, or if one's label is "Total" and another's isn't.
+  Capitals don't matter. You have to vouch for columns with the same label. The limits:
+  - Labels can't show every overlap. "Under 5 years" and "Under 18 years" are added with no
+    question, and so are columns headed by the Bureau's codes, or from a table that lost its indents.
+  - The check errs toward refusing. One table's "Total" can't be added to a line of another table,
+    even if they count different people, and vouching doesn't change that.
+  - The limits on guessing units stand, so a median that was taken for a count can be added.
+- Two sums are different measures if their pasted columns don't have the same titles, even if the
+  sums have one name. So are two shares with such sums as their parts or as their wholes, and the
+  ends of a change between such sums or shares.
 - A margin gets the decimals that it needs not to read as zero, up to six, and its value gets at
   least as many: 0.485 ±0.001. Only in the download and in a card's arithmetic is a number that's
   exactly whole written with none.
@@ -203,7 +222,8 @@ the tests were written by hand, since no real download was available.
   groups. Other kinds of area, such as cities, are ranked with the smallest. A place with no figure
   widens everyone's range, since to leave it out would rank it last. There's no correction for
   making many comparisons.
-- A row or a column can't be removed while a neighborhood, a formula or a kept sentence uses it.
+- A row or a column can't be removed while a neighborhood, a formula, a sum or a kept sentence uses
+  it. A sum fixes its parts' periods and units, as a formula does.
 - A form won't save if another tab has changed the column or the neighborhood that it's about.
 - The first paste replaces the sample, so that real and made-up figures never mix.
 
