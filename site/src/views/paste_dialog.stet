@@ -70,6 +70,11 @@ pub view PasteDialog(initial: Text) {
     @text = typed
   }
 
+  fn tick_each(is_ticked: Bool) {
+    for edit choice in @choices { choice.is_ticked = is_ticked }
+    @problem = ""
+  }
+
   action open_file(file: File) {
     restart if running
 
@@ -151,6 +156,10 @@ pub view PasteDialog(initial: Text) {
           </select>
         </label>
       }
+      <div class="row tools">
+        <button type="button" class="small" on.click={tick_each(true)}>"Tick all"</button>
+        <button type="button" class="small" on.click={tick_each(false)}>"Tick none"</button>
+      </div>
       <ul class="measures">
         for at, choice in @choices key at {
           measure =

@@ -1,5 +1,5 @@
 import test_tabs { BrowserTab, css, open_tab }
-import ../paste/bureau { download, line, on_screen }
+import ../paste/bureau { Format, download, line, on_screen, sex_by_age }
 import ../steps {
   cell, paste_table, problem, row, save_neighborhood, sentence, stamp, start_combining,
 }
@@ -280,4 +280,23 @@ test "homes for rent aren't taken for dollars" {
   start_combining(tab, tracts)
   save_neighborhood(tab, "Shore")
   expect row(tab, "Shore") == ["80 ±34"]
+}
+
+test "all of a long table's columns can be ticked at once, or none" {
+  set_time_limit(120s)
+  text = each(Format.all).of(sex_by_age())
+  tab = open_tab("/")
+  tab.paste("Paste data", text)
+  tab.click("Tick none")
+  tab.click("Add to sheet")
+  expect problem(tab) == "Tick at least one column."
+  tab.click("Use column 49")
+  tab.click("Add to sheet")
+  expect tab.texts(css(".column-header")) == ["Female: 85 years and over"]
+
+  tab.click("Undo")
+  tab.paste("Paste data", text)
+  tab.click("Tick all")
+  tab.click("Add to sheet")
+  expect tab.count(css(".column-header")) == 49
 }
