@@ -147,6 +147,17 @@ pub fn title_and_period(heading: Str) -> (Text, Text) {
   (if title.is_empty() { "Estimate" } else { title.strip_suffix(",") else title }, when)
 }
 
+// Its title, with any colons that the title drops from a heading such as "Male: Under 5 years
+// 2023". They're all that shows which group it's in.
+pub fn label_of(heading: Str) -> Text {
+  title = title_and_period(heading).0
+  if is_a_path(heading) or not heading.has(':') { return title }
+
+  levels =
+    heading.split(':').list().map(it => title_and_period(it).0).filter(it => it != "Estimate")
+  if levels.is_empty() { title } else { levels.join(": ") }
+}
+
 // The period that a heading ends with, such as "2023" or "2023 ACS 5-year", and where it starts.
 fn closing_period(words: [Str]) -> (Size, Text)? {
   if as_period(try words.last()) is some(found) { return (words.size - 1, found) }

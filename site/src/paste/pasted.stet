@@ -12,9 +12,11 @@ import ./layout { Layout, read_layout }
 import ./naming { Naming }
 
 // One column of estimates. It has an entry for each of the table's areas, in order. It has no unit
-// if the table leaves a `doubt`, and can't join a sheet until the reporter has chosen one.
+// if the table leaves a `doubt`, and can't join a sheet until the reporter has chosen one. She can
+// change its title, but not its `label`.
 pub data Measure {
   title: Text,
+  label: Text,
   period: Text,
   unit: Unit?,
   doubt: Doubt? = none,
@@ -184,6 +186,7 @@ fn read_measure(table: Layout, at: Size, margins_at: Size?, counts_at: Size?) ->
   doubt = heading.doubt_about(guess, table.headings[at], estimates)
   Measure {
     title,
+    label: heading.label_of(table.headings[at]),
     period,
     unit: if doubt is none { guess } else { none },
     doubt,
@@ -196,7 +199,9 @@ fn read_measure(table: Layout, at: Size, margins_at: Size?, counts_at: Size?) ->
 }
 
 fn Measure.empty_column(self, id: Size, unit: Unit) -> Column {
-  Column { id, title: @title.trim(), period: tidy(@period), unit, source: :pasted(Map()) }
+  title = @title.trim()
+  label = if @label.is_blank() { title } else { @label }
+  Column { id, title, label, period: tidy(@period), unit, source: :pasted(Map()) }
 }
 
 fn Measure.heading(self) -> Text { heading_of(@title.trim(), tidy(@period)) }

@@ -16,6 +16,7 @@ test "cells copied from a spreadsheet" {
   expect pasted.measures == [
     Measure {
       title: "Renters",
+      label: "Renters",
       period: "2023",
       unit: :count,
       margins_from: "MOE",
@@ -442,4 +443,17 @@ test "a heading that tells its unit isn't asked about" {
     ("Paying over 30 percent", ["45.5", "45"], :percent),
   )
   expect Pasted.read("NAME,{title}\nA,{cells[0]}\nB,{cells[1]}").measures[0].unit == unit
+}
+
+test "a column keeps the label that its first table gave it" {
+  var pasted = Pasted.read("Area,Estimate!!Total:!!Male:!!Under 5 years\nAsh,220 ±40")
+  pasted.measures[0].title = "Boys"
+  sheet = Pasted.read("Area,Boys\nBirch,90 ±30").added_to(pasted.added_to(Sheet {}))
+  expect sheet.columns.map(it => (it.title, it.label)) == [("Boys", "Male: Under 5 years")]
+}
+
+test "a line with no label takes the title that it's given" {
+  var pasted = Pasted.read("Label,Ash!!Estimate\n,220 ±40")
+  pasted.measures[0].title = "Boys"
+  expect pasted.added_to(Sheet {}).columns[0].label == "Boys"
 }

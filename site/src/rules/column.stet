@@ -34,7 +34,8 @@ pub type Source = pasted(Map<Text, Figure>) | worked_out(Formula)
 pub Source is Json
 
 // A formula reads only older columns, so none can go round in a circle. `needs_its_unit` says that
-// some of its margins would be misread in any other.
+// some of its margins would be misread in any other. Only a pasted column has a `label`, which is
+// the title that its table first gave it.
 pub data Column {
   key id: Size,
   title: Text,
@@ -42,6 +43,7 @@ pub data Column {
   unit: Unit,
   source: Source,
   needs_its_unit: Bool = false,
+  label: Text = "",
 }
   where if source is :worked_out(formula) {
     formula.first < id and formula.second < id

@@ -1,6 +1,6 @@
-// Brings a saved sheet's keys and periods up to date. One that was saved by an earlier version of
-// the page may have a key that reads the "/" in a name as one area inside another, or an en dash in
-// "1-year".
+// Brings a saved sheet's keys, periods and labels up to date. One that was saved by an earlier
+// version of the page may have a key that reads the "/" in a name as one area inside another, an en
+// dash in "1-year", or no labels.
 import json
 import ./area { Area, Members }
 import ./cell { CellId, Pair }
@@ -9,7 +9,10 @@ import ./sheet { Sheet }
 
 pub fn read_saved(text: Str) -> Sheet? {
   var sheet = try json.try_decode<Sheet>(text)
-  for edit column in sheet.columns { column.period = tidy(column.period) }
+  for edit column in sheet.columns {
+    column.period = tidy(column.period)
+    if column.source is :pasted(_) and column.label.is_empty() { column.label = column.title }
+  }
 
   renamed = sheet.areas.filter(area => area.name.has('/') and area != Area(area.name))
   if renamed.is_empty() { return sheet }

@@ -1,6 +1,8 @@
 import test_tabs { css, open_tab }
 import ../paste/pasted { Pasted }
 import ../steps { paste_table, row }
+import ./edits { relabeled }
+import ./figure { Figure }
 import ./fixtures { cell_at }
 
 const table_text = "Area,Homes\nDowntown,100 ±5\nDowntown/Midtown,200 ±30\nHarbor,300 ±40"
@@ -46,4 +48,15 @@ test "a column that was saved with a dash in 1-year takes a paste, and a whole" 
   tab.type("Whole", "Residents, 2023 1-year")
   tab.click("Add to sheet")
   expect row(tab, "Ash") == ["40.0% ±5.0 points", "800 ±100", "2,000 ±0"]
+}
+
+test "a column that was saved with no label takes its title, and keeps that once it's renamed" {
+  saved = """
+    \{"areas":[\{"name":"Ash","key":"/ash/"}],"next_id":1,"columns":[\{"id":0,"title":"Total",
+    "period":"","unit":"count","source":\{"pasted":\{"/ash/":\{"known":\{"value":90,"margin":9}}}}}]}
+    """
+  opened = read_saved(saved) else panic("it opens")
+  reopened = read_saved(json.encode(relabeled(opened, 0, "Residents", "", :count)))
+  cell = cell_at(reopened else panic("it opens again"), "Ash", "Residents")
+  expect cell.column.label == "Total" and cell.reading.figure == Figure(90.0, 9.0)
 }
