@@ -17,7 +17,7 @@ pub data Row { id: Text, name: Text, full_name: Text, group: Group, position: Si
 pub Row is fields.Fields
 
 // The reporter's own columns come first, since the story is usually in them.
-pub live columns = desk.sheet.columns.sorted_by(column => column.formula() is none)
+pub live columns = desk.sheet.columns.sorted_by(column => column.is_pasted())
 
 pub var sorted_by: Size? = none
 pub var search = ""

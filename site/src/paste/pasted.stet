@@ -247,7 +247,7 @@ fn Pasted.fill(self, edit sheet: Sheet, measure: Measure) {
   }
 
   edit target = sheet.columns[at]
-  if target.unit != unit or target.formula() is not none {
+  if target.unit != unit or not target.is_pasted() {
     fail Refusal("The sheet has a different kind of column called “{measure.heading()}”.")
   }
 

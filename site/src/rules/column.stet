@@ -29,13 +29,13 @@ pub Step is Json
 pub data Formula { step: Step, first: Size, second: Size }
 pub Formula is Json
 
-// Pasted figures are found by their area's key.
-pub type Source = pasted(Map<Text, Figure>) | worked_out(Formula)
+// Pasted figures are found by their area's key. A sum has the ids of its parts.
+pub type Source = pasted(Map<Text, Figure>) | worked_out(Formula) | summed(List<Size>)
 pub Source is Json
 
-// A formula reads only older columns, so none can go round in a circle. `needs_its_unit` says that
-// some of its margins would be misread in any other. Only a pasted column has a `label`, which is
-// the title that its table first gave it.
+// A formula or a sum reads only older columns, so none can go round in a circle. `needs_its_unit`
+// says that some of its margins would be misread in any other. Only a pasted column has a `label`,
+// which is the title that its table first gave it.
 pub data Column {
   key id: Size,
   title: Text,
@@ -45,10 +45,10 @@ pub data Column {
   needs_its_unit: Bool = false,
   label: Text = "",
 }
-  where if source is :worked_out(formula) {
-    formula.first < id and formula.second < id
-  } else {
-    true
+  where match source {
+    :pasted(_) => true
+    :worked_out(formula) => formula.first < id and formula.second < id
+    :summed(parts) => parts.size >= 2 and parts.all(part => part < id)
   }
 
 pub Column is Json
@@ -61,6 +61,16 @@ pub fn heading_of(title: Str, period: Str) -> Text {
 
 pub fn Column.formula(self) -> Formula? {
   if @source is :worked_out(formula) { formula } else { none }
+}
+
+pub fn Column.is_pasted(self) -> Bool { @source is :pasted(_) }
+
+pub fn Column.reads(self, id: Size) -> Bool {
+  match @source {
+    :pasted(_) => false
+    :worked_out(formula) => formula.first == id or formula.second == id
+    :summed(parts) => parts.has(id)
+  }
 }
 
 pub fn Column.is_change(self) -> Bool { @formula() is some(formula) and formula.step != :share }
@@ -101,6 +111,7 @@ pub fn figure_for(columns: [Column], id: Size, members: Members) -> Figure {
   column = find(columns, id) else return :missing(:not_pasted)
   match column.source {
     :pasted(figures) => combined(members.areas.map(area => pasted_for(figures, area)), column.unit)
+    :summed(parts) => figure.total(parts.map(part => figure_for(columns, part, members)))
     :worked_out(formula) => {
       first = figure_for(columns, formula.first, members)
       second = figure_for(columns, formula.second, members)
@@ -132,13 +143,14 @@ fn combined(parts: [Figure], unit: Unit) -> Figure {
   if unit == :count { figure.total(parts) } else { :missing(:not_addable) }
 }
 
-// Every pasted figure under a cell, through however many formulas.
+// Every pasted figure under a cell, through however many formulas and sums.
 pub spec fn rests_on(columns: [Column], id: Size, members: Members) -> [Figure] {
   decreases id
 
   column = find(columns, id) else return [:missing(:not_pasted)]
   match column.source {
     :pasted(figures) => members.areas.map(area => pasted_for(figures, area))
+    :summed(parts) => parts.flat_map(part => rests_on(columns, part, members))
     :worked_out(formula) =>
       rests_on(columns, formula.first, members) + rests_on(columns, formula.second, members)
   }
@@ -156,6 +168,7 @@ spec fn meaning_of(columns: [Column], id: Size, members: Members) -> Figure {
       _ if column.unit != :count => :missing(:not_addable)
       else => figure.total(members.areas.map(area => pasted_for(figures, area)))
     }
+    :summed(parts) => figure.total(parts.map(part => meaning_of(columns, part, members)))
     :worked_out(formula) => {
       a = meaning_of(columns, formula.first, members)
       b = meaning_of(columns, formula.second, members)

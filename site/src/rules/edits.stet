@@ -1,5 +1,5 @@
 // Putting a sheet right: corrections, new labels and removals. None of them leaves a neighborhood
-// short of an area, a formula short of a column, or a kept sentence short of a figure.
+// short of an area, a formula or a sum short of a column, or a kept sentence short of a figure.
 import ./cell { CellId }
 import ./column { Column, Unit }
 import ./period { tidy }
@@ -8,11 +8,9 @@ import ./refusal { Refusal }
 import ./sheet { Sheet }
 import ./written { Written }
 
-// A column whose formula reads this one.
+// A column whose formula or sum reads this one.
 fn dependent_of(sheet: Sheet, id: Size) -> read Column? {
-  sheet.columns.first_where(
-    it => it.formula() is some(formula) and (formula.first == id or formula.second == id)
-  )
+  sheet.columns.first_where(it => it.reads(id))
 }
 
 // A sheet that was saved earlier may have pairs that have lost a cell, which the notebook leaves
@@ -67,9 +65,9 @@ pub fn without_rows(take sheet: Sheet, ids: Set<PlaceId>) -> Sheet {
   sheet
 }
 
-// A formula was checked against its inputs' periods and units, so those are then fixed.
+// A formula or a sum was checked against its inputs' periods and units, so those are then fixed.
 pub fn is_fixed(sheet: Sheet, column: Column) -> Bool {
-  column.formula() is not none or dependent_of(sheet, column.id) is not none
+  not column.is_pasted() or dependent_of(sheet, column.id) is not none
 }
 
 pub fn relabeled(take sheet: Sheet, id: Size, title: Str, period: Str, unit: Unit) -> Sheet {

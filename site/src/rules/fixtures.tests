@@ -1,4 +1,5 @@
 // A small sheet whose answers are easy to work out by hand.
+import ../paste/bureau { Line, line }
 import ../paste/pasted { Pasted }
 import ./area { Area }
 import ./cell { Cell, CellId }
@@ -29,4 +30,37 @@ pub fn cell_at(sheet: Sheet, name: Str, heading: Str) -> Cell {
   column =
     sheet.columns.first_where(it => it.heading().starts_with(heading)) else panic("no such column")
   Cell.find(sheet, places, CellId { place: place.id, column: column.id }) else panic("no such cell")
+}
+
+// Under Total, these lines' headings may only describe who's counted.
+pub fn rent_burden() -> List<Line> {
+  [
+    line(0, "Total:", "1,500 ±120; 1,200 ±90"),
+    line(1, "30.0 to 34.9 percent", "120 ±30; 60 ±40"),
+    line(1, "35.0 to 39.9 percent", "80 ±40; 50 ±20"),
+    line(1, "40.0 to 49.9 percent", "100 ±40; 70 ±40"),
+    line(1, "50.0 percent or more", "600 ±120; 200 ±50"),
+  ]
+}
+
+pub const transit = """
+  Area,Bus,Rail,Ferry
+  Ash,0 ±12,0 ±12,40 ±21
+  Birch,N,10 ±8,40 ±21
+  Cedar,10,20 ±10,30 ±15
+  """
+
+pub const children = """
+  Area,Boys 2014-2018,Girls 2014-2018,Residents 2014-2018,Boys 2019-2023,Girls 2019-2023,Teens 2019-2023,Residents 2019-2023
+  Ash,100 ±30,200 ±40,2000 ±100,250 ±60,350 ±80,100 ±75,2000 ±100
+  """
+
+pub fn sheet_of_counts(text: Str) -> Sheet {
+  var pasted = Pasted.read(text)
+  for edit measure in pasted.measures { measure.unit = measure.unit else :count }
+  pasted.added_to(Sheet {})
+}
+
+pub fn id_of(sheet: Sheet, heading: Str) -> Size {
+  sheet.columns[sheet.find_heading(heading) else panic("no such column")].id
 }

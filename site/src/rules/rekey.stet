@@ -11,7 +11,7 @@ pub fn read_saved(text: Str) -> Sheet? {
   var sheet = try json.try_decode<Sheet>(text)
   for edit column in sheet.columns {
     column.period = tidy(column.period)
-    if column.source is :pasted(_) and column.label.is_empty() { column.label = column.title }
+    if column.is_pasted() and column.label.is_empty() { column.label = column.title }
   }
 
   renamed = sheet.areas.filter(area => area.name.has('/') and area != Area(area.name))

@@ -8,6 +8,7 @@ import ./column { Column, Formula }
 import ./formula
 import ./refusal { Refusal }
 import ./significance { Level }
+import ./sums
 
 pub data Neighborhood { id: Size, name: Text, members: Members }
 pub Neighborhood is Json
@@ -83,6 +84,14 @@ pub fn Sheet.plan_column(self, title: Str, wanted: Formula) -> Column {
 
 pub fn Sheet.add_column(edit self, title: Str, wanted: Formula) {
   planned = @plan_column(title, wanted)
+  @columns.push(planned)
+  @next_id += 1
+}
+
+pub fn Sheet.add_sum(edit self, title: Str, parts: [Size]) {
+  planned = sums.new_column(@next_id, title, @columns, parts)
+  if @find_heading(planned.heading()) is not none { fail Refusal("Another column has that name.") }
+
   @columns.push(planned)
   @next_id += 1
 }

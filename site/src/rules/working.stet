@@ -10,12 +10,12 @@ pub data Working { estimate: Text, margin: Text }
 const most_terms = 12
 const usual_places = 2
 
-// It's none for a figure that was simply pasted, or that has no margin to work out.
+// It's none for a figure that was simply pasted. Of those with no margin, only a sum has any.
 pub fn working_for(sheet: Sheet, cell: Cell) -> Working? {
-  if not cell.reading.figure.has_margin() { return none }
-
   areas = cell.place.members.areas
   match cell.column.source {
+    :summed(parts) => for_sum(parts.map(part => cell.place.figure(sheet, part)))
+    _ if not cell.reading.figure.has_margin() => none
     :pasted(_) if areas.size == 1 => none
     :pasted(figures) => for_total(areas.filter_map(area => known(pasted_for(figures, area))))
     :worked_out(formula) => {
@@ -36,6 +36,20 @@ fn for_total(parts: [Estimate]) -> Working {
   Working {
     estimate: shown.map(value_of).join(" + ") + rest,
     margin: "√({shown.map(it => "{margin_of(it)}²").join(" + ")}{rest})",
+  }
+}
+
+// No part is left off, however many there are.
+fn for_sum(parts: [Figure]) -> Working? {
+  var values = List<Text>()
+  for part in parts {
+    values.push(plain(try part.value(), part.margin(), usual_places))
+  }
+
+  squares = parts.filter_map(known).map(it => "{margin_of(it)}²")
+  Working {
+    estimate: values.join(" + "),
+    margin: if squares.size == parts.size { "√({squares.join(" + ")})" } else { "no margin" },
   }
 }
 

@@ -28,7 +28,7 @@ pub view CellCard(cell: Cell, is_first: Bool) {
         </button>
       </p>
     }
-    if cell.column.formula() is none and cell.place.members.areas is [area] {
+    if cell.column.is_pasted() and cell.place.members.areas is [area] {
       <p>
         <button class="link" on.click={dialogs.open(:correct(area, cell.column, reading.figure))}>
           "Correct this figure"

@@ -14,7 +14,7 @@ pub view ColumnHeader(column: Column) {
   <th
     scope="col"
     class="column-header"
-    class.worked-out={column.formula() is not none}
+    class.worked-out={not column.is_pasted()}
     aria-sort={if is_sorted { "descending" } else { "none" }}
   >
     <menus.Menu class="plain heading" aria-label={column.heading()} title={column.heading()}>
