@@ -43,6 +43,17 @@ pub fn rent_burden() -> List<Line> {
   ]
 }
 
+pub fn young_children() -> List<Line> {
+  [
+    line(0, "Total:", "4,000 ±200; 3,000 ±150"),
+    line(1, "Male:", "1,900 ±120; 1,400 ±90"),
+    line(2, "Under 5 years", "220 ±40; 90 ±30"),
+    line(2, "5 to 9 years", "200 ±120; 100 ±40"),
+    line(1, "Female:", "2,100 ±160; 1,600 ±120"),
+    line(2, "Under 5 years", "80 ±30; 210 ±40"),
+  ]
+}
+
 pub const transit = """
   Area,Bus,Rail,Ferry
   Ash,0 ±12,0 ±12,40 ±21

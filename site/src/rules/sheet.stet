@@ -88,8 +88,8 @@ pub fn Sheet.add_column(edit self, title: Str, wanted: Formula) {
   @next_id += 1
 }
 
-pub fn Sheet.add_sum(edit self, title: Str, parts: [Size]) {
-  planned = sums.new_column(@next_id, title, @columns, parts)
+pub fn Sheet.add_sum(edit self, title: Str, parts: [Size], is_vouched_for: Bool = false) {
+  planned = sums.new_column(@next_id, title, @columns, parts, is_vouched_for)
   if @find_heading(planned.heading()) is not none { fail Refusal("Another column has that name.") }
 
   @columns.push(planned)

@@ -1,10 +1,29 @@
-// Which columns can be added together.
+// Which columns can be added together without counting anybody twice. That goes by their labels.
+import unicode
+import ./amounts { listed }
 import ./column { Column, find }
 import ./refusal { Refusal }
 
 pub fn can_be_a_part(column: Column) -> Bool { column.unit == :count and not column.is_change() }
 
-pub fn new_column(id: Size, title: Str, columns: [Column], parts: [Size]) -> Column {
+pub fn new_column(
+  id: Size,
+  title: Str,
+  columns: [Column],
+  parts: [Size],
+  is_vouched_for: Bool,
+) -> Column {
+  period = shared_period(columns, parts)
+  if overlap_in(columns, parts) is some(reason) { fail Refusal(reason) }
+  if not is_vouched_for and doubt_about(columns, parts) is not none {
+    fail Refusal("Check that these columns count different people, or some could be counted twice.")
+  }
+
+  if title.is_blank() { fail Refusal("Give the sum a name.") }
+  Column { id, title: title.trim(), period, unit: :count, source: :summed(parts) }
+}
+
+fn shared_period(columns: [Column], parts: [Size]) -> Text {
   ticked = parts.map(part => find(columns, part) else fail Refusal("That column has been removed."))
   [first, _, ..] = ticked else fail Refusal("Tick two or more columns.")
   if ticked.first_where(it => not can_be_a_part(it)) is some(other) {
@@ -17,6 +36,82 @@ pub fn new_column(id: Size, title: Str, columns: [Column], parts: [Size]) -> Col
     )
   }
 
-  if title.is_blank() { fail Refusal("Give the sum a name.") }
-  Column { id, title: title.trim(), period: first.period, unit: :count, source: :summed(parts) }
+  first.period
 }
+
+// Looks through a sum to its pasted columns, and gives one each time that it's reached.
+pub fn pasted_under(columns: [Column], id: Size) -> List<Size> {
+  some(:summed(parts)) = find(columns, id)?.source else return [id]
+  parts.flat_map(part => pasted_under(columns, part))
+}
+
+fn label_key(columns: [Column], id: Size) -> Text {
+  unicode.name_key(find(columns, id)?.label else "")
+}
+
+// A title leaves off the "Total" that every other line of its table is under.
+fn includes(wide: Str, narrow: Str) -> Bool {
+  narrow.starts_with("{wide}:") or (wide == "total" and narrow != "total")
+}
+
+// Says who would be counted twice.
+fn overlap_in(columns: [Column], parts: [Size]) -> Text? {
+  reached = parts.flat_map(part => pasted_under(columns, part))
+  for at, id in reached {
+    if reached[..at].has(id) { return about_repeat(columns, parts, id) }
+  }
+
+  keys = reached.map(id => label_key(columns, id))
+  for at, key in keys {
+    if keys.any(other => includes(key, other)) {
+      inside = reached.filter(id => includes(key, label_key(columns, id)))
+      return "Going by their labels, {named(columns, parts, [reached[at]])} includes {named(columns, parts, inside)}, so people would be counted twice."
+    }
+  }
+
+  none
+}
+
+fn about_repeat(columns: [Column], parts: [Size], id: Size) -> Text {
+  ways = parts
+    .filter(part => pasted_under(columns, part).has(id))
+    .map(part => if part == id { "on its own" } else { "in {quoted(columns, part)}" })
+  "{quoted(columns, id)} would be counted more than once: {ways.join(" and ")}."
+}
+
+// Names the columns that share a label, which the reporter has to vouch for. One that was saved
+// before there were labels may have lost its colons.
+pub fn doubt_about(columns: [Column], parts: [Size]) -> Text? {
+  var by_label = Map<Text, List<Size>>()
+  for id in parts.flat_map(part => pasted_under(columns, part)) {
+    by_label.get_or_insert(label_key(columns, id).replace(":", ""), []).push(id)
+  }
+
+  twins = by_label.values().filter(ids => ids.size > 1).flat_map(ids => ids)
+  if twins.is_empty() { return none }
+  "Columns with the same label may be one line pasted twice: {named(columns, parts, twins)}."
+}
+
+// Gives each pasted column's heading, its label if that's different, and the ticked sum that it's
+// in.
+fn named(columns: [Column], parts: [Size], ids: [Size]) -> Text {
+  listed(ids.map(id => {
+    var notes = List<Text>()
+    if find(columns, id) is some(column) and column.label != column.title {
+      notes.push("pasted as “{column.label}”")
+    }
+
+    if not parts.has(id)
+        and parts.first_where(it => pasted_under(columns, it).has(id)) is some(sum) {
+      notes.push("in {quoted(columns, sum)}")
+    }
+
+    if notes.is_empty() {
+      quoted(columns, id)
+    } else {
+      "{quoted(columns, id)} ({notes.join(", ")})"
+    }
+  }))
+}
+
+fn quoted(columns: [Column], id: Size) -> Text { "“{find(columns, id)?.heading() else ""}”" }

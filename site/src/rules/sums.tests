@@ -1,12 +1,14 @@
 import json
-import ../paste/bureau { Format, sex_by_age }
+import ../paste/bureau { Format, line, sex_by_age }
 import ../paste/entry
 import ../paste/pasted { Pasted }
 import ./area { Area }
 import ./column { Formula }
 import ./edits { corrected, relabeled, without_column }
 import ./finding { Finding }
-import ./fixtures { cell_at, children, id_of, rent_burden, sheet_of_counts, small_sheet, transit }
+import ./fixtures {
+  cell_at, children, id_of, rent_burden, sheet_of_counts, small_sheet, transit, young_children,
+}
 import ./place { places_in }
 import ./rekey { read_saved }
 import ./sheet { Sheet }
@@ -154,4 +156,94 @@ test "parts of different periods, or with and without one, aren't added" {
   )
   expect refusal_of(sheet, [one, other])
     .starts_with("“{one}” and “{other}” don’t have the same period.")
+}
+
+const boys = "Male: Under 5 years"
+const girls = "Female: Under 5 years"
+const under_5 = "Children under 5"
+
+fn young(format: Format) -> Sheet {
+  with_sum(sheet_of_counts(format.of(young_children())), under_5, [boys, girls])
+}
+
+test "lines of different groups are added, directly or through a sum" {
+  var sheet = young(each(Format.all))
+  sheet.combine("Both", copy sheet.areas)
+  expect shown(sheet, [tract_1, tract_2, "Both"], under_5) == ["300 ±50", "300 ±50", "600 ±71"]
+  expect compare(sheet, (tract_1, under_5), (tract_2, under_5)).ruling == :too_close
+  expect refusal_of(sheet, ["Male", "Female"]) == ""
+
+  sheet = with_sum(sheet, "Nested", [under_5, "Male: 5 to 9 years"])
+  sheet = with_sum(sheet, "Flat", ["Male: 5 to 9 years", girls, boys])
+  expect shown(sheet, [tract_1], each("Nested", "Flat")) == ["500 ±130"]
+}
+
+test "a subtotal isn't added to its parts, nor a column to a sum that has it" {
+  sheet = with_sum(young(each(Format.all)), "Little boys", [boys, "Male: 5 to 9 years"])
+  (one, other, reason) = each(
+    ("Male", boys, "“Male” includes “Male: Under 5 years”, so"),
+    ("Total", "Female", "“Total” includes “Female”, so"),
+    (under_5, "Female", "“Female” includes “Female: Under 5 years” (in “Children under 5”), so"),
+    (under_5, boys, "“Male: Under 5 years” would be counted more than once: "),
+    (under_5, "Little boys", "in “Little boys”"),
+    (boys, boys, "more than once"),
+  )
+  expect refusal_of(sheet, [one, other]).contains(reason)
+  expect refusal_of(sheet, [other, one]).contains(reason)
+  expect sheet_with_vouching(sheet, [one, other]) fails Refusal { .. }
+}
+
+fn sheet_with_vouching(take sheet: Sheet, headings: [Str]) -> Sheet {
+  parts = headings.map(it => id_of(sheet, it))
+  sheet.add_sum("Sum", parts, is_vouched_for: true)
+  sheet
+}
+
+test "a label outlasts shortening, renaming and a reload" {
+  var pasted = Pasted.read(each(Format.all).of(young_children()))
+  pasted.measures[2].title = "Boys"
+  sheet = reloaded(relabeled(pasted.added_to(Sheet {}), 0, "Residents", "", :count))
+  expect refusal_of(sheet, ["Male", "Boys"])
+    .contains("“Male” includes “Boys” (pasted as “Male: Under 5 years”)")
+  expect refusal_of(sheet, ["Residents", "Female"])
+    .contains("“Residents” (pasted as “Total”) includes “Female”")
+}
+
+test "only a whole label and a colon show an overlap, whatever the capitals" {
+  (headings, is_refused) = each(
+    ("MALE,Male: Under 5 years", true),
+    ("Ménage,MÉNAGE: Seul", true),
+    ("TOTAL,Bus", true),
+    ("Total 2023,Bus 2023", true),
+    ("Male,Female: Under 5 years", false),
+    ("Male: 5,Male: 50", false),
+    ("Bus,Bus rapid transit", false),
+    ("Total renters,Owners", false),
+    ("Under 5 years,Under 18 years", false),
+  )
+  sheet = sheet_of_counts("Area,{headings}\nAsh,9 ±1,5 ±1")
+  expect refusal_of(sheet, sheet.columns.map(it => it.heading()).map(it => it[..]))
+      .contains("counted twice")
+    == is_refused
+}
+
+test "columns with one label are added only once they're vouched for" {
+  (format, label) = (each(Format.all), each("Below poverty level:", "Total:"))
+  var sheet = Sheet {}
+  for title in ["Asian poor", "Pacific Islander poor"] {
+    var pasted = Pasted.read(format.of([line(0, label, "30 ±30; 40 ±40")]))
+    pasted.measures[0].title = title
+    sheet = pasted.added_to(sheet)
+  }
+
+  expect refusal_of(sheet, ["Asian poor", "Pacific Islander poor"]).starts_with("Check that")
+  sheet = sheet_with_vouching(sheet, ["Asian poor", "Pacific Islander poor"])
+  expect shown(sheet, [tract_1], "Sum") == ["60 ±42"]
+}
+
+test "a line that was saved without its colon is still taken for the same line" {
+  var sheet = sheet_of_counts("Area,Male Under 5 years\nAsh,9 ±1")
+  sheet = relabeled(sheet, 0, "Boys", "", :count)
+  sheet = Pasted.read("Area,Male: Under 5 years\nAsh,9 ±1").added_to(sheet)
+  expect refusal_of(sheet, ["Boys", "Male Under 5 years"]).starts_with("Check that")
 }
