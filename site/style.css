@@ -134,6 +134,9 @@ dialog h2 { font: 700 1.4rem var(--font-heading); }
 
 .preview { display: grid; gap: 0.2rem; padding: 0.75rem; background: var(--newsprint); }
 
+/* On a short screen, this stays in sight just above the form's buttons. */
+.refusal.warning { position: sticky; bottom: 5rem; }
+
 .problem { flex-basis: 100%; color: var(--bad); font-weight: 600; }
 
 .verdict-bar { position: sticky; bottom: 0.75rem; z-index: 5; box-shadow: 0 2px 10px #0005; }
@@ -142,6 +145,12 @@ dialog h2 { font: 700 1.4rem var(--font-heading); }
 @media (max-width: 30rem) {
   .sheet-grid thead th:nth-child(2) { width: 6.2rem !important; }
   .sheet-grid table { min-width: 0 !important; }
+}
+
+/* The four kinds of column have to fit across a phone, and a refusal mustn't cover the list. */
+@media (max-width: 30rem) {
+  .form-dialog .segmented button { padding-inline: 0.25rem; font-size: 0.8rem; line-height: 1; white-space: normal; }
+  .refusal { max-height: 6.5rem; padding: 0.5rem 0.6rem; overflow-y: auto; font-size: 0.8rem; }
 }
 
 @media print {

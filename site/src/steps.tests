@@ -1,5 +1,5 @@
 // Steps that the page's tests share.
-import test_tabs { BrowserTab, css }
+import test_tabs { BrowserTab, css, role }
 
 // The cell in a place's row, counting its figures from 1.
 pub fn cell(place: Str, number: Int) -> Text {
@@ -41,4 +41,25 @@ pub fn start_combining(tab: BrowserTab, places: [Str]) {
 pub fn save_neighborhood(tab: BrowserTab, name: Str) {
   tab.type("Name", name)
   tab.click("Save neighborhood")
+}
+
+// For a table that the preview asks about.
+pub fn paste_counts(tab: BrowserTab, text: Str) {
+  tab.paste("Paste data", text)
+  tab.type("Unit, for columns that have none", "count")
+  tab.click("Add to sheet")
+}
+
+// A column's box in the form for a sum.
+pub fn part(heading: Str) -> Text { role(:checkbox, heading) }
+
+pub fn start_sum(tab: BrowserTab, headings: [Str]) {
+  tab.click("Add column")
+  tab.click("Sum")
+  for heading in headings { tab.click(part(heading)) }
+}
+
+pub fn save_sum(tab: BrowserTab, name: Str) {
+  tab.type("Name", name)
+  tab.click("Add to sheet")
 }

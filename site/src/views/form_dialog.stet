@@ -2,6 +2,8 @@
 import widgets/dialog
 import ../dialogs
 
+pub const out_of_date = "This has been changed in another tab. Cancel, and open it again."
+
 pub view FormDialog(
   title: Str,
   accept: Str,
@@ -12,7 +14,7 @@ pub view FormDialog(
 ) {
   fn submit() {
     if dialogs.is_out_of_date {
-      @problem = "This has been changed in another tab. Cancel, and open it again."
+      @problem = out_of_date
     } else {
       on.submit()
     }
