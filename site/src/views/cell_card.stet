@@ -11,6 +11,8 @@ import ../story
 pub view CellCard(cell: Cell, is_first: Bool) {
   reading = cell.reading
   lacking = cell.areas_lacking(desk.sheet)
+  parts = cell.parts(desk.sheet)
+  lacking_parts = parts.filter(it => not it.reading.figure.has_margin()).map(it => it.column.title)
 
   <article class="cell-card" class.first={is_first} class.second={not is_first}>
     <header>
@@ -20,6 +22,7 @@ pub view CellCard(cell: Cell, is_first: Bool) {
     <p class="trust">
       {trust_note(cell)}
       if not lacking.is_empty() { " Look at {amounts.listed(lacking)}." }
+      if not lacking_parts.is_empty() { " Of its parts, look at {amounts.listed(lacking_parts)}." }
     </p>
     if range_of(cell, desk.sheet, desk.places) is some(range) and range.out_of > 1 {
       <p>
@@ -34,6 +37,17 @@ pub view CellCard(cell: Cell, is_first: Bool) {
           "Correct this figure"
         </button>
       </p>
+    }
+    if not parts.is_empty() {
+      <ul class="parts" aria-label="Parts of the sum">
+        for at, part in parts key at {
+          <li class.lacking={not part.reading.figure.has_margin()}>
+            <span>{part.column.title}</span>
+            " "
+            <span class="number">"{part.reading.value_text()} {part.reading.margin_text()}"</span>
+          </li>
+        }
+      </ul>
     }
     if working_for(desk.sheet, cell) is some(working) {
       <details>
