@@ -8,6 +8,7 @@ import ./period
 import ./place { Place }
 import ./sheet { Sheet, is_same_name }
 import ./significance { judge, passes_test }
+import ./sums
 
 pub table Ruling | label: Str {
   solid          | "Solid enough to print"
@@ -154,7 +155,8 @@ fn about_columns(sheet: Sheet, first_id: Size, second_id: Size) -> List<Text> {
   first = sheet.column(first_id) else return []
   second = sheet.column(second_id) else return []
   var cautions = List<Text>()
-  if not is_same_name(first.title, second.title) {
+  if not is_same_name(first.title, second.title)
+      or sums.add_up_differently(sheet.columns, first_id, second_id) {
     cautions.push(
       "These are different measures. Make sure that they can be compared, and that neither includes the other."
     )

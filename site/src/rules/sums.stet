@@ -115,3 +115,21 @@ fn named(columns: [Column], parts: [Size], ids: [Size]) -> Text {
 }
 
 fn quoted(columns: [Column], id: Size) -> Text { "“{find(columns, id)?.heading() else ""}”" }
+
+// Whether two sums' pasted columns have different titles, as when a band was missed in one year.
+// Two formulas differ if such sums are in the same place in both.
+pub fn add_up_differently(columns: [Column], first: Size, second: Size) -> Bool {
+  match (find(columns, first)?.source, find(columns, second)?.source) {
+    (some(:summed(_)), some(:summed(_))) =>
+      titles_under(columns, first) != titles_under(columns, second)
+    (some(:worked_out(one)), some(:worked_out(other))) => add_up_differently(
+      columns, one.first, other.first,
+    ) or add_up_differently(columns, one.second, other.second)
+    else => false
+  }
+}
+
+fn titles_under(columns: [Column], id: Size) -> List<Text> {
+  titles = pasted_under(columns, id).filter_map(it => find(columns, it)?.title)
+  titles.map(title => unicode.name_key(title)).sorted()
+}

@@ -247,3 +247,59 @@ test "a line that was saved without its colon is still taken for the same line" 
   sheet = Pasted.read("Area,Male: Under 5 years\nAsh,9 ±1").added_to(sheet)
   expect refusal_of(sheet, ["Boys", "Male Under 5 years"]).starts_with("Check that")
 }
+
+fn is_doubted(finding: Finding) -> Bool {
+  expect finding.comparison.verdict.is_clear()
+  finding.ruling == :with_care and finding.text().contains("These are different measures.")
+}
+
+test "sums of different bands are different measures, and so are the ends of their change" {
+  (parts, is_different) = each(
+    (["Boys", "Girls", "Teens"][..], true),
+    (["Boys", "Teens", "Residents"][..], true),
+    (["Girls", "Boys"][..], false),
+  )
+  sheet = two_periods(parts)
+  expect is_doubted(compare(sheet, ("Ash", earlier), ("Ash", later))) == is_different
+  (to, from) = cell_at(sheet, "Ash", "Rise").ends() else panic("it's a change")
+  expect Finding.find(sheet, places_in(sheet), to, from).map(it => is_doubted(it)) == is_different
+}
+
+test "two shares are different measures if their parts are, or their wholes" {
+  var sheet = two_periods(["Boys", "Girls", "Teens"])
+  for (title, first, second) in [
+    ("Child share", 7, 2), ("Child share", 8, 6), ("Girl share", 1, 7), ("Girl share", 4, 8),
+  ] {
+    sheet.add_column(title, Formula { step: :share, first, second })
+  }
+
+  expect shown(sheet, ["Ash"], later) == ["700 ±125"]
+  expect shown(sheet, ["Ash"], "Child share, 2014") == ["15.0% ±2.4 points"]
+  expect shown(sheet, ["Ash"], "Child share, 2019") == ["35.0% ±6.0 points"]
+  title = each("Child share", "Girl share")
+  expect is_doubted(compare(sheet, ("Ash", "{title}, 2014"), ("Ash", "{title}, 2019")))
+}
+
+test "two places' changes get the caution on their ends, between sums or between shares" {
+  var sheet = two_periods(["Boys", "Girls", "Teens"])
+  sheet = Pasted.read(
+    "{children.lines()[0]}\nBirch{",90 ±9".repeat(2)},900 ±9{",90 ±9".repeat(3)},900 ±9"
+  ).added_to(sheet)
+  sheet.add_column("Child share", Formula { step: :share, first: 7, second: 2 })
+  sheet.add_column("Child share", Formula { step: :share, first: 8, second: 6 })
+  sheet.add_column("Shift", Formula { step: :change, first: 10, second: 11 })
+  heading = each("Rise", "Shift")
+  expect is_doubted(compare(sheet, ("Ash", heading), ("Birch", heading)))
+}
+
+test "only the pasted columns' present titles count, however they're grouped or capitalized" {
+  var sheet = sheet_of_counts(
+    "Area,A 2010,B 2010,C 2010,a 2020,B 2020,D 2020\nAsh{",90 ±9".repeat(3)}{",50 ±9".repeat(3)}"
+  )
+  sheet = with_sum(sheet, "All", ["A, 2010", "B, 2010", "C, 2010"])
+  sheet =
+    with_sum(with_sum(sheet, "Some", ["a, 2020", "D, 2020"]), "All", ["Some, 2020", "B, 2020"])
+  expect is_doubted(compare(sheet, ("Ash", "All, 2010"), ("Ash", "All, 2020")))
+  sheet = relabeled(sheet, 5, "C", "", :count)
+  expect compare(sheet, ("Ash", "All, 2010"), ("Ash", "All, 2020")).ruling == :solid
+}
