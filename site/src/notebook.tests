@@ -1,5 +1,6 @@
 import test_tabs { css, open_tab, role }
-import ./steps { cell, sentence, stamp }
+import ./rules/fixtures { children }
+import ./steps { cell, paste_table, save_sum, sentence, stamp, start_sum }
 
 with test_tabs
 
@@ -34,4 +35,27 @@ test "removing a row doesn't take a kept sentence with it" {
   tab.click("Remove ticked rows")
   expect tab.is_visible("Notebook (1)")
   expect tab.has_text(css(".toasts"), "A sentence in the notebook")
+}
+
+test "a kept sentence on two sums has its caution, and readers are told of the sums' margins" {
+  set_time_limit(120s)
+  tab = open_tab("/")
+  paste_table(tab, children)
+  start_sum(tab, ["Boys, 2014–2018", "Girls, 2014–2018"])
+  save_sum(tab, "Children")
+  start_sum(tab, ["Boys, 2019–2023", "Girls, 2019–2023", "Teens, 2019–2023"])
+  save_sum(tab, "Children")
+  for number in [2, 1] { tab.click(cell("Ash", number)) }
+  tab.click("Keep")
+  tab.reload()
+  tab.click("Notebook (1)")
+  expect stamp(tab) == "Passes, but check first"
+  expect sentence(tab).starts_with(
+    "In Ash, the number of children in 2019–2023 (about 700, ±125) was higher than that in 2014–2018 (about 300, ±50)"
+  )
+  expect tab.has_text(css(".cautions"), "These are different measures.")
+  expect tab.has_text(
+    css(".reader-note"),
+    "combined areas, sums, shares and changes are approximate",
+  )
 }

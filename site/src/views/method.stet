@@ -18,6 +18,10 @@ pub view MethodDialog() {
       <dd>
         "Counts are added or subtracted, and the margin is the square root of the sum of the squared margins. Medians and percentages are never added. Check that an area’s boundaries didn’t change between periods."
       </dd>
+      <dt>"Sums"</dt>
+      <dd>
+        "Columns of counts are added in the same way, with every margin, even those of estimates of zero. A sum is refused if the labels that its tables gave its parts show that one includes another. Labels can’t show every overlap."
+      </dd>
       <dt>"Shares"</dt>
       <dd>
         "The margin is √(part’s margin² − (share × whole’s margin)²) ÷ whole. If that leaves nothing under the root, and for a percent change, the minus becomes a plus. A difference that would fail with a plus in every share is stamped “check first”."

@@ -55,7 +55,8 @@ view Entry(finding: Finding, number: Int) {
 }
 
 fn reader_note() -> Text {
+  sums = if desk.sheet.columns.any(it => it.source is :summed(_)) { "sums, " } else { "" }
   "These figures are survey estimates, shown with their 90% margins of error. Margins for combined "
-    + "areas, shares and changes are approximate. Differences were tested at the "
+    + "areas, {sums}shares and changes are approximate. Differences were tested at the "
     + "{desk.sheet.level.percent}% confidence level."
 }
