@@ -144,7 +144,8 @@ pub fn Cell.ends(self) -> (CellId, CellId)? {
 // The same place's cell in each part of a sum.
 pub fn Cell.parts(self, sheet: Sheet) -> List<Cell> {
   :summed(ids) = @column.source else return []
-  ids.filter_map(id => Cell.find(sheet, [@place], CellId { place: @place.id, column: id }))
+  places = [@place]
+  ids.filter_map(id => Cell.find(sheet, places, CellId { place: @place.id, column: id }))
 }
 
 // The areas that leave a combined cell without its figure or its margin.

@@ -77,7 +77,7 @@ pub fn Column.is_change(self) -> Bool { @formula() is some(formula) and formula.
 
 // Whatever is pasted or typed comes in through here. A worked-out column is left alone.
 pub fn Column.write(edit self, area_key: Str, written: Written) {
-  claim @unit == old @unit
+  claim @unit == old @unit and @label == old @label
   claim fails == (written.is_a_percentage() and @unit is :count | :dollars)
   claim if fails { identical(self, old self) }
   claim if succeeds and @source is :pasted(figures) {
@@ -111,7 +111,20 @@ pub fn figure_for(columns: [Column], id: Size, members: Members) -> Figure {
   column = find(columns, id) else return :missing(:not_pasted)
   match column.source {
     :pasted(figures) => combined(members.areas.map(area => pasted_for(figures, area)), column.unit)
-    :summed(parts) => figure.total(parts.map(part => figure_for(columns, part, members)))
+    :summed(parts) => {
+      var terms = List<Figure>()
+      for at, part in parts {
+        spec under = parts_rest_on(columns, id, parts[..at], members)
+
+        invariant identical(terms, meanings_of(columns, id, parts[..at], members))
+        invariant if terms.all(it => it.has_value()) { under.all(it => it.has_value()) }
+        invariant if terms.all(it => it.has_margin()) { under.all(it => it.has_margin()) }
+
+        terms.push(figure_for(columns, part, members))
+      }
+
+      figure.total(terms)
+    }
     :worked_out(formula) => {
       first = figure_for(columns, formula.first, members)
       second = figure_for(columns, formula.second, members)
@@ -145,20 +158,29 @@ fn combined(parts: [Figure], unit: Unit) -> Figure {
 
 // Every pasted figure under a cell, through however many formulas and sums.
 pub spec fn rests_on(columns: [Column], id: Size, members: Members) -> [Figure] {
-  decreases id
+  decreases (id, 1, 0)
 
   column = find(columns, id) else return [:missing(:not_pasted)]
   match column.source {
     :pasted(figures) => members.areas.map(area => pasted_for(figures, area))
-    :summed(parts) => parts.flat_map(part => rests_on(columns, part, members))
+    :summed(parts) => parts_rest_on(columns, id, parts, members)
     :worked_out(formula) =>
       rests_on(columns, formula.first, members) + rests_on(columns, formula.second, members)
   }
 }
 
+// The prover can't follow a recursion through `flat_map` here, so this takes one part at a time.
+spec fn parts_rest_on(columns: [Column], sum: Size, parts: [Size], members: Members) -> [Figure] {
+  require parts.all(part => part < sum)
+  decreases (sum, 0, parts.size)
+
+  last = parts.last() else return []
+  parts_rest_on(columns, sum, parts[..parts.size - 1], members) + rests_on(columns, last, members)
+}
+
 // Which of figure.stet's formulas a cell gets, and with which inputs in which order.
 spec fn meaning_of(columns: [Column], id: Size, members: Members) -> Figure {
-  decreases id
+  decreases (id, 1, 0)
 
   column = find(columns, id) else return :missing(:not_pasted)
   match column.source {
@@ -168,7 +190,7 @@ spec fn meaning_of(columns: [Column], id: Size, members: Members) -> Figure {
       _ if column.unit != :count => :missing(:not_addable)
       else => figure.total(members.areas.map(area => pasted_for(figures, area)))
     }
-    :summed(parts) => figure.total(parts.map(part => meaning_of(columns, part, members)))
+    :summed(parts) => figure.total(meanings_of(columns, id, parts, members))
     :worked_out(formula) => {
       a = meaning_of(columns, formula.first, members)
       b = meaning_of(columns, formula.second, members)
@@ -179,4 +201,12 @@ spec fn meaning_of(columns: [Column], id: Size, members: Members) -> Figure {
       }
     }
   }
+}
+
+spec fn meanings_of(columns: [Column], sum: Size, parts: [Size], members: Members) -> [Figure] {
+  require parts.all(part => part < sum)
+  decreases (sum, 0, parts.size)
+
+  last = parts.last() else return []
+  meanings_of(columns, sum, parts[..parts.size - 1], members) + [meaning_of(columns, last, members)]
 }

@@ -71,6 +71,10 @@ pub fn is_fixed(sheet: Sheet, column: Column) -> Bool {
 }
 
 pub fn relabeled(take sheet: Sheet, id: Size, title: Str, period: Str, unit: Unit) -> Sheet {
+  claim if succeeds {
+    result.columns.map(it => it.label) == (old sheet).columns.map(it => it.label)
+  }
+
   at = position_of(sheet, id)
   if title.is_blank() { fail Refusal("Give the column a name.") }
 

@@ -89,6 +89,14 @@ pub fn Sheet.add_column(edit self, title: Str, wanted: Formula) {
 }
 
 pub fn Sheet.add_sum(edit self, title: Str, parts: [Size], is_vouched_for: Bool = false) {
+  claim if fails { identical(self, old self) }
+  claim if succeeds { sums.counts_nobody_twice(old @columns, parts) }
+  claim if succeeds {
+    @columns.last() is some(sum)
+      and sum.source == :summed(parts)
+      and identical(@columns, old @columns + [sum])
+  }
+
   planned = sums.new_column(@next_id, title, @columns, parts, is_vouched_for)
   if @find_heading(planned.heading()) is not none { fail Refusal("Another column has that name.") }
 

@@ -13,6 +13,13 @@ pub fn new_column(
   parts: [Size],
   is_vouched_for: Bool,
 ) -> Column {
+  claim if succeeds { result.id == id and result.source == :summed(parts) }
+  claim if succeeds { counts_nobody_twice(columns, parts) }
+  claim if succeeds and not is_vouched_for { have_different_labels(columns, parts) }
+  claim if succeeds {
+    result.unit == :count and are_counts_of(columns, parts, result.period)
+  }
+
   period = shared_period(columns, parts)
   if overlap_in(columns, parts) is some(reason) { fail Refusal(reason) }
   if not is_vouched_for and doubt_about(columns, parts) is not none {
@@ -24,6 +31,8 @@ pub fn new_column(
 }
 
 fn shared_period(columns: [Column], parts: [Size]) -> Text {
+  claim if succeeds { parts.size >= 2 and are_counts_of(columns, parts, result) }
+
   ticked = parts.map(part => find(columns, part) else fail Refusal("That column has been removed."))
   [first, _, ..] = ticked else fail Refusal("Tick two or more columns.")
   if ticked.first_where(it => not can_be_a_part(it)) is some(other) {
@@ -41,8 +50,17 @@ fn shared_period(columns: [Column], parts: [Size]) -> Text {
 
 // Looks through a sum to its pasted columns, and gives one each time that it's reached.
 pub fn pasted_under(columns: [Column], id: Size) -> List<Size> {
+  claim result == reached_from(columns, id)
+
   some(:summed(parts)) = find(columns, id)?.source else return [id]
-  parts.flat_map(part => pasted_under(columns, part))
+  var reached = List<Size>()
+  for at, part in parts {
+    invariant reached == reached_by(columns, id, parts[..at])
+
+    reached += pasted_under(columns, part)
+  }
+
+  reached
 }
 
 fn label_key(columns: [Column], id: Size) -> Text {
@@ -56,6 +74,8 @@ fn includes(wide: Str, narrow: Str) -> Bool {
 
 // Says who would be counted twice.
 fn overlap_in(columns: [Column], parts: [Size]) -> Text? {
+  claim (result is none) == counts_nobody_twice(columns, parts)
+
   reached = parts.flat_map(part => pasted_under(columns, part))
   for at, id in reached {
     if reached[..at].has(id) { return about_repeat(columns, parts, id) }
@@ -82,13 +102,24 @@ fn about_repeat(columns: [Column], parts: [Size], id: Size) -> Text {
 // Names the columns that share a label, which the reporter has to vouch for. One that was saved
 // before there were labels may have lost its colons.
 pub fn doubt_about(columns: [Column], parts: [Size]) -> Text? {
-  var by_label = Map<Text, List<Size>>()
-  for id in parts.flat_map(part => pasted_under(columns, part)) {
-    by_label.get_or_insert(label_key(columns, id).replace(":", ""), []).push(id)
+  claim if result is none { have_different_labels(columns, parts) }
+
+  reached = parts.flat_map(part => pasted_under(columns, part))
+  keys = reached.map(id => label_key(columns, id).replace(":", ""))
+  var twins = List<Size>()
+  for at, key in keys {
+    invariant if twins.is_empty() {
+      every later in 0..at {
+        every earlier in 0..later { keys[earlier] != keys[later] }
+      }
+    }
+
+    if keys[..at].has(key) or keys[at + 1..].has(key) { twins.push(reached[at]) }
   }
 
-  twins = by_label.values().filter(ids => ids.size > 1).flat_map(ids => ids)
   if twins.is_empty() { return none }
+
+  twins.sort_by(id => label_key(columns, id))
   "Columns with the same label may be one line pasted twice: {named(columns, parts, twins)}."
 }
 
@@ -132,4 +163,58 @@ pub fn add_up_differently(columns: [Column], first: Size, second: Size) -> Bool 
 fn titles_under(columns: [Column], id: Size) -> List<Text> {
   titles = pasted_under(columns, id).filter_map(it => find(columns, it)?.title)
   titles.map(title => unicode.name_key(title)).sorted()
+}
+
+// The rules as the claims state them. They mustn't be merged with the code above, or one slip would
+// change both.
+pub spec fn counts_nobody_twice(columns: [Column], parts: [Size]) -> Bool {
+  reached = parts.flat_map(part => reached_from(columns, part))
+  are_distinct = every later in 0..reached.size {
+    every earlier in 0..later { reached[earlier] != reached[later] }
+  }
+
+  are_distinct and every wide in reached {
+    every narrow in reached { not shows_that_it_includes(columns, wide, narrow) }
+  }
+}
+
+spec fn have_different_labels(columns: [Column], parts: [Size]) -> Bool {
+  labels = parts.flat_map(part => reached_from(columns, part)).map(id => label_of(columns, id))
+  every later in 0..labels.size {
+    every earlier in 0..later { labels[earlier] != labels[later] }
+  }
+}
+
+spec fn reached_from(columns: [Column], id: Size) -> [Size] {
+  decreases (id, 1, 0)
+
+  column = find(columns, id) else return [id]
+  :summed(parts) = column.source else return [id]
+  reached_by(columns, id, parts)
+}
+
+spec fn reached_by(columns: [Column], sum: Size, parts: [Size]) -> [Size] {
+  require parts.all(part => part < sum)
+  decreases (sum, 0, parts.size)
+
+  last = parts.last() else return []
+  reached_by(columns, sum, parts[..parts.size - 1]) + reached_from(columns, last)
+}
+
+spec fn shows_that_it_includes(columns: [Column], wide: Size, narrow: Size) -> Bool {
+  (outer, inner) = (label_of(columns, wide), label_of(columns, narrow))
+  inner.starts_with("{outer}:") or (outer == "total" and inner != "total")
+}
+
+spec fn label_of(columns: [Column], id: Size) -> Text {
+  unicode.name_key(find(columns, id)?.label else "")
+}
+
+spec fn are_counts_of(columns: [Column], parts: [Size], period: Str) -> Bool {
+  every part in parts {
+    find(columns, part) is some(it)
+      and it.unit == :count
+      and not it.is_change()
+      and it.period == period
+  }
 }

@@ -13,11 +13,7 @@ pub view FormDialog(
   is_wide: Bool = false,
 ) {
   fn submit() {
-    if dialogs.is_out_of_date {
-      @problem = out_of_date
-    } else {
-      on.submit()
-    }
+    if dialogs.is_out_of_date { @problem = out_of_date } else { on.submit() }
   }
 
   <dialog.AlertDialog
