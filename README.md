@@ -32,7 +32,8 @@ The page opens on a made-up town, with two figures already picked.
    that data.census.gov gives are read too. A second paste is matched to the first by name. The
    first twelve columns start out ticked, and there's "Tick all" and "Tick none".
 2. **Tick rows and combine them** into a neighborhood.
-3. **Add a column** for a share, a change, a percent change or a sum.
+3. **Add a column** for a share, a change, a percent change or a sum. A sum's parts are ticked in a
+   list that you can search, and its card lists them with their figures.
 4. **Click two figures** for a sentence, with the test drawn under it and the arithmetic behind each
    figure. One pick marks the rest of its column ▲, ▼ or ≈. A change picked alone compares its ends.
 5. **Ranks** has each place's range of plausible ranks. The **Notebook** keeps sentences, and tests
@@ -54,12 +55,13 @@ the right places and numbers is only tested, on drawn tables against a model in 
 
 Every verdict rests on the margins, so two more things are proved:
 
-- **How wide they are.** A total, a share, a change and a percent change each have the value and the
-  margin of the formula in rules/handbook.stet, and each cell gets the right formula. Apart from the
-  formulas, and up to rounding, a total's or a change's margin is no less than any of its parts', a
-  percent change's is no less than the later figure's as a percentage of the earlier figure, and a
-  share's isn't zero unless its part's is. Those hold for inputs of zero, or from 10⁻⁶ to 10¹⁵.
-  Drawn tests check the formulas against variances worked in whole numbers.
+- **How wide they are.** A total of areas or of columns, a share, a change and a percent change each
+  have the value and the margin of the formula in rules/handbook.stet, and each cell gets the right
+  formula. Apart from the formulas, and up to rounding, a total's or a change's margin is no less
+  than any of its parts', a percent change's is no less than the later figure's as a percentage of
+  the earlier figure, and a share's isn't zero unless its part's is. Those hold for inputs of zero,
+  or from 10⁻⁶ to 10¹⁵. Drawn tests check the formulas against variances worked in whole numbers.
+  That a sum is the same however its parts are ordered or grouped is only tested, in that way.
 - **Their unit.** A margin that's marked as a percentage or as dollars is used only if its estimate
   has the same mark, or has none and is in a column of that unit. Finding the marks in cells and
   headings is only tested, and so is refusing to change such a column's unit later. A margin in the
@@ -81,12 +83,23 @@ Every verdict rests on the margins, so two more things are proved:
   read into one name at a time. It can't see an overlap between two such names, and it takes your
   word when you vouch. A neighborhood that's already saved isn't asked about again.
 
+**No pasted column goes into a sum twice, or with one whose label shows that it includes it.** It's
+proved that a sum is added only if that holds, through any depth of sums, and that the check for
+overlaps refuses nothing else. It's proved that its parts are counts of its period and not changes,
+that two columns have one label only if you've vouched, and that neither renaming a column nor
+writing a figure into it changes its label.
+
+Reading a label from a heading, giving one to a saved column, and keeping a sum's parts from being
+removed or changed are only tested. Drawn tests make sums of sums in a made-up table that knows who's
+in each line, and check that just those that count nobody twice are accepted. A saved sum isn't
+checked for overlaps again as it loads, and the page takes your word when you vouch.
+
 **A withheld estimate or a missing margin is never treated as zero.** It's proved that a cell has a
-value only if every pasted figure under it has one, through any neighborhood and any formulas, and
+value only if every pasted figure under it has one, through any neighborhood, sums and formulas, and
 likewise a margin. It's proved that every cell's reading holds that figure, that its text has no
 digit for a value or a margin that it lacks, and that it's never judged higher or lower without a
 margin. Reading the pasted marks, such as `N`, `(X)`, `null`, `-666666666` and a blank, is only
-tested, and so are the download and the form for corrections.
+tested, and so are the download, a card's arithmetic and the form for corrections.
 
 It's also proved that a range of ranks runs from just after the figures that test higher to just
 before those that test lower, so that a figure with no margin gets the whole range, and that the
@@ -191,18 +204,23 @@ the tests were written by hand, since no real download was available.
   part's reason, and if a part only lacks its margin, so does the sum.
 - A column's label is the title that its table first gave it. Shortening it, renaming it or pasting
   into it again doesn't change that. A column that was saved before there were labels takes the
-  title that it has when the sheet opens.
+  title that it has when the sheet opens. Under your own headings, "Male: Under 5 years" loses its
+  colon in the title, but keeps it in the label. One that was saved earlier has lost it in both.
 - Looking through any sums to the pasted columns, a sum is refused if one is reached twice, if one's
   label begins with another's and then a colon, or if one's label is "Total" and another's isn't.
-  Capitals don't matter. You have to vouch for columns with the same label. The limits:
+  Capitals don't matter. You have to vouch for columns with the same label, and again whenever their
+  sum goes into another. The limits:
   - Labels can't show every overlap. "Under 5 years" and "Under 18 years" are added with no
-    question, and so are columns headed by the Bureau's codes, or from a table that lost its indents.
+    question. So are columns that are headed by the Bureau's codes, and a subtotal and its parts
+    from a table that has lost its indents.
   - The check errs toward refusing. One table's "Total" can't be added to a line of another table,
     even if they count different people, and vouching doesn't change that.
   - The limits on guessing units stand, so a median that was taken for a count can be added.
 - Two sums are different measures if their pasted columns don't have the same titles, even if the
   sums have one name. So are two shares with such sums as their parts or as their wholes, and the
-  ends of a change between such sums or shares.
+  ends of a change between such sums or shares. Two changes are checked end against end. This goes
+  by the present titles and not the labels, so renaming a part can settle it. A sum and a pasted
+  column are compared by their own titles alone.
 - A margin gets the decimals that it needs not to read as zero, up to six, and its value gets at
   least as many: 0.485 ±0.001. Only in the download and in a card's arithmetic is a number that's
   exactly whole written with none.
@@ -239,4 +257,6 @@ tabs, toasts, tooltips, shortcuts and MultiSelect. It leaves these:
   that are made as the page runs have no field to edit or sort by. The arrow keys use its `cells`.
 - data_table's search, which unticks the rows that it hides.
 - data_table for the rank chart and the paste preview, which are a chart and a form.
+- The combobox and MultiSelect for a sum's parts, which are plain checkboxes. Those keep the focus in
+  their field, so a phone's keyboard would cover the list, and 46 chips would bury the form.
 - extra/panes, since the story is a column of fixed width that goes under the sheet on a phone.
