@@ -90,9 +90,9 @@ that two columns have one label only if you've vouched, and that neither renamin
 writing a figure into it changes its label.
 
 Reading a label from a heading, giving one to a saved column, and keeping a sum's parts from being
-removed or changed are only tested. Drawn tests make sums of sums in a made-up table that knows who's
-in each line, and check that just those that count nobody twice are accepted. A saved sum isn't
-checked for overlaps again as it loads, and the page takes your word when you vouch.
+removed or changed are only tested. Drawn tests make sums of sums in a made-up table that knows
+who's in each line, and check that just those that count nobody twice are accepted. A saved sum
+isn't checked for overlaps again as it loads, and the page takes your word when you vouch.
 
 **A withheld estimate or a missing margin is never treated as zero.** It's proved that a cell has a
 value only if every pasted figure under it has one, through any neighborhood, sums and formulas, and
@@ -257,6 +257,6 @@ tabs, toasts, tooltips, shortcuts and MultiSelect. It leaves these:
   that are made as the page runs have no field to edit or sort by. The arrow keys use its `cells`.
 - data_table's search, which unticks the rows that it hides.
 - data_table for the rank chart and the paste preview, which are a chart and a form.
-- The combobox and MultiSelect for a sum's parts, which are plain checkboxes. Those keep the focus in
-  their field, so a phone's keyboard would cover the list, and 46 chips would bury the form.
+- The combobox and MultiSelect for a sum's parts. Both keep the focus in their field, so a phone's
+  keyboard would cover the list, and 46 chips would bury the form. It has plain checkboxes.
 - extra/panes, since the story is a column of fixed width that goes under the sheet on a phone.

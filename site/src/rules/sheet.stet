@@ -91,9 +91,11 @@ pub fn Sheet.add_column(edit self, title: Str, wanted: Formula) {
 pub fn Sheet.add_sum(edit self, title: Str, parts: [Size], is_vouched_for: Bool = false) {
   claim if fails { identical(self, old self) }
   claim if succeeds { sums.counts_nobody_twice(old @columns, parts) }
+  claim if succeeds and not is_vouched_for { sums.have_different_labels(old @columns, parts) }
   claim if succeeds {
     @columns.last() is some(sum)
       and sum.source == :summed(parts)
+      and sums.are_counts_of(old @columns, parts, sum.period)
       and identical(@columns, old @columns + [sum])
   }
 

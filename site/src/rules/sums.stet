@@ -178,7 +178,7 @@ pub spec fn counts_nobody_twice(columns: [Column], parts: [Size]) -> Bool {
   }
 }
 
-spec fn have_different_labels(columns: [Column], parts: [Size]) -> Bool {
+pub spec fn have_different_labels(columns: [Column], parts: [Size]) -> Bool {
   labels = parts.flat_map(part => reached_from(columns, part)).map(id => label_of(columns, id))
   every later in 0..labels.size {
     every earlier in 0..later { labels[earlier] != labels[later] }
@@ -210,7 +210,7 @@ spec fn label_of(columns: [Column], id: Size) -> Text {
   unicode.name_key(find(columns, id)?.label else "")
 }
 
-spec fn are_counts_of(columns: [Column], parts: [Size], period: Str) -> Bool {
+pub spec fn are_counts_of(columns: [Column], parts: [Size], period: Str) -> Bool {
   every part in parts {
     find(columns, part) is some(it)
       and it.unit == :count
