@@ -36,8 +36,10 @@ The page opens on a made-up town, with two figures already picked.
    list that you can search, and its card lists them with their figures.
 4. **Click two figures** for a sentence, with the test drawn under it and the arithmetic behind each
    figure. One pick marks the rest of its column ▲, ▼ or ≈. A change picked alone compares its ends.
-5. **Ranks** has each place's range of plausible ranks. The **Notebook** keeps sentences, and tests
-   them again whenever the sheet or the level changes.
+5. **Ranks** has each place's range of plausible ranks. Each chart has a sentence to copy about the
+   place at its top, or at its bottom if you switch from Highest to Lowest.
+6. The **Notebook** keeps sentences from Compare, and tests them again whenever the sheet or the
+   level changes.
 
 A column's heading opens its menu, and ⋯ downloads the sheet. The arrow keys move among the figures,
 Enter picks one, Escape clears the picks, and Ctrl+Z undoes a change.
@@ -240,6 +242,20 @@ the tests were written by hand, since no real download was available.
   groups. Other kinds of area, such as cities, are ranked with the smallest. A place with no figure
   widens everyone's range, since to leave it out would rank it last. There's no correction for
   making many comparisons.
+- A chart's sentence is about its first place, or with Lowest its last place that has a figure.
+  Changes go by their signs. A chart of one place has no sentence, and nor has one with no figures.
+  The switch isn't saved, and these sentences aren't in the notebook or the download.
+- That place is "the highest" or "the lowest", or of two "the higher" or "the lower", only if it
+  passes the chosen test against every other place in its chart, so that its range is a single rank.
+  Otherwise you get Compare's sentence about it and the nearest place that it doesn't pass against,
+  ending "so it’s unclear which of the 4 areas ranks first", or "last". There may be more such
+  places, which the bars show. One place with no figure or no margin is enough, since it could be
+  anywhere.
+- A chart's sentence is stamped as in Compare, and its cautions are copied with it. They cover a
+  shaky or exact figure that it gives, and a change whose ends may not be comparable. "Highest" and
+  "lowest" are also stamped "check first" if the place may overlap any other in the chart, or
+  wouldn't pass against one with a share's part and whole treated as independent. There's no caution
+  for a figure that the sentence doesn't give, or for a negative change.
 - A row or a column can't be removed while a neighborhood, a formula, a sum or a kept sentence uses
   it. A sum fixes its parts' periods and units, as a formula does.
 - A form won't save if another tab has changed the column or the neighborhood that it's about.
