@@ -61,7 +61,11 @@ pub fn Comparison.sentence(self) -> Sentence {
     passes_test(@second.reading.figure, @first.reading.figure, @level)
   }
 
-  Sentence { before: @opening(), link: link_for(@verdict), after: @closing() }
+  Sentence {
+    before: opening(@first, @shared_setting(), @style_for(@first)),
+    link: link_for(@verdict),
+    after: @closing(),
+  }
 }
 
 table link_for(verdict: Verdict) -> Str {
@@ -83,10 +87,18 @@ pub fn Comparison.style_for(self, cell: Cell) -> Style {
 }
 
 // What the cells have in common is said once, at the start.
-fn Comparison.opening(self) -> Text {
-  shared = setting(@first).filter(it => setting(@second).has(it))
+fn Comparison.shared_setting(self) -> List<Text> {
+  setting(@first).filter(it => setting(@second).has(it))
+}
+
+fn opening(cell: Cell, shared: [Text], style: Style) -> Text {
   start = if shared.is_empty() { "The" } else { "In {shared.join(" in ")}, the" }
-  "{start} {subject(@first)}{@particulars(@first, @second)}"
+  "{start} {subject(cell)}{particulars(cell, shared, style)}"
+}
+
+// How a sentence opens that sets this cell against other places in its column.
+pub fn opening_among_places(cell: Cell) -> Text {
+  opening(cell, setting(cell)[1..], cell.reading.style)
 }
 
 fn Comparison.closing(self) -> Text {
@@ -97,12 +109,11 @@ fn Comparison.closing(self) -> Text {
     :untestable => ""
   }
 
-  "{start}{@particulars(@second, @first)}{ending}."
+  "{start}{particulars(@second, @shared_setting(), @style_for(@second))}{ending}."
 }
 
-fn Comparison.particulars(self, cell: Cell, other: Cell) -> Text {
-  own = setting(cell).filter(it => not setting(other).has(it)).map(it => " in {it}")
-  style = @style_for(cell)
+fn particulars(cell: Cell, shared: [Text], style: Style) -> Text {
+  own = setting(cell).filter(it => not shared.has(it)).map(it => " in {it}")
   amount: Text = match cell.reading.figure {
     :known(estimate) => "about {style.value(estimate.value)}, ±{style.distance(estimate.margin)}"
     :no_margin(value) => "about {style.value(value)}, margin unknown"

@@ -75,3 +75,11 @@ pub fn sheet_of_counts(text: Str) -> Sheet {
 pub fn id_of(sheet: Sheet, heading: Str) -> Size {
   sheet.columns[sheet.find_heading(heading) else panic("no such column")].id
 }
+
+pub const four_areas = """
+  Area,People in poverty 2019–2023,Residents 2019–2023,Median household income 2019–2023,People in poverty 2014–2018
+  Ash,900 ±90,"3,000 ±100","$38,000 ±3,000",400 ±50
+  Birch,500 ±60,"2,500 ±100","$52,000 ±4,000",300 ±40
+  Cedar,300 ±40,"2,000 ±80","$61,000 ±4,000",150 ±30
+  Dale,100 ±20,"2,000 ±80","$95,000 ±6,000",400 ±50
+  """

@@ -4,8 +4,14 @@ import ./figure { Figure }
 import ./place { Place }
 import ./ranks { RankRange, rank_range }
 import ./sheet { Sheet }
-import ./significance { Level }
+import ./significance { Level, Verdict, judge }
 import ./tier { Tier }
+
+// An end of a league. A place has to get the `verdict` against every other to be said to hold it.
+pub table End | label: Str | verdict: Verdict | of_many: Str | of_two: Str | rank: Str {
+  highest     | "Highest"  | :higher          | "highest"    | "higher"    | "first"
+  lowest      | "Lowest"   | :lower           | "lowest"     | "lower"     | "last"
+}
 
 // `positions` are in the sheet's list of places, and run from the highest figure down.
 pub type League {
@@ -73,6 +79,30 @@ pub fn League.range_at(self, at: Size) -> RankRange {
   claim result == rank_range(@figures, at, @level)
 
   rank_range(@figures, at, @level)
+}
+
+pub fn League.heading(self) -> Text { @positions.size.with_noun(@tier.noun()) }
+
+// The places with no figure are listed last, but that doesn't make them the lowest.
+pub fn League.leader(self, end: End) -> Size? {
+  match end {
+    :highest => @figures.find_where(it => it.has_value())
+    :lowest => @figures.find_last_where(it => it.has_value())
+  }
+}
+
+// The nearest to the leader of those that might hold its end instead. That needn't be the next in
+// the list, since one further off may have a wider margin, or none.
+pub fn League.rival(self, leader: Size, end: End) -> Size? {
+  var unbeaten = List<Size>()
+  for at, figure in @figures {
+    if at != leader and judge(@figures[leader], figure, @level) != end.verdict { unbeaten.push(at) }
+  }
+
+  match end {
+    :highest => unbeaten.first()
+    :lowest => unbeaten.last_where(at => @figures[at].has_value()) else try unbeaten.first()
+  }
 }
 
 pub fn League.count_untestable(self) -> Int { @figures.count(it => not it.has_margin()) }

@@ -31,7 +31,7 @@ view LeagueChart(league: League, column: Column) {
   untestable = league.count_untestable()
 
   <section class="league">
-    <h2>{league.positions.size.with_noun(league.tier.noun())}</h2>
+    <h2>{league.heading()}</h2>
     if untestable > 0 {
       <p class="muted">
         "{untestable} with no figure or no margin could be anywhere, which widens every range."
