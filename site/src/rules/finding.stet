@@ -2,12 +2,12 @@
 import ./amounts
 import ./area { may_cross }
 import ./cell { Cell, CellId }
-import ./comparison { Comparison, are_alike }
+import ./comparison { Comparison, Sentence, are_alike }
 import ./figure { Figure }
 import ./period
 import ./place { Place }
 import ./sheet { Sheet, is_same_name }
-import ./significance { judge, passes_test }
+import ./significance { Verdict, judge, passes_test }
 import ./sums
 
 pub table Ruling | label: Str {
@@ -15,6 +15,14 @@ pub table Ruling | label: Str {
   with_care      | "Passes, but check first"
   too_close      | "Too close to call"
   untestable     | "Can’t be tested"
+}
+
+pub fn Ruling.new(verdict: Verdict, cautions: [Text]) -> Ruling {
+  match verdict {
+    :higher | :lower => if cautions.is_empty() { :solid } else { :with_care }
+    :too_close => :too_close
+    :untestable => :untestable
+  }
 }
 
 pub type Finding {
@@ -62,13 +70,7 @@ fn Finding.new(sheet: Sheet, first: Cell, second: Cell) -> Finding {
 
   comparison = Comparison(first, second, sheet.level)
   cautions = cautions_for(sheet, first, second)
-  ruling: Ruling = match comparison.verdict {
-    :higher | :lower => if cautions.is_empty() { :solid } else { :with_care }
-    :too_close => :too_close
-    :untestable => :untestable
-  }
-
-  Finding { comparison, ruling, cautions }
+  Finding { comparison, ruling: Ruling(comparison.verdict, cautions), cautions }
 }
 
 // The cautions go wherever the sentence is copied to.
@@ -76,8 +78,12 @@ pub fn Finding.text(self) -> Text {
   claim result.starts_with(@comparison.sentence().text())
   claim if not @cautions.is_empty() { result.ends_with("{@cautions.join(" ")}]") }
 
-  sentence = @comparison.sentence().text()
-  if @cautions.is_empty() { sentence } else { "{sentence} [Check first: {@cautions.join(" ")}]" }
+  with_cautions(@comparison.sentence(), @cautions)
+}
+
+pub fn with_cautions(sentence: Sentence, cautions: [Text]) -> Text {
+  text = sentence.text()
+  if cautions.is_empty() { text } else { "{text} [Check first: {cautions.join(" ")}]" }
 }
 
 fn cautions_for(sheet: Sheet, first: Cell, second: Cell) -> List<Text> {
@@ -86,25 +92,11 @@ fn cautions_for(sheet: Sheet, first: Cell, second: Cell) -> List<Text> {
   }
 
   var cautions = [about_figure(first), about_figure(second)].filter_map(it => it)
-  if first.place.id != second.place.id and first.place.overlaps(second.place) {
-    cautions.push(
-      "{first.place.name} and {second.place.name} overlap, but the test treats them as independent."
-    )
-  } else if first.place.id != second.place.id
-      and may_cross(first.place.members.areas + second.place.members.areas) {
-    cautions.push("These are different kinds of area. If they overlap, they aren’t independent.")
-  }
-
-  if leans_on_a_share(sheet, first, second) {
-    cautions.push(
-      "This passes with the Census Bureau’s formula for a share, but wouldn’t if the part and the whole were treated as independent."
-    )
-  }
+  if about_places(first.place, second.place) is some(caution) { cautions.push(caution) }
+  if leans_on_a_share(sheet, first, second) { cautions.push(share_caution) }
 
   cautions += about_columns(sheet, first.column.id, second.column.id)
-  for (later, earlier) in [first.ends(), second.ends()].filter_map(it => it) {
-    cautions += about_columns(sheet, earlier.column, later.column)
-  }
+  cautions += about_ends(sheet, first) + about_ends(sheet, second)
 
   // "2010 to 2015" looks clear of "2018 to 2023", but a survey named 2018 can reach back to 2014.
   for one in periods_of_ends(sheet, first) {
@@ -113,6 +105,51 @@ fn cautions_for(sheet: Sheet, first: Cell, second: Cell) -> List<Text> {
 
   distinct(cautions)
 }
+
+// For a sentence that says the leader gets this verdict against all the other places. It gives none
+// of their figures, so those get no caution.
+pub fn cautions_against_all(
+  sheet: Sheet,
+  leader: Cell,
+  others: [Place],
+  verdict: Verdict,
+) -> List<Text> {
+  var cautions = [about_estimate(leader)].filter_map(it => it)
+  for other in others {
+    cautions.push(about_places(leader.place, other) else continue)
+    break
+  }
+
+  if leader.column.formula() is not none {
+    strict = as_independent(sheet, leader.place, leader.column.id)
+    if others.any(
+      it => judge(strict, as_independent(sheet, it, leader.column.id), sheet.level) != verdict
+    ) {
+      cautions.push(share_caution)
+    }
+  }
+
+  cautions + about_ends(sheet, leader)
+}
+
+// For a sentence that can't put the leader ahead of its rival, and itself says what's missing.
+pub fn cautions_in_doubt(sheet: Sheet, leader: Cell, rival: Cell) -> List<Text> {
+  [about_estimate(leader), about_estimate(rival)].filter_map(it => it) + about_ends(sheet, leader)
+}
+
+fn about_places(first: Place, second: Place) -> Text? {
+  if first.id == second.id {
+    none
+  } else if first.overlaps(second) {
+    "{first.name} and {second.name} overlap, but the test treats them as independent."
+  } else if may_cross(first.members.areas + second.members.areas) {
+    "These are different kinds of area. If they overlap, they aren’t independent."
+  } else {
+    none
+  }
+}
+
+const share_caution = "This passes with the Census Bureau’s formula for a share, but wouldn’t if the part and the whole were treated as independent."
 
 // The Bureau's formula takes the whole's error off the part's, which can leave next to nothing.
 fn leans_on_a_share(sheet: Sheet, first: Cell, second: Cell) -> Bool {
@@ -137,18 +174,33 @@ fn as_independent(sheet: Sheet, place: Place, column_id: Size) -> Figure {
 }
 
 fn about_figure(cell: Cell) -> Text? {
-  label = "{cell.place.name} ({cell.column.heading()})"
+  if about_estimate(cell) is some(caution) { return caution }
+
+  label = label_of(cell)
   match cell.reading.figure {
     :missing(gap) => "{label} has no figure. {amounts.gap_reason(gap)}"
     :no_margin(_) => "{label} has no margin of error, so there’s no telling how far off it is."
-    :known(estimate) if estimate.margin == 0.0 =>
-      "{label} has a margin of zero, so it’s tested as exact."
-    :known(_) if cell.reading.trust == :shaky =>
-      "{label} is shaky, so don’t lean on its exact number."
     :known(estimate) if cell.column.is_change() and estimate.value < 0.0 =>
       "Changes are compared with their signs, so −2 counts as more than −10."
     :known(_) => none
   }
+}
+
+fn about_estimate(cell: Cell) -> Text? {
+  if (try cell.reading.figure.margin()) == 0.0 {
+    "{label_of(cell)} has a margin of zero, so it’s tested as exact."
+  } else if cell.reading.trust == :shaky {
+    "{label_of(cell)} is shaky, so don’t lean on its exact number."
+  } else {
+    none
+  }
+}
+
+fn label_of(cell: Cell) -> Text { "{cell.place.name} ({cell.column.heading()})" }
+
+fn about_ends(sheet: Sheet, cell: Cell) -> List<Text> {
+  (later, earlier) = cell.ends() else return []
+  about_columns(sheet, earlier.column, later.column)
 }
 
 fn about_columns(sheet: Sheet, first_id: Size, second_id: Size) -> List<Text> {

@@ -1,12 +1,20 @@
 // The sentence on the place at one end of a chart of ranks.
 import ./cell { Cell, CellId }
 import ./comparison { Comparison, Sentence, opening_among_places }
+import ./finding { Ruling, cautions_against_all, cautions_in_doubt, with_cautions }
 import ./league { End, League }
 import ./place { Place }
 import ./sheet { Sheet }
 
 // Heading a chart doesn't make a place the highest. If another might be, `doubt` compares the two.
-pub type Lead { leader: Cell, end: End, doubt: Comparison?, heading: Text, is_of_two: Bool }
+pub type Lead {
+  leader: Cell,
+  end: End,
+  doubt: Comparison?,
+  heading: Text,
+  is_of_two: Bool,
+  pub readonly cautions: List<Text>,
+}
 
 pub fn Lead.find(
   sheet: Sheet,
@@ -20,12 +28,23 @@ pub fn Lead.find(
   at = try league.leader(end)
   leader = try cell_of(sheet, places[league.positions[at]], column_id)
   var doubt: Comparison? = none
-  if league.rival(at, end) is some(other) {
+  cautions = if league.rival(at, end) is some(other) {
     rival = try cell_of(sheet, places[league.positions[other]], column_id)
     doubt = Comparison(leader, rival, sheet.level)
+    cautions_in_doubt(sheet, leader, rival)
+  } else {
+    others = places.filter(it => it.tier == league.tier and it.id != leader.place.id)
+    cautions_against_all(sheet, leader, others, end.verdict)
   }
 
-  Lead { leader, end, doubt, heading: league.heading(), is_of_two: league.positions.size == 2 }
+  Lead {
+    leader,
+    end,
+    doubt,
+    heading: league.heading(),
+    is_of_two: league.positions.size == 2,
+    cautions,
+  }
 }
 
 fn cell_of(sheet: Sheet, place: Place, column_id: Size) -> Cell? {
@@ -48,4 +67,6 @@ pub fn Lead.sentence(self) -> Sentence {
   }
 }
 
-pub fn Lead.text(self) -> Text { @sentence().text() }
+pub fn Lead.ruling(self) -> Ruling { Ruling(@doubt?.verdict else @end.verdict, @cautions) }
+
+pub fn Lead.text(self) -> Text { with_cautions(@sentence(), @cautions) }

@@ -126,3 +126,61 @@ test "a missing margin isn't taken for zero, at the top or below it" {
   expect line_on_homes(rows, :lowest)
     == "The number of homes in Cedar (about 200, ±20) can’t be tested against that in Ash (about 900, margin unknown), so it’s unclear which of the 3 areas ranks last."
 }
+
+fn lead_in(sheet: Sheet, column_id: Size, end: End) -> Lead {
+  places = places_in(sheet)
+  league = leagues(sheet, places, column_id)[0]
+  Lead.find(sheet, places, column_id, league, end) else panic("the first chart has a sentence")
+}
+
+test "a shaky or exact figure gets a caution, if the sentence gives it" {
+  rows = "Ash,900 ±*****\nBirch,500 ±30\nCedar,100 ±60"
+  shaky = " [Check first: Cedar (Homes) is shaky, so don’t lean on its exact number.]"
+  expect line_on_homes(rows, :highest)
+    .ends_with("{source} [Check first: Ash (Homes) has a margin of zero, so it’s tested as exact.]")
+  expect line_on_homes(rows, :lowest).ends_with("{source}{shaky}")
+  expect line_on_homes("Birch,120 ±10\nCedar,100 ±60", :highest).ends_with("ranks first.{shaky}")
+}
+
+test "the stamp says whether a lead is solid" {
+  (rows, ruling) = each(
+    ("Ash,900 ±30\nBirch,100 ±60", Ruling.solid),
+    ("Ash,900 ±500\nBirch,100 ±10", Ruling.with_care),
+    ("Ash,900 ±30\nBirch,880 ±30", Ruling.too_close),
+    ("Ash,900 ±30\nBirch,100", Ruling.untestable),
+  )
+  expect lead_in(sheet_of_counts("Area,Homes\n{rows}"), 0, :highest).ruling() == ruling
+}
+
+test "an overlap with any other place gets a caution, and not just with the next" {
+  var sheet =
+    sheet_of_counts("Area,Homes\nAsh,900 ±9\nBirch,100 ±9\nCedar,300 ±9\nDale,400 ±9\nElm,50 ±9")
+  sheet.combine("East", [Area("Ash"), Area("Birch")])
+  sheet.combine("West", [Area("Cedar"), Area("Dale")])
+  expect lead_in(sheet, 0, :highest).cautions == []
+
+  sheet.combine("South", [Area("Birch"), Area("Elm")])
+  expect lead_in(sheet, 0, :highest).cautions
+    == ["East and South overlap, but the test treats them as independent."]
+}
+
+test "a lead that passes only by the Bureau's formula for a share is checked first" {
+  // Cedar's 70% is ±1.2 by that formula, and ±10.0 with its part and its whole independent.
+  var sheet = sheet_of_counts(
+    "Area,Owners,Homes\nAsh,790 ±10,1000 ±1\nBirch,750 ±10,1000 ±1\nCedar,700 ±71,1000 ±100"
+  )
+  sheet.add_column("Owner share", Formula { step: :share, first: 0, second: 1 })
+  lead = lead_in(sheet, 2, each(End.all))
+  expect lead.ruling() == :with_care
+  expect lead.cautions is [only] and only.ends_with("were treated as independent.")
+}
+
+test "a change keeps the cautions about its ends, whether or not its lead is clear" {
+  later = each("$950 ±20", "$810 ±20")
+  var sheet = sheet_of_counts(
+    "Area,Median rent 2016-2020,Median rent 2019-2023\nAsh,$700 ±20,{later}\nBirch,$700 ±20,$800 ±20"
+  )
+  sheet.add_column("", Formula { step: :change, first: 0, second: 1 })
+  expect lead_in(sheet, 2, :highest).cautions.map(it => Text(it.first_bytes(22)))
+    == ["The survey periods ove", "Dollars from different"]
+}
