@@ -2,6 +2,7 @@
 import ./desk
 import ./grid_state
 import ./picks
+import ./rules/league { End }
 
 pub table Tab | label: Str {
   compare     | "Compare"
@@ -10,6 +11,7 @@ pub table Tab | label: Str {
 }
 
 pub var tab = Tab.compare
+pub var ranked_end = End.highest
 var chosen_column: Size? = none
 
 // The ranks follow the first pick, unless a column has been chosen for them since.
@@ -23,6 +25,8 @@ pub live ranked_column: Size? = if @chosen_column is some(id)
 }
 
 pub fn show(wanted: Tab) { @tab = wanted }
+
+pub fn show_end(wanted: End) { @ranked_end = wanted }
 
 pub fn show_picks() {
   @tab = :compare

@@ -3,7 +3,8 @@ import icons { Icon }
 import widgets/toasts
 import ../notebook
 import ../picks
-import ../rules/finding { Finding }
+import ../rules/comparison { Sentence }
+import ../rules/finding { Finding, Ruling }
 import ./cell_card { CellCard }
 import ./plots { Evidence }
 
@@ -60,14 +61,16 @@ view FindingButtons(finding: Finding) {
 }
 
 pub view FindingText(finding: Finding) {
-  sentence = finding.comparison.sentence()
+  <StampedSentence ruling={finding.ruling} sentence={finding.comparison.sentence()} cautions={finding.cautions}/>
+}
 
-  <div class="finding {finding.ruling.name}" role="status">
-    <p class="stamp">{finding.ruling.label}</p>
+pub view StampedSentence(ruling: Ruling, sentence: Sentence, cautions: [Text]) {
+  <div class="finding {ruling.name}" role="status">
+    <p class="stamp">{ruling.label}</p>
     <p class="sentence">"{sentence.before} " <mark>{sentence.link}</mark> " {sentence.after}"</p>
-    if not finding.cautions.is_empty() {
+    if not cautions.is_empty() {
       <ul class="cautions">
-        for caution in finding.cautions { <li>{caution}</li> }
+        for caution in cautions { <li>{caution}</li> }
       </ul>
     }
   </div>

@@ -36,7 +36,7 @@ pub view MethodDialog() {
       </dd>
       <dt>"Ranks"</dt>
       <dd>
-        "At best, a place comes just after those that test above it, and at worst, just before those that test below. Each pair is tested alone, so the range is a guide and not a formal confidence interval."
+        "At best, a place comes just after those that test above it, and at worst, just before those that test below. Each pair is tested alone, so the range is a guide and not a formal confidence interval. A place is called the highest or the lowest only if it passes against every other in its chart."
       </dd>
       <dt>"Gaps"</dt>
       <dd>

@@ -7,6 +7,8 @@ h2 {
   font: 700 1.1rem var(--font-heading);
 }
 
+.lead { --sentence-size: 1.05rem; display: grid; gap: 0.6rem; margin-block: 0.75rem; }
+
 ul { margin: 0; padding: 0; list-style: none; }
 
 .rank {

@@ -1,12 +1,16 @@
-// Each place's range of plausible ranks, as a bar from its best rank to its worst.
+// Each place's range of plausible ranks, as a bar from its best rank to its worst, under a
+// sentence on the place at one end.
+import icons { Icon }
 import ../desk
 import ../grid_state
 import ../rules/cell { Reading }
 import ../rules/column { Column }
-import ../rules/league { League, leagues }
+import ../rules/lead { Lead }
+import ../rules/league { End, League, leagues }
 import ../rules/place { Place }
 import ../rules/ranks { RankRange }
 import ../story
+import ./compare { StampedSentence }
 
 pub view RanksPanel() {
   if story.ranked_column is some(id) and desk.sheet.column(id) is some(column) {
@@ -19,6 +23,7 @@ pub view RanksPanel() {
         "1st is the largest figure. A bar covers every rank that the {desk.sheet.level.percent}% test can’t rule out."
       </small>
     </label>
+    <EndChooser/>
     for at, league in leagues(desk.sheet, desk.places, id) key at {
       <LeagueChart league={league} column={column}/>
     }
@@ -27,11 +32,25 @@ pub view RanksPanel() {
   }
 }
 
+view EndChooser() {
+  <div class="row">
+    <span id="end-label" class="muted">"Write about the"</span>
+    <div class="segmented" role="group" aria-labelledby="end-label">
+      for end in End.all {
+        <button aria-pressed={story.ranked_end == end} on.click={story.show_end(end)}>
+          {end.label}
+        </button>
+      }
+    </div>
+  </div>
+}
+
 view LeagueChart(league: League, column: Column) {
   untestable = league.count_untestable()
 
-  <section class="league">
+  <section class="league" aria-label={league.heading()}>
     <h2>{league.heading()}</h2>
+    <LeadText league={league} column_id={column.id}/>
     if untestable > 0 {
       <p class="muted">
         "{untestable} with no figure or no margin could be anywhere, which widens every range."
@@ -44,6 +63,19 @@ view LeagueChart(league: League, column: Column) {
       }
     </ul>
   </section>
+}
+
+view LeadText(league: League, column_id: Size) {
+  lead = Lead.find(desk.sheet, desk.places, column_id, league, story.ranked_end) else return
+
+  <div class="lead">
+    <StampedSentence ruling={lead.ruling()} sentence={lead.sentence()} cautions={lead.cautions}/>
+    <div class="row tools">
+      <button class="small" on.click={compare.copy_text(lead.text())}>
+        <Icon name={icons.clipboard}/>"Copy"
+      </button>
+    </div>
+  </div>
 }
 
 view RankRow(place: Place, column: Column, range: RankRange) {
