@@ -5,6 +5,8 @@ import ./area { Area }
 import ./column { Formula, pasted_units }
 import ./finding { Finding }
 import ./fixtures { cell_at }
+import ./lead { Lead }
+import ./league { End, League }
 import ./place { places_in }
 import ./sheet { Sheet }
 import ./significance { Level }
@@ -94,6 +96,48 @@ test "a pasted table gives the model's sentences and download" (rows: [Row; 3], 
     some(variance) => expect (margin.to_float() else -1.0).is_near(F64(variance).sqrt(), 1e-4)
     none => expect margin == "no margin"
   }
+}
+
+test "a chart's sentence names the model's leader, and calls it so only if it beats all the rest" (
+  rows: [Row; 3],
+  level: Level,
+) {
+  sheet = sheet_of(rows, "null", level)
+  (end, sign, beats, word, rank) = each(
+    (End.highest, 1, "was higher than", "highest", "first"),
+    (End.lowest, -1, "was lower than", "lowest", "last"),
+  )
+
+  // Of equal figures, the chart has the one that was pasted first on top.
+  var areas: List<(Str, Model)> = [("Oak", Model { value: 1, variance: 1 })]
+  for at, name in ["Ash", "Birch", "Cedar"] { areas.push((name, rows[at].later.model())) }
+  order = [0, 1, 2, 3].sorted_by(at => if areas[at].1.value is some(value) {
+    (0, -sign * value, sign * at)
+  } else {
+    (1, 0, at)
+  })
+
+  (name, leader) = areas[order[0]]
+  rival = order[1..].first_where(at => link_for(leader, areas[at].1, level) != beats)
+
+  places = places_in(sheet)
+  league = League(sheet, places, 1, :area)
+  lead = Lead.find(sheet, places, 1, league, end) else panic("Oak has a figure")
+  text = lead.sentence().text()
+  start = "In 2023, the number of homes in {name} ({leader.words()})"
+  if rival is some(at) {
+    (other, model) = areas[at]
+    expect text.starts_with(
+      "{start} {link_for(leader, model, level)} that in {other} ({model.words()})"
+    )
+    expect text.ends_with(", so it’s unclear which of the 4 areas ranks {rank}.")
+  } else {
+    expect text == "{start} was the {word} of the 4 areas, according to census survey estimates."
+  }
+
+  // The sentence agrees with the bar at that end of the chart.
+  range = league.range_at(if end == :highest { 0 } else { 3 })
+  expect (range.best == range.worst) == (rival is none)
 }
 
 // The whole is the part and the rest. Its margin is drawn apart from the part's.
