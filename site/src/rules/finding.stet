@@ -31,7 +31,7 @@ pub type Finding {
   pub readonly cautions: List<Text>,
 }
 
-// The page's only way to a sentence. Its claims reach from the verdict back to what was pasted.
+// Compare's only way to a sentence. Its claims reach from the verdict back to what was pasted.
 pub fn Finding.find(sheet: Sheet, places: [Place], first: CellId, second: CellId) -> Finding? {
   claim (result is none)
     == (Cell.find(sheet, places, first) is none or Cell.find(sheet, places, second) is none)

@@ -5,6 +5,7 @@ import ./finding { Ruling, cautions_against_all, cautions_in_doubt, with_caution
 import ./league { End, League }
 import ./place { Place }
 import ./sheet { Sheet }
+import ./significance { judge, passes_test }
 
 // Heading a chart doesn't make a place the highest. If another might be, `doubt` compares the two.
 pub type Lead {
@@ -23,6 +24,40 @@ pub fn Lead.find(
   league: League,
   end: End,
 ) -> Lead? {
+  spec is_current =
+    league.is_from(sheet, places, column_id) and sheet.columns.any(it => it.id == column_id)
+  claim if is_current {
+    (result is not none)
+      == (places.count(it => it.tier == league.tier) >= 2
+        and places.any(it => it.tier == league.tier and it.figure(sheet, column_id).has_value()))
+  }
+
+  claim if is_current and result is some(lead) {
+    lead.end == end
+      and is_charted(lead.leader, sheet, places, column_id, league)
+      and lead.leader.reading.figure.has_value()
+  }
+
+  // A place is never put ahead of one that it doesn't pass against, which takes two margins.
+  claim if is_current and result is some(lead) and lead.doubt is none {
+    every place in places {
+      if place.tier == league.tier and place != lead.leader.place {
+        (own, other) = (lead.leader.reading.figure, place.figure(sheet, column_id))
+        match end {
+          :highest => passes_test(own, other, sheet.level)
+          :lowest => passes_test(other, own, sheet.level)
+        }
+      }
+    }
+  }
+
+  claim if is_current and result is some(lead) and lead.doubt is some(doubt) {
+    identical(doubt.first, lead.leader)
+      and is_charted(doubt.second, sheet, places, column_id, league)
+      and doubt.level == sheet.level
+      and judge(doubt.first.reading.figure, doubt.second.reading.figure, sheet.level) != end.verdict
+  }
+
   if league.positions.size < 2 { return none }
 
   at = try league.leader(end)
@@ -47,11 +82,29 @@ pub fn Lead.find(
   }
 }
 
+spec fn is_charted(
+  cell: Cell,
+  sheet: Sheet,
+  places: [Place],
+  column_id: Size,
+  league: League,
+) -> Bool {
+  places.has(cell.place)
+    and cell.place.tier == league.tier
+    and cell.column.id == column_id
+    and identical(cell.reading.figure, cell.place.figure(sheet, column_id))
+}
+
 fn cell_of(sheet: Sheet, place: Place, column_id: Size) -> Cell? {
   Cell.find(sheet, [place], CellId { place: place.id, column: column_id })
 }
 
 pub fn Lead.sentence(self) -> Sentence {
+  claim (result.link is "was the highest" | "was the higher")
+    == (@doubt is none and @end == :highest)
+  claim (result.link is "was the lowest" | "was the lower") == (@doubt is none and @end == :lowest)
+  claim if @doubt is some(comparison) { result.link == comparison.sentence().link }
+
   if @doubt is some(comparison) {
     compared = comparison.sentence()
     return Sentence {
@@ -69,4 +122,9 @@ pub fn Lead.sentence(self) -> Sentence {
 
 pub fn Lead.ruling(self) -> Ruling { Ruling(@doubt?.verdict else @end.verdict, @cautions) }
 
-pub fn Lead.text(self) -> Text { with_cautions(@sentence(), @cautions) }
+pub fn Lead.text(self) -> Text {
+  claim result.starts_with(@sentence().text())
+  claim if not @cautions.is_empty() { result.ends_with("{@cautions.join(" ")}]") }
+
+  with_cautions(@sentence(), @cautions)
+}

@@ -58,12 +58,31 @@ pub fn League.new(sheet: Sheet, places: [Place], column_id: Size, tier: Tier) ->
   }
 }
 
+// It has every place of its tier and no other, with the sheet's own figures and level.
+pub spec fn League.is_from(self, sheet: Sheet, places: [Place], column_id: Size) -> Bool {
+  has_all = every position, place in places {
+    if place.tier == @tier { @positions.has(position) }
+  }
+
+  has_all
+    and @level == sheet.level
+    and @figures.size == @positions.size
+    and @positions.size == places.count(place => place.tier == @tier)
+    and every at, position in @positions {
+      position < places.size
+        and places[position].tier == @tier
+        and identical(@figures[at], places[position].figure(sheet, column_id))
+    }
+}
+
 fn is_listed_before(a: Figure, b: Figure) -> Bool {
   value = a.value() else return false
   value > (b.value() else return true)
 }
 
 pub fn leagues(sheet: Sheet, places: [Place], column_id: Size) -> List<League> {
+  claim every league in result { league.is_from(sheet, places, column_id) }
+
   var found = List<League>()
   for place in places {
     if not found.any(it => it.tier == place.tier) {
@@ -94,6 +113,17 @@ pub fn League.leader(self, end: End) -> Size? {
 // The nearest to the leader of those that might hold its end instead. That needn't be the next in
 // the list, since one further off may have a wider margin, or none.
 pub fn League.rival(self, leader: Size, end: End) -> Size? {
+  require leader < @figures.size
+  claim (result is none) == every at, figure in @figures {
+    at == leader or judge(@figures[leader], figure, @level) == end.verdict
+  }
+
+  claim if result is some(at) {
+    at < @figures.size
+      and at != leader
+      and judge(@figures[leader], @figures[at], @level) != end.verdict
+  }
+
   var unbeaten = List<Size>()
   for at, figure in @figures {
     if at != leader and judge(@figures[leader], figure, @level) != end.verdict { unbeaten.push(at) }

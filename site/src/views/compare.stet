@@ -61,7 +61,11 @@ view FindingButtons(finding: Finding) {
 }
 
 pub view FindingText(finding: Finding) {
-  <StampedSentence ruling={finding.ruling} sentence={finding.comparison.sentence()} cautions={finding.cautions}/>
+  <StampedSentence
+    ruling={finding.ruling}
+    sentence={finding.comparison.sentence()}
+    cautions={finding.cautions}
+  />
 }
 
 pub view StampedSentence(ruling: Ruling, sentence: Sentence, cautions: [Text]) {
