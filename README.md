@@ -55,6 +55,13 @@ ones that the sheet works out for the two cells. It's proved that a gap which pa
 rounding does get those words, if the figures are of one kind. That the rest of the sentence names
 the right places and numbers is only tested, on drawn tables against a model in whole numbers.
 
+For a chart in Ranks, it's proved that a place is called the highest or the lowest only if it passes
+that test against every other place in the chart, each of which then has a margin. It's proved that
+the one or two cells that the sentence is about are in that chart, with the sheet's own figures,
+that those words are held back only for a place that it doesn't test ahead of, and that there's a
+sentence whenever the chart has two places and a figure. That it's about the place at the chart's
+end, and prints the right names, numbers and count, is only tested, against the same model.
+
 Every verdict rests on the margins, so two more things are proved:
 
 - **How wide they are.** A total of areas or of columns, a share, a change and a percent change each
@@ -106,8 +113,8 @@ tested, and so are the download, a card's arithmetic and the form for correction
 It's also proved that a range of ranks runs from just after the figures that test higher to just
 before those that test lower, so that a figure with no margin gets the whole range, and that the
 figures ranked are the sheet's own, each once, at its level. Choosing which places are ranked
-together is only tested. It's proved that a finding's text ends with its cautions, and tested that
-Copy uses that text.
+together is only tested. It's proved that the text of a finding, or of a chart's sentence, ends with
+its cautions, and tested that Copy uses that text.
 
 It's proved that a paste is refused unless each column that it adds has a unit. Which unit is
 presumed, and when none is, are only tested.
