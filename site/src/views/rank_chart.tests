@@ -101,6 +101,23 @@ test "a chart's sentence follows a correction, and Undo" {
   expect sentence(tab) == ash_is_highest and tab.copied() == ash_is_highest
 }
 
+test "a chart's sentence lets go of rows and columns that are removed" {
+  set_time_limit(120s)
+  tab = open_tab("/")
+  paste_table(tab, "Area,Homes,Cars\nAsh,100 ±5,70 ±5\nBirch,200 ±5,30 ±5\nCedar,300 ±5,50 ±5")
+  tab.click("Ranks")
+  expect sentence(tab).contains("homes in Cedar (about 300, ±5) was the highest of the 3 areas")
+  tab.click("Select Cedar")
+  tab.click("Remove ticked rows")
+  expect sentence(tab).contains("homes in Birch (about 200, ±5) was the higher of the 2 areas")
+  tab.click("Homes")
+  tab.click("Remove column")
+  expect sentence(tab).contains("cars in Ash (about 70, ±5) was the higher of the 2 areas")
+  tab.click("Select Ash")
+  tab.click("Remove ticked rows")
+  expect sentence(tab) == "" and tab.texts(css(".league h2")) == ["1 area"]
+}
+
 test "a chart's sentence follows the level, and is copied with its cautions" {
   tab = open_tab("/")
   paste_table(tab, "Area,Homes\nAsh,170 ±10\nBirch,100 ±60")
