@@ -46,84 +46,89 @@ Enter picks one, Escape clears the picks, and Ctrl+Z undoes a change.
 
 ## The rules, and what's proved
 
-A proof here is about the calls that return, in floating point, and none covers what a view draws.
+The proofs start from the sheet as it was read, and are about the calls that return, in floating
+point. These are only tested, for every rule below, so "Solid enough to print" isn't itself proved:
 
-**A sentence says higher or lower only when the difference passes the chosen test.** It's proved
-that the words joining the two figures include "higher" or "lower" only if the gap, in that
-direction, is more than the test needs at the sheet's level, and that the figures tested are the
-ones that the sheet works out for the two cells. It's proved that a gap which passes by more than
-rounding does get those words, if the figures are of one kind. That the rest of the sentence names
-the right places and numbers is only tested, on drawn tables against a model in whole numbers.
+- **Reading a table.** That means its places' names, its titles, periods and units, its marks for a
+  missing figure, such as `N`, `(X)`, `null`, `-666666666` and a blank, which margins go with which
+  estimates, and that no row is lost in silence. A misread table can give a wrong sentence that
+  passes the test, and REVIEWS.md has examples. The census layouts in the tests were written by
+  hand, since no real download was available.
+- **Which rows are used.** That means that a neighborhood's row has the areas that you ticked, and
+  which places share a chart.
+- **What you see and copy.** That means the names and numbers in a sentence, the rounding, the
+  dimming, which cautions apply, the forms, the download, and all else that the page draws.
 
-For a chart in Ranks, it's proved that a place is called the highest or the lowest only if it passes
-that test against every other place in the chart, each of which then has a margin. It's proved that
-the one or two cells that the sentence is about are in that chart, with the sheet's own figures,
-that those words are held back only for a place that it doesn't test ahead of, and that there's a
-sentence whenever the chart has two places and a figure. That it's about the place at the chart's
-end, and prints the right names, numbers and count, is only tested, against the same model.
+"Drawn" tests, below, try tables that are made up at random against a separate model.
 
-Every verdict rests on the margins, so two more things are proved:
+**A sentence says higher or lower only when the difference passes the chosen test.**
 
-- **How wide they are.** A total of areas or of columns, a share, a change and a percent change each
-  have the value and the margin of the formula in rules/handbook.stet, and each cell gets the right
-  formula. Apart from the formulas, and up to rounding, a total's or a change's margin is no less
-  than any of its parts', a percent change's is no less than the later figure's as a percentage of
-  the earlier figure, and a share's isn't zero unless its part's is. Those hold for inputs of zero,
-  or from 10⁻⁶ to 10¹⁵. Drawn tests check the formulas against variances worked in whole numbers.
-  That a sum is the same however its parts are ordered or grouped is only tested, in that way.
-- **Their unit.** A margin that's marked as a percentage or as dollars is used only if its estimate
-  has the same mark, or has none and is in a column of that unit. Finding the marks in cells and
-  headings is only tested, and so is refusing to change such a column's unit later. A margin in the
-  wrong unit with nothing to mark it can't be seen. An estimate that's marked as a percentage can't
-  be written into a column of counts or dollars, though you can change a column's unit afterward.
+- In Compare, it's proved that the two figures are joined by "higher" or "lower" only if the gap, in
+  that direction, passes at the sheet's level, and that they're the sheet's own figures for those
+  cells. It's also proved that two figures of one kind do get those words when the gap passes by
+  more than rounding.
+- In Ranks, it's proved that a chart with two places and a figure has a sentence, which is about
+  places in that chart, with the sheet's own figures. It's proved that a place is called the highest
+  or the lowest only if it passes against every other place in the chart. That a clear winner does
+  get those words, and that the sentence is about the place at the chart's end, are only tested.
+- It's proved that a range of ranks runs from just after the places that test higher to just before
+  those that test lower, going by the sheet's own figures and level.
+- It's proved that a sentence's text for copying ends with any cautions that it was given.
 
-**No area is counted twice in a combined row.** The page has no map, so this goes by names.
+Drawn tests check the rest of each sentence.
 
-- Each name gives a key. It's proved that no neighborhood holds a key twice, or one inside another,
-  and that the areas kept cover all those picked and come from among them. A saved sheet is checked
-  for that as it loads.
-- Keys miss a name that's shortened, so each name is also read into its parts. It's proved that a
-  row has no figure if one of its areas' names may cover another's, if two have the same code, or
-  if a code of eleven digits or more begins with another. That such a row can't be made in the first
-  place is only tested.
-- Reading a name into its key, its parts and its code, what "may cover" means, and when you have to
-  vouch are only tested. Drawn tests do that against a made-up map, with names shortened, respelled
-  and coded, and check too that full names are always accepted. They swap words that the page can't
-  read into one name at a time. It can't see an overlap between two such names, and it takes your
-  word when you vouch. A neighborhood that's already saved isn't asked about again.
+**Margins are carried through each step.** It's proved that a total of areas or of columns, a share,
+a change and a percent change each get the value and the margin of their own formula in
+rules/handbook.stet. Drawn tests check the formulas themselves, and that a sum is the same however
+its parts are ordered or grouped. These are proved too, up to rounding, for inputs of zero or from
+10⁻⁶ to 10¹⁵:
 
-**No pasted column goes into a sum twice, or with one whose label shows that it includes it.** It's
-proved that a sum is added only if that holds, through any depth of sums, and that the check for
-overlaps refuses nothing else. It's proved that its parts are counts of its period and not changes,
-that two columns have one label only if you've vouched, and that neither renaming a column nor
-writing a figure into it changes its label.
+- A total's or a change's margin is no less than any of its parts'.
+- A percent change's margin is no less than the later figure's, as a percentage of the earlier
+  figure.
+- A share's margin isn't zero unless its part's is.
 
-Reading a label from a heading, giving one to a saved column, and keeping a sum's parts from being
-removed or changed are only tested. Drawn tests make sums of sums in a made-up table that knows
-who's in each line, and check that just those that count nobody twice are accepted. A saved sum
-isn't checked for overlaps again as it loads, and the page takes your word when you vouch.
+**A margin isn't used in the wrong unit.** It's proved that a margin that's marked as a percentage
+or as dollars is used only if its estimate has the same mark, or has no mark and is in a column of
+that unit. Refusing to change that column's unit later is only tested, and a margin in the wrong
+unit with nothing to mark it can't be seen. It's also proved that each pasted column has a unit,
+though that may be a wrong guess, and that an estimate marked as a percentage can't go into a column
+of counts or dollars, though you can change the unit afterward.
+
+**No area is counted twice in a combined row.** The page has no map, so this goes by names, and only
+part of it is proved.
+
+- A full name says where its area is, as "Tract 7; Lake County; Ohio" does. It's proved that no
+  neighborhood, new or saved, holds an area twice or with one that its full name puts it in. Leaving
+  such areas out is proved to lose nobody.
+- It's proved that a row has no figure if the page reads one of its areas' names as perhaps covering
+  another's, if two have the same code, or if a code of eleven digits or more begins with another.
+  That such a row is refused in the first place is only tested.
+- How names and codes are read, and when you're asked to vouch, are only tested, on a drawn map with
+  names that are shortened, respelled and coded. So is that full names are always accepted.
+- Two names that the page can't place are added with no question, even if one is a total, as with
+  "All districts" and "District 1". It takes your word when you vouch, and doesn't ask again about a
+  neighborhood that's already saved.
+
+**No pasted column goes into a sum twice, or with one whose label shows that it includes it.** A
+label is the title that a column's table first gave it. It shows this in just two ways: "Male"
+includes "Male: Under 5 years", and "Total" includes any other label. So "Total population" isn't
+seen to include "Male: Total population".
+
+- It's proved that a sum is added only if that rule holds, through any depth of sums, and that the
+  check for overlaps refuses nothing else.
+- It's proved that a sum's parts are counts of its period and not changes, and that two have the
+  same label only if you've vouched. Renaming a column or correcting a figure is proved to leave its
+  label alone.
+- Giving a column its label, and keeping a sum's parts from being removed or changed, are only
+  tested. Drawn tests make sums of sums, and check that just those that count nobody twice are
+  accepted. A saved sum isn't checked for overlaps again as it loads.
 
 **A withheld estimate or a missing margin is never treated as zero.** It's proved that a cell has a
 value only if every pasted figure under it has one, through any neighborhood, sums and formulas, and
-likewise a margin. It's proved that every cell's reading holds that figure, that its text has no
-digit for a value or a margin that it lacks, and that it's never judged higher or lower without a
-margin. Reading the pasted marks, such as `N`, `(X)`, `null`, `-666666666` and a blank, is only
-tested, and so are the download, a card's arithmetic and the form for corrections.
-
-It's also proved that a range of ranks runs from just after the figures that test higher to just
-before those that test lower, so that a figure with no margin gets the whole range, and that the
-figures ranked are the sheet's own, each once, at its level. Choosing which places are ranked
-together is only tested. It's proved that the text of a finding, or of a chart's sentence, ends with
-its cautions, and tested that Copy uses that text.
-
-It's proved that a paste is refused unless each column that it adds has a unit. Which unit is
-presumed, and when none is, are only tested.
-
-Everything else is only tested: the reading of tables, with their places' names, titles and periods,
-that a title keeps the groups that its label is under and is the same in both of the Bureau's
-layouts, that no row is lost in silence, which margins go with which estimates, which cautions
-apply, how numbers are rounded, what's dimmed, and all that the page draws. The census layouts in
-the tests were written by hand, since no real download was available.
+likewise a margin. It's proved that a cell's text has no digit for a value or a margin that it
+lacks. A figure with no margin is proved never to test higher or lower, and so to get the whole
+range of ranks.
 
 ## Other rules, and their limits
 
