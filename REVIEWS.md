@@ -110,3 +110,121 @@ figure with no warning.
   counts as an area. A median of "250,000+" is listed last, as "not available".
 - **A change that can't be told from none can lead.** +10 ±127 is stamped solid as the higher of two
   changes, beside a fall. That's true, but a reader may take it for a rise.
+
+## 2027-01-08, a second look, at 4844256
+
+The code is as it was for the review above, whose findings I don't repeat. I drove the built page in
+Chromium with key presses, clicks, the clipboard and dropped files. I tried second pastes, tables
+that mix kinds of place, editing in the preview, forms left open while another tab saves, Ctrl+Z in
+forms, ticks under a search or by Shift-click, the notebook, and full storage. On ten drawn sheets
+with gaps, neighborhoods, sums, shares, changes, a correction and a reload, 840 downloaded figures
+and 131 of Compare's verdicts matched a separate model. I saw no panic, and no proved rule broken.
+I had no real census download either, so the Bureau's layouts were written from memory.
+
+### Bugs, worst first
+
+**1. "Citywide" and "Statewide" are taken for one place.** Paste these, one after the other:
+
+    Area,Poor 2014-2018,MOE
+    Ash,100,10
+    Citywide,3000,140
+
+    Area,Poor 2019-2023,MOE
+    Ash,120,10
+    Statewide,900000,9000
+
+- Right: there are three rows, and Citywide has no data for 2019–2023. README.md says that a second
+  paste is matched by name, and that a paste never loses a row without saying so.
+- Seen: there's no Statewide row, and its figure is in Citywide's. The preview only says "The sheet
+  already has 2 of these places". Picking Citywide's two figures gives "Solid enough to print", on
+  "In Citywide, the number of poor in 2019–2023 (about 900,000, ±9,000) was higher than that in
+  2014–2018 (about 3,000, ±140)".
+- One table with both rows can't be pasted: "There are two different rows for Statewide". Nor can
+  one with "City total" and "County total".
+
+**2. The place that comes first is left out of its chart, and the runner-up gets the sentence.**
+
+    City,Median rent 2023,MOE
+    New York,$1779,8
+    Chicago,$1380,10
+    "Portland, Oregon",$1596,15
+
+- Right: New York is the highest of the 3 areas, as the page says if the last row is just
+  "Portland". The column is headed City, README.md ranks cities together, and newspapers commonly
+  give a state for some cities and not for others.
+- Seen: New York is alone in a chart of "1 wider area". "Solid enough to print" is on "the median
+  rent in Portland (about $1,596, ±$15) was the higher of the 2 areas".
+- Likewise, under State, with Maryland at $98,678, Virginia, Delaware, and "Washington, D.C." at
+  $108,210, Maryland "was the highest of the 3 wider areas", stamped solid.
+
+**3. A city is tested against its own county or state with no caution.**
+
+    Area,Poverty rate 2023,MOE
+    Cleveland,30.8%,0.9
+    Cuyahoga County,16.2%,0.4
+
+- Right: "check first", which README.md promises if the places may overlap. The page knows that
+  these may, since Combine says "Cleveland and Cuyahoga County may overlap". Written as "Cleveland
+  city", the same pair does get a caution.
+- Seen: Compare and Ranks both stamp it "Solid enough to print".
+- With the residents of Cleveland, Parma and Ohio, Ohio "was the highest of the 3 areas", stamped
+  solid. With Cuyahoga County added, the county is.
+
+**4. Mending a typo in the preview undoes what she chose for the other columns.** Paste this, and
+make the first column "Median pay", for 2019–2023, in dollars. Then type the "i" of "Resdents" in
+the Table box:
+
+    Area,Pay 2023,MOE,Resdents 2023,MOE
+    Ash,40000,1000,1000,20
+    Birch,50000,1000,1200,20
+
+- Right: the first column keeps her name, period and unit, as it does if she mends 5000 to 50000.
+- Seen: with no notice, it goes back to "Pay", 2023 and Count. Once it's added, combining Ash and
+  Birch gives a pay of 90,000 ±1,414. Mending a "1.200" under Residents to "1200" resets it too.
+
+**5. A share's form saves other columns than those she chose.** With `Area,Poor 2023,MOE,Residents
+2023,MOE` in the sheet, open Add column, choose Poor over Residents, and name it "Poverty rate". In
+a second tab, start a new sheet from `Area,Renters 2023,MOE,Homes 2023,MOE`, with
+`Ash,600,10,700,10` and `Birch,100,10,900,10`. Go back, and press Add to sheet.
+
+- Right: it's refused, as a sum is after the same steps. README.md says that a form won't save if
+  another tab has changed the column that it's about.
+- Seen: the two choices have turned into Renters and Homes, with no notice, and it saves. Ranks
+  stamps it solid that "the poverty rate in Ash (about 85.7%, ±0.7 points) was the higher".
+
+**6. Two more sentences can't be printed as they're copied.** Both are stamped solid.
+
+- Paste `Area,Poor,MOE` with `Ash,300,30`, and then `Area,Poor 2019-2023,MOE` with `Ash,500,40`.
+  Picking the two gives "In Ash, the number of poor in 2019–2023 (about 500, ±40) was higher than
+  that (about 300, ±30)". It should say what it's higher than, or caution that one period is
+  unknown, and so may overlap the other. A Bureau download has no period until she types one.
+- Of "Block Group 1; Census Tract 7; Lake County; Ohio" and Tract 8's Block Groups 1 and 2, the last
+  is printed as just "Block Group 2", which names no place. README.md says that a name leaves off
+  the county and the state, so it should keep its tract.
+
+### For the owner to decide
+
+I saw each of these. README.md allows most of them.
+
+- **The Bureau's own full names can count people twice.** "Akron, OH Metro Area" is added to
+  "Cleveland-Akron-Canton, OH CSA", which holds it, with no question. So are Evanston's elementary
+  and high school districts, 65 and 202, which cover the same people.
+- **Two tables pasted at once are read as one.** With `Area,Residents 2023,MOE` and Cedar's 3,000
+  under a table of `Poor 2018`, Compare stamps it solid that Cedar had 3,000 poor in 2018. The only
+  signs are "1 with no estimate" and a row called Area.
+- **Of two files dropped together, only the last is read,** and nothing says so.
+- **An unquoted comma can pass.** Under five headings, `Eastside, 412, 88, 1,530`, whose last margin
+  is left off, has 1 ±530 households. Quoting it after a space, as in `Eastside, "1,412", 88`, is
+  refused, though the page's own example has those spaces.
+- **More guessed units.** An "Income inequality index" of 0.52 is printed as $0.52, and a "Birth
+  rate per 1000 women" of 62 as 62.0%.
+- **Places across the top, over a row of Estimate and Margin of Error,** as I recall the Bureau's
+  Excel export, are read as columns, and "Renter occupied" as a place.
+- **The Bureau's long titles look alike in the grid.** S1701's columns for everyone, for children
+  and for those over 65 all show as "Below poverty level: Population for whom povert…".
+- **A state's tracts for two periods can't be saved.** With 3,168 tracts and the twelve columns that
+  start out ticked, the second download fills the storage. The page says so, and a reload loses it.
+- **A very large neighborhood of block groups is slow.** With 6,500 in one, saving it took 7 s, a
+  reload 8 s, and each later change 2 s. With 2,200, those took about a second or less.
+- **The sample's sentences are copied as "according to census survey estimates",** with nothing in
+  the text to say that the town is made up.
