@@ -1,0 +1,86 @@
+// Rows that total up others. Each keeps its own figures, and none is taken for one more area.
+import test_tabs { BrowserTab, css, open_tab }
+import ../paste/pasted { Pasted }
+import ../steps { cell, paste_table, row, sentence, stamp }
+import ./area { Area }
+import ./refusal { Refusal }
+import ./sheet { Sheet }
+
+const city_table = "Area,Poor 2014-2018,MOE\nAsh,100,10\nCitywide,3000,140"
+
+// That table as the page saved it while all totals had one key, with a sentence in the notebook.
+const city_saved_earlier = """
+  \{"areas":[\{"name":"Ash","key":"/ash/"},\{"name":"Citywide","key":""}],"next_id":1,
+  "columns":[\{"id":0,"title":"Poor","label":"Poor","period":"2014–2018","unit":"count",
+  "source":\{"pasted":\{"/ash/":\{"known":\{"value":100,"margin":10}},
+  "":\{"known":\{"value":3000,"margin":140}}}}}],
+  "kept":[\{"first":\{"place":\{"area":""},"column":0},
+  "second":\{"place":\{"area":"/ash/"},"column":0}}]}
+  """
+
+fn paste_the_state_and_then_the_city(tab: BrowserTab) {
+  tab.paste("Paste data", "Area,Poor 2019-2023,MOE\nAsh,120,10\nStatewide,900000,9000")
+  expect tab.has_text(css(".summary"), "The sheet already has 1 of these places.")
+  tab.click("Add to sheet")
+  tab.reload()
+  expect tab.texts(css(".place")) == ["Ash", "Citywide", "Statewide"]
+  expect row(tab, "Citywide") == ["3,000 ±140", "no data"]
+  expect row(tab, "Statewide") == ["no data", "900,000 ±9,000"]
+
+  paste_table(tab, "Area,Poor 2019-2023,MOE\nCITYWIDE,3500,150")
+  expect tab.texts(css(".place")) == ["Ash", "Citywide", "Statewide"]
+  expect row(tab, "Citywide") == ["3,000 ±140", "3,500 ±150"]
+  expect row(tab, "Statewide") == ["no data", "900,000 ±9,000"]
+}
+
+test "a state's figure doesn't land in the city's row" with test_tabs {
+  tab = open_tab("/")
+  paste_table(tab, city_table)
+  paste_the_state_and_then_the_city(tab)
+}
+
+test "a total that was saved earlier keeps its own row and its sentence" with test_tabs {
+  tab = open_tab("/")
+  tab.store(:local, "sheet", city_saved_earlier)
+  tab.reload()
+  expect row(tab, "Citywide") == ["3,000 ±140"] and tab.is_visible("Notebook (1)")
+  paste_the_state_and_then_the_city(tab)
+  expect tab.is_visible("Notebook (1)")
+}
+
+const pairs_of_totals: List<(Text, Text)> = [
+  ("Citywide", "Statewide"), ("City total", "County total"), ("Total", "Citywide"),
+]
+
+fn rates(one: Str, other: Str) -> Text {
+  "Area,Poverty rate 2023,MOE\nAsh,30.0%,2.0\nBirch,10.0%,2.0\n{one},20.0%,1.0\n{other},13.0%,0.2"
+}
+
+test "two totals are ranked apart from the areas, and checked first" with test_tabs {
+  (one, other) = each(pairs_of_totals)
+  tab = open_tab("/")
+  paste_table(tab, rates(one, other))
+  tab.click("Ranks")
+  expect tab.texts(css(".league h2")) == ["2 areas", "2 wider areas"]
+  expect sentence(tab).contains("in Ash (about 30.0%, ±2.0 points) was the higher of the 2 areas")
+  expect stamp(tab) == "Solid enough to print|Passes, but check first"
+
+  tab.click("Compare")
+  for name in [one, other] { tab.click(cell(name, 1)) }
+  expect sentence(tab).contains("{one} (about 20.0%, ±1.0 points) was higher than that in {other}")
+  expect stamp(tab) == "Passes, but check first"
+}
+
+test "a total can't be added to another total or to an area, vouched for or not" {
+  (one, other) = each(pairs_of_totals)
+  var sheet = Pasted.read(rates(one, other)).added_to(Sheet {})
+  names: List<Str> = each([one, other], [other, one], ["Ash", one], [other, "Ash", "Birch", one])
+  picked = names.map(name => Area(name))
+  expect sheet.combine("Both", picked, is_vouched_for: each(false, true)) fails Refusal { .. }
+}
+
+test "two different rows for one total are refused" {
+  expect Pasted.read(rates("Citywide", "CITYWIDE")) fails Refusal {
+    reason: "There are two different rows for CITYWIDE. Give each place one row, with a name of its own.",
+  }
+}
