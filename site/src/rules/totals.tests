@@ -1,9 +1,12 @@
 // Rows that total up others. Each keeps its own figures, and none is taken for one more area.
+import json
 import test_tabs { BrowserTab, css, open_tab }
 import ../paste/pasted { Pasted }
 import ../steps { cell, paste_table, row, sentence, stamp }
 import ./area { Area }
+import ./place { places_in }
 import ./refusal { Refusal }
+import ./rekey { read_saved }
 import ./sheet { Sheet }
 
 const city_table = "Area,Poor 2014-2018,MOE\nAsh,100,10\nCitywide,3000,140"
@@ -82,5 +85,53 @@ test "a total can't be added to another total or to an area, vouched for or not"
 test "two different rows for one total are refused" {
   expect Pasted.read(rates("Citywide", "CITYWIDE")) fails Refusal {
     reason: "There are two different rows for CITYWIDE. Give each place one row, with a name of its own.",
+  }
+}
+
+// No two of these are the same place, though many are the whole of their own table.
+const separate_names: List<Text> = [
+  "Total", "Totals", "Grand total", "City total", "County total", "State total", "All", "Citywide",
+  "Countywide", "Statewide", "Nationwide", "Overall", "United States", "All wards", "Sum", "Ash",
+  "Ash total",
+]
+
+type Spelling = plain | shouted | spaced | with_colon
+
+fn Spelling.of(self, name: Str) -> Text {
+  match self {
+    :plain => name
+    :shouted => name.upper_ascii()
+    :spaced => name.replace(" ", "\u{a0} ")
+    :with_colon => "{name}:"
+  }
+}
+
+test "every figure stays in the row of the name that it was pasted under" (
+  tables: List<List<(u8, Spelling)>>,
+) {
+  // The model knows a place by its position in the list of names, and not by any key.
+  var sheet = Sheet {}, order = Set<Int>(), values = Map<(Int, Size), F64>()
+  for drawn in tables.filter(it => not it.is_empty()) {
+    column = sheet.columns.size
+    var text = "Area,Homes {2000 + column}"
+    for (pick, spelling) in drawn {
+      place = Int(pick) % separate_names.size
+      if values.has((place, column)) { continue }
+
+      order.add(place)
+      values[(place, column)] = F64(values.size)
+      text.add("\n{spelling.of(separate_names[place])},{values.size - 1}")
+    }
+
+    saved = json.encode(Pasted.read(text).added_to(sheet))
+    sheet = read_saved(saved) else panic("a saved sheet opens")
+  }
+
+  places = places_in(sheet)
+  expect places.size == order.size
+  for at, place in order.keys() {
+    for column in sheet.columns {
+      expect places[at].figure(sheet, column.id).value() == values.get((place, column.id))
+    }
   }
 }
