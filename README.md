@@ -194,6 +194,10 @@ range of ranks.
 - A row's name leaves off the county and the state, unless another row would then have it too. Other
   words after a comma stay, as in "Cleveland, OH Metro Area". A paste can't add an area with a
   neighborhood's name.
+- A total is matched by its own name, as any place is, so "Total", "Citywide" and "Statewide" are
+  three rows. Such totals are ranked apart from the areas, and can't be added to any other row. A
+  passing sentence on two of them is stamped "check first". If an earlier version of the page put
+  one total's figures in another's row, a saved sheet still has them there, so paste those again.
 - An area that's named in full as inside another is left out of their neighborhood. If the names
   only suggest it, as "Tract 1; Lake County; Ohio" and "Lake County" do, the neighborhood is
   refused, and one that was saved earlier shows "may overlap". That errs toward refusing, so "New

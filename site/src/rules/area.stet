@@ -5,7 +5,8 @@ import ./codes
 import ./names
 
 // The key is the name's parts from the widest inward, as in "/ohio/lake county/tract 7/". So two
-// spellings of an area have one key, and its key begins the key of every area inside it.
+// spellings of an area have one key, and its key begins the key of every area inside it. A total
+// for a whole table could be any area's, so its key is just its name, as in "citywide".
 pub data Area { name: Text, key: Text }
 pub Area is Json
 
@@ -18,12 +19,20 @@ pub fn Area.new(name: Str) -> Area { Area { name: unicode.trim(name), key: key_f
 
 fn key_for(name: Str) -> Text {
   plain = unicode.name_key(name).replace("\u{a0}", " ").replace(";", ",").replace(":", "")
-  if names_for_everything.has(plain) { return "" }
-  if plain == "united states" { return "/" }
 
   // A "/" inside a part would read as nesting. No ";" is left, so that can stand for it.
   parts = plain.replace("/", ";").split(',').list().map(part => part.words().list().join(" "))
+  if parts is [only] and names_for_everything.has(only) { return only }
+  if parts == ["united states"] { return "/" }
   "/{parts.reversed().join("/")}/"
+}
+
+pub fn Area.is_everything(self) -> Bool { not @key.starts_with("/") }
+
+// What begins the scope of every area that this one covers. Two totals share theirs, so unlike the
+// key, it doesn't say which row an area is.
+pub fn Area.scope(self) -> Str {
+  if @is_everything() { "" } else { @key }
 }
 
 // "Tract 7" for "Tract 7; Lake County; Ohio". The Bureau's semicolons always lead outward, but a
@@ -35,7 +44,7 @@ pub fn Area.short_name(self) -> Str {
 }
 
 // An area covers itself too.
-pub fn Area.covers(self, other: Area) -> Bool { other.key.starts_with(@key) }
+pub fn Area.covers(self, other: Area) -> Bool { other.scope().starts_with(@scope()) }
 
 pub fn Area.overlaps(self, other: Area) -> Bool { @covers(other) or other.covers(self) }
 
@@ -56,9 +65,9 @@ pub fn Members.covering(picked: [Area]) -> Members {
 
   claim every member in result.areas { picked.has(member) }
 
-  // A wider area has a shorter key, so it comes before any that it covers.
+  // A wider area has a shorter scope, so it comes before any that it covers.
   var areas = List<Area>()
-  for area in picked.sorted_by(area => area.key.size) {
+  for area in picked.sorted_by(area => area.scope().size) {
     if not areas.any(kept => kept.covers(area)) { areas.push(area) }
   }
 

@@ -29,6 +29,11 @@ test "a row for the whole table covers every other" {
   expect kept(["Eastside", whole, "Tract 7; Lake County; Ohio"]) == [whole]
 }
 
+test "spaces don't make a second row of a total or of the nation" {
+  name = each("City total", "United States")
+  expect Area(name.replace(" ", "  ")).key == Area(name).key
+}
+
 test "names that only look alike are different areas" {
   expect kept(["Tract 1", "Tract 10", "Virginia", "West Virginia"]).size == 4
   expect kept(["Lake County, Ohio", "Lake County, Indiana"]).size == 2

@@ -1,6 +1,6 @@
 // Brings a saved sheet's keys, periods and labels up to date. One that was saved by an earlier
-// version of the page may have a key that reads the "/" in a name as one area inside another, an en
-// dash in "1-year", or no labels.
+// version of the page may have a key that reads the "/" in a name as one area inside another, an
+// empty key for a total, an en dash in "1-year", or no labels.
 import json
 import ./area { Area, Members }
 import ./cell { CellId, Pair }
@@ -14,7 +14,7 @@ pub fn read_saved(text: Str) -> Sheet? {
     if column.is_pasted() and column.label.is_empty() { column.label = column.title }
   }
 
-  renamed = sheet.areas.filter(area => area.name.has('/') and area != Area(area.name))
+  renamed = sheet.areas.filter(area => area != Area(area.name))
   if renamed.is_empty() { return sheet }
 
   keys = Map.of(renamed, area => (area.key, Area(area.name).key))

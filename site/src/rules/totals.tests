@@ -2,7 +2,9 @@
 import json
 import test_tabs { BrowserTab, css, open_tab }
 import ../paste/pasted { Pasted }
-import ../steps { cell, paste_table, row, sentence, stamp }
+import ../steps {
+  cell, paste_table, row, sentence, stamp, problem, save_neighborhood, start_combining,
+}
 import ./area { Area }
 import ./place { places_in }
 import ./refusal { Refusal }
@@ -80,6 +82,15 @@ test "a total can't be added to another total or to an area, vouched for or not"
   names: List<Str> = each([one, other], [other, one], ["Ash", one], [other, "Ash", "Birch", one])
   picked = names.map(name => Area(name))
   expect sheet.combine("Both", picked, is_vouched_for: each(false, true)) fails Refusal { .. }
+}
+
+test "the form doesn't say that a state is inside a city" with test_tabs {
+  tab = open_tab("/")
+  paste_table(tab, rates("Citywide", "Statewide"))
+  start_combining(tab, ["Ash", "Citywide", "Statewide"])
+  expect tab.texts(css(".alert")) == ["Inside another of these areas, and so left out: Ash."]
+  save_neighborhood(tab, "Region")
+  expect problem(tab) == "A neighborhood needs two or more separate areas."
 }
 
 test "two different rows for one total are refused" {

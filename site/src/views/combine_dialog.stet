@@ -21,7 +21,9 @@ pub view CombineDialog(picked: List<Area>, replacing: Size? = none, old_name: St
   live areas = desk.sheet.areas.filter(area => @keys.has(area.key))
   live members = Members.covering(@areas)
   live repeated = @areas.filter(area => picked.count(other => other.key == area.key) > 1)
-  live nested = @areas.filter(area => not @members.areas.has(area))
+
+  // Of two totals, there's no telling which is inside the other.
+  live nested = @areas.filter(area => not @members.areas.has(area) and not area.is_everything())
   live doubt = doubtful_pair(@members.areas)
   live found = desk.sheet.areas.filter(
     area => not @keys.has(area.key) and text_search.contains(area.name, @search)
