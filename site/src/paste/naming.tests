@@ -1,0 +1,86 @@
+import test_tabs { BrowserTab, css, open_tab }
+import ../steps { problem, sentence }
+import ./pasted { Pasted }
+
+const question = "Choose which column names the places."
+
+fn residents(headings: Str, first: Str, second: Str) -> Text {
+  "{headings},Residents 2023,MOE\n{first},232000,900\n{second},95000,700"
+}
+
+const seats = residents("County,County seat", "Lake County,Painesville", "Geauga County,Chardon")
+const zip_codes = residents("ZIP,Town", "44060,Mentor", "44077,Painesville")
+
+fn expect_to_be_asked(tab: BrowserTab, options: [Text]) {
+  tab.click("Add to sheet")
+  expect problem(tab) == question
+  expect tab.texts(css(".naming label")) == options
+}
+
+test "a county's figure isn't printed as its seat's" with test_tabs {
+  tab = open_tab("/")
+  tab.paste("Paste data", seats)
+  expect_to_be_asked(tab, ["County, such as “Lake County”", "County seat, such as “Painesville”"])
+  tab.click("County, such as “Lake County”")
+  expect tab.texts(css(".summary")) == ["Found 2 places and 1 column. Not used: County seat."]
+  tab.click("Add to sheet")
+  tab.click("Ranks")
+  expect sentence(tab)
+    == "In 2023, the number of residents in Lake County (about 232,000, ±900) was the higher of the 2 areas, according to census survey estimates."
+}
+
+test "an answer outlasts a mended figure, but not other headings" with test_tabs {
+  tab = open_tab("/")
+  tab.paste("Paste data", seats)
+  tab.click("County, such as “Lake County”")
+  tab.type("Table", seats.replace("95000", "96000"))
+  expect tab.is_checked("County, such as “Lake County”")
+
+  tab.type("Table", zip_codes)
+  expect_to_be_asked(tab, ["ZIP, such as “44060”", "Town, such as “Mentor”"])
+  expect not tab.is_checked("ZIP, such as “44060”")
+  tab.click("Town, such as “Mentor”")
+  tab.click("Add to sheet")
+  expect tab.texts(css(".place")) == ["Mentor", "Painesville"]
+}
+
+test "only the chosen column's repeats or blanks refuse a table" with test_tabs {
+  (text, bad, refusal, good) = each(
+    (
+      residents("County,Region", "Lake County,North", "Geauga County,North"),
+      "Region, such as “North”",
+      "There are two different rows for North. Give each place one row, with a name of its own.",
+      "County, such as “Lake County”",
+    ),
+    (
+      residents("Place,Notes", "Lake County,", "Geauga County,Revised"),
+      "Notes, such as “Revised”",
+      "One row has figures but no name.",
+      "Place, such as “Lake County”",
+    ),
+  )
+  tab = open_tab("/")
+  tab.paste("Paste data", text)
+  expect tab.texts(css(".alert")) == []
+  tab.click(good)
+  tab.type("Name of column 1", "People")
+  tab.click(bad)
+  expect tab.texts(css(".alert")) == [refusal]
+  tab.click(good)
+  tab.click("Add to sheet")
+  expect tab.texts(css(".place")) == ["Lake County", "Geauga County"]
+  expect tab.texts(css(".column-header")) == ["People 2023"]
+}
+
+test "other tables are named with no question" {
+  (headings, cells, name) = each(
+    ("GEOID,Label", "39085,Lake County", "Lake County"),
+    ("Geography,Label", "0500000US39085,Lake County", "Lake County"),
+    ("Area,Side of town", "Ash,East", "Ash"),
+    ("State,County", "Ohio,Lake County", "Lake County; Ohio"),
+    ("County,City", "Lake County,Mentor", "Mentor; Lake County"),
+    ("GEO_ID,NAME", "0500000US39085,Lake County; Ohio", "Lake County; Ohio"),
+    ("GEO_ID,NAME", "610U800US39ZZZ,Districts not defined", "Districts not defined"),
+  )
+  expect Pasted.read("{headings},Poor\n{cells},1").areas.map(it => it.name) == [name]
+}
