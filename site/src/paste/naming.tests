@@ -84,3 +84,54 @@ test "other tables are named with no question" {
   )
   expect Pasted.read("{headings},Poor\n{cells},1").areas.map(it => it.name) == [name]
 }
+
+// What a table may begin with. Some of these say whose figures a row has, and the rest don't.
+table First    | heading: Str  | cell: Str        | is_a_place: Bool {
+  state        | "State"       | "Ohio"           | true
+  state_code   | "state"       | "39"             | true
+  county       | "COUNTY"      | "Lake County"    | true
+  tract        | "Tract"       | "2001.01"        | true
+  block_group  | "Block_Group" | "2"              | true
+  place        | "Place"       | "Shore CDP"      | true
+  zip_code     | "ZIP"         | "44060"          | true
+  zcta         | "ZCTA"        | "860Z200US44060" | true
+  ward         | "Ward"        | "3"              | true
+  area         | "Area"        | "Ash"            | true
+  geography    | "Geography"   | "Tract 7"        | true
+  worded_id    | "ID"          | "Doña Ana"       | true
+  geoid        | "GEOID"       | "39085"          | false
+  bureau_code  | "Geography"   | "0500000US39085" | false
+  own_code     | "ID"          | "N-01"           | false
+  missing_code | "FIPS"        | "N/A"            | false
+  year         | "Year"        | "2019-2023"      | false
+}
+
+const second_headings: List<Text> = ["Largest city", "Neighborhood", "Notes", "City", "Name"]
+
+// Columns further along that may join in a name.
+table Further | heading: Str | cell: Str {
+  state       | "State"      | "Iowa"
+  county      | "County"     | "Pine County"
+  tract       | "Tract"      | "Tract 99"
+}
+
+fn one_row(first: First, second_heading: Str, further: Set<Further>) -> Text {
+  var headings = "{first.heading},{second_heading},Poor", cells = "{first.cell},Mentor,500"
+  for column in further {
+    if heading.reads_as(first.heading, column.heading) { continue }
+    headings.add(",{column.heading}")
+    cells.add(",{column.cell}")
+  }
+
+  "{headings}\n{cells}"
+}
+
+test "a place in the first column is never passed over unasked" (further: Set<Further>) {
+  first = each(First.all)
+  pasted = Pasted.read(one_row(first, each(second_headings), further)) catch e {
+    expect first.is_a_place and e.reason == question
+    return
+  }
+
+  if first.is_a_place { expect pasted.areas[0].name.contains(first.cell) }
+}
