@@ -181,10 +181,16 @@ range of ranks.
   meant, so the preview only names those lines, unless it's just a wrapped heading. The preview also
   counts the rows that it leaves out as exact repeats. Two different rows for one place are refused.
 - The places' names are in the column headed "Name", or else the first, or the second after a code.
-- If that column is headed Block group, Tract, Place, City, County or State, and the table has
+- Where they'd be in the second column, and the first holds words or is headed by a kind of area,
+  such as County, Tract or ZIP, the preview asks which of the two names the places, even if the
+  second is headed "Name". It shows a name from each, and the table can't be added until you choose.
+  Only the chosen column's repeats or blanks can refuse it. Your answer stands until either heading
+  changes. A code such as "0500000US39085" isn't a word, and two columns that name a place together,
+  as below, aren't asked about.
+- If the names' column is headed Block group, Tract, Place, City, County or State, and the table has
   several of those, they name the place together, in that order: "Lake County; Ohio". A bare number
   gets its heading, as in "Tract 101", and a blank is skipped, so a row with no county is its
-  state's. The limits:
+  state's. A first column that you chose is joined only by wider ones. The limits:
   - Only those six headings count. A table of State, County and "Census tract" or "Neighborhood" is
     named by its counties, so head the smallest area's column "Name". A table that starts "GEOID,
     State, County" is named by its codes, and a lone Tract column gives "101".

@@ -13,6 +13,12 @@ const code_headings: List<Text> = [
   "place", "zip", "zcta", "year",
 ]
 
+const area_headings: List<Text> = [
+  "state", "county", "parish", "tract", "census tract", "block group", "block", "place", "city",
+  "town", "township", "village", "borough", "zip", "zip code", "zcta", "ward", "district",
+  "precinct", "neighborhood", "region", "area",
+]
+
 fn words_of(heading: Str) -> List<Text> {
   var spaced =
     heading.lower_ascii().replace("±", " moe ").replace("+/-", " moe ").replace("%", " percent ")
@@ -28,6 +34,8 @@ pub fn is_for_names(heading: Str) -> Bool {
 
 // "BLOCK_GROUP" reads as "Block group".
 pub fn reads_as(heading: Str, label: Str) -> Bool { words_of(heading) == words_of(label) }
+
+pub fn is_a_kind_of_area(heading: Str) -> Bool { area_headings.has(words_of(heading).join(" ")) }
 
 // Codes and annotations may look like numbers, but aren't estimates.
 pub fn is_for_codes(heading: Str) -> Bool {

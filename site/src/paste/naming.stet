@@ -1,5 +1,7 @@
 // Which of a table's columns name its places.
+import unicode
 import ../rules/codes { code_of }
+import ../rules/refusal { Refusal }
 import ./entry
 import ./heading
 import ./layout { Layout }
@@ -13,7 +15,29 @@ data Part { column: Size, label: Text }
 // Several columns, such as County and State, name a place together, from the smallest area outward.
 pub type Naming = one_column(Size) | together(List<Part>)
 
-pub fn Naming.new(table: Layout) -> Naming {
+// A column that may name the places, and a name that it would give.
+pub data Candidate { heading: Text, example: Text? }
+
+// The reporter is asked which of the first two columns names the places, if either might.
+pub fn candidates_in(table: Layout) -> List<Candidate> {
+  ways = namings(table)
+  if ways.size == 1 { return [] }
+
+  List.filled_by(ways.size, at => Candidate {
+    heading: table.headings[at],
+    example: table.rows.map(row => ways[at].name_in(row)).first_where(it => it != ""),
+  })
+}
+
+pub const unanswered = "Choose which column names the places."
+
+// `answer` is the position of the candidate that she chose.
+pub fn Naming.new(table: Layout, answer: Size?) -> Naming {
+  ways = namings(table)
+  if ways is [only] { only } else { ways[answer else fail Refusal(unanswered)] }
+}
+
+fn namings(table: Layout) -> List<Naming> {
   var parts = List<Part>()
   for label in area_labels {
     for column, title in table.headings {
@@ -22,6 +46,15 @@ pub fn Naming.new(table: Layout) -> Naming {
   }
 
   main = names_column(table)
+  usual = naming_from(main, parts)
+  if main != 1 or usual.reads(0) or not may_start_with_places(table) { return [usual] }
+
+  // If the figures are a state's, a county further along isn't part of its name.
+  outward = parts[(parts.find_where(it => it.column == 0) else 0)..]
+  [naming_from(0, outward), usual]
+}
+
+fn naming_from(main: Size, parts: [Part]) -> Naming {
   if parts.size > 1 and parts.any(it => it.column == main) {
     :together(parts)
   } else {
@@ -38,6 +71,21 @@ fn names_column(table: Layout) -> Size {
   } else {
     0
   }
+}
+
+fn may_start_with_places(table: Layout) -> Bool {
+  heading.is_a_kind_of_area(table.headings[0]) or table.cells(0).any(has_a_word)
+}
+
+// A code such as "0500000US39085" has none, and nor has a mark such as "N/A".
+fn has_a_word(cell: Text) -> Bool {
+  entry.read_figure(cell, "") == :missing(:unreadable)
+    and cell.words()
+      .list()
+      .any(
+        word => word.chars.any(it => unicode.is_letter(it))
+          and not word.bytes.any(it => it.is_digit())
+      )
 }
 
 pub fn Naming.reads(self, column: Size) -> Bool {

@@ -1,5 +1,6 @@
 import test_tabs { BrowserTab, css, open_tab }
 import ../steps { problem, sentence }
+import ./layout { read_layout }
 import ./pasted { Pasted }
 
 const question = "Choose which column names the places."
@@ -134,4 +135,28 @@ test "a place in the first column is never passed over unasked" (further: Set<Fu
   }
 
   if first.is_a_place { expect pasted.areas[0].name.contains(first.cell) }
+}
+
+test "once she answers, a row has the name that she was shown, and the same figures" (
+  further: Set<Further>,
+) {
+  first = each(First.all)
+  table = read_layout(one_row(first, each(second_headings), further))
+  for at, candidate in candidates_in(table) {
+    pasted = Pasted(table, at)
+    expect pasted.areas[0].name == candidate.example
+    expect pasted.areas[0].name.contains([first.cell, "Mentor"][at])
+    expect not pasted.areas[0].name.contains(["Mentor", "{first.cell};"][at])
+    expect pasted.measures.last()?.figures() == [:no_margin(500.0)]
+  }
+}
+
+test "a chosen first column is joined by the areas around it, and by none inside it" {
+  (headings, cells, name) = each(
+    ("County,County seat,State", "Lake County,Painesville,Ohio", "Lake County; Ohio"),
+    ("State,Largest city,County", "Ohio,Columbus,Franklin County", "Ohio"),
+    ("ZIP,City,State", "44060,Mentor,Ohio", "44060"),
+    ("Tract,Name", "101,Downtown", "101"),
+  )
+  expect Pasted(read_layout("{headings},Poor\n{cells},1"), 0).areas[0].name == name
 }

@@ -39,9 +39,11 @@ pub data Pasted {
   warnings: List<Text>,
 }
 
-pub fn Pasted.read(text: Str) -> Pasted {
-  var table = read_layout(text)
-  naming = Naming(table)
+pub fn Pasted.read(text: Str) -> Pasted { Pasted(read_layout(text), none) }
+
+// `answer` is the column that names the places, which only matters if the table has candidates.
+pub fn Pasted.new(take table: Layout, answer: Size?) -> Pasted {
+  naming = Naming(table, answer)
   rows = one_row_each(table, naming)
   warnings = [table.warning, about_repeats(table.rows.size - rows.size)].filter_map(it => it)
   table.rows = rows

@@ -3,6 +3,8 @@ import uploads
 import ../desk
 import ../dialogs
 import ../grid_state
+import ../paste/layout { read_layout }
+import ../paste/naming { Candidate, candidates_in, unanswered }
 import ../paste/pasted { Measure, Pasted }
 import ../picks
 import ../rules/amounts
@@ -15,18 +17,33 @@ const ticked_at_first = 12
 
 const example = "Area, Renters 2023, MOE, Households 2023, MOE\nEastside, 412, 88, 1530, 121\nWestside, 960, 143, 1702, 150"
 
-type Attempt = blank | refused(Text) | read(Pasted)
+type Outcome = blank | undecided | refused(Text) | read(Pasted)
+
+// The candidates are there whatever the outcome, so that a choice that's refused can be changed.
+data Attempt { candidates: List<Candidate> = [], chosen: Size? = none, outcome: Outcome }
+
+// Which column names the places. It holds only for candidates with these headings.
+data Answer { headings: List<Text>, column: Size }
 
 // What the reporter may change about a pasted column.
 data Choice { is_ticked: Bool, title: Text, period: Text, unit: Unit? }
 
-fn attempt(text: Str) -> Attempt {
-  if text.is_blank() { return :blank }
-  :read(Pasted.read(text) catch e { return :refused(e.reason) })
+fn attempt(text: Str, answer: Answer?) -> Attempt {
+  if text.is_blank() { return Attempt { outcome: :blank } }
+
+  table = read_layout(text) catch e { return Attempt { outcome: :refused(e.reason) } }
+  candidates = candidates_in(table)
+  chosen = if answer?.headings == candidates.map(it => it.heading) { answer?.column } else { none }
+  if not candidates.is_empty() and chosen is none {
+    return Attempt { candidates, outcome: :undecided }
+  }
+
+  outcome = Outcome.read(Pasted(table, chosen)) catch e { Outcome.refused(e.reason) }
+  Attempt { candidates, chosen, outcome }
 }
 
 fn first_choices(reading: Attempt) -> List<Choice> {
-  :read(table) = reading else return []
+  :read(table) = reading.outcome else return []
   List.filled_by(table.measures.size, at => {
     measure = table.measures[at]
     Choice {
@@ -45,29 +62,38 @@ fn Choice.applied_to(self, measure: Measure, usual_period: Str, usual_unit: Unit
 
 pub view PasteDialog(initial: Text) {
   var text = initial
-  var guesses = first_choices(attempt(initial))
+  var answer: Answer? = none
+  var guesses = first_choices(attempt(initial, none))
   var choices = @guesses
   var usual_period = ""
   var usual_unit: Unit? = none
   var starts_over = false
   var problem = ""
 
-  live reading = attempt(@text)
+  live reading = attempt(@text, @answer)
 
   // Real figures are never mixed with the sample's made-up ones.
   live is_new_sheet = @starts_over or desk.sheet.is_sample
   live target = if @is_new_sheet { Sheet { level: desk.sheet.level } } else { desk.sheet }
 
   // Mending a typo in the table keeps what has been chosen for its columns.
-  fn set_text(typed: Text) {
-    fresh = first_choices(attempt(typed))
+  fn refresh_guesses() {
+    fresh = first_choices(@reading)
     if not fresh.is_empty() and fresh != @guesses {
       @guesses = fresh
       @choices = fresh
       @usual_unit = none
     }
+  }
 
+  fn set_text(typed: Text) {
     @text = typed
+    refresh_guesses()
+  }
+
+  fn name_by(column: Size) {
+    @answer = Answer { headings: @reading.candidates.map(it => it.heading), column }
+    refresh_guesses()
   }
 
   fn tick_each(is_ticked: Bool) {
@@ -87,8 +113,13 @@ pub view PasteDialog(initial: Text) {
   }
 
   fn add() {
-    :read(table) = @reading else {
-      @problem = "There’s no table to add yet."
+    :read(table) = @reading.outcome else {
+      @problem = if @reading.outcome is :undecided {
+        unanswered
+      } else {
+        "There’s no table to add yet."
+      }
+
       return
     }
 
@@ -143,8 +174,15 @@ pub view PasteDialog(initial: Text) {
         </small>
       </div>
     </uploads.DropZone>
-    if @reading is :refused(reason) { <p class="alert warning">{reason}</p> }
-    if @reading is :read(table) {
+    if not @reading.candidates.is_empty() {
+      <NamingQuestion
+        candidates={@reading.candidates}
+        chosen={@reading.chosen}
+        on.choose={name_by(value)}
+      />
+    }
+    if @reading.outcome is :refused(reason) { <p class="alert warning">{reason}</p> }
+    if @reading.outcome is :read(table) {
       <Summary table={table}/>
       for warning in table.warnings { <p class="alert warning">{warning}</p> }
       if @guesses.any(it => it.unit is none) {
@@ -189,6 +227,19 @@ pub view PasteDialog(initial: Text) {
       }
     }
   </FormDialog>
+}
+
+view NamingQuestion(candidates: List<Candidate>, chosen: Size?, on.choose: Size) {
+  <fieldset class="naming">
+    <legend>"Which column names the places that these figures are for?"</legend>
+    for at, candidate in candidates key at {
+      <label>
+        <input type="radio" name="naming" checked={chosen == at} on.change={on.choose(at)}/>
+        if candidate.heading.is_empty() { "Column {at + 1}" } else { {candidate.heading} }
+        if candidate.example is some(name) { ", such as “{name}”" } else { ", which is blank" }
+      </label>
+    }
+  </fieldset>
 }
 
 view Summary(table: Pasted) {
