@@ -1,6 +1,10 @@
 import csv
 import test_tabs { BrowserTab, css, open_tab }
+import ../rules/place { places_in }
+import ../rules/sheet { Sheet }
+import ../rules/spreadsheet { as_csv }
 import ../steps { paste_table, row, save_neighborhood, start_combining }
+import ./pasted { Pasted }
 
 // What's copied from a spreadsheet that has opened the file. It reads digits as a number, and some
 // spreadsheets hide the mark that keeps a cell as text.
@@ -66,4 +70,59 @@ test "a download adds nothing to the sheet that it came from" with test_tabs {
   expect tab.texts(css(".summary")) == []
   expect tab.texts(css(".place")) == ["East", "Tract 1", "Tract 2", "Arts + Market"]
   expect tab.texts(css(".figure")) == ["1,850 ±108", "950 ±90", "900 ±60", "100 ±10"]
+}
+
+// Names that are shortened, look like neighborhoods, or would be changed by a spreadsheet.
+const area_names: List<Text> = [
+  "Ash", "Arts + Market", "Ash + Birch", "Old neighborhood", "Tract 1; Lake County; Ohio",
+  "Tract 1; Pine County; Ohio", "Tract 2, Lake County, Ohio", "Cleveland, OH Metro Area", "01001",
+  "390852001001", "3-4", "=Shore", "Flats, -East", "'Ewa Beach", "The \"Flats\"", "Citywide",
+  "Statewide",
+]
+
+const neighborhood_names: List<Text> = [
+  "East", "Birch + Cedar", "+North", "7", "South, lower", "West", "Harbor",
+]
+
+type Filling = both | only_a_value | withheld
+data Drawn { name: u8, value: u16, margin: u8, filling: Filling }
+type DrawnRows = List<Drawn> where 1 <= it.size <= 12
+
+fn drawn_sheet(rows: [Drawn], groups: [List<u8>]) -> Sheet {
+  var text = "Area\tPoor 2014-2018\t+65 2023", seen = Set<Text>()
+  for drawn in rows {
+    name = area_names[drawn.name % area_names.size]
+    figure: Text = match drawn.filling {
+      :both => "{drawn.value} ±{drawn.margin}"
+      :only_a_value => "{drawn.value}"
+      :withheld => "N"
+    }
+
+    if seen.add(name) { text.add("\n{name}\t{drawn.margin} ±1\t{figure}") }
+  }
+
+  var sheet = Pasted.read(text).added_to(Sheet {})
+  for at, group in groups {
+    picked = group.map(it => sheet.areas[it % sheet.areas.size])
+    name = neighborhood_names[at % neighborhood_names.size]
+    sheet.combine(name, picked, is_vouched_for: true) catch _ { continue }
+  }
+
+  sheet
+}
+
+test "any download gives back just its sheet's areas, and names what it leaves out" (
+  rows: DrawnRows,
+  groups: List<List<u8>>,
+  route: Route,
+) {
+  sheet = drawn_sheet(rows, groups)
+  pasted = Pasted.read(route.carry(as_csv(sheet, places_in(sheet), sheet.columns[0])))
+  expect pasted.added_to(sheet) == sheet
+
+  fresh = pasted.added_to(Sheet {})
+  expect fresh.areas.sorted_by(it => it.key) == sheet.areas.sorted_by(it => it.key)
+  expect fresh.columns == sheet.columns
+  expect pasted.warnings.size == min(sheet.neighborhoods.size, 1)
+  for neighborhood in sheet.neighborhoods { expect pasted.warnings[0].contains(neighborhood.name) }
 }
