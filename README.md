@@ -197,6 +197,16 @@ range of ranks.
   - Words are used as they're written, so "Washington" under County shows as "Washington", and
     nothing says that it's a county. A tract that's listed under two cities is taken for two areas.
   - A saved sheet keeps its names, so one that was named by its states has to be pasted again.
+- When you paste the page's own download, as a file or as a spreadsheet's cells, its neighborhoods
+  are left out, and the preview names them all, so that you can combine them again. Its areas come
+  back under their full names, with no question about which column names them. The limits:
+  - A download brings back formulas and sums only as plain figures. So a change isn't known as one,
+    and gets none of a change's cautions. To paste a download into a sheet that still has those
+    columns, untick them.
+  - Its headings are read like any others. So units are guessed again, and a title with a colon
+    loses it and makes a second column. Any gap but "withheld" comes back as "unreadable".
+  - It's known by its first three headings, so leave those columns in. A name that a spreadsheet
+    changes in both Place and Made of, as by dropping a leading apostrophe, comes back changed.
 - A row's name leaves off the county and the state, unless another row would then have it too. Other
   words after a comma stay, as in "Cleveland, OH Metro Area". A paste can't add an area with a
   neighborhood's name.

@@ -1,6 +1,7 @@
 import csv
 import test_tabs { BrowserTab, css, open_tab }
 import ../rules/place { places_in }
+import ../rules/fixtures { small_sheet }
 import ../rules/sheet { Sheet }
 import ../rules/spreadsheet { as_csv }
 import ../steps { paste_table, row, save_neighborhood, start_combining }
@@ -14,7 +15,8 @@ fn copied_cells(file: Str, hides_marks: Bool) -> Text {
 }
 
 fn as_shown(cell: Str, hides_marks: Bool) -> Text {
-  if hides_marks and cell.strip_prefix("'") is some(text) { return text }
+  unmarked = csv.unescape_formula(cell)
+  if hides_marks and unmarked != cell { return unmarked }
   if cell == "3-4" { return "4-Mar" }
 
   number = cell.to_int() else return cell
@@ -70,6 +72,30 @@ test "a download adds nothing to the sheet that it came from" with test_tabs {
   expect tab.texts(css(".summary")) == []
   expect tab.texts(css(".place")) == ["East", "Tract 1", "Tract 2", "Arts + Market"]
   expect tab.texts(css(".figure")) == ["1,850 ±108", "950 ±90", "900 ±60", "100 ±10"]
+}
+
+test "a table that only begins like a download is asked about, and loses no row" {
+  expect Pasted.read("Place,Made of,Poor\nEast,Ash + Birch,5") fails Refusal {
+    reason: "Choose which column names the places.",
+  }
+}
+
+test "a download that has been cut down to its neighborhoods is refused" {
+  text = "Place,Made of,Plausible ranks by Poor,Poor\nEast,Ash + Birch,1st of 1 neighborhood,5"
+  expect Pasted.read(text) fails Refusal {
+    reason: "This has only neighborhoods. Paste their areas’ rows too.",
+  }
+}
+
+test "a formula comes back as plain figures, and can't be pasted over itself" {
+  sheet = small_sheet()
+  pasted = Pasted.read(as_csv(sheet, places_in(sheet), sheet.columns[0]))
+  fresh = pasted.added_to(Sheet {})
+  expect fresh.columns.map(it => it.heading()) == sheet.columns.map(it => it.heading())
+  expect fresh.columns.all(it => it.is_pasted())
+  expect pasted.added_to(sheet) fails Refusal {
+    reason: "The sheet has a different kind of column called “Poverty rate, 2023”.",
+  }
 }
 
 // Names that are shortened, look like neighborhoods, or would be changed by a spreadsheet.

@@ -4,12 +4,13 @@ import unicode
 import ../rules/amounts
 import ../rules/period
 import ../rules/refusal { Refusal }
+import ./download { areas_in_download }
 import ./entry
 import ./quoted { quoted_cells }
 
 const separators = ascii_set(",;|")
 
-pub data Layout { headings: List<Text>, rows: List<List<Text>>, warning: Text? }
+pub data Layout { headings: List<Text>, rows: List<List<Text>>, warnings: List<Text> }
 
 // A row may leave off its last cells, which are then blank.
 pub fn Layout.cells(self, column: Size) -> List<Text> { @rows.map(row => row.get(column) else "") }
@@ -45,7 +46,8 @@ pub fn read_layout(text: Str) -> Layout {
     )
   }
 
-  Layout { headings, rows, warning }
+  table = Layout { headings, rows, warnings: [warning].filter_map(it => it) }
+  areas_in_download(table) else table
 }
 
 fn separator_in(text: Str) -> csv.Separator {

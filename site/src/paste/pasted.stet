@@ -45,7 +45,7 @@ pub fn Pasted.read(text: Str) -> Pasted { Pasted(read_layout(text), none) }
 pub fn Pasted.new(take table: Layout, answer: Size?) -> Pasted {
   naming = Naming(table, answer)
   rows = one_row_each(table, naming)
-  warnings = [table.warning, about_repeats(table.rows.size - rows.size)].filter_map(it => it)
+  warnings = table.warnings + [about_repeats(table.rows.size - rows.size)].filter_map(it => it)
   table.rows = rows
   roles = List.filled_by(table.headings.size, at => if naming.reads(at) {
     Role.names
