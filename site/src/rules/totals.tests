@@ -6,6 +6,8 @@ import ../steps {
   cell, paste_table, row, sentence, stamp, problem, save_neighborhood, start_combining,
 }
 import ./area { Area }
+import ./lead { Lead }
+import ./league { leagues }
 import ./place { places_in }
 import ./refusal { Refusal }
 import ./rekey { read_saved }
@@ -145,4 +147,54 @@ test "every figure stays in the row of the name that it was pasted under" (
       expect places[at].figure(sheet, column.id).value() == values.get((place, column.id))
     }
   }
+}
+
+fn districts(last: Str) -> Text {
+  "Area,Residents 2023,MOE\nDistrict 1,1000,50\nDistrict 2,2000,60\n{last},3000,70"
+}
+
+test "All districts isn't ranked with its districts, or added to them unasked" with test_tabs {
+  tab = open_tab("/")
+  paste_table(tab, districts("All districts"))
+  tab.click("Ranks")
+  expect sentence(tab).contains("in District 2 (about 2,000, ±60) was the higher of the 2 areas")
+  expect stamp(tab) == "Solid enough to print"
+
+  start_combining(tab, ["District 1", "District 2"])
+  save_neighborhood(tab, "Both")
+  expect row(tab, "Both") == ["3,000 ±78"]
+  start_combining(tab, ["District 1", "District 2", "All districts"])
+  save_neighborhood(tab, "Twice")
+  expect problem(tab).starts_with("Check that these areas don’t overlap")
+}
+
+fn leads_in(sheet: Sheet) -> List<Text> {
+  places = places_in(sheet)
+  leagues(sheet, places, 0).filter_map(it => Lead.find(sheet, places, 0, it, :highest)?.text())
+}
+
+fn all_combined(take sheet: Sheet, is_vouched_for: Bool) -> Text? {
+  sheet.combine("Region", copy sheet.areas, is_vouched_for: is_vouched_for) catch _ { return none }
+  :known(total) = places_in(sheet)[0].figure(sheet, 0) else panic("every row has a figure")
+  "{total.value.to_fixed(0)} ±{total.margin.to_fixed(0)}"
+}
+
+test "a name that says it's the whole is ranked apart, and added only if it's vouched for" {
+  name = each("All towns", "All ZIP codes", "Entire city", "whole region", "Sum", "All Saints")
+  sheet = Pasted.read(districts(name)).added_to(Sheet {})
+  expect leads_in(sheet) == [
+    "In 2023, the number of residents in District 2 (about 2,000, ±60) was the higher of the 2 areas, according to census survey estimates.",
+  ]
+  expect all_combined(sheet, false) is none and all_combined(sheet, true) == "6000 ±105"
+}
+
+test "a name that only begins with the same letters is an area" {
+  name = each("Allentown", "Summit")
+  sheet = Pasted.read(districts(name)).added_to(Sheet {})
+  expect leads_in(sheet)[0].contains("{name} (about 3,000, ±70) was the highest of the 3 areas")
+  expect all_combined(sheet, false) == "6000 ±105"
+}
+
+test "All wards is refused, even if it's vouched for" {
+  expect all_combined(Pasted.read(districts("All wards")).added_to(Sheet {}), true) is none
 }
