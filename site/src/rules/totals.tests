@@ -198,3 +198,57 @@ test "a name that only begins with the same letters is an area" {
 test "All wards is refused, even if it's vouched for" {
   expect all_combined(Pasted.read(districts("All wards")).added_to(Sheet {}), true) is none
 }
+
+// What may follow All, Entire or Whole. Many of these would pass for a kind of area.
+const wholes: List<Text> = [
+  " districts", " city", " county", " ZIP codes", " block groups", " school districts", " of Ohio",
+  " towns, Ohio", " (Lake County)", ": Ohio", " tracts; Lake County; Ohio", " wards total",
+]
+
+const area_names: List<Text> = [
+  "District 1",
+  "Elm city",
+  "Pine County",
+  "Pine County, Iowa",
+  "ZIP 44060",
+  "Block Group 2",
+  "Iowa",
+  "Elm School District",
+  "Ash, Iowa",
+  "Tract 1; Pine County; Iowa",
+  "39085",
+]
+
+data Whole { opener: u8, rest: u8, spelling: Spelling }
+
+fn Whole.name(self) -> Text {
+  opener = ["All", "Entire", "whole", "Sum"][@opener % 4]
+  @spelling.of(if opener == "Sum" { opener } else { opener + wholes[@rest % wholes.size] })
+}
+
+fn two_rows(one: Str, other: Str, is_reversed: Bool) -> Sheet {
+  var lines = ["{one}\t900 ±9", "{other}\t100 ±9"]
+  if is_reversed { lines.reverse() }
+  Pasted.read("Area\tHomes\n{lines.join("\n")}").added_to(Sheet {})
+}
+
+test "the whole is never ranked with an area, or added to one unasked" (
+  whole: Whole,
+  is_reversed: Bool,
+) {
+  sheet = two_rows(whole.name(), each(area_names), is_reversed)
+  expect leads_in(sheet) == [] and all_combined(sheet, false) is none
+}
+
+test "nor is it added unasked to another total, or called higher with no caution" (
+  whole: Whole,
+  other: Whole?,
+  is_reversed: Bool,
+) {
+  name = other?.name() else "Eastside total"
+  if Area(name).key == Area(whole.name()).key { return }
+
+  sheet = two_rows(whole.name(), name, is_reversed)
+  expect all_combined(sheet, false) is none
+  expect leads_in(sheet) is [only] and only.contains("[Check first:")
+}
