@@ -107,7 +107,7 @@ part of it is proved.
 - How names and codes are read, and when you're asked to vouch, are only tested, on a drawn map with
   names that are shortened, respelled and coded. So is that full names are always accepted.
 - Two names that the page can't place are added with no question, even if one is a total, as with
-  "All districts" and "District 1". It takes your word when you vouch, and doesn't ask again about a
+  "Metro" and "District 1". It takes your word when you vouch, and doesn't ask again about a
   neighborhood that's already saved.
 
 **No pasted column goes into a sum twice, or with one whose label shows that it includes it.** A
@@ -214,6 +214,12 @@ range of ranks.
   three rows. Such totals are ranked apart from the areas, and can't be added to any other row. A
   passing sentence on two of them is stamped "check first". If an earlier version of the page put
   one total's figures in another's row, a saved sheet still has them there, so paste those again.
+- A name whose first word is All, Entire or Whole, or that's just "Sum", is treated as "Eastside
+  total" is, whatever its capitals. It's ranked apart from the areas, and added to any row, even
+  another total, only if you vouch. A passing sentence on it and another total is stamped "check
+  first". Names that can only mean the whole table, such as "All wards", are refused. The limits:
+  - A place called "All Saints" is taken for a total.
+  - A total by another name, such as "Metro" or "Sum of districts", may not be seen.
 - An area that's named in full as inside another is left out of their neighborhood. If the names
   only suggest it, as "Tract 1; Lake County; Ohio" and "Lake County" do, the neighborhood is
   refused, and one that was saved earlier shows "may overlap". That errs toward refusing, so "New

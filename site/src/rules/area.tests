@@ -46,6 +46,7 @@ test "saved members that repeat an area don't load" {
 }
 
 expect Area("Tract 7; Lake County; Ohio").short_name() == "Tract 7"
+expect Area("Ward 1, All Saints Parish").short_name() == "Ward 1"
 
 test "only a comma or a semicolon puts one area inside another" {
   mark = Char(each(u8(32)..127))

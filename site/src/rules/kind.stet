@@ -1,6 +1,7 @@
 // The kinds of area that a name can show, and which of them nest.
 import ./states
 
+// "Eastside total" is a subtotal, and "All districts" is a whole.
 pub type Kind =
   | state
   | county
@@ -15,6 +16,7 @@ pub type Kind =
   | house_district
   | school_district
   | subtotal
+  | whole
 
 // `words` are in lower case.
 pub fn Kind.of(words: [Text]) -> Kind? {
@@ -40,7 +42,7 @@ pub fn Kind.nests(self) -> Bool { self is :state | :county | :tract | :block_gro
 // Tracts nest in counties, but a city, a ZIP code or a district can cut across both.
 pub fn Kind.holds(self, inner: Kind) -> Bool {
   match self {
-    :state => inner is not :state | :zip_code
+    :state => inner is not :state | :zip_code | :whole
     :county => inner is :tract | :block_group | :block
     :tract => inner is :block_group | :block
     :block_group => inner == :block

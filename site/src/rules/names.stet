@@ -10,19 +10,29 @@ pub data Part { text: Text, kind: Kind? }
 
 // The area itself comes first, and then those around it. The whole table's row has no parts.
 pub fn parts_of(name: Str) -> List<Part> {
-  var plain = text_search.fold(unicode.name_key(name)).replace("\u{a0}", " ")
-  for mark in [";", ":", "(", ")", " - ", " – ", " in "] { plain = plain.replace(mark, ",") }
-  var parts = plain.split(',').list().filter_map(read_part)
-  if parts.first() is some(own) and own.kind is none and says_total(plain) {
+  plain = with_commas(name)
+  var parts = read_parts(plain)
+  own = parts.first() else return []
+  words = plain.replace(",", " ").words().list().map(plain_word)
+
+  // "Entire city" isn't one more city, but "Lake County total" is still that county.
+  if words is ["all" | "entire" | "whole", ..] or own.text == "sum" {
+    parts[0].kind = :whole
+  } else if own.kind is none and words.any(word => total_words.has(word)) {
     parts[0].kind = :subtotal
   }
 
   parts
 }
 
-fn says_total(name: Str) -> Bool {
-  name.replace(",", " ").words().list().any(word => total_words.has(plain_word(word)))
+// In lower case, with a comma for whatever sets its parts apart.
+fn with_commas(name: Str) -> Text {
+  var plain = text_search.fold(unicode.name_key(name)).replace("\u{a0}", " ")
+  for mark in [";", ":", "(", ")", " - ", " – ", " in "] { plain = plain.replace(mark, ",") }
+  plain
 }
+
+fn read_parts(plain: Str) -> List<Part> { plain.split(',').list().filter_map(read_part) }
 
 const total_words: List<Text> = ["total", "totals", "subtotal", "overall", "combined"]
 
@@ -62,7 +72,7 @@ fn plain_word(word: Str) -> Text {
 // state.
 pub fn says_only_where(rest: Str, own: Str) -> Bool {
   own_kind = read_part(own.lower_ascii())?.kind
-  parts_of(rest).all(
+  read_parts(with_commas(rest)).all(
     part => part.kind is some(kind) and kind.nests() and not (own_kind?.holds(kind) else false)
   )
 }
@@ -157,7 +167,14 @@ pub fn find_crossing(names: [List<Part>]) -> (Size, Size)? {
     if names.find_where(it => may_meet(kind, it)) is some(other) { return (one, other) }
   }
 
-  find_namesakes(names)
+  find_two_wholes(names) else find_namesakes(names)
+}
+
+// Two areas of one kind are separate, but "All districts" and "Entire city" may be the same people.
+fn find_two_wholes(names: [List<Part>]) -> (Size, Size)? {
+  one = try names.find_where(it => it.first()?.kind == Kind.whole)
+  other = try names.find_last_where(it => it.first()?.kind == Kind.whole)
+  if one == other { none } else { (one, other) }
 }
 
 // A tract is clear of a county if it names a county of its own. A city never is.

@@ -49,6 +49,8 @@ test "a state or a county is ranked with its own kind, whichever has rows inside
     == ["Lake County + Pine County", "Tract 1"]
   expect ranked_together(["Ohio", "Overall", "Lake County", "Tract 1", "Eastside total"])
     == ["Ohio", "Overall", "Lake County", "Tract 1", "Eastside total"]
+  expect ranked_together(["West Town", "Logan Square", "All Saints"])
+    == ["West Town + Logan Square", "All Saints"]
   expect ranked_together(["Lake", "Pine", "Tract 1; Lake"]) == ["Lake + Pine", "Tract 1"]
   expect ranked_together(["Ohio", "Elm city, Indiana"]) == ["Ohio", "Elm city"]
 }
@@ -58,7 +60,7 @@ test "a list of like places is ranked whole, though their names look like other 
     ["New York", "Chicago", "Oklahoma City", "Washington"],
     ["New York, NY", "Yonkers, NY", "Washington, DC", "Seattle, Washington"],
     ["Lake County, Ohio", "Baltimore city, Maryland", "District of Columbia, District of Columbia"],
-    ["West Town", "Logan Square", "All Saints"],
+    ["West Town", "Logan Square", "Allentown"],
   )
   expect ranked_together(pasted).size == 1
 }

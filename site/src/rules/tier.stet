@@ -45,9 +45,10 @@ pub fn tiers_of(areas: [Area]) -> List<Tier> {
   sorts.map(sort => if wider.has(sort) { Tier.wider(sort) } else { Tier.area })
 }
 
-// "Washington, DC" isn't a state.
+// "Washington, DC" isn't a state, and "All districts" is ranked with "Eastside total".
 fn sort_of(name: [Part]) -> Sort {
   kind = name.first()?.kind else return :unknown(name.size)
+  if kind == :whole { return :known(:subtotal) }
   if kind == :state and name.size > 1 { :unknown(name.size) } else { :known(kind) }
 }
 

@@ -250,5 +250,11 @@ test "nor is it added unasked to another total, or called higher with no caution
 
   sheet = two_rows(whole.name(), name, is_reversed)
   expect all_combined(sheet, false) is none
-  expect leads_in(sheet) is [only] and only.contains("[Check first:")
+
+  // "All wards" can only be the whole table, so it's charted with "Total" instead.
+  if sheet.areas.any(it => it.key == Area("All wards total").key) {
+    expect leads_in(sheet) == []
+  } else {
+    expect leads_in(sheet) is [only] and only.contains("[Check first:")
+  }
 }
