@@ -1,10 +1,14 @@
 import ./area { Area }
-import ./column { Formula }
+import ./column { Formula, Step }
 import ./fixtures { four_areas, id_of, sheet_of_counts }
 import ./league { leagues }
 import ./place { places_in }
 
 const source = ", according to census survey estimates."
+
+const signs =
+  " [Check first: Changes are compared with their signs, so −2 counts as more than −10.]"
+
 const rate = "Poverty rate, 2019–2023"
 
 fn poverty_sheet() -> Sheet {
@@ -71,7 +75,53 @@ test "changes go by their signs" {
   expect lines(sheet, change, :highest)
     == ["{start} Ash (about +500, ±103) was the highest of the 4 areas{source}"]
   expect lines(sheet, change, :lowest)
-    == ["{start} Dale (about −300, ±54) was the lowest of the 4 areas{source}"]
+    == ["{start} Dale (about −300, ±54) was the lowest of the 4 areas{source}{signs}"]
+}
+
+// Ash, Birch and Cedar each had 900 renters.
+fn line_on_renters(later: [Int; 3], step: Step, end: End) -> Text {
+  var sheet = sheet_of_counts(
+    "Area,Renters 2014-2018,Renters 2019-2023\nAsh,900 ±20,{later[0]} ±20\nBirch,900 ±20,{later[1]} ±20\nCedar,900 ±20,{later[2]} ±20"
+  )
+  sheet.add_column("", Formula { step, first: 0, second: 1 })
+  lines(sheet, sheet.columns[2].heading(), end).join("|")
+}
+
+test "a fall that's called the highest or the lowest is checked first, and a rise isn't" {
+  (later, step, end, words, cautions) = each(
+    ([800, 500, 200], Step.change, End.highest, "Ash (about −100, ±28) was the highest", signs),
+    ([800, 500, 200], Step.change, End.lowest, "Cedar (about −700, ±28) was the lowest", signs),
+    (
+      [800, 500, 200],
+      Step.percent_change,
+      End.highest,
+      "Ash (about −11.1%, ±3.0 points) was the highest",
+      signs,
+    ),
+    (
+      [800, 500, 200],
+      Step.percent_change,
+      End.lowest,
+      "Cedar (about −77.8%, ±2.3 points) was the lowest",
+      signs,
+    ),
+    ([1400, 500, 200], :change, :highest, "Ash (about +500, ±28) was the highest", ""),
+    ([1400, 500, 200], Step.change, End.lowest, "Cedar (about −700, ±28) was the lowest", signs),
+    ([1400, 1200, 1000], :change, :lowest, "Cedar (about +100, ±28) was the lowest", ""),
+    ([900, 500, 200], :change, :highest, "Ash (about 0, ±28) was the highest", ""),
+  )
+  expect line_on_renters(later, step, end).ends_with("{words} of the 3 areas{source}{cautions}")
+}
+
+test "a shaky fall has both cautions" {
+  expect line_on_renters([800, 500, 20], :change, :lowest).ends_with(
+    "is shaky, so don’t lean on its exact number. Changes are compared with their signs, so −2 counts as more than −10.]"
+  )
+}
+
+test "there's no caution on signs if no end is named, or the figure isn't a change" {
+  expect line_on_renters([800, 790, 200], :change, :highest).ends_with("ranks first.")
+  expect line_on_homes("Ash,-100 ±5\nBirch,-400 ±5", :highest).ends_with("2 areas{source}")
 }
 
 test "a sum with no period, whose county isn't a rival of its tracts" {

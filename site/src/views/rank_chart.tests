@@ -142,3 +142,26 @@ test "a chart's sentence fits a phone, whatever its place is called" {
   expect not tab.overflows_horizontally(css("html"))
     and not tab.overflows_horizontally(css(".story-panel"))
 }
+
+test "the smallest fall isn't stamped solid as the highest change" {
+  tab = open_tab("/")
+  paste_table(tab, """
+    Area,Renters 2014-2018,MOE,Renters 2019-2023,MOE
+    Ash,900,20,800,20
+    Birch,900,20,500,20
+    Cedar,900,20,200,20
+    """)
+  tab.click("Add column")
+  tab.click("Change")
+  tab.type("Earlier", "Renters, 2014–2018")
+  tab.type("Later", "Renters, 2019–2023")
+  tab.click("Add to sheet")
+  tab.click("Ranks")
+  expect stamp(tab) == "Passes, but check first"
+  tab.click("Copy")
+  expect tab.copied()
+    == "In the span from 2014–2018 to 2019–2023, the change in renters in Ash (about −100, ±28) was the highest of the 3 areas{source} [Check first: Changes are compared with their signs, so −2 counts as more than −10.]"
+  tab.click("Lowest")
+  expect sentence(tab).contains("in Cedar (about −700, ±28) was the lowest")
+  expect stamp(tab) == "Passes, but check first"
+}
