@@ -173,6 +173,8 @@ fn as_independent(sheet: Sheet, place: Place, column_id: Size) -> Figure {
   }
 }
 
+pub const sign_caution = "Changes are compared with their signs, so −2 counts as more than −10."
+
 fn about_figure(cell: Cell) -> Text? {
   if about_estimate(cell) is some(caution) { return caution }
 
@@ -180,8 +182,7 @@ fn about_figure(cell: Cell) -> Text? {
   match cell.reading.figure {
     :missing(gap) => "{label} has no figure. {amounts.gap_reason(gap)}"
     :no_margin(_) => "{label} has no margin of error, so there’s no telling how far off it is."
-    :known(estimate) if cell.column.is_change() and estimate.value < 0.0 =>
-      "Changes are compared with their signs, so −2 counts as more than −10."
+    :known(estimate) if cell.column.is_change() and estimate.value < 0.0 => sign_caution
     :known(_) => none
   }
 }

@@ -1,7 +1,7 @@
 // The sentence on the place at one end of a chart of ranks.
 import ./cell { Cell, CellId }
 import ./comparison { Comparison, Sentence, opening_among_places }
-import ./finding { Ruling, cautions_against_all, cautions_in_doubt, with_cautions }
+import ./finding { Ruling, cautions_against_all, cautions_in_doubt, sign_caution, with_cautions }
 import ./league { End, League }
 import ./place { Place }
 import ./sheet { Sheet }
@@ -16,6 +16,13 @@ pub type Lead {
   is_of_two: Bool,
   pub readonly cautions: List<Text>,
 }
+  // A reader would take the "highest" of several falls for the steepest.
+  claim if @doubt is none
+      and @leader.column.is_change()
+      and @leader.reading.figure.value() is some(change)
+      and change < 0.0 {
+        @cautions.has(sign_caution)
+      }
 
 pub fn Lead.find(
   sheet: Sheet,
@@ -120,7 +127,11 @@ pub fn Lead.sentence(self) -> Sentence {
   }
 }
 
-pub fn Lead.ruling(self) -> Ruling { Ruling(@doubt?.verdict else @end.verdict, @cautions) }
+pub fn Lead.ruling(self) -> Ruling {
+  claim if not @cautions.is_empty() { result != :solid }
+
+  Ruling(@doubt?.verdict else @end.verdict, @cautions)
+}
 
 pub fn Lead.text(self) -> Text {
   claim result.starts_with(@sentence().text())
