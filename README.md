@@ -22,6 +22,8 @@ been tried only in Chromium.
 - **A bare year may be the last of five.** Two different periods that would overlap on that reading,
   such as "2021" and "2023", or "2019–2023" and "2024", are stamped "check first". Writing "1-year"
   in the period settles it.
+- **One place with no figure or no margin holds back "highest",** and "lowest", since it could be
+  anywhere. You can remove a row that you know is empty.
 
 ## Using it
 
@@ -57,7 +59,7 @@ point. These are only tested, for every rule below, so "Solid enough to print" i
 - **Which rows are used.** That means that a neighborhood's row has the areas that you ticked, and
   which places share a chart.
 - **What you see and copy.** That means the names and numbers in a sentence, the rounding, the
-  dimming, which cautions apply, the forms, the download, and all else that the page draws.
+  dimming, which cautions apply (apart from that on signs in Ranks), the forms, the download, and all else that the page draws.
 
 "Drawn" tests, below, try tables that are made up at random against a separate model.
 
@@ -71,6 +73,8 @@ point. These are only tested, for every rule below, so "Solid enough to print" i
   places in that chart, with the sheet's own figures. It's proved that a place is called the highest
   or the lowest only if it passes against every other place in the chart. That a clear winner does
   get those words, and that the sentence is about the place at the chart's end, are only tested.
+- It's proved that a chart's sentence that puts a negative change or percent change at either end
+  has the caution on signs, and that one with any caution isn't stamped solid.
 - It's proved that a range of ranks runs from just after the places that test higher to just before
   those that test lower, going by the sheet's own figures and level.
 - It's proved that a sentence's text for copying ends with any cautions that it was given.
@@ -292,8 +296,9 @@ range of ranks.
 - A chart's sentence is stamped as in Compare, and its cautions are copied with it. They cover a
   shaky or exact figure that it gives, and a change whose ends may not be comparable. "Highest" and
   "lowest" are also stamped "check first" if the place may overlap any other in the chart, or
-  wouldn't pass against one with a share's part and whole treated as independent. There's no caution
-  for a figure that the sentence doesn't give, or for a negative change.
+  wouldn't pass against one with a share's part and whole treated as independent. If the figure is a
+  negative change or percent change, they get Compare's caution on signs, as do "higher" and
+  "lower". There's no caution for a figure that the sentence doesn't give.
 - A row or a column can't be removed while a neighborhood, a formula, a sum or a kept sentence uses
   it. A sum fixes its parts' periods and units, as a formula does.
 - A form won't save if another tab has changed the column or the neighborhood that it's about.

@@ -115,6 +115,7 @@ pub fn cautions_against_all(
   verdict: Verdict,
 ) -> List<Text> {
   var cautions = [about_estimate(leader)].filter_map(it => it)
+  if is_a_fall(leader) { cautions.push(sign_caution) }
   for other in others {
     cautions.push(about_places(leader.place, other) else continue)
     break
@@ -175,6 +176,10 @@ fn as_independent(sheet: Sheet, place: Place, column_id: Size) -> Figure {
 
 pub const sign_caution = "Changes are compared with their signs, so −2 counts as more than −10."
 
+fn is_a_fall(cell: Cell) -> Bool {
+  cell.column.is_change() and cell.reading.figure.value() is some(change) and change < 0.0
+}
+
 fn about_figure(cell: Cell) -> Text? {
   if about_estimate(cell) is some(caution) { return caution }
 
@@ -182,7 +187,7 @@ fn about_figure(cell: Cell) -> Text? {
   match cell.reading.figure {
     :missing(gap) => "{label} has no figure. {amounts.gap_reason(gap)}"
     :no_margin(_) => "{label} has no margin of error, so there’s no telling how far off it is."
-    :known(estimate) if cell.column.is_change() and estimate.value < 0.0 => sign_caution
+    :known(_) if is_a_fall(cell) => sign_caution
     :known(_) => none
   }
 }
