@@ -1,6 +1,9 @@
+// Tables whose first two columns might each name the places.
 import test_tabs { BrowserTab, css, open_tab }
 import ../steps { problem, sentence }
+import ./heading
 import ./layout { read_layout }
+import ./naming { candidates_in }
 import ./pasted { Pasted }
 
 const question = "Choose which column names the places."

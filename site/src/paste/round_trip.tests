@@ -1,7 +1,9 @@
+// The page's own download, pasted back.
 import csv
 import test_tabs { BrowserTab, css, open_tab }
 import ../rules/place { places_in }
 import ../rules/fixtures { small_sheet }
+import ../rules/refusal { Refusal }
 import ../rules/sheet { Sheet }
 import ../rules/spreadsheet { as_csv }
 import ../steps { paste_table, row, save_neighborhood, start_combining }
