@@ -27,13 +27,7 @@ fn key_for(name: Str) -> Text {
   "/{parts.reversed().join("/")}/"
 }
 
-pub fn Area.is_everything(self) -> Bool { not @key.starts_with("/") }
-
-// What begins the scope of every area that this one covers. Two totals share theirs, so unlike the
-// key, it doesn't say which row an area is.
-pub fn Area.scope(self) -> Str {
-  if @is_everything() { "" } else { @key }
-}
+pub fn Area.is_everything(self) -> Bool { @key.is_empty() or @key[0] != '/' }
 
 // "Tract 7" for "Tract 7; Lake County; Ohio". The Bureau's semicolons always lead outward, but a
 // comma may be part of the name, as in "Cleveland, OH Metro Area".
@@ -43,8 +37,10 @@ pub fn Area.short_name(self) -> Str {
   if names.says_only_where(rest, own) { own.trim() } else { first }
 }
 
-// An area covers itself too.
-pub fn Area.covers(self, other: Area) -> Bool { other.scope().starts_with(@scope()) }
+// An area covers itself too, and two totals cover each other, so that they can't be added.
+pub fn Area.covers(self, other: Area) -> Bool { @is_everything() or @encloses(other) }
+
+fn Area.encloses(self, other: Area) -> Bool { other.key.starts_with(@key) }
 
 pub fn Area.overlaps(self, other: Area) -> Bool { @covers(other) or other.covers(self) }
 
@@ -65,10 +61,25 @@ pub fn Members.covering(picked: [Area]) -> Members {
 
   claim every member in result.areas { picked.has(member) }
 
-  // A wider area has a shorter scope, so it comes before any that it covers.
+  if picked.first_where(it => it.is_everything()) is some(total) {
+    return Members { areas: [total] }
+  }
+
+  // A wider area has a shorter key, so it comes before any that it covers. This tries every pair,
+  // so it doesn't ask again whether one is a total.
   var areas = List<Area>()
-  for area in picked.sorted_by(area => area.scope().size) {
-    if not areas.any(kept => kept.covers(area)) { areas.push(area) }
+  ordered = picked.sorted_by(area => area.key.size)
+  for at, area in ordered {
+    invariant every kept in areas {
+      picked.has(kept)
+        and every later in at..ordered.size { kept.key.size <= ordered[later].key.size }
+    }
+
+    invariant every later in 0..areas.size {
+      every earlier in 0..later { not areas[earlier].overlaps(areas[later]) }
+    }
+
+    if not areas.any(kept => kept.encloses(area)) { areas.push(area) }
   }
 
   Members { areas }

@@ -37,9 +37,9 @@ pub fn tiers_of(areas: [Area]) -> List<Tier> {
     wider.add(:known(:state))
   }
 
-  around = scopes_with_rows_inside(areas)
+  around = keys_with_rows_inside(areas)
   for at, area in areas {
-    if around.has(area.scope()) { wider.add(sorts[at]) }
+    if around.has(area.key) { wider.add(sorts[at]) }
   }
 
   sorts.map(sort => if wider.has(sort) { Tier.wider(sort) } else { Tier.area })
@@ -52,15 +52,15 @@ fn sort_of(name: [Part]) -> Sort {
   if kind == :state and name.size > 1 { :unknown(name.size) } else { :known(kind) }
 }
 
-fn scopes_with_rows_inside(areas: [Area]) -> Set<Text> {
-  scopes = areas.map(area => Text(area.scope())).sorted()
+fn keys_with_rows_inside(areas: [Area]) -> Set<Text> {
+  keys = areas.map(area => area.key).sorted()
   var around = Set<Text>()
-  for at, scope in scopes {
-    // Once the scopes are sorted, the ones inside an area come straight after its own.
-    if scopes.get(at + 1) is some(next) and next.starts_with(scope) { around.add(scope) }
+  for at, key in keys {
+    // Once the keys are sorted, the ones inside an area come straight after its own.
+    if keys.get(at + 1) is some(next) and next.starts_with(key) { around.add(key) }
 
-    // The scope of "Lake" doesn't begin that of "Tract 7; Lake; Ohio".
-    for part in scope.cut_last('/').0.cut_last('/').0.split('/') { around.add("/{part}/") }
+    // The key of "Lake" doesn't begin that of "Tract 7; Lake; Ohio".
+    for part in key.cut_last('/').0.cut_last('/').0.split('/') { around.add("/{part}/") }
   }
 
   around
