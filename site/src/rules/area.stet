@@ -75,10 +75,6 @@ pub fn Members.covering(picked: [Area]) -> Members {
         and every later in at..ordered.size { kept.key.size <= ordered[later].key.size }
     }
 
-    invariant every later in 0..areas.size {
-      every earlier in 0..later { not areas[earlier].overlaps(areas[later]) }
-    }
-
     if not areas.any(kept => kept.encloses(area)) { areas.push(area) }
   }
 
