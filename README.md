@@ -59,7 +59,8 @@ point. These are only tested, for every rule below, so "Solid enough to print" i
 - **Which rows are used.** That means that a neighborhood's row has the areas that you ticked, and
   which places share a chart.
 - **What you see and copy.** That means the names and numbers in a sentence, the rounding, the
-  dimming, which cautions apply (apart from that on signs in Ranks), the forms, the download, and all else that the page draws.
+  dimming, which cautions apply (apart from that on signs in Ranks), the forms, the download, and
+  all else that the page draws.
 
 "Drawn" tests, below, try tables that are made up at random against a separate model.
 
@@ -73,8 +74,9 @@ point. These are only tested, for every rule below, so "Solid enough to print" i
   places in that chart, with the sheet's own figures. It's proved that a place is called the highest
   or the lowest only if it passes against every other place in the chart. That a clear winner does
   get those words, and that the sentence is about the place at the chart's end, are only tested.
-- It's proved that a chart's sentence that puts a negative change or percent change at either end
-  has the caution on signs, and that one with any caution isn't stamped solid.
+- It's proved that a chart's sentence has the caution on signs if it calls a negative change or
+  percent change the highest, lowest, higher or lower, and that one with any caution isn't ruled
+  solid. Which columns count as changes is only tested.
 - It's proved that a range of ranks runs from just after the places that test higher to just before
   those that test lower, going by the sheet's own figures and level.
 - It's proved that a sentence's text for copying ends with any cautions that it was given.
@@ -214,10 +216,12 @@ range of ranks.
 - A row's name leaves off the county and the state, unless another row would then have it too. Other
   words after a comma stay, as in "Cleveland, OH Metro Area". A paste can't add an area with a
   neighborhood's name.
-- A total is matched by its own name, as any place is, so "Total", "Citywide" and "Statewide" are
-  three rows. Such totals are ranked apart from the areas, and can't be added to any other row. A
-  passing sentence on two of them is stamped "check first". If an earlier version of the page put
-  one total's figures in another's row, a saved sheet still has them there, so paste those again.
+- A total for a whole table is matched by its own name, as any place is, so "Total", "Citywide" and
+  "Statewide" are three rows. Such totals are ranked apart from the areas, and can't be added to any
+  other row. A passing sentence on two of them is stamped "check first".
+- A saved sheet opens with its names, figures and neighborhoods as they were. So a table has to be
+  pasted again if an earlier version of the page put one total's figures in another's row, named it
+  by the wrong column, or took a download's neighborhoods for areas.
 - A name whose first word is All, Entire or Whole, or that's just "Sum", is treated as "Eastside
   total" is, whatever its capitals. It's ranked apart from the areas, and added to any row, even
   another total, only if you vouch. A passing sentence on it and another total is stamped "check

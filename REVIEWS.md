@@ -1,5 +1,8 @@
 # Reviews
 
+Each review says what was seen at its own commit. Since then, bugs 1, 2 and 3 of the first and bug 1
+of the second have been mended, and the owner has decided that one gap does withhold "highest".
+
 ## 2027-01-08, at d5b4e9b
 
 I read the code, pasted about fifty tables into the page, and tried Undo, a replaced sheet, a second
