@@ -1,5 +1,6 @@
 // Tables whose first two columns might each name the places.
 import test_tabs { BrowserTab, css, open_tab }
+import ../rules/refusal { Refusal }
 import ../steps { problem, sentence }
 import ./heading
 import ./layout { read_layout }
@@ -87,6 +88,41 @@ test "other tables are named with no question" {
     ("GEO_ID,NAME", "610U800US39ZZZ,Districts not defined", "Districts not defined"),
   )
   expect Pasted.read("{headings},Poor\n{cells},1").areas.map(it => it.name) == [name]
+}
+
+test "numbers under ZIP or Year aren't figures, but those under Ward are" with test_tabs {
+  (second, summary) = each(
+    ("ZIP", "Found 2 places and 1 column. Not used: ZIP."),
+    ("Year", "Found 2 places and 1 column. Not used: Year."),
+    ("Ward", "Found 2 places and 2 columns."),
+  )
+  tab = open_tab("/")
+  tab.paste("Paste data", residents("Area,{second}", "Ash,1", "Birch,2"))
+  expect tab.texts(css(".summary")) == [summary]
+  if second == "Ward" {
+    expect tab.value("Unit of column 1") == "count"
+    expect tab.texts(css(".measures small"))[0] == "2 with no margin."
+  }
+}
+
+test "beside words, a tract's number is asked about, a ward's is used, and a year is skipped" {
+  expect Pasted.read(residents("Tract,Member", "1,Jones", "2,Diaz")) fails Refusal {
+    reason: question,
+  }
+
+  wards = Pasted.read(residents("Ward,Member", "1,Jones", "2,Diaz"))
+  years = Pasted.read(residents("Year,Member", "2023,Jones", "2023,Diaz"))
+  expect wards.areas.map(it => it.name) == ["1", "2"]
+  expect years.areas.map(it => it.name) == ["Jones", "Diaz"]
+}
+
+test "a column with no heading, or with no names, can still be told apart" with test_tabs {
+  tab = open_tab("/")
+  tab.paste("Paste data", seats.replace("County seat", ""))
+  county = "County, such as “Lake County”"
+  expect_to_be_asked(tab, [county, "Column 2, such as “Painesville”"])
+  tab.type("Table", residents("County,Name", "Lake County,", "Geauga County,"))
+  expect_to_be_asked(tab, [county, "Name, which is blank"])
 }
 
 // What a table may begin with. Some of these say whose figures a row has, and the rest don't.

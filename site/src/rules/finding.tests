@@ -56,6 +56,17 @@ test "a comparison that passes isn't called solid while there's a doubt" {
   expect finding.ruling == :with_care and finding.cautions is [only] and only.contains(doubt)
 }
 
+test "a figure gets only its first caution, so a shaky fall has none on signs" {
+  var sheet = Pasted.read(
+    "Area,Renters 2014-2018,Renters 2019-2023\nAsh,900 ±20,1400 ±20\nBirch,900 ±20,500 ±20\nCedar,900 ±20,20 ±20"
+  ).added_to(Sheet {})
+  sheet.add_column("Rise", Formula { step: :change, first: 0, second: 1 })
+  expect compare(("Ash", "Rise"), ("Birch", "Rise"), sheet).cautions
+    == ["Changes are compared with their signs, so −2 counts as more than −10."]
+  expect compare(("Ash", "Rise"), ("Cedar", "Rise"), sheet).cautions
+    == ["Cedar (Rise, 2014–2018 to 2019–2023) is shaky, so don’t lean on its exact number."]
+}
+
 test "overlapping periods and exact counts are pointed out" {
   sheet =
     Pasted.read("Area,Homes 2017-2021,Homes 2019-2023\nAsh,100 ±5,200 ±*****").added_to(Sheet {})

@@ -114,8 +114,8 @@ test "a fall that's called the highest or the lowest is checked first, and a ris
 }
 
 test "a shaky fall has both cautions" {
-  expect line_on_renters([800, 500, 20], :change, :lowest).ends_with(
-    "is shaky, so don’t lean on its exact number. Changes are compared with their signs, so −2 counts as more than −10.]"
+  expect line_on_renters([each(800, 1400), 500, 20], :change, :lowest).ends_with(
+    "Cedar (about −880, ±28) was the lowest of the 3 areas{source} [Check first: Cedar (Change in renters, 2014–2018 to 2019–2023) is shaky, so don’t lean on its exact number. Changes are compared with their signs, so −2 counts as more than −10.]"
   )
 }
 

@@ -258,3 +258,41 @@ test "nor is it added unasked to another total, or called higher with no caution
     expect leads_in(sheet) is [only] and only.contains("[Check first:")
   }
 }
+
+fn ash_birch_and(total: Str) -> Text {
+  "Area,Residents 2023,MOE\nAsh,1000,50\nBirch,2000,60\n{total},3000,70"
+}
+
+test "some totals leave the areas out of a neighborhood, and others refuse it" with test_tabs {
+  set_time_limit(120s)
+  (total, leaves_them_out) =
+    each(("Total", true), ("United States", true), ("Overall", false), ("Nationwide", false))
+  tab = open_tab("/")
+  paste_table(tab, ash_birch_and(total))
+  for name in [total, "Ash"] { tab.click(cell(name, 1)) }
+  expect sentence(tab).contains("was higher than") and stamp(tab) == "Passes, but check first"
+  expect tab.texts(css(".cautions li"))
+    == ["{total} and Ash overlap, but the test treats them as independent."]
+
+  start_combining(tab, ["Ash", "Birch", total])
+  alerts = tab.texts(css(".alert"))
+  save_neighborhood(tab, "Region")
+  if leaves_them_out {
+    expect alerts == ["Inside another of these areas, and so left out: Ash, Birch."]
+    expect problem(tab) == "A neighborhood needs two or more separate areas."
+  } else {
+    expect alerts == ["Ash and {total} may overlap, and their names don’t say."]
+    expect problem(tab)
+      == "Going by their names, “{total}” may include “Ash”. Take one out, or paste them with names that tell them apart."
+  }
+}
+
+test "the whole table's totals have one chart, and other totals another" {
+  text = "{ash_birch_and("Total")}\nOverall,5000,70\nEastside total,900,20\nAll districts,4000,70"
+  (start, source) = ("In 2023, the number of residents in", "according to census survey estimates.")
+  expect leads_in(Pasted.read(text).added_to(Sheet {})) == [
+    "{start} Birch (about 2,000, ±60) was the higher of the 2 areas, {source}",
+    "{start} Overall (about 5,000, ±70) was the higher of the 2 wider areas, {source} [Check first: Overall and Total overlap, but the test treats them as independent.]",
+    "{start} All districts (about 4,000, ±70) was the higher of the 2 wider areas, {source} [Check first: These are different kinds of area. If they overlap, they aren’t independent.]",
+  ]
+}
