@@ -2,18 +2,14 @@
 import json { Json }
 import unicode
 import ./codes
-import ./names
+import ./names { Name }
+import ./total
 
 // The key is the name's parts from the widest inward, as in "/ohio/lake county/tract 7/". So two
-// spellings of an area have one key, and its key begins the key of every area inside it. A total
-// for a whole table could be any area's, so its key is just its name, as in "citywide".
+// spellings of an area have one key, and its key begins the key of every area inside it. Some
+// totals have keys of their own, which total.stet gives.
 pub data Area { name: Text, key: Text }
 pub Area is Json
-
-const names_for_everything: List<Text> = [
-  "total", "totals", "grand total", "city total", "county total", "all", "citywide", "countywide",
-  "statewide",
-]
 
 pub fn Area.new(name: Str) -> Area { Area { name: unicode.trim(name), key: key_for(name) } }
 
@@ -22,12 +18,11 @@ fn key_for(name: Str) -> Text {
 
   // A "/" inside a part would read as nesting. No ";" is left, so that can stand for it.
   parts = plain.replace("/", ";").split(',').list().map(part => part.words().list().join(" "))
-  if parts is [only] and names_for_everything.has(only) { return only }
-  if parts == ["united states"] { return "/" }
+  if parts is [only] and total.covering_key(only) is some(key) { return key }
   "/{parts.reversed().join("/")}/"
 }
 
-pub fn Area.is_everything(self) -> Bool { @key.is_empty() or @key[0] != '/' }
+pub fn Area.is_a_plain_total(self) -> Bool { total.is_plain_key(@key) }
 
 // "Tract 7" for "Tract 7; Lake County; Ohio". The Bureau's semicolons always lead outward, but a
 // comma may be part of the name, as in "Cleveland, OH Metro Area".
@@ -37,8 +32,8 @@ pub fn Area.short_name(self) -> Str {
   if names.says_only_where(rest, own) { own.trim() } else { first }
 }
 
-// An area covers itself too, and two totals cover each other, so that they can't be added.
-pub fn Area.covers(self, other: Area) -> Bool { @is_everything() or @encloses(other) }
+// An area covers itself too, and two plain totals cover each other, so that they can't be added.
+pub fn Area.covers(self, other: Area) -> Bool { @is_a_plain_total() or @encloses(other) }
 
 fn Area.encloses(self, other: Area) -> Bool { other.key.starts_with(@key) }
 
@@ -61,8 +56,8 @@ pub fn Members.covering(picked: [Area]) -> Members {
 
   claim every member in result.areas { picked.has(member) }
 
-  if picked.first_where(it => it.is_everything()) is some(total) {
-    return Members { areas: [total] }
+  if picked.first_where(it => it.is_a_plain_total()) is some(whole) {
+    return Members { areas: [whole] }
   }
 
   // A wider area has a shorter key, so it comes before any that it covers. This tries every pair,
@@ -88,7 +83,7 @@ pub proof fn nobody_is_counted_twice(members: Members, block: Area, first: Size,
 }
 
 pub spec fn have_separate_names(areas: [Area]) -> Bool {
-  names.are_apart(areas.map(area => names.parts_of(area.name)))
+  names.are_apart(areas.map(area => Name(area.name)))
     and codes.are_apart(areas.map(area => codes.code_of(area.name)))
 }
 
@@ -98,19 +93,19 @@ pub fn overlapping_pair(areas: [Area]) -> (Area, Area)? {
 
   if areas.size < 2 { return none }
 
-  by_words = names.find_overlap(areas.map(area => names.parts_of(area.name)))
+  by_words = names.find_overlap(areas.map(area => Name(area.name)))
   (wide, narrow) = by_words else try codes.find_overlap(areas.map(area => codes.code_of(area.name)))
   (areas[wide], areas[narrow])
 }
 
 // Two areas whose names don't show that they're separate, which the reporter has to vouch for.
 pub fn doubtful_pair(areas: [Area]) -> (Area, Area)? {
-  by_words = names.find_doubt(areas.map(area => names.parts_of(area.name)))
+  by_words = names.find_doubt(areas.map(area => Name(area.name)))
   (one, other) = by_words else try codes.find_doubt(areas.map(area => codes.code_of(area.name)))
   (areas[one], areas[other])
 }
 
 // Whether some are of kinds that may well overlap, such as a city and a county.
 pub fn may_cross(areas: [Area]) -> Bool {
-  names.find_crossing(areas.map(area => names.parts_of(area.name))) is not none
+  names.find_crossing(areas.map(area => Name(area.name))) is not none
 }

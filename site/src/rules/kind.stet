@@ -1,7 +1,6 @@
 // The kinds of area that a name can show, and which of them nest.
 import ./states
 
-// "Eastside total" is a subtotal, and "All districts" is a whole.
 pub type Kind =
   | state
   | county
@@ -15,8 +14,6 @@ pub type Kind =
   | senate_district
   | house_district
   | school_district
-  | subtotal
-  | whole
 
 // `words` are in lower case.
 pub fn Kind.of(words: [Text]) -> Kind? {
@@ -42,7 +39,7 @@ pub fn Kind.nests(self) -> Bool { self is :state | :county | :tract | :block_gro
 // Tracts nest in counties, but a city, a ZIP code or a district can cut across both.
 pub fn Kind.holds(self, inner: Kind) -> Bool {
   match self {
-    :state => inner is not :state | :zip_code | :whole
+    :state => inner is not :state | :zip_code
     :county => inner is :tract | :block_group | :block
     :tract => inner is :block_group | :block
     :block_group => inner == :block

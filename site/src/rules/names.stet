@@ -4,25 +4,30 @@ import text_search
 import unicode
 import ./kind { Kind }
 import ./states
+import ./total { Total }
 
 // One area in a name, such as the "lake county" in "Tract 7; Lake County; Ohio".
 pub data Part { text: Text, kind: Kind? }
 
-// The area itself comes first, and then those around it. The whole table's row has no parts.
-pub fn parts_of(name: Str) -> List<Part> {
-  plain = with_commas(name)
+// Its own part comes first, and then the areas around it. A total's own part has no kind.
+pub type Name { pub readonly total: Total?, pub readonly parts: List<Part> }
+  claim @total == :whole_table or not @parts.is_empty()
+
+pub fn Name.new(written: Str) -> Name {
+  plain = with_commas(written)
   var parts = read_parts(plain)
-  own = parts.first() else return []
-  words = plain.replace(",", " ").words().list().map(plain_word)
+  sort = Total.of(plain.replace(",", " ").words().list().map(plain_word), parts.first())
+  if sort is not none and edit parts.first() is some(own) { own.kind = none }
 
-  // "Entire city" isn't one more city, but "Lake County total" is still that county.
-  if words is ["all" | "entire" | "whole", ..] or own.text == "sum" {
-    parts[0].kind = :whole
-  } else if own.kind is none and words.any(word => total_words.has(word)) {
-    parts[0].kind = :subtotal
-  }
+  Name { total: sort, parts }
+}
 
-  parts
+pub fn Name.kind(self) -> Kind? { @parts.first()?.kind }
+
+// Whether it would lie wholly in some area of that kind.
+fn Name.fits_in(self, outer: Kind) -> Bool {
+  if @total is some(sort) { return sort.fits_in(outer) }
+  outer.holds(@kind() else return false)
 }
 
 // In lower case, with a comma for whatever sets its parts apart.
@@ -34,23 +39,11 @@ fn with_commas(name: Str) -> Text {
 
 fn read_parts(plain: Str) -> List<Part> { plain.split(',').list().filter_map(read_part) }
 
-const total_words: List<Text> = ["total", "totals", "subtotal", "overall", "combined"]
-
-const names_for_everything: List<Text> = [
-  "", "citywide", "countywide", "statewide", "nationwide", "united states", "us", "usa", "all",
-  "all areas", "all places", "all tracts", "all counties", "all wards", "all neighborhoods",
-  "all residents", "all people", "all households",
-]
-
-// "Grand total" is everything, but "Grand" is a county in Colorado.
-const kinds_of_total: List<Text> = ["grand", "city", "town", "county", "state", "population"]
-
 fn read_part(text: Str) -> Part? {
   words = text.words().list().map(plain_word).filter(it => not it.is_empty() and it != "census")
-  telling = words.filter(it => not total_words.has(it))
+  telling = words.filter(it => not total.is_a_word_for_total(it))
   joined = telling.join(" ")
-  if names_for_everything.has(joined) { return none }
-  if telling.size < words.size and kinds_of_total.has(joined) { return none }
+  if total.means_the_whole_table(joined, telling.size < words.size) { return none }
 
   Part { text: states.full_name(joined) else joined, kind: Kind.of(telling) }
 }
@@ -79,14 +72,16 @@ pub fn says_only_where(rest: Str, own: Str) -> Bool {
 
 // Whether `narrow` could be the area that `wide` names, or inside it. That's when it mentions that
 // area, and the two don't put it in different places.
-pub fn may_cover(wide: [Part], narrow: [Part]) -> Bool {
+pub fn may_cover(wide: Name, narrow: Name) -> Bool {
   claim if result {
-    wide.is_empty() or narrow.any(part => part.text == wide[0].text)
+    wide.total == :whole_table or narrow.parts.any(part => part.text == wide.parts[0].text)
   }
 
-  if wide.is_empty() { return true }
-  for at, part in narrow {
-    if part.text == wide[0].text and not contradict(wide[1..], narrow[at + 1..]) { return true }
+  if wide.total == :whole_table { return true }
+  for at, part in narrow.parts {
+    if part.text == wide.parts[0].text and not contradict(wide.parts[1..], narrow.parts[at + 1..]) {
+      return true
+    }
   }
 
   false
@@ -100,7 +95,7 @@ fn contradict(a: [Part], b: [Part]) -> Bool {
 // "Washington" may be no state, so it's taken to be the same kind of area as a bare "Lake".
 fn are_rivals(a: Part, b: Part) -> Bool { (a.kind else Kind.state) == (b.kind else Kind.state) }
 
-pub spec fn are_apart(names: [List<Part>]) -> Bool {
+pub spec fn are_apart(names: [Name]) -> Bool {
   every wide in 0..names.size {
     every narrow in 0..names.size { wide == narrow or not may_cover(names[wide], names[narrow]) }
   }
@@ -108,12 +103,12 @@ pub spec fn are_apart(names: [List<Part>]) -> Bool {
 
 // The positions of a name and of one that it may cover. A neighborhood can have thousands of areas,
 // so each is only tried against those that it mentions.
-pub fn find_overlap(names: [List<Part>]) -> (Size, Size)? {
+pub fn find_overlap(names: [Name]) -> (Size, Size)? {
   claim (result is none) == are_apart(names)
   claim if result is some((wide, narrow)) { wide < names.size and narrow < names.size }
 
   if names.size < 2 { return none }
-  if names.find_where(it => it.is_empty()) is some(whole) {
+  if names.find_where(it => it.total == :whole_table) is some(whole) {
     return (whole, if whole == 0 { 1 } else { 0 })
   }
 
@@ -123,9 +118,9 @@ pub fn find_overlap(names: [List<Part>]) -> (Size, Size)? {
       every wide in 0..names.size { wide == done or not may_cover(names[wide], names[done]) }
     }
 
-    for at, part in name {
+    for at, part in name.parts {
       invariant every wide in 0..names.size {
-        if wide != narrow and name[..at].any(it => it.text == names[wide][0].text) {
+        if wide != narrow and name.parts[..at].any(it => it.text == names[wide].parts[0].text) {
           not may_cover(names[wide], name)
         }
       }
@@ -140,64 +135,58 @@ pub fn find_overlap(names: [List<Part>]) -> (Size, Size)? {
   none
 }
 
-fn positions_by_first_part(names: [List<Part>]) -> Map<Text, List<Size>> {
+fn positions_by_first_part(names: [Name]) -> Map<Text, List<Size>> {
   claim every at, name in names {
-    name.is_empty() or (result.get(name[0].text) is some(found) and found.has(at))
+    name.parts.is_empty() or (result.get(name.parts[0].text) is some(found) and found.has(at))
   }
 
   claim every _, found in result { found.all(at => at < names.size) }
 
   var positions = Map<Text, List<Size>>()
   for at, name in names {
-    if name.first() is some(first) { positions.get_or_insert(first.text, []).push(at) }
+    if name.parts.first() is some(first) { positions.get_or_insert(first.text, []).push(at) }
   }
 
   positions
 }
 
 // The positions of two names that show no overlap, but leave one likely enough to ask about.
-pub fn find_doubt(names: [List<Part>]) -> (Size, Size)? {
+pub fn find_doubt(names: [Name]) -> (Size, Size)? {
   find_crossing(names) else find_unlike(names) else find_joined(names)
 }
 
 // The same, for names that say what kinds of area they are.
-pub fn find_crossing(names: [List<Part>]) -> (Size, Size)? {
+pub fn find_crossing(names: [Name]) -> (Size, Size)? {
   for kind in Kind.all {
-    one = names.find_where(it => it.first()?.kind == kind) else continue
+    one = names.find_where(it => it.kind() == kind) else continue
     if names.find_where(it => may_meet(kind, it)) is some(other) { return (one, other) }
   }
 
-  find_two_wholes(names) else find_namesakes(names)
-}
-
-// Two areas of one kind are separate, but "All districts" and "Entire city" may be the same people.
-fn find_two_wholes(names: [List<Part>]) -> (Size, Size)? {
-  one = try names.find_where(it => it.first()?.kind == Kind.whole)
-  other = try names.find_last_where(it => it.first()?.kind == Kind.whole)
-  if one == other { none } else { (one, other) }
+  total.find_crossing(names.map(it => it.total)) else find_namesakes(names)
 }
 
 // A tract is clear of a county if it names a county of its own. A city never is.
-fn may_meet(kind: Kind, name: [Part]) -> Bool {
-  own = name.first()?.kind else return false
-  if own == kind or own.holds(kind) { return false }
-  not (kind.holds(own) and name.any(part => part.kind == kind))
+fn may_meet(kind: Kind, name: Name) -> Bool {
+  is_in_question = match name.total {
+    some(sort) => sort.can_be_vouched_for()
+    none => name.kind() is some(own) and own != kind and not own.holds(kind)
+  }
+
+  is_in_question and not (name.fits_in(kind) and name.parts.any(part => part.kind == kind))
 }
 
 // "Lake" may be short for the "Lake County" in another name.
-fn find_namesakes(names: [List<Part>]) -> (Size, Size)? {
+fn find_namesakes(names: [Name]) -> (Size, Size)? {
   var by_short_form = Map<Text, Size>()
   for at, name in names {
-    for part in name.filter(it => it.kind is :county | :township | :municipality) {
+    for part in name.parts.filter(it => it.kind is :county | :township | :municipality) {
       by_short_form[part.text.cut_last(' ').0] = at
     }
   }
 
   for at, name in names {
-    first = name.first() else continue
-    if first.kind is none and by_short_form.get(first.text) is some(other) and other != at {
-      return (at, other)
-    }
+    if name.total is not none or name.kind() is not none { continue }
+    if by_short_form.get(name.parts[0].text) is some(other) and other != at { return (at, other) }
   }
 
   none
@@ -205,14 +194,14 @@ fn find_namesakes(names: [List<Part>]) -> (Size, Size)? {
 
 // Two names that differ only show that their areas are separate if they're written the same way.
 // "Cleveland" differs from "Cuyahoga County", and "Lake County, Ill." from "Lake County, Illinois".
-fn find_unlike(names: [List<Part>]) -> (Size, Size)? {
-  var forms = Map<List<Kind?>, Size>()
+fn find_unlike(names: [Name]) -> (Size, Size)? {
+  var forms = Map<(Total?, List<Kind?>), Size>()
   for at, name in names {
-    form = name.map(it => it.kind)
+    form = (name.total, kinds_in(name.parts))
     if forms.has(form) { continue }
 
-    for seen, other in forms {
-      if not lies_in(form, seen) and not lies_in(seen, form) { return (other, at) }
+    for _, other in forms {
+      if not lies_in(name, names[other]) and not lies_in(names[other], name) { return (other, at) }
     }
 
     forms[form] = at
@@ -221,14 +210,16 @@ fn find_unlike(names: [List<Part>]) -> (Size, Size)? {
   none
 }
 
-// Whether a name of the `inner` form says which area of the `outer` form it's in.
-fn lies_in(inner: [Kind?], outer: [Kind?]) -> Bool {
-  ([some(narrow), ..], [some(wide), ..]) = (inner, outer) else return false
-  wide.holds(narrow) and inner.size > outer.size and inner[inner.size - outer.size..] == outer
+// Whether `inner` says which area it's in, among those whose names are written as `outer` is.
+fn lies_in(inner: Name, outer: Name) -> Bool {
+  inner.fits_in(outer.kind() else return false)
+    and kinds_in(inner.parts[1..]).ends_with(kinds_in(outer.parts))
 }
 
+fn kinds_in(parts: [Part]) -> List<Kind?> { parts.map(it => it.kind) }
+
 // "Downtown/Midtown" may hold "Midtown", or share it with "Midtown & Harbor".
-fn find_joined(names: [List<Part>]) -> (Size, Size)? {
+fn find_joined(names: [Name]) -> (Size, Size)? {
   var joined_in = Map<Text, Size>()
   for at, name in names {
     pieces = pieces_of(name)
@@ -245,7 +236,7 @@ fn find_joined(names: [List<Part>]) -> (Size, Size)? {
   none
 }
 
-fn pieces_of(name: [Part]) -> List<Text> {
-  own = name.first() else return []
+fn pieces_of(name: Name) -> List<Text> {
+  own = name.parts.first() else return []
   own.text.replace("&", "/").replace(" and ", "/").split('/').list().map(it => Text(it.trim()))
 }

@@ -1,4 +1,4 @@
-fn overlap(a: Str, b: Str) -> Bool { find_overlap([parts_of(a), parts_of(b)]) is not none }
+fn overlap(a: Str, b: Str) -> Bool { find_overlap([Name(a), Name(b)]) is not none }
 
 const tract = "Census Tract 1; Lake County; Ohio"
 
@@ -65,7 +65,7 @@ test "names that differ where they both say something don't overlap" {
   expect not overlap("Downtown (north)", "Downtown (south)")
 }
 
-fn are_in_doubt(a: Str, b: Str) -> Bool { find_doubt([parts_of(a), parts_of(b)]) is not none }
+fn are_in_doubt(a: Str, b: Str) -> Bool { find_doubt([Name(a), Name(b)]) is not none }
 
 test "areas that may cross or nest, where the names don't say, are in doubt" {
   (a, b) = each(

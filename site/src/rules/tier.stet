@@ -1,15 +1,16 @@
 // Which places are ranked against each other.
 import ./area { Area }
 import ./kind { Kind }
-import ./names { Part, parts_of }
+import ./names { Name }
+import ./total { Total }
 
-// A place is ranked only within its tier. Areas share one, apart from those of a sort that has
-// other rows inside it. So a county is ranked with the counties, whether or not its own tracts are
-// there.
+// A place is ranked only within its tier. Areas share one, apart from totals and those of a sort
+// that has other rows inside it. So a county is ranked with the counties, whether or not its own
+// tracts are there.
 pub type Tier = neighborhood | area | wider(Sort)
 
 // Where a name doesn't give its kind, the number of its parts tells a state from a county.
-pub type Sort = known(Kind) | unknown(parts: Size)
+pub type Sort = known(Kind) | unknown(parts: Size) | total(Total)
 
 pub fn Tier.noun(self) -> Str {
   match self {
@@ -20,12 +21,11 @@ pub fn Tier.noun(self) -> Str {
 }
 
 pub fn tiers_of(areas: [Area]) -> List<Tier> {
-  read_names = areas.map(area => parts_of(area.name))
+  read_names = areas.map(area => Name(area.name))
   sorts = read_names.map(name => sort_of(name))
   present = Set.of(sorts)
 
-  // A total has no parts to its name.
-  var wider = Set.of([Sort.unknown(0), Sort.known(:subtotal)])
+  var wider = Set.of(Total.all.map(it => Sort.total(it)))
   for outer in Kind.all {
     if Kind.all.any(inner => inner.nests() and outer.holds(inner) and present.has(:known(inner))) {
       wider.add(:known(outer))
@@ -33,7 +33,7 @@ pub fn tiers_of(areas: [Area]) -> List<Tier> {
   }
 
   // "New York" is a state beside "Elm city, Ohio", but may be a city beside "Oklahoma City".
-  if read_names.any(name => name.size > 1 and name.last()?.kind == Kind.state) {
+  if read_names.any(name => name.parts.size > 1 and name.parts.last()?.kind == Kind.state) {
     wider.add(:known(:state))
   }
 
@@ -45,11 +45,12 @@ pub fn tiers_of(areas: [Area]) -> List<Tier> {
   sorts.map(sort => if wider.has(sort) { Tier.wider(sort) } else { Tier.area })
 }
 
-// "Washington, DC" isn't a state, and "All districts" is ranked with "Eastside total".
-fn sort_of(name: [Part]) -> Sort {
-  kind = name.first()?.kind else return :unknown(name.size)
-  if kind == :whole { return :known(:subtotal) }
-  if kind == :state and name.size > 1 { :unknown(name.size) } else { :known(kind) }
+fn sort_of(name: Name) -> Sort {
+  if name.total is some(sort) { return :total(sort.ranked_as()) }
+
+  // "Washington, DC" isn't a state.
+  kind = name.kind() else return :unknown(name.parts.size)
+  if kind == :state and name.parts.size > 1 { :unknown(name.parts.size) } else { :known(kind) }
 }
 
 fn keys_with_rows_inside(areas: [Area]) -> Set<Text> {

@@ -23,7 +23,7 @@ pub view CombineDialog(picked: List<Area>, replacing: Size? = none, old_name: St
   live repeated = @areas.filter(area => picked.count(other => other.key == area.key) > 1)
 
   // Of two totals, there's no telling which is inside the other.
-  live nested = @areas.filter(area => not @members.areas.has(area) and not area.is_everything())
+  live nested = @areas.filter(area => not @members.areas.has(area) and not area.is_a_plain_total())
   live doubt = doubtful_pair(@members.areas)
   live found = desk.sheet.areas.filter(
     area => not @keys.has(area.key) and text_search.contains(area.name, @search)
