@@ -2,7 +2,6 @@
 import test_tabs { BrowserTab, css, open_tab }
 import ../rules/refusal { Refusal }
 import ../steps { problem, sentence }
-import ./heading
 import ./layout { read_layout }
 import ./naming { candidates_in }
 import ./pasted { Pasted }
@@ -158,7 +157,7 @@ table Further | heading: Str | cell: Str {
 fn one_row(first: First, second_heading: Str, further: Set<Further>) -> Text {
   var headings = "{first.heading},{second_heading},Poor", cells = "{first.cell},Mentor,500"
   for column in further {
-    if heading.reads_as(first.heading, column.heading) { continue }
+    if first.heading.lower_ascii() == column.heading.lower_ascii() { continue }
     headings.add(",{column.heading}")
     cells.add(",{column.cell}")
   }

@@ -3,17 +3,13 @@ import unicode
 import ../rules/codes { code_of }
 import ../rules/refusal { Refusal }
 import ./entry
-import ./heading
+import ./heading/areas {
+  NamePart, is_a_kind_of_area, is_for_names, name_parts_in, rules_out_figures,
+}
 import ./layout { Layout }
 
-// From the smallest area to the largest.
-const area_labels: List<Text> = ["Block group", "Tract", "Place", "City", "County", "State"]
-
-// `label` goes before a bare number or code, which wouldn't say what it is among the other parts.
-data Part { column: Size, label: Text }
-
 // Several columns, such as County and State, name a place together, from the smallest area outward.
-pub type Naming = one_column(Size) | together(List<Part>)
+pub type Naming = one_column(Size) | together(List<NamePart>)
 
 // A column that may name the places, and a name that it would give.
 pub data Candidate { heading: Text, example: Text? }
@@ -38,13 +34,7 @@ pub fn Naming.new(table: Layout, answer: Size?) -> Naming {
 }
 
 fn namings(table: Layout) -> List<Naming> {
-  var parts = List<Part>()
-  for label in area_labels {
-    for column, title in table.headings {
-      if heading.reads_as(title, label) { parts.push(Part { column, label }) }
-    }
-  }
-
+  parts = name_parts_in(table.headings)
   main = names_column(table)
   usual = naming_from(main, parts)
   if main != 1 or usual.reads(0) or not may_start_with_places(table) { return [usual] }
@@ -54,7 +44,7 @@ fn namings(table: Layout) -> List<Naming> {
   [naming_from(0, outward), usual]
 }
 
-fn naming_from(main: Size, parts: [Part]) -> Naming {
+fn naming_from(main: Size, parts: [NamePart]) -> Naming {
   if parts.size > 1 and parts.any(it => it.column == main) {
     :together(parts)
   } else {
@@ -63,10 +53,10 @@ fn naming_from(main: Size, parts: [Part]) -> Naming {
 }
 
 fn names_column(table: Layout) -> Size {
-  if table.headings.find_where(it => heading.is_for_names(it)) is some(at) { return at }
+  if table.headings.find_where(it => is_for_names(it)) is some(at) { return at }
   if entry.are_words(table.cells(1))
-      and heading.is_for_codes(table.headings[0])
-      and not heading.is_for_codes(table.headings[1]) {
+      and rules_out_figures(table.headings[0])
+      and not rules_out_figures(table.headings[1]) {
     1
   } else {
     0
@@ -74,7 +64,7 @@ fn names_column(table: Layout) -> Size {
 }
 
 fn may_start_with_places(table: Layout) -> Bool {
-  heading.is_a_kind_of_area(table.headings[0]) or table.cells(0).any(has_a_word)
+  is_a_kind_of_area(table.headings[0]) or table.cells(0).any(has_a_word)
 }
 
 // A code such as "0500000US39085" has none, and nor has a mark such as "N/A".
@@ -99,13 +89,14 @@ pub fn Naming.reads(self, column: Size) -> Bool {
 pub fn Naming.name_in(self, row: [Text]) -> Text {
   match self {
     :one_column(only) => row.get(only) else ""
-    :together(parts) => parts.filter_map(it => it.text_in(row)).join("; ")
+    :together(parts) => parts.filter_map(it => text_of(it, row)).join("; ")
   }
 }
 
-fn Part.text_in(self, row: [Text]) -> Text? {
-  cell = try row.get(@column)
+// A bare number or code wouldn't say what it is among the other parts.
+fn text_of(part: NamePart, row: [Text]) -> Text? {
+  cell = try row.get(part.column)
   if cell.is_empty() { return none }
   is_bare = entry.read_number(cell) is not none or code_of(cell) is not none
-  if is_bare { "{@label} {cell}" } else { cell }
+  if is_bare { "{part.label} {cell}" } else { cell }
 }

@@ -7,7 +7,13 @@ import ../rules/refusal { Refusal }
 import ../rules/sheet { Sheet, is_same_name }
 import ../rules/written { Mark, Written }
 import ./entry
-import ./heading { Doubt }
+import ./heading/areas { rules_out_figures }
+import ./heading/labels { label_of }
+import ./heading/margins { is_for_margins, mark_for_margins, stem_of_its_estimate, subject }
+import ./heading/titles { title_and_period }
+import ./heading/units { Doubt, doubt_about, guess_unit }
+import ./heading/variables { variable_for }
+import ./heading/words { stem }
 import ./layout { Layout, read_layout }
 import ./naming { Naming }
 
@@ -53,7 +59,7 @@ pub fn Pasted.new(take table: Layout, answer: Size?) -> Pasted {
     role_of(table, at)
   })
 
-  stems = table.headings.map(it => heading.stem(it))
+  stems = table.headings.map(it => stem(it))
   margins = match_margins(table.headings, roles, stems)
 
   var measures = List<Measure>(), unused = List<Text>()
@@ -77,9 +83,9 @@ type Role = names | estimates | margins | other
 
 fn role_of(table: Layout, at: Size) -> Role {
   (title, cells) = (table.headings[at], table.cells(at))
-  if heading.is_for_codes(title) { return :other }
+  if rules_out_figures(title) { return :other }
   if cells.any(cell => entry.has_its_margin(cell)) { return :estimates }
-  if heading.is_for_margins(title, table.headings) { return :margins }
+  if is_for_margins(title, table.headings) { return :margins }
   if cells.any(cell => cell.starts_with("±") or cell.starts_with("+/-")) { return :margins }
   if entry.are_words(cells) or cells.all(cell => cell.is_empty()) { :other } else { :estimates }
 }
@@ -112,11 +118,11 @@ fn about_repeats(count: Int) -> Text? {
 // comes before one by position.
 fn match_margins(headings: [Text], roles: [Role], stems: [Text]) -> Map<Size, Size> {
   positions = List.filled_by(roles.size, at => Size(at))
-  subjects = headings.map(it => heading.subject(it))
+  subjects = headings.map(it => subject(it))
   are_margins_first = roles.filter(it => it is :estimates | :margins) is [:margins, .., :estimates]
   var margins = Map<Size, Size>()
   for at in positions.filter(it => roles[it] == :margins) {
-    variable = heading.variable_for(headings[at])
+    variable = variable_for(headings[at])
 
     // A bare "MOE", or a heading that other margins have too, doesn't say whose it is.
     is_telling = stems[at] != ""
@@ -141,14 +147,14 @@ fn match_margins(headings: [Text], roles: [Role], stems: [Text]) -> Map<Size, Si
 fn follows_its_estimates(headings: [Text], roles: [Role], at: Size) -> Bool {
   if at == 0 or roles[at - 1] != :estimates or roles.get(at + 1) == :margins { return false }
 
-  (_, period) = heading.title_and_period(headings[at])
-  (_, before) = heading.title_and_period(headings[at - 1])
+  (_, period) = title_and_period(headings[at])
+  (_, before) = title_and_period(headings[at - 1])
   period.is_empty() or period == before or may_spell_out(period, before)
 }
 
 // "Poor MOE" isn't the margin of the "Renters" before it, if there's a column for the poor.
 fn names_another(subjects: [List<Text>], roles: [Role], at: Size) -> Bool {
-  shared = subjects.map(subject => subjects[at].count(word => subject.has(word)))
+  shared = subjects.map(other => subjects[at].count(word => other.has(word)))
   for other, role in roles {
     if role == :estimates and shared[other] > shared[at - 1] { return true }
   }
@@ -159,8 +165,8 @@ fn names_another(subjects: [List<Text>], roles: [Role], at: Size) -> Bool {
 // Where a Percent column's own Estimate is. A profile can have a label twice, so it's the nearest
 // before it if there is one. A heading that's only "Percent" goes with any.
 fn own_estimates(table: Layout, roles: [Role], stems: [Text], at: Size) -> Size? {
-  wanted = try heading.stem_of_its_estimate(table.headings[at])
-  is_unnamed = heading.subject(wanted).is_empty()
+  wanted = try stem_of_its_estimate(table.headings[at])
+  is_unnamed = subject(wanted).is_empty()
   List
     .filled_by(roles.size, it => Size(it))
     .filter(it => it != at and roles[it] == :estimates and (is_unnamed or stems[it] == wanted))
@@ -176,19 +182,18 @@ fn read_measure(table: Layout, at: Size, margins_at: Size?, counts_at: Size?) ->
     }
   }
 
-  (title, period) = heading.title_and_period(table.headings[at])
+  (title, period) = title_and_period(table.headings[at])
   mark: Mark = match margins_at {
-    some(other) => heading.mark_for_margins(table.headings[other], table.headings[at])
-    none if heading.is_for_margins(table.headings[at], []) =>
-      heading.mark_for_margins(table.headings[at], "")
+    some(other) => mark_for_margins(table.headings[other], table.headings[at])
+    none if is_for_margins(table.headings[at], []) => mark_for_margins(table.headings[at], "")
     none => :bare
   }
 
-  guess = heading.guess_unit(table.headings[at], estimates)
-  doubt = heading.doubt_about(guess, table.headings[at], estimates)
+  guess = guess_unit(table.headings[at], estimates)
+  doubt = doubt_about(guess, table.headings[at], estimates)
   Measure {
     title,
-    label: heading.label_of(table.headings[at]),
+    label: label_of(table.headings[at]),
     period,
     unit: if doubt is none { guess } else { none },
     doubt,
