@@ -2,8 +2,8 @@
 import test_tabs { BrowserTab, css, open_tab }
 import ../rules/refusal { Refusal }
 import ../steps { problem, sentence }
-import ./layout { read_layout }
-import ./naming { candidates_in }
+import ./draft { Draft }
+import ./naming { Question }
 import ./pasted { Pasted }
 
 const question = "Choose which column names the places."
@@ -175,13 +175,17 @@ test "a place in the first column is never passed over unasked" (further: Set<Fu
   if first.is_a_place { expect pasted.areas[0].name.contains(first.cell) }
 }
 
+fn answering(text: Str, chosen: Size) -> Pasted {
+  Draft(text, answered: Question { ..Draft(text).question, chosen }).pasted()
+}
+
 test "once she answers, a row has the name that she was shown, and the same figures" (
   further: Set<Further>,
 ) {
   first = each(First.all)
-  table = read_layout(one_row(first, each(second_headings), further))
-  for at, candidate in candidates_in(table) {
-    pasted = Pasted(table, at)
+  text = one_row(first, each(second_headings), further)
+  for at, candidate in Draft(text).question.candidates {
+    pasted = answering(text, at)
     expect pasted.areas[0].name == candidate.example
     expect pasted.areas[0].name.contains([first.cell, "Mentor"][at])
     expect not pasted.areas[0].name.contains(["Mentor", "{first.cell};"][at])
@@ -196,5 +200,5 @@ test "a chosen first column is joined by the areas around it, and by none inside
     ("ZIP,City,State", "44060,Mentor,Ohio", "44060"),
     ("Tract,Name", "101,Downtown", "101"),
   )
-  expect Pasted(read_layout("{headings},Poor\n{cells},1"), 0).areas[0].name == name
+  expect answering("{headings},Poor\n{cells},1", 0).areas[0].name == name
 }

@@ -1,7 +1,6 @@
 // Which of a table's columns name its places.
 import unicode
 import ../rules/codes { code_of }
-import ../rules/refusal { Refusal }
 import ./entry
 import ./heading/areas {
   NamePart, is_a_kind_of_area, is_for_names, name_parts_in, rules_out_figures,
@@ -14,23 +13,26 @@ pub type Naming = one_column(Size) | together(List<NamePart>)
 // A column that may name the places, and a name that it would give.
 pub data Candidate { heading: Text, example: Text? }
 
-// The reporter is asked which of the first two columns names the places, if either might.
-pub fn candidates_in(table: Layout) -> List<Candidate> {
-  ways = namings(table)
-  if ways.size == 1 { return [] }
-
-  List.filled_by(ways.size, at => Candidate {
-    heading: table.headings[at],
-    example: table.rows.map(row => ways[at].name_in(row)).first_where(it => it != ""),
-  })
-}
+// Which of the first two columns names the places. It has no candidates if there's nothing to ask,
+// and `chosen` is the position of the reporter's answer.
+pub data Question { candidates: List<Candidate> = [], chosen: Size? = none }
 
 pub const unanswered = "Choose which column names the places."
 
-// `answer` is the position of the candidate that she chose.
-pub fn Naming.new(table: Layout, answer: Size?) -> Naming {
+// What to ask about a table, and its naming, which is none for as long as she has to choose. Her
+// answer to an earlier question stands if that had the same headings.
+pub fn find_naming(table: Layout, answered: Question = Question {}) -> (Question, Naming?) {
   ways = namings(table)
-  if ways is [only] { only } else { ways[answer else fail Refusal(unanswered)] }
+  if ways is [only] { return (Question {}, only) }
+
+  candidates = List.filled_by(ways.size, at => Candidate {
+    heading: table.headings[at],
+    example: table.rows.map(row => ways[at].name_in(row)).first_where(it => it != ""),
+  })
+
+  is_the_same = answered.candidates.map(it => it.heading) == candidates.map(it => it.heading)
+  chosen = if is_the_same { answered.chosen } else { none }
+  (Question { candidates, chosen }, chosen.map(at => ways[at]))
 }
 
 fn namings(table: Layout) -> List<Naming> {

@@ -15,7 +15,7 @@ import ./heading/units { Doubt, doubt_about, guess_unit }
 import ./heading/variables { variable_for }
 import ./heading/words { stem }
 import ./layout { Layout, read_layout }
-import ./naming { Naming }
+import ./naming { Naming, find_naming, unanswered }
 
 // One column of estimates. It has an entry for each of the table's areas, in order. It has no unit
 // if the table leaves a `doubt`, and can't join a sheet until the reporter has chosen one. She can
@@ -45,11 +45,14 @@ pub data Pasted {
   warnings: List<Text>,
 }
 
-pub fn Pasted.read(text: Str) -> Pasted { Pasted(read_layout(text), none) }
+// For a table that needs no question. The form reads its text as a Draft, which can ask one.
+pub fn Pasted.read(text: Str) -> Pasted {
+  table = read_layout(text)
+  (_, naming) = find_naming(table)
+  Pasted(table, naming else fail Refusal(unanswered))
+}
 
-// `answer` is the column that names the places, which only matters if the table has candidates.
-pub fn Pasted.new(take table: Layout, answer: Size?) -> Pasted {
-  naming = Naming(table, answer)
+pub fn Pasted.new(take table: Layout, naming: Naming) -> Pasted {
   rows = one_row_each(table, naming)
   warnings = table.warnings + [about_repeats(table.rows.size - rows.size)].filter_map(it => it)
   table.rows = rows

@@ -3,101 +3,43 @@ import uploads
 import ../desk
 import ../dialogs
 import ../grid_state
-import ../paste/layout { read_layout }
-import ../paste/naming { Candidate, candidates_in, unanswered }
+import ../paste/choices { Choice, Choices, ticked_at_first }
+import ../paste/draft { Draft }
+import ../paste/naming { Question }
 import ../paste/pasted { Measure, Pasted }
 import ../picks
 import ../rules/amounts
-import ../rules/column { Unit, pasted_units }
+import ../rules/column { pasted_units }
 import ../rules/sheet { Sheet }
 import ./form_dialog { FormDialog }
 
-// A census download can have hundreds of columns, of which a story needs a few.
-const ticked_at_first = 12
-
 const example = "Area, Renters 2023, MOE, Households 2023, MOE\nEastside, 412, 88, 1530, 121\nWestside, 960, 143, 1702, 150"
-
-type Outcome = blank | undecided | refused(Text) | read(Pasted)
-
-// The candidates are there whatever the outcome, so that a choice that's refused can be changed.
-data Attempt { candidates: List<Candidate> = [], chosen: Size? = none, outcome: Outcome }
-
-// Which column names the places. It holds only for candidates with these headings.
-data Answer { headings: List<Text>, column: Size }
-
-// What the reporter may change about a pasted column.
-data Choice { is_ticked: Bool, title: Text, period: Text, unit: Unit? }
-
-fn attempt(text: Str, answer: Answer?) -> Attempt {
-  if text.is_blank() { return Attempt { outcome: :blank } }
-
-  table = read_layout(text) catch e { return Attempt { outcome: :refused(e.reason) } }
-  candidates = candidates_in(table)
-  chosen = if answer?.headings == candidates.map(it => it.heading) { answer?.column } else { none }
-  if not candidates.is_empty() and chosen is none {
-    return Attempt { candidates, outcome: :undecided }
-  }
-
-  outcome = Outcome.read(Pasted(table, chosen)) catch e { Outcome.refused(e.reason) }
-  Attempt { candidates, chosen, outcome }
-}
-
-fn first_choices(reading: Attempt) -> List<Choice> {
-  :read(table) = reading.outcome else return []
-  List.filled_by(table.measures.size, at => {
-    measure = table.measures[at]
-    Choice {
-      is_ticked: at < ticked_at_first,
-      title: measure.title,
-      period: measure.period,
-      unit: measure.unit,
-    }
-  })
-}
-
-fn Choice.applied_to(self, measure: Measure, usual_period: Str, usual_unit: Unit?) -> Measure {
-  period = if @period.is_blank() { usual_period } else { @period }
-  Measure { ..measure, title: @title, period, unit: @unit else usual_unit }
-}
 
 pub view PasteDialog(initial: Text) {
   var text = initial
-  var answer: Answer? = none
-  var guesses = first_choices(attempt(initial, none))
-  var choices = @guesses
-  var usual_period = ""
-  var usual_unit: Unit? = none
+  var answered = Question {}
+  var choices = Choices(Draft(initial))
   var starts_over = false
   var problem = ""
 
-  live reading = attempt(@text, @answer)
+  live draft = Draft(@text, answered: @answered)
 
   // Real figures are never mixed with the sample's made-up ones.
   live is_new_sheet = @starts_over or desk.sheet.is_sample
   live target = if @is_new_sheet { Sheet { level: desk.sheet.level } } else { desk.sheet }
 
-  // Mending a typo in the table keeps what has been chosen for its columns.
-  fn refresh_guesses() {
-    fresh = first_choices(@reading)
-    if not fresh.is_empty() and fresh != @guesses {
-      @guesses = fresh
-      @choices = fresh
-      @usual_unit = none
-    }
-  }
-
   fn set_text(typed: Text) {
     @text = typed
-    refresh_guesses()
+    @choices.follow(@draft)
   }
 
-  fn name_by(column: Size) {
-    @answer = Answer { headings: @reading.candidates.map(it => it.heading), column }
-    refresh_guesses()
+  fn name_by(chosen: Size) {
+    @answered = Question { ..@draft.question, chosen }
+    @choices.follow(@draft)
   }
 
   fn tick_each(is_ticked: Bool) {
-    for edit choice in @choices { choice.is_ticked = is_ticked }
+    @choices.tick_each(is_ticked)
     @problem = ""
   }
 
@@ -113,24 +55,7 @@ pub view PasteDialog(initial: Text) {
   }
 
   fn add() {
-    :read(table) = @reading.outcome else {
-      @problem = if @reading.outcome is :undecided {
-        unanswered
-      } else {
-        "There’s no table to add yet."
-      }
-
-      return
-    }
-
-    var measures = List<Measure>()
-    for at, choice in @choices {
-      if choice.is_ticked {
-        measures.push(choice.applied_to(table.measures[at], @usual_period, @usual_unit))
-      }
-    }
-
-    changed = Pasted { ..table, measures }.added_to(@target) catch e {
+    changed = @choices.applied_to(@draft.pasted()).added_to(@target) catch e {
       @problem = e.reason
       return
     }
@@ -174,21 +99,17 @@ pub view PasteDialog(initial: Text) {
         </small>
       </div>
     </uploads.DropZone>
-    if not @reading.candidates.is_empty() {
-      <NamingQuestion
-        candidates={@reading.candidates}
-        chosen={@reading.chosen}
-        on.choose={name_by(value)}
-      />
+    if not @draft.question.candidates.is_empty() {
+      <NamingQuestion question={@draft.question} on.choose={name_by(value)}/>
     }
-    if @reading.outcome is :refused(reason) { <p class="alert warning">{reason}</p> }
-    if @reading.outcome is :read(table) {
-      <Summary table={table}/>
-      for warning in table.warnings { <p class="alert warning">{warning}</p> }
-      if @guesses.any(it => it.unit is none) {
+    if @draft.stage is :refused(reason) { <p class="alert warning">{reason}</p> }
+    if @draft.stage is :ready(pasted) {
+      <Summary pasted={pasted}/>
+      for warning in pasted.warnings { <p class="alert warning">{warning}</p> }
+      if @choices.asks_for_a_unit() {
         <label>
           "Unit, for columns that have none"
-          <select value={edit @usual_unit}>
+          <select value={edit @choices.usual_unit}>
             <option value="">"Choose a unit"</option>
             <UnitOptions/>
           </select>
@@ -199,23 +120,22 @@ pub view PasteDialog(initial: Text) {
         <button type="button" class="small" on.click={tick_each(false)}>"Tick none"</button>
       </div>
       <ul class="measures">
-        for at, choice in @choices key at {
-          measure =
-            choice.applied_to(table.measures.get(at) else continue, @usual_period, @usual_unit)
-          replaced = if choice.is_ticked { table.count_replaced(measure, @target) } else { 0 }
+        for at, choice in @choices.columns key at {
+          measure = @choices.measure_for(choice, pasted.measures.get(at) else continue)
+          replaced = if choice.is_ticked { pasted.count_replaced(measure, @target) } else { 0 }
           <MeasureRow
             number={at + 1}
             measure={measure}
-            choice={edit @choices[at]}
-            usual_period={@usual_period}
+            choice={edit @choices.columns[at]}
+            usual_period={@choices.usual_period}
             replaced={replaced}
           />
         }
       </ul>
-      if @choices.any(it => it.period.is_blank()) {
+      if @choices.columns.any(it => it.period.is_blank()) {
         <label>
           "Period, for columns that have none"
-          <input placeholder="Such as 2019–2023" value={edit @usual_period}/>
+          <input placeholder="Such as 2019–2023" value={edit @choices.usual_period}/>
         </label>
       }
       if desk.sheet.is_sample {
@@ -229,12 +149,17 @@ pub view PasteDialog(initial: Text) {
   </FormDialog>
 }
 
-view NamingQuestion(candidates: List<Candidate>, chosen: Size?, on.choose: Size) {
+view NamingQuestion(question: Question, on.choose: Size) {
   <fieldset class="naming">
     <legend>"Which column names the places that these figures are for?"</legend>
-    for at, candidate in candidates key at {
+    for at, candidate in question.candidates key at {
       <label>
-        <input type="radio" name="naming" checked={chosen == at} on.change={on.choose(at)}/>
+        <input
+          type="radio"
+          name="naming"
+          checked={question.chosen == at}
+          on.change={on.choose(at)}
+        />
         if candidate.heading.is_empty() { "Column {at + 1}" } else { {candidate.heading} }
         if candidate.example is some(name) { ", such as “{name}”" } else { ", which is blank" }
       </label>
@@ -242,19 +167,19 @@ view NamingQuestion(candidates: List<Candidate>, chosen: Size?, on.choose: Size)
   </fieldset>
 }
 
-view Summary(table: Pasted) {
+view Summary(pasted: Pasted) {
   held = Set.of(desk.sheet.areas.map(area => area.key))
-  matched = table.areas.count(area => held.has(area.key))
+  matched = pasted.areas.count(area => held.has(area.key))
 
   <p class="summary">
     <b>
-      "Found {table.areas.size.with_noun("place")} and {table.measures.size.with_noun("column")}."
+      "Found {pasted.areas.size.with_noun("place")} and {pasted.measures.size.with_noun("column")}."
     </b>
     if not desk.sheet.is_sample and not held.is_empty() {
       " The sheet already has {matched} of these places."
     }
-    if table.measures.size > ticked_at_first { " Tick the columns that you need." }
-    if not table.unused.is_empty() { " Not used: {amounts.listed(table.unused)}." }
+    if pasted.measures.size > ticked_at_first { " Tick the columns that you need." }
+    if not pasted.unused.is_empty() { " Not used: {amounts.listed(pasted.unused)}." }
   </p>
 }
 
