@@ -4,6 +4,7 @@ import ./column { Formula }
 import ./edits { relabeled }
 import ./fixtures { cell_at, small_sheet }
 import ./league { range_of }
+import ./period
 import ./place { places_in }
 import ./rekey { read_saved }
 

@@ -1,7 +1,8 @@
 // The sentence on the place at one end of a chart of ranks.
+import ./cautions { for_clear_lead, for_unclear_lead, sign_caution }
 import ./cell { Cell, CellId }
 import ./comparison { Comparison, Sentence, opening_among_places }
-import ./finding { Ruling, cautions_against_all, cautions_in_doubt, sign_caution, with_cautions }
+import ./finding { Ruling, with_cautions }
 import ./league { End, League }
 import ./place { Place }
 import ./sheet { Sheet }
@@ -73,10 +74,10 @@ pub fn Lead.find(
   cautions = if league.rival(at, end) is some(other) {
     rival = try cell_of(sheet, places[league.positions[other]], column_id)
     doubt = Comparison(leader, rival, sheet.level)
-    cautions_in_doubt(sheet, leader, rival)
+    for_unclear_lead(sheet, leader, rival)
   } else {
     others = places.filter(it => it.tier == league.tier and it.id != leader.place.id)
-    cautions_against_all(sheet, leader, others, end.verdict)
+    for_clear_lead(sheet, leader, others, end.verdict)
   }
 
   Lead {
