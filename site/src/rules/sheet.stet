@@ -76,16 +76,17 @@ fn Sheet.has_row_named(self, name: Str, ignored: Size?) -> Bool {
 pub fn Sheet.plan_column(self, title: Str, wanted: Formula) -> Column {
   first = @column(wanted.first) else fail Refusal("Choose two columns.")
   second = @column(wanted.second) else fail Refusal("Choose two columns.")
-  planned = formula.new_column(@next_id, title, wanted.step, first, second)
-  if @find_heading(planned.heading()) is not none { fail Refusal("Another column has that name.") }
+  @unless_taken(formula.new_column(@next_id, title, wanted.step, first, second))
+}
 
-  planned
+// The column that a sum would add, once it has a name and has been vouched for if need be.
+pub fn Sheet.plan_sum(self, title: Str, parts: [Size]) -> Column {
+  @unless_taken(sums.planned_column(@next_id, title, @columns, parts))
 }
 
 pub fn Sheet.add_column(edit self, title: Str, wanted: Formula) {
   planned = @plan_column(title, wanted)
-  @columns.push(planned)
-  @next_id += 1
+  @append(planned)
 }
 
 pub fn Sheet.add_sum(edit self, title: Str, parts: [Size], is_vouched_for: Bool = false) {
@@ -99,11 +100,21 @@ pub fn Sheet.add_sum(edit self, title: Str, parts: [Size], is_vouched_for: Bool 
       and identical(@columns, old @columns + [sum])
   }
 
-  planned = sums.new_column(@next_id, title, @columns, parts, is_vouched_for)
-  if @find_heading(planned.heading()) is not none { fail Refusal("Another column has that name.") }
+  planned = @unless_taken(sums.new_column(@next_id, title, @columns, parts, is_vouched_for))
+  @append(planned)
+}
 
+fn Sheet.unless_taken(self, take planned: Column) -> Column {
+  if @find_heading(planned.heading()) is not none { fail Refusal("Another column has that name.") }
+  planned
+}
+
+// A plan has the next id but doesn't use it up, so that a refusal leaves the sheet as it was.
+fn Sheet.append(edit self, take planned: Column) {
+  require planned.id == @next_id
+
+  _ = @new_id()
   @columns.push(planned)
-  @next_id += 1
 }
 
 pub fn Sheet.find_heading(self, heading: Str) -> Size? {

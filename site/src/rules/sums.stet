@@ -20,14 +20,27 @@ pub fn new_column(
     result.unit == :count and are_counts_of(columns, parts, result.period)
   }
 
-  period = shared_period(columns, parts)
-  if overlap_in(columns, parts) is some(reason) { fail Refusal(reason) }
+  planned = planned_column(id, title, columns, parts)
   if not is_vouched_for and doubt_about(columns, parts) is not none {
     fail Refusal("Check that these columns count different people, or some could be counted twice.")
   }
 
   if title.is_blank() { fail Refusal("Give the sum a name.") }
-  Column { id, title: title.trim(), period, unit: :count, source: :summed(parts) }
+  planned
+}
+
+// The sum as it would be, even before the reporter has named it or vouched for its parts.
+pub fn planned_column(id: Size, title: Str, columns: [Column], parts: [Size]) -> Column {
+  period = shared_period(columns, parts)
+  if overlap_in(columns, parts) is some(reason) { fail Refusal(reason) }
+
+  Column {
+    id,
+    title: if title.is_blank() { "This sum needs a name" } else { title.trim() },
+    period,
+    unit: :count,
+    source: :summed(parts),
+  }
 }
 
 fn shared_period(columns: [Column], parts: [Size]) -> Text {
