@@ -1,6 +1,8 @@
 // The example in README.md, step by step.
 import test_tabs { open_tab }
-import ./steps { cell, paste_table, row, save_neighborhood, sentence, stamp, start_combining }
+import ./steps {
+  add_share, cell, paste_table, row, save_neighborhood, sentence, stamp, start_combining,
+}
 
 const poverty = """
   Area,People in poverty 2019-2023,MOE,Residents 2019-2023,MOE
@@ -21,11 +23,7 @@ test "two neighborhoods' poverty rates are compared" with test_tabs {
   save_neighborhood(tab, "West")
   expect row(tab, "East") == ["900 ±100", "3,000 ±150"]
 
-  tab.click("Add column")
-  tab.type("Part", "People in poverty, 2019–2023")
-  tab.type("Whole", "Residents, 2019–2023")
-  tab.type("Name", "Poverty rate")
-  tab.click("Add to sheet")
+  add_share(tab, "People in poverty, 2019–2023", "Residents, 2019–2023", name: "Poverty rate")
 
   for name in ["East", "West"] { tab.click(cell(name, 1)) }
   expect stamp(tab) == "Solid enough to print"

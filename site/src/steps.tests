@@ -50,6 +50,22 @@ pub fn paste_counts(tab: BrowserTab, text: Str) {
   tab.click("Add to sheet")
 }
 
+pub fn add_share(tab: BrowserTab, of_part: Str, of_whole: Str, name: Str = "") {
+  tab.click("Add column")
+  tab.type("Part", of_part)
+  tab.type("Whole", of_whole)
+  if not name.is_empty() { tab.type("Name", name) }
+  tab.click("Add to sheet")
+}
+
+pub fn add_change(tab: BrowserTab, kind: Str, earlier: Str, later: Str) {
+  tab.click("Add column")
+  tab.click(kind)
+  tab.type("Earlier", earlier)
+  tab.type("Later", later)
+  tab.click("Add to sheet")
+}
+
 // A column's box in the form for a sum.
 pub fn part(heading: Str) -> Text { role(:checkbox, heading) }
 

@@ -2,32 +2,28 @@ import json
 import ../paste/pasted { Pasted }
 import ./column { Formula }
 import ./edits { relabeled }
-import ./fixtures { cell_at, small_sheet }
+import ./fixtures { cell_at, compare, small_sheet }
 import ./league { range_of }
 import ./period
 import ./place { places_in }
 import ./rekey { read_saved }
 
-fn compare(first: (Str, Str), second: (Str, Str), sheet: Sheet) -> Finding {
-  Finding(sheet, cell_at(sheet, first.0, first.1), cell_at(sheet, second.0, second.1))
-}
-
 test "two places, at two levels" {
   var sheet = small_sheet()
   ash = ("Ash", "Poor people, 2023")
   cedar = ("Cedar", "Poor people, 2023")
-  expect compare(ash, cedar, sheet).ruling == :solid
-  expect compare(ash, cedar, sheet).text()
+  expect compare(sheet, ash, cedar).ruling == :solid
+  expect compare(sheet, ash, cedar).text()
     == "In 2023, the number of poor people in Ash (about 300, ±30) was higher than that in Cedar (about 245, ±40), according to census survey estimates."
 
   sheet.level = :ninety_five
-  expect compare(ash, cedar, sheet).ruling == :too_close
-  expect compare(ash, cedar, sheet).text()
+  expect compare(sheet, ash, cedar).ruling == :too_close
+  expect compare(sheet, ash, cedar).text()
     == "In 2023, the number of poor people in Ash (about 300, ±30) was not clearly different from that in Cedar (about 245, ±40), given the survey’s margins of error."
 }
 
 test "one place at two times, with a caution that's copied too" {
-  finding = compare(("Ash", "Median rent, 2018"), ("Ash", "Median rent, 2023"), small_sheet())
+  finding = compare(small_sheet(), ("Ash", "Median rent, 2018"), ("Ash", "Median rent, 2023"))
   expect finding.ruling == :with_care
   expect finding.text().starts_with(
     "In Ash, the median rent in 2018 (about $800, ±$30) was lower than that in 2023 (about $900, ±$40), according to census survey estimates. [Check first: Dollars from different years"
@@ -41,7 +37,7 @@ test "a withheld estimate, a missing margin and a different unit can't be tested
     (("Ash", "Residents"), ("Ash", "Median rent"), "different kinds"),
     (("Ash", "Poverty rate"), ("Birch", "Growth"), "different kinds"),
   )
-  finding = compare(first, second, small_sheet())
+  finding = compare(small_sheet(), first, second)
   expect finding.ruling == :untestable and finding.text().contains(reason)
   expect not finding.text().contains("higher") and not finding.text().contains("lower")
 }
@@ -53,7 +49,7 @@ test "a comparison that passes isn't called solid while there's a doubt" {
     (("Ash", "Residents"), ("Ash", "Poor people, 2023"), "different measures"),
     (("Ash", "Growth"), ("Cedar", "Growth"), "with their signs"),
   )
-  finding = compare(first, second, small_sheet())
+  finding = compare(small_sheet(), first, second)
   expect finding.ruling == :with_care and finding.cautions is [only] and only.contains(doubt)
 }
 
@@ -62,16 +58,16 @@ test "a figure gets only its first caution, so a shaky fall has none on signs" {
     "Area,Renters 2014-2018,Renters 2019-2023\nAsh,900 ±20,1400 ±20\nBirch,900 ±20,500 ±20\nCedar,900 ±20,20 ±20"
   ).added_to(Sheet {})
   sheet.add_column("Rise", Formula { step: :change, first: 0, second: 1 })
-  expect compare(("Ash", "Rise"), ("Birch", "Rise"), sheet).cautions
+  expect compare(sheet, ("Ash", "Rise"), ("Birch", "Rise")).cautions
     == ["Changes are compared with their signs, so −2 counts as more than −10."]
-  expect compare(("Ash", "Rise"), ("Cedar", "Rise"), sheet).cautions
+  expect compare(sheet, ("Ash", "Rise"), ("Cedar", "Rise")).cautions
     == ["Cedar (Rise, 2014–2018 to 2019–2023) is shaky, so don’t lean on its exact number."]
 }
 
 test "overlapping periods and exact counts are pointed out" {
   sheet =
     Pasted.read("Area,Homes 2017-2021,Homes 2019-2023\nAsh,100 ±5,200 ±*****").added_to(Sheet {})
-  cautions = compare(("Ash", "Homes, 2017"), ("Ash", "Homes, 2019"), sheet).cautions
+  cautions = compare(sheet, ("Ash", "Homes, 2017"), ("Ash", "Homes, 2019")).cautions
   expect cautions is [exact, periods]
     and exact.contains("tested as exact")
     and periods.contains("periods overlap")
@@ -79,13 +75,13 @@ test "overlapping periods and exact counts are pointed out" {
 
 test "a city may overlap the county that it's compared with" {
   sheet = Pasted.read("Area,Homes\nElm city,100 ±5\nLake County,900 ±5").added_to(Sheet {})
-  expect compare(("Elm city", "Homes"), ("Lake County", "Homes"), sheet).ruling == :with_care
+  expect compare(sheet, ("Elm city", "Homes"), ("Lake County", "Homes")).ruling == :with_care
 }
 
 test "a tract overlaps its county, even one whose name leaves off the state" {
   sheet = Pasted.read("Area\tHomes\nTract 1; Lake County; Ohio\t100 ±5\nLake County\t900 ±5")
     .added_to(Sheet {})
-  finding = compare(("Tract 1", "Homes"), ("Lake County", "Homes"), sheet)
+  finding = compare(sheet, ("Tract 1", "Homes"), ("Lake County", "Homes"))
   expect finding.ruling == :with_care and finding.text().contains("Tract 1 and Lake County overlap")
 }
 
@@ -94,14 +90,14 @@ test "two changes get the cautions about their own ends" {
     "Area,Rent 2017-2021,Rent 2019-2023\nAsh,$500 ±5,$900 ±5\nBirch,$500 ±5,$600 ±5"
   ).added_to(Sheet {})
   sheet.add_column("Rise", Formula { step: :change, first: 0, second: 1 })
-  expect compare(("Ash", "Rise"), ("Birch", "Rise"), sheet).cautions is [periods, dollars]
+  expect compare(sheet, ("Ash", "Rise"), ("Birch", "Rise")).cautions is [periods, dollars]
     and periods.contains("periods overlap")
     and dollars.contains("inflation")
 }
 
 test "figures that are said to differ are written so that they do" {
   sheet = Pasted.read("Area,Rate\nAsh,12.34% ±0.01\nBirch,12.31% ±0.01").added_to(Sheet {})
-  expect compare(("Ash", "Rate"), ("Birch", "Rate"), sheet)
+  expect compare(sheet, ("Ash", "Rate"), ("Birch", "Rate"))
     .text()
     .contains(
       "(about 12.34%, ±0.01 points) was higher than that in Birch (about 12.31%, ±0.01 points)"
@@ -111,9 +107,7 @@ test "figures that are said to differ are written so that they do" {
 test "a sentence doesn't cut a name down to another place's" {
   name = each("Cleveland, OH Metro Area", "Wards 1, 2 and 3", "Lake County, Tract 1")
   sheet = Pasted.read("Area\tHomes\n{name}\t900 ±5\nAsh, Ohio\t100 ±5").added_to(Sheet {})
-  (first, second) =
-    (cell_at(sheet, places_in(sheet)[0].name, "Homes"), cell_at(sheet, "Ash", "Homes"))
-  expect Finding(sheet, first, second)
+  expect compare(sheet, (places_in(sheet)[0].name, "Homes"), ("Ash", "Homes"))
     .text()
     .starts_with(
       "The number of homes in {name} (about 900, ±5) was higher than that in Ash (about 100, ±5)"
@@ -128,7 +122,7 @@ test "periods that overlap are pointed out, however they're typed" {
   )
   var sheet = Pasted.read("Area,Homes 2001,Homes 2002\nAsh,100 ±5,200 ±5").added_to(Sheet {})
   (sheet.columns[0].period, sheet.columns[1].period) = (period.tidy(earlier), period.tidy(later))
-  finding = compare(("Ash", sheet.columns[0].heading()), ("Ash", sheet.columns[1].heading()), sheet)
+  finding = compare(sheet, ("Ash", sheet.columns[0].heading()), ("Ash", sheet.columns[1].heading()))
   expect finding.ruling == :with_care and finding.text().contains("periods overlap")
 }
 
@@ -136,7 +130,7 @@ test "a change from one measure to another isn't solid" {
   var sheet = Pasted.read("Area,Poor 2018,Renters 2023\nAsh,100 ±5,200 ±5\nBirch,100 ±5,900 ±5")
     .added_to(Sheet {})
   sheet.add_column("", Formula { step: :change, first: 0, second: 1 })
-  finding = compare(("Ash", "Change in poor"), ("Birch", "Change in poor"), sheet)
+  finding = compare(sheet, ("Ash", "Change in poor"), ("Birch", "Change in poor"))
   expect finding.ruling == :with_care and finding.text().contains("different measures")
 }
 
@@ -149,14 +143,14 @@ test "two changes have every caution about their columns that one of them has al
   ).added_to(Sheet {})
   sheet.add_column("Rise", Formula { step: :change, first: 0, second: 1 })
   (earlier, later) = (sheet.columns[0].heading(), sheet.columns[1].heading())
-  expect compare(("Ash", "Rise"), ("Birch", "Rise"), sheet).cautions
-    == compare(("Ash", earlier), ("Ash", later), sheet).cautions
+  expect compare(sheet, ("Ash", "Rise"), ("Birch", "Rise")).cautions
+    == compare(sheet, ("Ash", earlier), ("Ash", later)).cautions
 }
 
 fn rates(ash: Str, birch: Str) -> Finding {
   var sheet = Pasted.read("Area,Owners,Homes\nAsh,{ash}\nBirch,{birch}").added_to(Sheet {})
   sheet.add_column("Rate", Formula { step: :share, first: 0, second: 1 })
-  compare(("Ash", "Rate"), ("Birch", "Rate"), sheet)
+  compare(sheet, ("Ash", "Rate"), ("Birch", "Rate"))
 }
 
 test "a difference that passes only because a share's margin all but cancels isn't solid" {
@@ -173,13 +167,13 @@ test "a share keeps the Bureau's margin, and is ranked by it" {
   cells = ["Ash", "Birch"].map(name => cell_at(sheet, name, "Rate"))
   expect cells.map(it => "{it.reading.value_text()} {it.reading.margin_text()}")
     == ["80.0% ±1.3 points", "75.0% ±1.2 points"]
-  expect Finding(sheet, cells[0], cells[1]).ruling == :with_care
+  expect compare(sheet, ("Ash", "Rate"), ("Birch", "Rate")).ruling == :with_care
   expect cells.filter_map(it => range_of(it, sheet, places_in(sheet))?.text()) == ["1st", "2nd"]
 }
 
 test "a small rise and a small fall aren't both written as zero" {
   sheet = Pasted.read("Area,Rate\nAsh,0.04% ±0.01\nBirch,-0.04% ±0.01").added_to(Sheet {})
-  expect compare(("Ash", "Rate"), ("Birch", "Rate"), sheet)
+  expect compare(sheet, ("Ash", "Rate"), ("Birch", "Rate"))
     .text()
     .contains(
       "(about 0.04%, ±0.01 points) was higher than that in Birch (about −0.04%, ±0.01 points)"
@@ -251,17 +245,11 @@ fn share_households(a: Survey, b: Survey, bare_length: Int) -> Bool {
   one != other and one.any(year => other.has(year))
 }
 
-fn across(sheet: Sheet, first: Size, second: Size) -> Finding {
-  places = places_in(sheet)
-  cells = [first, second].map(column => CellId { place: places[0].id, column })
-  Finding.find(sheet, places, cells[0], cells[1]) else panic("both cells exist")
-}
-
 test "two surveys are solid just when they can't share a year" (a: Survey, b: Survey) {
   if a.heading() == b.heading() { return }
 
   sheet = Pasted.read("Area\t{a.heading()}\t{b.heading()}\nAsh\t500 ±9\t800 ±9").added_to(Sheet {})
-  finding = across(sheet, 0, 1)
+  finding = compare(sheet, ("Ash", sheet.columns[0].heading()), ("Ash", sheet.columns[1].heading()))
   if share_households(a, b, 1) {
     expect finding.cautions is [only] and only.starts_with("The survey periods overlap")
   } else if share_households(a, b, 5) {
@@ -281,7 +269,8 @@ test "two changes aren't solid if any two of their four surveys may share a year
   sheet.add_column("Rise", Formula { step: :change, first: 0, second: 1 })
   sheet.add_column("Rise", Formula { step: :change, first: 2, second: 3 })
   is_shared = surveys.any(a => surveys.any(b => share_households(a, b, 5)))
-  expect (across(sheet, 4, 5).ruling == :solid) == not is_shared
+  finding = compare(sheet, ("Ash", sheet.columns[4].heading()), ("Ash", sheet.columns[5].heading()))
+  expect (finding.ruling == :solid) == not is_shared
 }
 
 // Each part of a period as it's printed. As it's written, it may have either dash.
@@ -323,5 +312,5 @@ test "however a period arrives, it has one spelling, for print, a second paste a
   sheet.add_column("Rate", Formula { step: :share, first: 0, second: 1 })
   expect sheet.columns.map(it => it.heading())
     == ["Poor, {printed}", "Residents, {printed}", "Rate, {printed}"]
-  expect compare(("Ash", "Rate"), ("Birch", "Rate"), sheet).text().starts_with("In {printed}, the")
+  expect compare(sheet, ("Ash", "Rate"), ("Birch", "Rate")).text().starts_with("In {printed}, the")
 }

@@ -1,9 +1,12 @@
-// A small sheet whose answers are easy to work out by hand.
+// Small sheets whose answers are easy to work out by hand, and ways to read a sheet's sentences.
 import ../paste/bureau { Line, line }
 import ../paste/pasted { Pasted }
 import ./area { Area }
 import ./cell { Cell, CellId }
 import ./column { Formula }
+import ./finding { Finding }
+import ./lead { Lead }
+import ./league { End, leagues }
 import ./place { places_in }
 import ./sheet { Sheet }
 
@@ -24,12 +27,31 @@ pub fn small_sheet() -> Sheet {
   sheet
 }
 
+// `heading` is the whole of its column's, or else the start of it.
 pub fn cell_at(sheet: Sheet, name: Str, heading: Str) -> Cell {
   places = places_in(sheet)
   place = places.first_where(it => it.name == name) else panic("no such place")
-  column =
-    sheet.columns.first_where(it => it.heading().starts_with(heading)) else panic("no such column")
+  column = sheet.columns.first_where(it => it.heading() == heading)
+    else sheet.columns.first_where(it => it.heading().starts_with(heading))
+    else panic("no such column")
   Cell.find(sheet, places, CellId { place: place.id, column: column.id }) else panic("no such cell")
+}
+
+// What Compare says of two cells, each given by its place and its heading.
+pub fn compare(sheet: Sheet, first: (Str, Str), second: (Str, Str)) -> Finding {
+  (one, other) = (cell_at(sheet, first.0, first.1), cell_at(sheet, second.0, second.1))
+  Finding.find(sheet, places_in(sheet), one.id(), other.id()) else panic("both cells exist")
+}
+
+// Each of a column's charts in Ranks, with its sentence if it has one.
+pub fn leads_in(sheet: Sheet, heading: Str, end: End) -> List<Lead?> {
+  (places, id) = (places_in(sheet), id_of(sheet, heading))
+  leagues(sheet, places, id).map(league => Lead.find(sheet, places, id, league, end))
+}
+
+// What each chart gives to be copied, which is blank if it has no sentence.
+pub fn chart_lines(sheet: Sheet, heading: Str, end: End) -> List<Text> {
+  leads_in(sheet, heading, end).map(lead => lead?.text() else "")
 }
 
 // Under Total, these lines' headings may only describe who's counted.

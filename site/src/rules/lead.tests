@@ -1,8 +1,6 @@
 import ./area { Area }
 import ./column { Formula, Step }
-import ./fixtures { four_areas, id_of, sheet_of_counts }
-import ./league { leagues }
-import ./place { places_in }
+import ./fixtures { chart_lines, four_areas, leads_in, sheet_of_counts }
 
 const source = ", according to census survey estimates."
 
@@ -17,54 +15,48 @@ fn poverty_sheet() -> Sheet {
   sheet
 }
 
-// What each chart gives to be copied, which is blank if it has no sentence.
-fn lines(sheet: Sheet, heading: Str, end: End) -> List<Text> {
-  (places, id) = (places_in(sheet), id_of(sheet, heading))
-  leagues(sheet, places, id).map(it => Lead.find(sheet, places, id, it, end)?.text() else "")
-}
-
 fn line_on_homes(rows: Str, end: End) -> Text {
-  lines(sheet_of_counts("Area,Homes\n{rows}"), "Homes", end).join("|")
+  chart_lines(sheet_of_counts("Area,Homes\n{rows}"), "Homes", end).join("|")
 }
 
 test "a share, at either end" {
-  expect lines(poverty_sheet(), rate, :highest) == [
+  expect chart_lines(poverty_sheet(), rate, :highest) == [
     "In 2019–2023, the poverty rate in Ash (about 30.0%, ±2.8 points) was the highest of the 4 areas{source}",
   ]
-  expect lines(poverty_sheet(), rate, :lowest) == [
+  expect chart_lines(poverty_sheet(), rate, :lowest) == [
     "In 2019–2023, the poverty rate in Dale (about 5.0%, ±1.0 points) was the lowest of the 4 areas{source}",
   ]
 }
 
 test "a median in dollars" {
   income = "Median household income, 2019–2023"
-  expect lines(poverty_sheet(), income, :highest) == [
+  expect chart_lines(poverty_sheet(), income, :highest) == [
     "In 2019–2023, the median household income in Dale (about $95,000, ±$6,000) was the highest of the 4 areas{source}",
   ]
-  expect lines(poverty_sheet(), income, :lowest) == [
+  expect chart_lines(poverty_sheet(), income, :lowest) == [
     "In 2019–2023, the median household income in Ash (about $38,000, ±$3,000) was the lowest of the 4 areas{source}",
   ]
 }
 
 test "one neighborhood has no sentence, and two have a higher and a lower" {
   var sheet = poverty_sheet()
-  top = lines(sheet, rate, :highest)[0]
-  bottom = lines(sheet, rate, :lowest)[0]
+  top = chart_lines(sheet, rate, :highest)[0]
+  bottom = chart_lines(sheet, rate, :lowest)[0]
   sheet.combine("East", [Area("Ash"), Area("Birch")])
-  expect lines(sheet, rate, :highest) == ["", top]
+  expect chart_lines(sheet, rate, :highest) == ["", top]
 
   sheet.combine("West", [Area("Cedar"), Area("Dale")])
-  expect lines(sheet, rate, :highest) == [
+  expect chart_lines(sheet, rate, :highest) == [
     "In 2019–2023, the poverty rate in East (about 25.5%, ±1.9 points) was the higher of the 2 neighborhoods{source}",
     top,
   ]
-  expect lines(sheet, rate, :lowest) == [
+  expect chart_lines(sheet, rate, :lowest) == [
     "In 2019–2023, the poverty rate in West (about 10.0%, ±1.1 points) was the lower of the 2 neighborhoods{source}",
     bottom,
   ]
 
   // Neither neighborhood has a median.
-  expect lines(sheet, "Median household income, 2019–2023", each(End.all))[0] == ""
+  expect chart_lines(sheet, "Median household income, 2019–2023", each(End.all))[0] == ""
 }
 
 test "changes go by their signs" {
@@ -72,9 +64,9 @@ test "changes go by their signs" {
   sheet.add_column("", Formula { step: :change, first: 3, second: 0 })
   change = "Change in people in poverty, 2014–2018 to 2019–2023"
   start = "In the span from 2014–2018 to 2019–2023, the change in people in poverty in"
-  expect lines(sheet, change, :highest)
+  expect chart_lines(sheet, change, :highest)
     == ["{start} Ash (about +500, ±103) was the highest of the 4 areas{source}"]
-  expect lines(sheet, change, :lowest)
+  expect chart_lines(sheet, change, :lowest)
     == ["{start} Dale (about −300, ±54) was the lowest of the 4 areas{source}{signs}"]
 }
 
@@ -84,7 +76,7 @@ fn line_on_renters(later: [Int; 3], step: Step, end: End) -> Text {
     "Area,Renters 2014-2018,Renters 2019-2023\nAsh,900 ±20,{later[0]} ±20\nBirch,900 ±20,{later[1]} ±20\nCedar,900 ±20,{later[2]} ±20"
   )
   sheet.add_column("", Formula { step, first: 0, second: 1 })
-  lines(sheet, sheet.columns[2].heading(), end).join("|")
+  chart_lines(sheet, sheet.columns[2].heading(), end).join("|")
 }
 
 test "a fall that's called the highest or the lowest is checked first, and a rise isn't" {
@@ -133,7 +125,7 @@ test "a sum with no period, whose county isn't a rival of its tracts" {
     Lake County; Ohio,560 ±40,340 ±40
     """)
   sheet.add_sum("Transit riders", [0, 1])
-  expect lines(sheet, "Transit riders", :highest) == [
+  expect chart_lines(sheet, "Transit riders", :highest) == [
     "The number of transit riders in Tract 1 (about 500, ±50) was the highest of the 3 areas{source}",
     "",
   ]
@@ -156,9 +148,9 @@ test "beating the next place isn't enough, if one further off has a wide margin"
 
 test "a stricter level takes back a narrow lead" {
   var sheet = sheet_of_counts("Area,Homes\nAsh,300 ±30\nBirch,245 ±40")
-  expect lines(sheet, "Homes", :highest)[0].contains("was the higher of the 2 areas")
+  expect chart_lines(sheet, "Homes", :highest)[0].contains("was the higher of the 2 areas")
   sheet.level = :ninety_five
-  expect lines(sheet, "Homes", :highest)[0].contains("was not clearly different from")
+  expect chart_lines(sheet, "Homes", :highest)[0].contains("was not clearly different from")
 }
 
 test "a withheld place isn't the lowest, and could be at either end" {
@@ -177,12 +169,6 @@ test "a missing margin isn't taken for zero, at the top or below it" {
     == "The number of homes in Cedar (about 200, ±20) can’t be tested against that in Ash (about 900, margin unknown), so it’s unclear which of the 3 areas ranks last."
 }
 
-fn lead_in(sheet: Sheet, column_id: Size, end: End) -> Lead {
-  places = places_in(sheet)
-  league = leagues(sheet, places, column_id)[0]
-  Lead.find(sheet, places, column_id, league, end) else panic("the first chart has a sentence")
-}
-
 test "a shaky or exact figure gets a caution, if the sentence gives it" {
   rows = "Ash,900 ±*****\nBirch,500 ±30\nCedar,100 ±60"
   shaky = " [Check first: Cedar (Homes) is shaky, so don’t lean on its exact number.]"
@@ -199,7 +185,7 @@ test "the stamp says whether a lead is solid" {
     ("Ash,900 ±30\nBirch,880 ±30", Ruling.too_close),
     ("Ash,900 ±30\nBirch,100", Ruling.untestable),
   )
-  expect lead_in(sheet_of_counts("Area,Homes\n{rows}"), 0, :highest).ruling() == ruling
+  expect leads_in(sheet_of_counts("Area,Homes\n{rows}"), "Homes", :highest)[0]?.ruling() == ruling
 }
 
 test "an overlap with any other place gets a caution, and not just with the next" {
@@ -207,11 +193,11 @@ test "an overlap with any other place gets a caution, and not just with the next
     sheet_of_counts("Area,Homes\nAsh,900 ±9\nBirch,100 ±9\nCedar,300 ±9\nDale,400 ±9\nElm,50 ±9")
   sheet.combine("East", [Area("Ash"), Area("Birch")])
   sheet.combine("West", [Area("Cedar"), Area("Dale")])
-  expect lead_in(sheet, 0, :highest).cautions == []
+  expect leads_in(sheet, "Homes", :highest)[0] is some(lead) and lead.cautions == []
 
   sheet.combine("South", [Area("Birch"), Area("Elm")])
-  expect lead_in(sheet, 0, :highest).cautions
-    == ["East and South overlap, but the test treats them as independent."]
+  expect leads_in(sheet, "Homes", :highest)[0] is some(lead)
+    and lead.cautions == ["East and South overlap, but the test treats them as independent."]
 }
 
 test "a lead that passes only by the Bureau's formula for a share is checked first" {
@@ -220,7 +206,7 @@ test "a lead that passes only by the Bureau's formula for a share is checked fir
     "Area,Owners,Homes\nAsh,790 ±10,1000 ±1\nBirch,750 ±10,1000 ±1\nCedar,700 ±71,1000 ±100"
   )
   sheet.add_column("Owner share", Formula { step: :share, first: 0, second: 1 })
-  lead = lead_in(sheet, 2, each(End.all))
+  lead = leads_in(sheet, "Owner share", each(End.all))[0] else panic("it has a sentence")
   expect lead.ruling() == :with_care
   expect lead.cautions is [only] and only.ends_with("were treated as independent.")
 }
@@ -231,6 +217,7 @@ test "a change keeps the cautions about its ends, whether or not its lead is cle
     "Area,Median rent 2016-2020,Median rent 2019-2023\nAsh,$700 ±20,{later}\nBirch,$700 ±20,$800 ±20"
   )
   sheet.add_column("", Formula { step: :change, first: 0, second: 1 })
-  expect lead_in(sheet, 2, :highest).cautions.map(it => Text(it.first_bytes(22)))
+  lead = leads_in(sheet, sheet.columns[2].heading(), :highest)[0] else panic("it has a sentence")
+  expect lead.cautions.map(it => Text(it.first_bytes(22)))
     == ["The survey periods ove", "Dollars from different"]
 }

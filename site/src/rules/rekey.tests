@@ -1,6 +1,6 @@
 import test_tabs { css, open_tab }
 import ../paste/pasted { Pasted }
-import ../steps { paste_table, row }
+import ../steps { add_share, paste_table, row }
 import ./edits { relabeled }
 import ./figure { Figure }
 import ./fixtures { cell_at }
@@ -43,10 +43,7 @@ test "a column that was saved with a dash in 1-year takes a paste, and a whole" 
   tab.reload()
   paste_table(tab, "Area,Poor 2023 1-year,Residents 2023 1-year\nAsh,800 ±100,2000 ±*****")
   expect tab.texts(css(".column-header")) == ["Poor 2023 1-year", "Residents 2023 1-year"]
-  tab.click("Add column")
-  tab.type("Part", "Poor, 2023 1-year")
-  tab.type("Whole", "Residents, 2023 1-year")
-  tab.click("Add to sheet")
+  add_share(tab, "Poor, 2023 1-year", "Residents, 2023 1-year")
   expect row(tab, "Ash") == ["40.0% ±5.0 points", "800 ±100", "2,000 ±0"]
 }
 

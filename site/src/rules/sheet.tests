@@ -1,7 +1,7 @@
 import ./column { Step, Unit }
 import ./place { places_in }
 
-fn small_sheet() -> Sheet {
+fn sheet_without_figures() -> Sheet {
   var sheet = Sheet { areas: ["A; Lake", "B; Lake", "B; Pine", "Lake"].map(name => Area(name)) }
   headings: [(Str, Str, Unit)] = [
     ("Renters", "2018", :count), ("Renters", "2023", :count), ("Homes", "2023", :count),
@@ -16,7 +16,7 @@ fn small_sheet() -> Sheet {
 }
 
 test "rows get the shortest name that's theirs alone, and a tier" {
-  var sheet = small_sheet()
+  var sheet = sheet_without_figures()
   sheet.combine(" North ", [Area("A; Lake"), Area("B; Pine")])
   places = places_in(sheet)
   expect places.map(it => it.name) == ["North", "A", "B; Lake", "B; Pine", "Lake"]
@@ -31,7 +31,7 @@ test "a county or a total isn't ranked against its tracts, however short its nam
 }
 
 test "a neighborhood needs two separate areas and a name of its own" {
-  var sheet = small_sheet()
+  var sheet = sheet_without_figures()
   pair = [Area("A; Lake"), Area("B; Lake")]
   expect sheet.combine("North", [Area("A; Lake"), Area("Lake")]) fails Refusal {
     reason: "A neighborhood needs two or more separate areas.",
@@ -56,7 +56,7 @@ test "areas whose names show an overlap aren't combined, though their keys diffe
 }
 
 test "a formula's column gets a title, a period and a unit" {
-  var sheet = small_sheet()
+  var sheet = sheet_without_figures()
   sheet.add_column("", Formula { step: :share, first: 1, second: 2 })
   sheet.add_column("", Formula { step: :change, first: 0, second: 1 })
   expect sheet.columns[4..].map(it => it.heading())
@@ -65,7 +65,10 @@ test "a formula's column gets a title, a period and a unit" {
 }
 
 fn objection_to(step: Step, first: Size, second: Size, title: Str = "") -> Text {
-  _ = small_sheet().plan_column(title, Formula { step, first, second }) catch e { return e.reason }
+  _ = sheet_without_figures().plan_column(title, Formula { step, first, second }) catch e {
+    return e.reason
+  }
+
   ""
 }
 
@@ -80,7 +83,7 @@ test "a formula that makes no sense is refused" {
 }
 
 test "a change can't go into another formula, since it shares its figures with its ends" {
-  var sheet = small_sheet()
+  var sheet = sheet_without_figures()
   sheet.add_column("", Formula { step: :change, first: 0, second: 1 })
   (first, second) = each((4, 1), (0, 4))
   expect sheet.plan_column("Again", Formula { step: :change, first, second }) fails Refusal {

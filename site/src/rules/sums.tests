@@ -7,7 +7,8 @@ import ./column { Formula }
 import ./edits { corrected, relabeled, without_column }
 import ./finding { Finding }
 import ./fixtures {
-  cell_at, children, id_of, rent_burden, sheet_of_counts, small_sheet, transit, young_children,
+  cell_at, children, compare, id_of, rent_burden, sheet_of_counts, small_sheet, transit,
+  young_children,
 }
 import ./place { places_in }
 import ./rekey { read_saved }
@@ -32,11 +33,6 @@ fn refusal_of(sheet: Sheet, headings: [Str], title: Str = "Sum") -> Text {
 fn shown(sheet: Sheet, places: [Str], heading: Str) -> List<Text> {
   readings = places.map(place => cell_at(sheet, place, heading).reading)
   readings.map(it => Text("{it.value_text()} {it.margin_text()}".trim()))
-}
-
-fn compare(sheet: Sheet, first: (Str, Str), second: (Str, Str)) -> Finding {
-  (one, other) = (cell_at(sheet, first.0, first.1), cell_at(sheet, second.0, second.1))
-  Finding.find(sheet, places_in(sheet), one.id(), other.id()) else panic("both cells exist")
 }
 
 fn reloaded(sheet: Sheet) -> Sheet { read_saved(json.encode(sheet)) else panic("it opens") }

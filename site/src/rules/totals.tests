@@ -6,8 +6,7 @@ import ../steps {
   cell, paste_table, row, sentence, stamp, problem, save_neighborhood, start_combining,
 }
 import ./area { Area }
-import ./lead { Lead }
-import ./league { leagues }
+import ./fixtures { chart_lines }
 import ./place { places_in }
 import ./refusal { Refusal }
 import ./rekey { read_saved }
@@ -149,6 +148,8 @@ test "every figure stays in the row of the name that it was pasted under" (
   }
 }
 
+const residents = "Residents, 2023"
+
 fn districts(last: Str) -> Text {
   "Area,Residents 2023,MOE\nDistrict 1,1000,50\nDistrict 2,2000,60\n{last},3000,70"
 }
@@ -168,11 +169,6 @@ test "All districts isn't ranked with its districts, or added to them unasked" w
   expect problem(tab).starts_with("Check that these areas don’t overlap")
 }
 
-fn leads_in(sheet: Sheet) -> List<Text> {
-  places = places_in(sheet)
-  leagues(sheet, places, 0).filter_map(it => Lead.find(sheet, places, 0, it, :highest)?.text())
-}
-
 fn all_combined(take sheet: Sheet, is_vouched_for: Bool) -> Text? {
   sheet.combine("Region", copy sheet.areas, is_vouched_for: is_vouched_for) catch _ { return none }
   :known(total) = places_in(sheet)[0].figure(sheet, 0) else panic("every row has a figure")
@@ -182,8 +178,9 @@ fn all_combined(take sheet: Sheet, is_vouched_for: Bool) -> Text? {
 test "a name that says it's the whole is ranked apart, and added only if it's vouched for" {
   name = each("All towns", "All ZIP codes", "Entire city", "whole region", "Sum", "All Saints")
   sheet = Pasted.read(districts(name)).added_to(Sheet {})
-  expect leads_in(sheet) == [
+  expect chart_lines(sheet, residents, :highest) == [
     "In 2023, the number of residents in District 2 (about 2,000, ±60) was the higher of the 2 areas, according to census survey estimates.",
+    "",
   ]
   expect all_combined(sheet, false) is none and all_combined(sheet, true) == "6000 ±105"
 }
@@ -191,7 +188,8 @@ test "a name that says it's the whole is ranked apart, and added only if it's vo
 test "a name that only begins with the same letters is an area" {
   name = each("Allentown", "Summit")
   sheet = Pasted.read(districts(name)).added_to(Sheet {})
-  expect leads_in(sheet)[0].contains("{name} (about 3,000, ±70) was the highest of the 3 areas")
+  expect chart_lines(sheet, residents, :highest)[0]
+    .contains("{name} (about 3,000, ±70) was the highest of the 3 areas")
   expect all_combined(sheet, false) == "6000 ±105"
 }
 
@@ -237,7 +235,7 @@ test "the whole is never ranked with an area, or added to one unasked" (
   is_reversed: Bool,
 ) {
   sheet = two_rows(whole.name(), each(area_names), is_reversed)
-  expect leads_in(sheet) == [] and all_combined(sheet, false) is none
+  expect chart_lines(sheet, "Homes", :highest) == ["", ""] and all_combined(sheet, false) is none
 }
 
 test "nor is it added unasked to another total, or called higher with no caution" (
@@ -253,9 +251,9 @@ test "nor is it added unasked to another total, or called higher with no caution
 
   // "All wards" can only be the whole table, so it's charted with "Total" instead.
   if sheet.areas.any(it => it.key == Area("All wards total").key) {
-    expect leads_in(sheet) == []
+    expect chart_lines(sheet, "Homes", :highest) == ["", ""]
   } else {
-    expect leads_in(sheet) is [only] and only.contains("[Check first:")
+    expect chart_lines(sheet, "Homes", :highest) is [only] and only.contains("[Check first:")
   }
 }
 
@@ -290,7 +288,7 @@ test "some totals leave the areas out of a neighborhood, and others refuse it" w
 test "the whole table's totals have one chart, and other totals another" {
   text = "{ash_birch_and("Total")}\nOverall,5000,70\nEastside total,900,20\nAll districts,4000,70"
   (start, source) = ("In 2023, the number of residents in", "according to census survey estimates.")
-  expect leads_in(Pasted.read(text).added_to(Sheet {})) == [
+  expect chart_lines(Pasted.read(text).added_to(Sheet {}), residents, :highest) == [
     "{start} Birch (about 2,000, ±60) was the higher of the 2 areas, {source}",
     "{start} Overall (about 5,000, ±70) was the higher of the 2 wider areas, {source} [Check first: Overall and Total overlap, but the test treats them as independent.]",
     "{start} All districts (about 4,000, ±70) was the higher of the 2 wider areas, {source} [Check first: These are different kinds of area. If they overlap, they aren’t independent.]",

@@ -3,8 +3,7 @@
 import ../paste/pasted { Pasted }
 import ./area { Area }
 import ./column { Formula, pasted_units }
-import ./finding { Finding }
-import ./fixtures { cell_at }
+import ./fixtures { cell_at, compare }
 import ./lead { Lead }
 import ./league { End, League }
 import ./place { places_in }
@@ -69,16 +68,11 @@ fn sheet_of(rows: [Row; 3], mark: Str, level: Level) -> Sheet {
   sheet
 }
 
-fn finding_in(sheet: Sheet, heading: Str) -> Finding {
-  (north, cedar) = (cell_at(sheet, "North", heading), cell_at(sheet, "Cedar", heading))
-  Finding.find(sheet, places_in(sheet), north.id(), cedar.id()) else panic("both cells exist")
-}
-
 test "a pasted table gives the model's sentences and download" (rows: [Row; 3], level: Level) {
   sheet = sheet_of(rows, each("", "null", "-666666666"), level)
   north = joined(rows[0].later.model(), rows[1].later.model(), 1)
   cedar = rows[2].later.model()
-  expect finding_in(sheet, "Homes, 2023")
+  expect compare(sheet, ("North", "Homes, 2023"), ("Cedar", "Homes, 2023"))
     .text()
     .starts_with(
       "In 2023, the number of homes in North ({north.words()}) {link_for(north, cedar, level)} that in Cedar ({cedar.words()})"
@@ -86,7 +80,7 @@ test "a pasted table gives the model's sentences and download" (rows: [Row; 3], 
 
   north_rise = joined(north, joined(rows[0].earlier.model(), rows[1].earlier.model(), 1), -1)
   cedar_rise = joined(cedar, rows[2].earlier.model(), -1)
-  expect finding_in(sheet, "Rise").comparison.sentence().link
+  expect compare(sheet, ("North", "Rise"), ("Cedar", "Rise")).comparison.sentence().link
     == link_for(north_rise, cedar_rise, level)
 
   line = as_csv(sheet, places_in(sheet), sheet.columns[0]).lines()[1].replace("\"", "")
@@ -181,8 +175,7 @@ test "what's solid would pass with every pasted estimate treated as independent"
       a.variance() + b.variance() + c.variance() + d.variance(),
     ),
   )
-  (ash, birch) = (cell_at(sheet, "Ash", heading), cell_at(sheet, "Birch", heading))
-  finding = Finding.find(sheet, places_in(sheet), ash.id(), birch.id()) else panic("both exist")
+  finding = compare(sheet, ("Ash", heading), ("Birch", heading))
 
   needed = variance.sqrt() * [1.645, 1.960, 2.576][Int(level)] / 1.645
   is_doubted = finding.text().contains("as independent")
@@ -228,7 +221,7 @@ test "nowhere is a value rounded by more than its margin, or its margin to nothi
   sheet.add_column("Rise", Formula { step: :change, first: 0, second: 1 })
   (first, second) = (cell_at(sheet, "Ash", "Level, 2018"), cell_at(sheet, "Ash", "Level, 2023"))
   rise = cell_at(sheet, "Ash", "Rise")
-  finding = Finding.find(sheet, places_in(sheet), first.id(), second.id()) else panic("both exist")
+  finding = compare(sheet, ("Ash", "Level, 2018"), ("Ash", "Level, 2023"))
   sentence = finding.comparison.sentence()
 
   // The grid, and then the sentence.

@@ -1,16 +1,8 @@
 import test_tabs { BrowserTab, css, open_tab }
 import ../rules/fixtures { small_table }
-import ../steps { part, paste_table, problem, row, save_sum, start_sum }
+import ../steps { add_change, part, paste_table, problem, row, save_sum, start_sum }
 
 with test_tabs
-
-fn add_change(tab: BrowserTab, kind: Str, earlier: Str, later: Str) {
-  tab.click("Add column")
-  tab.click(kind)
-  tab.type("Earlier", earlier)
-  tab.type("Later", later)
-  tab.click("Add to sheet")
-}
 
 test "a share is previewed, and then leads the sheet" {
   tab = open_tab("/")

@@ -3,8 +3,8 @@ import test_tabs { BrowserTab, css, open_blank_tab, open_tab }
 import ../paste/bureau { Format, download, line, on_screen, sex_by_age }
 import ../rules/fixtures { rent_burden, transit, young_children }
 import ../steps {
-  cell, is_dimmed, part, paste_counts, paste_table, problem, row, save_sum, stamp, start_new_sheet,
-  start_sum,
+  add_change, add_share, cell, is_dimmed, part, paste_counts, paste_table, problem, row, save_sum,
+  stamp, start_new_sheet, start_sum,
 }
 
 with test_tabs
@@ -36,10 +36,7 @@ test "a sum is previewed, leads the sheet, and is saved, used and undone" {
   expect row(tab, tract_2)[0] == "380 ±78"
   expect not is_dimmed(tab, tract_2, 1) and is_dimmed(tab, tract_2, 3)
 
-  tab.click("Add column")
-  tab.type("Part", "Rent-burdened households")
-  tab.type("Whole", "Total")
-  tab.click("Add to sheet")
+  add_share(tab, "Rent-burdened households", "Total")
   tab.click(cell(tract_1, 2))
   tab.click(cell(tract_2, 2))
   expect row(tab, tract_1)[1] == "60.0% ±7.7 points" and stamp(tab) == "Solid enough to print"
@@ -47,11 +44,7 @@ test "a sum is previewed, leads the sheet, and is saved, used and undone" {
 
 test "only counts and sums are offered, by their full headings" {
   tab = open_tab("/")
-  tab.click("Add column")
-  tab.click("Change")
-  tab.type("Earlier", "Residents, 2014–2018")
-  tab.type("Later", "Residents, 2019–2023")
-  tab.click("Add to sheet")
+  add_change(tab, "Change", "Residents, 2014–2018", "Residents, 2019–2023")
   start_sum(tab, ["Residents, 2014–2018", "People in poverty, 2019–2023"])
   expect alert(tab).contains("don’t have the same period")
   tab.click(part("Residents, 2014–2018"))

@@ -1,6 +1,8 @@
 import test_tabs { BrowserTab, css, open_tab, role }
 import ../rules/fixtures { four_areas }
-import ../steps { cell, paste_table, save_neighborhood, sentence, stamp, start_combining }
+import ../steps {
+  add_change, add_share, cell, paste_table, save_neighborhood, sentence, stamp, start_combining,
+}
 
 with test_tabs
 
@@ -38,11 +40,7 @@ const dale_is_lowest = "In 2019–2023, the poverty rate in Dale (about 5.0%, ±
 
 fn rank_by_poverty_rate(tab: BrowserTab) {
   paste_table(tab, four_areas)
-  tab.click("Add column")
-  tab.type("Part", "People in poverty, 2019–2023")
-  tab.type("Whole", "Residents, 2019–2023")
-  tab.type("Name", "Poverty rate")
-  tab.click("Add to sheet")
+  add_share(tab, "People in poverty, 2019–2023", "Residents, 2019–2023", name: "Poverty rate")
   tab.click("Ranks")
 }
 
@@ -151,11 +149,7 @@ test "the smallest fall isn't stamped solid as the highest change" {
     Birch,900,20,500,20
     Cedar,900,20,200,20
     """)
-  tab.click("Add column")
-  tab.click("Change")
-  tab.type("Earlier", "Renters, 2014–2018")
-  tab.type("Later", "Renters, 2019–2023")
-  tab.click("Add to sheet")
+  add_change(tab, "Change", "Renters, 2014–2018", "Renters, 2019–2023")
   tab.click("Ranks")
   expect stamp(tab) == "Passes, but check first"
   tab.click("Copy")
