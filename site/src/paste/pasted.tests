@@ -1,13 +1,5 @@
 import ../rules/place { places_in }
-
-fn figures_of(text: Str) -> List<List<Figure>> {
-  Pasted.read(text).measures.map(it => it.figures())
-}
-
-fn refusal_of(text: Str) -> Text {
-  _ = Pasted.read(text).added_to(Sheet {}) catch e { return e.reason }
-  ""
-}
+import ./fixtures { figures_of, refusal_of }
 
 test "cells copied from a spreadsheet" {
   pasted =
@@ -197,71 +189,6 @@ test "wherever a table puts its margins, an estimate gets its own or none" {
   }
 }
 
-fn names_in(text: Str) -> List<Text> { Pasted.read(text).areas.map(it => it.name) }
-
-test "columns for areas of several sizes name a place together" {
-  lakes = Pasted.read("County,State,Poor\nLake County,Ohio,1\nLake County,Indiana,2")
-  expect places_in(lakes.added_to(Sheet {})).map(it => it.name)
-    == ["Lake County; Ohio", "Lake County; Indiana"]
-  expect lakes.unused == []
-  expect names_in("County,Tract,Poor\nLake County,101,1") == ["Tract 101; Lake County"]
-  expect names_in("state,county,Poor\n39,085,1") == ["County 085; State 39"]
-  expect names_in("State,County,Poor\nOhio,0500000US39085,1") == ["County 0500000US39085; Ohio"]
-  expect names_in("GEOID,City,State,Poor\n3916000,Cleveland,Ohio,1") == ["Cleveland; Ohio"]
-  expect refusal_of("State,County,Poor\n,,1") == "One row has figures but no name."
-}
-
-test "names that come from any other column, or from the only such one, stand alone" {
-  expect names_in("State,County,Name,Poor\nOhio,Lake County,Mentor,1") == ["Mentor"]
-  expect names_in("Area,State,County,Poor\nShore,Ohio,Lake County,1") == ["Shore"]
-  expect names_in("GEOID,State,County,Poor\n39085,Ohio,Lake County,1") == ["39085"]
-  expect names_in("Tract,Poor\n101,1") == ["101"]
-}
-
-// From the smallest to the largest.
-table Extent  | heading: Str  | example: Str     | number: Str {
-  block_group | "Block group" | "Block Group 2"  | "2"
-  tract       | "Tract"       | "Census Tract 7" | "7.01"
-  place       | "Place"       | "Shore CDP"      | "49056"
-  city        | "City"        | "Mentor"         | "12"
-  county      | "County"      | "Lake County"    | "085"
-  state       | "State"       | "Ohio"           | "39"
-}
-
-type Filling = named | numbered | blank
-
-test "a row's name has every area that its table puts it in, smallest first" (
-  drawn: List<(Extent, Filling)>,
-  is_shouted: Bool,
-  figures_at: u8,
-) {
-  var seen = Set<Extent>()
-  standing = drawn.filter(it => seen.add(it.0))
-  if standing.size < 2 or standing.all(it => it.1 == :blank) { return }
-
-  var columns = standing.map(
-    ((extent, filling)) => (
-      if is_shouted { extent.heading.upper_ascii() } else { Text(extent.heading) },
-      Text(match filling {
-        :named => extent.example
-        :numbered => extent.number
-        :blank => ""
-      }),
-    )
-  )
-  columns.insert(1 + Int(figures_at) % columns.size, ("Poor", "500 ±40"))
-  text = "{columns.map(it => it.0).join(",")}\n{columns.map(it => it.1).join(",")}"
-
-  var parts = List<Text>()
-  for extent in Extent.all {
-    if standing.has((extent, :named)) { parts.push(extent.example) }
-    if standing.has((extent, :numbered)) { parts.push("{extent.heading} {extent.number}") }
-  }
-
-  expect names_in(text) == [parts.join("; ")]
-  expect figures_of(text) == [[Figure(500.0, 40.0)]] and Pasted.read(text).unused == []
-}
-
 test "margins whose heading names a survey go to estimates that could be from it" {
   (estimates, margin) = each(
     ("Poor", some(9.0)),
@@ -370,67 +297,10 @@ test "a percentage that only equals another line's count is kept" {
   expect as_percentages(text).all(column => column.all(it => it.has_value()))
 }
 
-test "a quoted heading may hold a line break, and a quoted name a quotation mark" {
-  pasted = Pasted.read("Area\t\"Poor\n2023\"\tMOE\n\"The \"\"Flats\"\"\"\t5\t1\n5\" Town\t6\t1")
-  expect pasted.areas.map(it => it.name) == ["The \"Flats\"", "5\" Town"]
-  expect pasted.measures.map(it => (it.title, it.period)) == [("Poor", "2023")]
-  expect pasted.warnings == []
-}
-
 test "a place that heads two different columns isn't read from just the later one" {
   expect refusal_of("Label,Ash!!Estimate,Ash!!Estimate\nHomes,1,2")
     == "Two different columns are headed “Ash!!Estimate”. Give each place a name of its own."
   expect figures_of("Label,Ash!!Estimate,Ash!!Estimate\nHomes,1,1") == [[:no_margin(1.0)]]
-}
-
-table Note  | cell: Str         | is_stray: Bool {
-  empty     | ""                | false
-  quoted    | "\"a \"\"b\"\"\"" | false
-  two_lines | "\"a\nb\""        | false
-  inches    | "5\" pipe"        | false
-  lone_mark | "\""              | true
-  left_open | "\"big"           | true
-}
-
-data NotedRow { notes: [Note; 2], follows_a_blank_line: Bool, is_repeated: Bool }
-type NotedRows = List<NotedRow> where 1 <= it.size <= 5
-
-// The text, and the line that its first stray mark is on.
-fn noted_table(rows: [NotedRow], separator: Str) -> (Text, Int?) {
-  var text = ["Area", "Poor", "Source", "Note"].join(separator), stray: Int? = none
-  for at, row in rows {
-    for _ in 0..=Int(row.is_repeated) {
-      text.add("{if row.follows_a_blank_line { "\n\n" } else { "\n" }}Town {at}{separator}{at}")
-      for note in row.notes {
-        if note.is_stray and stray is none { stray = text.lines().size }
-        text.add("{separator}{note.cell}")
-      }
-    }
-  }
-
-  // A last row, so that every stray mark has a separator after it.
-  ("{text}\nEnd{separator}9", stray)
-}
-
-test "a paste gives every row, or says that it doesn't" (rows: NotedRows) {
-  (text, stray) = noted_table(rows, each("\t", ",", ";"))
-  pasted = Pasted.read(text.replace("\n", each("\n", "\r\n"))) catch _ {
-    expect stray is not none
-    return
-  }
-
-  is_whole = pasted.areas.size == rows.sum(row => 1 + Int(row.is_repeated)) + 1
-  expect is_whole or not pasted.warnings.is_empty()
-  if is_whole and not rows.any(row => row.notes.has(:two_lines)) { expect pasted.warnings == [] }
-}
-
-test "between tabs, a stray mark is always refused, on the line where it opens" (rows: NotedRows) {
-  (text, stray) = noted_table(rows, "\t")
-  refusal = refusal_of(text.replace("\n", each("\n", "\r\n", "\r")))
-  match stray {
-    some(line) => expect refusal.starts_with("A quotation mark on line {line} opens")
-    none => expect refusal == ""
-  }
 }
 
 test "a heading that tells its unit isn't asked about" {
