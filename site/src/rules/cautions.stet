@@ -81,7 +81,8 @@ fn is_a_fall(cell: Cell) -> Bool {
 
 fn label_of(cell: Cell) -> Text { "{cell.place.name} ({cell.column.heading()})" }
 
-// Why a cell's verdict against other places, in that column, may not be between independent figures.
+// Why a cell's verdict against other places, in that column, may not be between independent
+// figures.
 fn about_independence(
   sheet: Sheet,
   cell: Cell,

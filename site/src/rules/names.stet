@@ -73,6 +73,7 @@ pub fn says_only_where(rest: Str, own: Str) -> Bool {
 // Whether `narrow` could be the area that `wide` names, or inside it. That's when it mentions that
 // area, and the two don't put it in different places.
 pub fn may_cover(wide: Name, narrow: Name) -> Bool {
+  claim if wide.total == :whole_table { result }
   claim if result {
     wide.total == :whole_table or narrow.parts.any(part => part.text == wide.parts[0].text)
   }

@@ -8,36 +8,36 @@ import ./words { mentions, words_of }
 //   estimates, and words in the next column may be the names. Numbers under "Ward" are read.
 // - `label`: Those that have one name a place together, in this order, from the smallest area
 //   outward. It goes before a bare number, as in "Tract 101; Lake County".
-table KnownHeading | plain: Str | is_an_area: Bool | rules_out_figures: Bool | label: Str? {
-  block_group  | "block group"  | true  | true  | "Block group"
-  tract        | "tract"        | true  | true  | "Tract"
-  place        | "place"        | true  | true  | "Place"
-  city         | "city"         | true  | false | "City"
-  county       | "county"       | true  | true  | "County"
-  state        | "state"        | true  | true  | "State"
-  zip          | "zip"          | true  | true  | none
-  zcta         | "zcta"         | true  | true  | none
-  parish       | "parish"       | true  | false | none
-  census_tract | "census tract" | true  | false | none
-  block        | "block"        | true  | false | none
-  town         | "town"         | true  | false | none
-  township     | "township"     | true  | false | none
-  village      | "village"      | true  | false | none
-  borough      | "borough"      | true  | false | none
-  zip_code     | "zip code"     | true  | false | none
-  ward         | "ward"         | true  | false | none
-  district     | "district"     | true  | false | none
-  precinct     | "precinct"     | true  | false | none
-  neighborhood | "neighborhood" | true  | false | none
-  region       | "region"       | true  | false | none
-  area         | "area"         | true  | false | none
-  id           | "id"           | false | true  | none
-  geoid        | "geoid"        | false | true  | none
-  geo_id       | "geo id"       | false | true  | none
-  ucgid        | "ucgid"        | false | true  | none
-  fips         | "fips"         | false | true  | none
-  geography    | "geography"    | false | true  | none
-  year         | "year"         | false | true  | none
+table KnownHeading | plain: Str     | is_an_area: Bool | rules_out_figures: Bool | label: Str? {
+  block_group      | "block group"  | true             | true                    | "Block group"
+  tract            | "tract"        | true             | true                    | "Tract"
+  place            | "place"        | true             | true                    | "Place"
+  city             | "city"         | true             | false                   | "City"
+  county           | "county"       | true             | true                    | "County"
+  state            | "state"        | true             | true                    | "State"
+  zip              | "zip"          | true             | true                    | none
+  zcta             | "zcta"         | true             | true                    | none
+  parish           | "parish"       | true             | false                   | none
+  census_tract     | "census tract" | true             | false                   | none
+  block            | "block"        | true             | false                   | none
+  town             | "town"         | true             | false                   | none
+  township         | "township"     | true             | false                   | none
+  village          | "village"      | true             | false                   | none
+  borough          | "borough"      | true             | false                   | none
+  zip_code         | "zip code"     | true             | false                   | none
+  ward             | "ward"         | true             | false                   | none
+  district         | "district"     | true             | false                   | none
+  precinct         | "precinct"     | true             | false                   | none
+  neighborhood     | "neighborhood" | true             | false                   | none
+  region           | "region"       | true             | false                   | none
+  area             | "area"         | true             | false                   | none
+  id               | "id"           | false            | true                    | none
+  geoid            | "geoid"        | false            | true                    | none
+  geo_id           | "geo id"       | false            | true                    | none
+  ucgid            | "ucgid"        | false            | true                    | none
+  fips             | "fips"         | false            | true                    | none
+  geography        | "geography"    | false            | true                    | none
+  year             | "year"         | false            | true                    | none
 }
 
 // "BLOCK_GROUP" reads as "block group".
